@@ -1,0 +1,14 @@
+# Notes
+
+## Open questions
+- **Where is the old Python module?** SPEC.md speaks of one, but none was given. legacy/frost_model.py is a stand-in, written from SPEC.md's one sentence about it. If the real one turns up, it goes there, and src/predictor.py is the only file of the program that calls it.
+- **How much worse is a missed frost than a false alarm?** SPEC.md asks for fewer of both. Here one miss counts as five false alarms, unless `--miss-cost` says otherwise.
+- **What if the old layout isn't valid?** SPEC.md promises no more misses only than "a valid old one". Here valid means that every site has a radio path to the house. An old layout without one is still printed and scored, with a warning, and the new one may miss more frosts than it does.
+
+## Rules that must always hold
+1. I get exactly as many sites as I asked for, and no plot twice.
+2. Every site has a radio path to the house, through chosen sites only, with no hop longer than the range.
+3. The held-back nights never influence the choice.
+4. On the fitting nights, the new layout misses no more frosts than a valid old one.
+5. I'm only told that there's no layout if there really is none.
+6. Both layouts are scored in the same way, by the old module's predictor, and the counts that I read are true.
