@@ -1,8 +1,41 @@
 // Values that several modules' tests share.
 import time
-import ./vineyard { Celsius, Night }
+import ./radio { Radio, Range }
+import ./vineyard { Celsius, Metres, Night, Offset, Place, Site }
 
 pub fn april(day: Int, lows: [Celsius]) -> Night {
   date = time.Date.of(2026, 4, day) else panic("April has that day")
   Night { date, lows: copy lows }
+}
+
+// Plots on a line that runs east from the house, at these distances.
+pub fn radio_on_line(easts: [Offset], range: Range) -> Radio {
+  Radio { places: easts.map(east => Place { east, north: 0 }), range }
+}
+
+// A place on a small grid, so that generated plots are often in range, or exactly at its edge.
+pub type Step = Int where -3 <= it <= 3
+pub data GridPoint { east: Step, north: Step }
+
+pub fn GridPoint.place(self) -> Place { Place { east: Metres(@east), north: Metres(@north) } }
+
+// Whether each site can reach the house, worked out slowly and with none of the program's code.
+pub fn plain_has_paths(points: [GridPoint], range: Int, sites: [Site]) -> List<Bool> {
+  var reached: List<GridPoint> = [GridPoint { east: 0, north: 0 }]
+  var has_path = List.filled(sites.size, false)
+  for _ in sites {
+    for at, site in sites {
+      point = points[site]
+      is_heard = reached.any(
+        other => (point.east - other.east).pow(2) + (point.north - other.north).pow(2)
+          <= range * range
+      )
+      if is_heard and not has_path[at] {
+        has_path[at] = true
+        reached.push(point)
+      }
+    }
+  }
+
+  has_path
 }

@@ -11,3 +11,13 @@ pub type Celsius = Degrees where -100 <= it <= 100
 
 // `lows` has the night's lowest temperature in each plot.
 pub data Night { date: time.Date, lows: List<Celsius> }
+
+pub type Metres = Decimal(2)
+
+// A quarter of the way around the Earth. Within it, a squared distance fits in an Int.
+pub type Offset = Metres where -10_000_000 <= it <= 10_000_000
+
+// How far a place is to the east and to the north of the house.
+pub data Place { east: Offset, north: Offset }
+
+pub const house = Place { east: 0, north: 0 }

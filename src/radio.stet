@@ -1,0 +1,82 @@
+// Which sensors can reach the house. A sensor relays for the others, and an empty plot doesn't.
+import ./vineyard { Metres, Place, Site, house }
+
+pub type Range = Metres where 0 < it <= 10_000_000
+
+pub data Radio { places: List<Place>, range: Range }
+
+pub fn is_in_range(a: Place, b: Place, range: Range) -> Bool {
+  east = a.east.units - b.east.units
+  north = a.north.units - b.north.units
+  east * east + north * north <= range.units * range.units
+}
+
+pub fn Radio.hears_house(self, site: Site) -> Bool {
+  site < @places.size and is_in_range(@places[site], house, @range)
+}
+
+pub fn Radio.hears(self, a: Site, b: Site) -> Bool {
+  a < @places.size and b < @places.size and is_in_range(@places[a], @places[b], @range)
+}
+
+// Whether a message from `site` gets to the house in at most `hops` hops, using only `sites`.
+pub spec fn Radio.reaches_in(self, sites: [Site], site: Site, hops: Int) -> Bool {
+  decreases max(hops, 0)
+
+  hops > 0
+    and sites.has(site)
+    and (@hears_house(site)
+      or any relay in sites { @hears(site, relay) and @reaches_in(sites, relay, hops - 1) })
+}
+
+pub spec fn Radio.has_path(self, sites: [Site], site: Site) -> Bool {
+  any hops: Int { @reaches_in(sites, site, hops) }
+}
+
+// Exactly `count` different sites, each with a radio path to the house.
+pub spec fn Radio.is_valid(self, sites: [Site], count: Int) -> Bool {
+  sites.size == count
+    and sites.all_distinct(site => site)
+    and every site in sites { @has_path(sites, site) }
+}
+
+// Returns those of `sites` that have a path to the house, starting with those that need the fewest
+// hops.
+pub fn Radio.connected(self, sites: [Site]) -> List<Site> {
+  var found = List<Site>()
+  for site in sites {
+    if @hears_house(site) and not found.has(site) { found.push(site) }
+  }
+
+  var next: Size = 0
+  while next < found.size {
+    relay = found[next]
+    for site in sites {
+      if @hears(site, relay) and not found.has(site) { found.push(site) }
+    }
+
+    next += 1
+  }
+
+  found
+}
+
+pub fn Radio.accepts(self, sites: [Site], count: Size) -> Bool {
+  sites.size == count and @connected(sites).size == count
+}
+
+// Returns a path with the fewest hops from `site` to the house, using only `sites`. It starts with
+// `site`, and ends with a site that hears the house.
+pub fn Radio.route(self, sites: [Site], site: Site) -> List<Site>? {
+  nearest_first = @connected(sites)
+  if not nearest_first.has(site) { return none }
+
+  var route: List<Site> = [site], here = site
+  while not @hears_house(here) {
+    here = nearest_first.first_where(relay => @hears(here, relay))
+      else panic("a connected site hears the house or a relay")
+    route.push(here)
+  }
+
+  route
+}

@@ -1,0 +1,56 @@
+import ./samples { GridPoint, plain_has_paths, radio_on_line }
+
+test "the edge of the range is in range" {
+  expect is_in_range(Place { east: 30, north: -40 }, house, 50)
+  expect not is_in_range(Place { east: 30, north: -40.01 }, house, 50)
+}
+
+test "the farthest places don't overflow" {
+  far = Place { east: 10_000_000, north: 10_000_000 }
+  expect not is_in_range(far, Place { east: -10_000_000, north: -10_000_000 }, 10_000_000)
+}
+
+test "only chosen sites relay" {
+  radio = radio_on_line([100, 200, 300], 100)
+  expect radio.accepts([2, 1, 0], 3)
+  expect not radio.accepts([0, 2], 2)
+}
+
+test "sites that hear each other still need the house" {
+  expect not radio_on_line([500, 510], 100).accepts([0, 1], 2)
+}
+
+test "a layout has the right number of different, real plots" {
+  radio = radio_on_line([10, 20, 30], 100)
+  expect radio.accepts([0, 1], 2)
+  expect not radio.accepts(each([0], [0, 1, 2], [0, 0], [0, 3], [0, 1, 1]), 2)
+}
+
+test "a route takes the fewest hops" {
+  radio = radio_on_line([250, 50, 100, 150, 200, 900], 100)
+  sites: List<Site> = [0, 1, 2, 3, 4, 5]
+  expect radio.route(sites, 2) == [2]
+  expect radio.route(sites, 4) == [4, 2]
+  expect radio.route(sites, 0) == [0, 3, 1]
+  expect radio.route(sites, 5) is none
+}
+
+test "paths agree with a plain model" (plots: List<(GridPoint, Bool)>) {
+  range = each(1, 2, 3)
+  points = plots.map(plot => plot.0)
+  radio = Radio { places: points.map(point => point.place()), range: Metres(range) }
+  var sites = List<Site>()
+  for site, plot in plots {
+    if plot.1 { sites.push(site) }
+  }
+
+  has_path = plain_has_paths(points, range, sites)
+  expect radio.accepts(sites, sites.size) == has_path.all(it_does => it_does)
+  for at, site in sites {
+    expect (radio.route(sites, site) is not none) == has_path[at]
+    route = radio.route(sites, site) else continue
+    expect route[0] == site and radio.hears_house(route[route.size - 1])
+    expect route.all(relay => sites.has(relay))
+    for hop in 1..route.size { expect radio.hears(route[hop - 1], route[hop]) }
+  }
+}
