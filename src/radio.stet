@@ -1,6 +1,8 @@
 // Which sensors can reach the house. A sensor relays for the others, and an empty plot doesn't.
 import ./vineyard { Metres, Place, Site, house }
 
+part proofs/radio
+
 pub type Range = Metres where 0 < it <= 10_000_000
 
 pub data Radio { places: List<Place>, range: Range }
@@ -43,15 +45,36 @@ pub spec fn Radio.is_valid(self, sites: [Site], count: Int) -> Bool {
 // Returns those of `sites` that have a path to the house, starting with those that need the fewest
 // hops.
 pub fn Radio.connected(self, sites: [Site]) -> List<Site> {
+  claim result.all_distinct(site => site) and every site in result { sites.has(site) }
+  claim @is_chain(result) and @has_neighbors(sites, result, result.size)
+
   var found = List<Site>()
-  for site in sites {
+  for at, site in sites {
+    invariant every each in sites[..at] {
+      if @hears_house(each) { found.has(each) }
+    }
+
+    invariant found.all_distinct(each => each) and every each in found { sites.has(each) }
+    invariant @is_chain(found)
+
     if @hears_house(site) and not found.has(site) { found.push(site) }
   }
 
   var next: Size = 0
   while next < found.size {
+    invariant found.all_distinct(each => each) and every each in found { sites.has(each) }
+    invariant @is_chain(found) and next <= found.size
+    invariant @has_neighbors(sites, found, next)
+
     relay = found[next]
-    for site in sites {
+    for at, site in sites {
+      invariant found.all_distinct(each => each) and every each in found { sites.has(each) }
+      invariant @is_chain(found) and next < found.size and found[next] == relay
+      invariant @has_neighbors(sites, found, next)
+      invariant every each in sites[..at] {
+        if @hears(each, relay) { found.has(each) }
+      }
+
       if @hears(site, relay) and not found.has(site) { found.push(site) }
     }
 
@@ -62,7 +85,43 @@ pub fn Radio.connected(self, sites: [Site]) -> List<Site> {
 }
 
 pub fn Radio.accepts(self, sites: [Site], count: Size) -> Bool {
-  sites.size == count and @connected(sites).size == count
+  claim result == @is_valid(sites, count)
+
+  found = @connected(sites)
+  proof valid_if_all_found(self, sites, found)
+  sites.size == count and found.size == count
+}
+
+// Returns the `count` plots that are the fewest hops from the house, or none if there's no valid
+// layout at all.
+pub fn Radio.nearest_layout(self, count: Size) -> List<Site>? {
+  claim if result is some(sites) { @is_valid(sites, count) }
+  claim if result is none {
+    every sites: List<Site> { not @is_valid(sites, count) }
+  }
+
+  plots = @plots()
+  found = @connected(plots)
+  if found.size < count {
+    prove every site: Site {
+      if site < @places.size { plots[site] == site and plots.has(site) }
+    }
+
+    prove every sites: List<Site> { not @is_valid(sites, count) } by {
+      no_layout_is_larger(self, plots, found, sites)
+    }
+
+    return none
+  }
+
+  proof chain_is_valid(self, found[..count])
+  copy found[..count]
+}
+
+pub fn Radio.plots(self) -> List<Site> {
+  claim result.size == @places.size and every at, site in result { site == at }
+
+  List.filled_by(@places.size, site => Size(site))
 }
 
 // Returns a path with the fewest hops from `site` to the house, using only `sites`. It starts with

@@ -54,3 +54,9 @@ test "paths agree with a plain model" (plots: List<(GridPoint, Bool)>) {
     for hop in 1..route.size { expect radio.hears(route[hop - 1], route[hop]) }
   }
 }
+
+test "there's a layout for as many plots as can be joined to the house" {
+  radio = radio_on_line([200, 900, 100, 950], 100)
+  expect radio.nearest_layout(2) == [2, 0]
+  expect radio.nearest_layout(3) is none
+}

@@ -1,0 +1,107 @@
+// Why `connected` finds exactly the sites that have a path to the house.
+part of radio
+
+// Each site hears the house, or a site that's earlier in the list.
+spec fn Radio.is_chain(self, found: [Site]) -> Bool {
+  every i in 0..found.size {
+    @hears_house(found[i]) or any j in 0..i { @hears(found[i], found[j]) }
+  }
+}
+
+// `found` has each of `sites` that hears the house, or one of the first `done` that were found.
+spec fn Radio.has_neighbors(self, sites: [Site], found: [Site], done: Int) -> Bool {
+  (every site in sites {
+    if @hears_house(site) { found.has(site) }
+  })
+    and every i in 0..min(done, found.size) {
+      every site in sites {
+        if @hears(site, found[i]) { found.has(site) }
+      }
+    }
+}
+
+proof fn chain_reaches(radio: Radio, sites: [Site], chain: [Site], at: Int, hops: Int) {
+  require radio.is_chain(chain), every site in chain { sites.has(site) }
+  require 0 <= at < chain.size, at < hops
+  claim radio.reaches_in(sites, chain[at], hops)
+  decreases at
+
+  prove every j in 0..at { radio.reaches_in(sites, chain[j], hops - 1) } by {
+    chain_reaches(radio, sites, chain, j, hops - 1)
+  }
+}
+
+proof fn chain_has_paths(radio: Radio, sites: [Site], chain: [Site]) {
+  require radio.is_chain(chain), every site in chain { sites.has(site) }
+  require chain.size <= 1 << 56
+  claim every site in chain { radio.has_path(sites, site) }
+
+  prove every at in 0..chain.size { radio.has_path(sites, chain[at]) } by {
+    chain_reaches(radio, sites, chain, at, at + 1)
+  }
+}
+
+proof fn chain_is_valid(radio: Radio, chain: [Site]) {
+  require radio.is_chain(chain), chain.all_distinct(site => site), chain.size <= 1 << 56
+  claim radio.is_valid(chain, chain.size)
+
+  chain_has_paths(radio, chain, chain)
+}
+
+// A path through `layout` can't leave what was found among `sites`.
+proof fn reached_is_found(
+  radio: Radio,
+  sites: [Site],
+  found: [Site],
+  layout: [Site],
+  site: Site,
+  hops: Int,
+) {
+  require radio.has_neighbors(sites, found, found.size)
+  require every each in layout {
+    if each < radio.places.size { sites.has(each) }
+  }
+
+  claim if radio.reaches_in(layout, site, hops) { found.has(site) }
+  decreases max(hops, 0)
+
+  if hops > 0 {
+    prove every relay in layout {
+      if radio.reaches_in(layout, relay, hops - 1) { found.has(relay) }
+    } by {
+      reached_is_found(radio, sites, found, layout, relay, hops - 1)
+    }
+  }
+}
+
+proof fn no_layout_is_larger(radio: Radio, sites: [Site], found: [Site], layout: [Site]) {
+  require radio.has_neighbors(sites, found, found.size)
+  require every each in layout {
+    if each < radio.places.size { sites.has(each) }
+  }
+
+  claim if radio.is_valid(layout, layout.size) { layout.size <= found.size }
+
+  if radio.is_valid(layout, layout.size) {
+    prove every site in layout { found.has(site) } by {
+      prove every hops: Int {
+        if radio.reaches_in(layout, site, hops) { found.has(site) }
+      } by {
+        reached_is_found(radio, sites, found, layout, site, hops)
+      }
+    }
+
+    pigeonhole(layout, site => site, found)
+  }
+}
+
+proof fn valid_if_all_found(radio: Radio, sites: [Site], found: [Site]) {
+  require found.all_distinct(site => site), every site in found { sites.has(site) }
+  require radio.is_chain(found), radio.has_neighbors(sites, found, found.size)
+  require found.size <= 1 << 56
+  claim radio.is_valid(sites, sites.size) == (found.size == sites.size)
+
+  pigeonhole(found, site => site, sites)
+  chain_has_paths(radio, sites, found)
+  no_layout_is_larger(radio, sites, found, sites)
+}
