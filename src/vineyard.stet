@@ -21,3 +21,5 @@ pub type Offset = Metres where -10_000_000 <= it <= 10_000_000
 pub data Place { east: Offset, north: Offset }
 
 pub const house = Place { east: 0, north: 0 }
+
+pub data Plot { name: Text, place: Place }
