@@ -1,0 +1,83 @@
+// Counts the frosts that a layout would have missed, and the false alarms that it would have
+// raised.
+import ./predictor { Model }
+import ./vineyard { Celsius, Degrees, Night, Site }
+
+// Each plot counts once for each night. `error` adds up how far off the predictions were.
+pub data Score { frosts: Int = 0, missed: Int = 0, false_alarms: Int = 0, error: Degrees = 0 }
+
+fn Score.add(edit self, other: Score) {
+  @frosts += other.frosts
+  @missed += other.missed
+  @false_alarms += other.false_alarms
+  @error += other.error
+}
+
+// What a plot's low was on one night, and what a sensor predicted.
+data Outcome { low: Degrees, predicted: Degrees }
+
+fn tally(outcomes: [Outcome], frost_line: Celsius) -> Score {
+  claim result.frosts == outcomes.count(night => night.low <= frost_line)
+  claim result.missed == outcomes.count(night => night.low <= frost_line < night.predicted)
+  claim result.false_alarms == outcomes.count(night => night.predicted <= frost_line < night.low)
+
+  var score = Score {}
+  for night in outcomes {
+    is_frost = night.low <= frost_line
+    is_alarm = night.predicted <= frost_line
+    if is_frost { score.frosts += 1 }
+    if is_frost and not is_alarm { score.missed += 1 }
+    if is_alarm and not is_frost { score.false_alarms += 1 }
+    score.error += (night.predicted - night.low).abs()
+  }
+
+  score
+}
+
+// How a plot fares when one sensor speaks for it. The predictor prefers the lowest `rank`.
+pub data Pairing { rank: Size, score: Score }
+
+// A pairing for each plot and then each site. A plot's prediction comes from a single sensor, so
+// any layout can be scored from this, without calling Python again.
+pub data Scoreboard { pairings: List<List<Pairing>> }
+
+// The old module's answer doesn't cover the plots or the nights that it was asked about.
+pub data WrongAnswer {}
+
+pub fn Scoreboard.measure(model: Model, nights: [Night], frost_line: Celsius) -> Scoreboard {
+  rankings = model.rankings()
+  if nights.any(night => night.lows.size != rankings.size) { fail WrongAnswer {} }
+
+  var pairings = List.filled(rankings.size, List<Pairing>())
+  for sensor in 0..rankings.size {
+    predictions = model.predict(sensor, nights)
+    if predictions.size != rankings.size { fail WrongAnswer {} }
+    for plot, predicted in predictions {
+      if predicted.size != nights.size { fail WrongAnswer {} }
+      rank = rankings[plot].find(sensor) else fail WrongAnswer {}
+      outcomes = List.filled_by(nights.size, at => Outcome {
+        low: nights[at].lows[plot],
+        predicted: predicted[at],
+      })
+
+      pairings[plot].push(Pairing { rank, score: tally(outcomes, frost_line) })
+    }
+  }
+
+  Scoreboard { pairings }
+}
+
+// Returns the site whose sensor speaks for the plot.
+pub fn Scoreboard.sensor_for(self, plot: Site, sites: [Site]) -> Site {
+  claim sites.has(result)
+  claim every site in sites { @pairings[plot][result].rank <= @pairings[plot][site].rank }
+
+  pairings = @pairings[plot]
+  sites.min_by(site => pairings[site].rank) else panic("a layout has at least one site")
+}
+
+pub fn Scoreboard.score(self, sites: [Site]) -> Score {
+  var total = Score {}
+  for plot, pairings in @pairings { total.add(pairings[@sensor_for(plot, sites)].score) }
+  total
+}
