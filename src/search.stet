@@ -1,0 +1,87 @@
+// Finds a layout by exchanging one site at a time.
+import ./radio { Radio }
+import ./scoring { Scoreboard }
+import ./vineyard { Degrees, Site }
+
+// How many false alarms are as bad as one missed frost.
+pub type MissCost = Int where 1 <= it <= 1_000_000
+
+// `max_missed` is the old layout's number of missed frosts, if that layout is valid.
+data Goal { board: read Scoreboard, miss_cost: MissCost, max_missed: Int? }
+
+// What's wrong with a layout, in order of importance. `excess` comes first so that no saving in
+// false alarms can pay for missing more frosts than the old layout does.
+data Penalty { excess: Int, cost: Int, error: Degrees }
+
+Penalty is Ordered
+
+fn Goal.penalty(self, sites: [Site]) -> Penalty {
+  score = @board.score(sites)
+  Penalty {
+    excess: if @max_missed is some(limit) { max(score.missed - limit, 0) } else { 0 },
+    cost: score.missed * @miss_cost + score.false_alarms,
+    error: score.error,
+  }
+}
+
+// Returns the best layout of `count` sites that it finds, or none if there's no valid one.
+pub fn best_layout(
+  radio: Radio,
+  board: Scoreboard,
+  count: Size,
+  old_sites: [Site],
+  miss_cost: MissCost,
+) -> List<Site>? {
+  nearest = try radio.nearest_layout(count)
+  is_old_valid = radio.accepts(old_sites, count)
+  max_missed = if is_old_valid { board.score(old_sites).missed } else { none }
+  goal = Goal { board, miss_cost, max_missed }
+
+  var best = exchange(radio, goal, if is_old_valid { old_sites } else { nearest })
+  for start in starts(radio, nearest) {
+    if not radio.accepts(start, count) { continue }
+    found = exchange(radio, goal, start)
+    if goal.penalty(found) < goal.penalty(best) { best = found }
+  }
+
+  best
+}
+
+// Replaces one site with another for as long as that helps, and leaves every site with a path.
+fn exchange(radio: Radio, goal: Goal, start: [Site]) -> List<Site> {
+  var sites = copy start, penalty = goal.penalty(start), is_improving = true
+  while is_improving {
+    is_improving = false
+    for at in 0..start.size {
+      for plot in 0..radio.places.size {
+        if sites.has(plot) { continue }
+        var trial = copy sites
+        trial[at] = plot
+        trial_penalty = goal.penalty(trial)
+        if trial_penalty < penalty and radio.accepts(trial, start.size) {
+          (sites, penalty, is_improving) = (trial, trial_penalty, true)
+        }
+      }
+    }
+  }
+
+  sites
+}
+
+// Single exchanges won't build a line of relays to a distant cold spot, since the relays don't help
+// until the line is finished. So each start has the route to one plot, filled up from `nearest`.
+fn starts(radio: Radio, nearest: [Site]) -> List<List<Site>> {
+  plots = radio.plots()
+  var layouts = List<List<Site>>()
+  for plot in plots {
+    var sites = radio.route(plots, plot) else continue
+    if sites.size > nearest.size { continue }
+    for site in nearest {
+      if sites.size < nearest.size { sites.push_unique(site) }
+    }
+
+    layouts.push_unique(sites.sorted())
+  }
+
+  layouts
+}

@@ -1,0 +1,110 @@
+import ./samples { GridPoint, plain_has_paths, radio_on_line }
+import ./scoring { Pairing, Score }
+import ./vineyard { Metres }
+
+// A board for a single plot, which prefers the sites in this order. Each has its missed frosts and
+// its false alarms.
+fn board_of(results: [(Int, Int)]) -> Scoreboard {
+  pairings = List.filled_by(results.size, rank => Pairing {
+    rank,
+    score: Score { missed: results[rank].0, false_alarms: results[rank].1 },
+  })
+
+  Scoreboard { pairings: [pairings] }
+}
+
+test "the cost of a miss decides between misses and false alarms" {
+  radio = radio_on_line([10, 20, 30], 100)
+  board = board_of([(9, 9), (1, 0), (0, 3)])
+  expect best_layout(radio, board, 1, [0], 2) == [1]
+  expect best_layout(radio, board, 1, [0], 4) == [2]
+}
+
+test "no number of false alarms is worth one more miss than a valid old layout has" {
+  board = board_of([(1, 1000), (2, 0)])
+  expect best_layout(radio_on_line([10, 20], 100), board, 1, [0], 1) == [0]
+}
+
+test "an old layout that's out of range sets no limit" {
+  board = board_of([(0, 0), (1, 1000), (2, 0)])
+  expect best_layout(radio_on_line([500, 10, 20], 100), board, 1, [0], 1) == [2]
+}
+
+test "a tie goes to the layout that predicts more closely" {
+  var board = board_of([(0, 0), (0, 0)])
+  board.pairings[0][0].score.error = 0.01
+  expect best_layout(radio_on_line([10, 20], 100), board, 1, [0], 5) == [1]
+}
+
+test "a line of relays is built to a distant site, if there are sensors enough" {
+  radio = radio_on_line([300, 200, 100, -10, -20, -30], 100)
+  board = board_of([(0, 0), (9, 0), (9, 0), (5, 0), (5, 0), (5, 0)])
+  expect best_layout(radio, board, 3, [3, 4, 5], 5) == [0, 1, 2]
+  expect best_layout(radio, board, 2, [3, 4], 5) == [3, 4]
+}
+
+type Small = Int where 0 <= it <= 3
+type Count = Int where 1 <= it <= 4
+data Cell { rank: u8, missed: Small, false_alarms: Small }
+
+// Five plots, with their places, and how each fares with each site's sensor.
+data World { points: [GridPoint; 5], cells: [[Cell; 5]; 5] }
+
+// Adding the site keeps the ranks different, as the old module's are.
+fn World.rank(self, plot: Int, site: Int) -> Size { Size(@cells[plot][site].rank) * 5 + site }
+
+fn World.board(self) -> Scoreboard {
+  pairings = List.filled_by(5, plot => List.filled_by(5, site => {
+    cell = @cells[plot][site]
+    score = Score { missed: cell.missed, false_alarms: cell.false_alarms }
+    Pairing { rank: @rank(plot, site), score }
+  }))
+
+  Scoreboard { pairings }
+}
+
+// Returns the missed frosts, and the cost with a miss as bad as two false alarms.
+fn World.plain_result(self, sites: [Site]) -> (Int, Int) {
+  var missed = 0, false_alarms = 0
+  for plot in 0..5 {
+    cell = @cells[plot][sites.sorted_by(site => @rank(plot, site))[0]]
+    missed += cell.missed
+    false_alarms += cell.false_alarms
+  }
+
+  (missed, 2 * missed + false_alarms)
+}
+
+fn every_layout(count: Count) -> List<List<Site>> {
+  plots: List<Site> = [0, 1, 2, 3, 4]
+  List
+    .filled_by(32, bits => plots.filter(site => (bits >> site) % 2 == 1))
+    .filter(sites => sites.size == count)
+}
+
+test "in a small world, the layout is valid and no single exchange improves it" (
+  world: World,
+  count: Count,
+  old_choice: u8,
+) {
+  range = each(2, 3, 9)
+  radio = Radio { places: world.points.map(point => point.place()), range: Metres(range) }
+  layouts = every_layout(count)
+  valid = layouts.filter(sites => not plain_has_paths(world.points, range, sites).has(false))
+  old_sites = layouts[Int(old_choice) % layouts.size]
+
+  result = best_layout(radio, world.board(), count, old_sites, 2)
+  expect (result is none) == valid.is_empty()
+  sites = result else return
+  expect valid.has(sites.sorted())
+
+  (missed, cost) = world.plain_result(sites)
+  (old_missed, old_cost) = world.plain_result(old_sites)
+  is_old_valid = valid.has(old_sites)
+  if is_old_valid { expect missed <= old_missed and cost <= old_cost }
+
+  for other in valid.filter(layout => layout.count(site => not sites.has(site)) == 1) {
+    (other_missed, other_cost) = world.plain_result(other)
+    expect other_cost >= cost or (is_old_valid and other_missed > old_missed)
+  }
+}
