@@ -1,0 +1,85 @@
+// Chooses both layouts from the fitting nights, and only then tests them on the rest.
+import ./predictor { Model }
+import ./radio { Radio }
+import ./scoring { Score, Scoreboard, WrongAnswer }
+import ./search { MissCost }
+import ./vineyard { Celsius, Night, Site }
+
+pub type SensorCount = Size where it >= 1
+pub type DayInterval = Int where 2 <= it <= 31
+
+pub data Request {
+  radio: Radio,
+  count: SensorCount,
+  frost_line: Celsius,
+  miss_cost: MissCost,
+  hold_every: DayInterval,
+}
+
+pub type Refusal =
+  | no_fitting_nights
+  | no_held_back_nights
+  | too_few_plots(Size)     // There are only this many.
+  | too_few_in_range(Size)  // Only this many can be joined to the house.
+
+// `plots_served` says how many plots each site speaks for.
+pub data Layout { sites: List<Site>, plots_served: List<Int>, fitting: Score, held_back: Score }
+
+pub data Comparison {
+  fitting_nights: Size,
+  held_back_nights: Size,
+  old_layout: Layout,
+  new_layout: Layout,
+}
+
+// This goes by the night's own date, so that adding or removing a night can't change another's
+// role. It also spreads the held-back nights over the spring, whose last weeks may have no frost at
+// all.
+fn is_held_back(night: Night, hold_every: DayInterval) -> Bool { night.date.day % hold_every == 0 }
+
+pub fn compare(request: Request, nights: [Night]) -> Comparison {
+  fitting = nights.filter(night => not is_held_back(night, request.hold_every))
+  held_back = nights.filter(night => is_held_back(night, request.hold_every))
+  plot_count = request.radio.places.size
+  if plot_count < request.count { fail Refusal.too_few_plots(plot_count) }
+  if fitting.is_empty() { fail Refusal.no_fitting_nights }
+  if held_back.is_empty() { fail Refusal.no_held_back_nights }
+
+  model = Model.fit(fitting)
+  choice = choose(request, model, fitting)
+  test_board = Scoreboard.measure(model, held_back, request.frost_line)
+  Comparison {
+    fitting_nights: fitting.size,
+    held_back_nights: held_back.size,
+    old_layout: describe(choice.old_sites, choice.board, test_board),
+    new_layout: describe(choice.new_sites, choice.board, test_board),
+  }
+}
+
+data Choice { old_sites: List<Site>, new_sites: List<Site>, board: Scoreboard }
+
+fn choose(request: Request, model: Model, fitting: [Night]) -> Choice {
+  radio = request.radio
+  old_sites = model.coldest_sites(request.count)
+  are_real_plots = old_sites.all(site => site < radio.places.size)
+  if not are_real_plots
+      or old_sites.size != request.count
+      or Set.of(old_sites).size != old_sites.size {
+    fail WrongAnswer {}
+  }
+
+  board = Scoreboard.measure(model, fitting, request.frost_line)
+  new_sites = search.best_layout(radio, board, request.count, old_sites, request.miss_cost)
+    else fail Refusal.too_few_in_range(radio.connected(radio.plots()).size)
+  Choice { old_sites, new_sites, board }
+}
+
+fn describe(sites: [Site], fitting: Scoreboard, held_back: Scoreboard) -> Layout {
+  sensors = List.filled_by(fitting.pairings.size, plot => fitting.sensor_for(plot, sites))
+  Layout {
+    sites: copy sites,
+    plots_served: sites.map(site => sensors.count(sensor => sensor == site)),
+    fitting: fitting.score(sites),
+    held_back: held_back.score(sites),
+  }
+}
