@@ -5,7 +5,7 @@ import ./scoring { Score, Scoreboard, WrongAnswer }
 import ./search { MissCost }
 import ./vineyard { Celsius, Night, Site }
 
-pub type SensorCount = Size where it >= 1
+pub type SensorCount = Int where it >= 1
 pub type DayInterval = Int where 2 <= it <= 31
 
 pub data Request {

@@ -1,0 +1,125 @@
+// These tests run the real main, and the real Python, on a simulated machine.
+import server/scenarios { CommandResult, run_command, write_file }
+
+const plots = """
+  plot,east,north
+  Dell,0,100
+  Pond,0,190.5
+  Ridge,90,100
+  Crest,90,190
+
+  """
+
+// Dell and Pond move together. So do Ridge and Crest, which freeze on other nights.
+const readings = """
+  date,Dell,Pond,Ridge,Crest
+  2026-04-01,-3,-2,3,4
+  2026-04-02,1,2,-2,-1
+  2026-04-03,-2,-1,1,2
+  2026-04-04,2,3,-3,-2
+  2026-04-05,1,2,6,7
+
+  """
+
+fn with_tool(scene: fn()) {
+  scenarios.run(main, autostart: false, files: [("plots", plots), ("lows", readings)], scene)
+}
+
+fn failure(exit_code: u8, message: Str) -> CommandResult {
+  CommandResult { exit_code, stderr: "frost-sensors: {message}\n" }
+}
+
+// The old layout's numbers follow from the fitted line Ridge = 2 - (Dell + 0.75) / 12.75.
+test "both layouts are printed, and tested on the night held back" with scenarios {
+  expected = """
+    2 sensors for 4 plots, with a radio range of 100 m.
+    A frost is a plot's night at 0 °C or below.
+
+    Old layout, in the coldest plots
+    Site  East  North  Plots served  Radio path
+    Dell     0    100             3  Dell > house
+    Pond     0  190.5             1  Pond > Dell > house
+
+    New layout
+    Site   East  North  Plots served  Radio path
+    Dell      0    100             2  Dell > house
+    Ridge    90    100             2  Ridge > Dell > house
+
+    Fitting nights: 4  Frosts  Missed  False alarms  Mean error
+    Old layout              6       2             0     1.24 °C
+    New layout              6       0             0     0.00 °C
+
+    Held-back nights: 1  Frosts  Missed  False alarms  Mean error
+    Old layout                2       2             0     2.39 °C
+    New layout                2       0             0     0.00 °C
+
+    """
+  with_tool(() => {
+    expect run_command("plots lows --range 100 --sensors 2") == CommandResult { stdout: expected }
+  })
+}
+
+test "an old site that can't reach the house is pointed out" with scenarios {
+  with_tool(() => {
+    write_file("plots", plots.replace("190.5", "900"))
+    output = run_command("plots lows --range 100 --sensors 2").stdout
+    expect output.contains("Pond     0    900             1  none\n")
+    expect output.ends_with("The old layout is scored as if they could.\n")
+  })
+}
+
+test "nights without frost are pointed out" with scenarios {
+  with_tool(() => {
+    output = run_command("plots lows --range 100 --sensors 2 --frost -3.5").stdout
+    expect output.contains("No fitting night had a frost")
+    expect output.contains("No held-back night had a frost")
+  })
+}
+
+test "a new layout that does worse on the held-back nights is still the one printed"
+    with scenarios {
+  with_tool(() => {
+    write_file("lows", readings.replace("2,3,-3,-2", "1,-1,5,5"))
+    output = run_command("plots lows --range 100 --sensors 2").stdout
+    expect output.contains("Ridge > Dell > house")
+    expect output.ends_with("the new layout missed more frosts than the old one.\n")
+  })
+}
+
+test "nights with a gap are named, and change nothing else" with scenarios {
+  with_tool(() => {
+    before = run_command("plots lows --range 100 --sensors 2").stdout
+    write_file("lows", readings + "2026-04-08,,-9,-9,-9\n2026-03-31,-9,-9,-9,\n")
+    expect run_command("plots lows --range 100 --sensors 2").stdout
+      == before + "\nLeft out for a missing reading: 2026-03-31, 2026-04-08.\n"
+  })
+}
+
+test "a request that can't be met exits with 1" with scenarios {
+  with_tool(() => {
+    expect run_command("plots lows --range 100") == failure(1, "can't place 6 sensors in 4 plots")
+    expect run_command("plots lows --range 99.99 --sensors 1")
+      == failure(1, "can't place 1 sensor: at this range, 0 plots can be joined to the house")
+
+    day = "a day of the month that's a multiple of"
+    expect run_command("plots lows --range 100 --sensors 2 --hold-every 6")
+      == failure(1, "there's no complete night to hold back, on {day} 6")
+
+    write_file("lows", "date,Dell,Pond,Ridge,Crest\n")
+    expect run_command("plots lows --range 100 --sensors 2")
+      == failure(1, "there's no complete night to fit, apart from any on {day} 4")
+  })
+}
+
+test "a bad file or option exits with 2" with scenarios {
+  with_tool(() => {
+    expect run_command("plots gone --range 100") == failure(2, "gone: no such file or folder")
+    expect run_command("lows plots --range 100")
+      == failure(2, `lows: line 1: there's no column named "plot"`)
+
+    for options in ["", "--range 0", "--range 100 --sensors 0", "--range 100 --hold-every 1"] {
+      result = run_command("plots lows {options}")
+      expect result.exit_code == 2 and result.stdout == ""
+    }
+  })
+}

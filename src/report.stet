@@ -1,0 +1,98 @@
+// Puts a comparison into words and tables.
+import time
+import unicode
+import ./radio { Radio }
+import ./scoring { Score }
+import ./study { Comparison, Layout, Request }
+import ./vineyard { Plot, Site }
+
+pub fn text(request: Request, plots: [Plot], result: Comparison, incomplete: [time.Date]) -> Text {
+  (old_layout, new_layout) = (result.old_layout, result.new_layout)
+  var parts: List<Text> = [
+    "{request.count.with_noun("sensor", "sensors")} for {plots.size.with_noun("plot", "plots")}, "
+      + "with a radio range of {request.radio.range.text().without_trailing_zeros()} m.\n"
+      + "A frost is a plot's night at {request.frost_line.text().without_trailing_zeros()} °C or below.\n",
+    "Old layout, in the coldest plots\n" + layout_table(request.radio, plots, old_layout),
+    "New layout\n" + layout_table(request.radio, plots, new_layout),
+    score_table(
+      "Fitting nights: {result.fitting_nights}",
+      result.fitting_nights * plots.size,
+      old_layout.fitting,
+      new_layout.fitting,
+    ),
+    score_table(
+      "Held-back nights: {result.held_back_nights}",
+      result.held_back_nights * plots.size,
+      old_layout.held_back,
+      new_layout.held_back,
+    ),
+  ]
+
+  parts.extend(warnings(request, result, incomplete))
+  parts.join("\n")
+}
+
+fn layout_table(radio: Radio, plots: [Plot], layout: Layout) -> Text {
+  var rows = List<List<Text>>()
+  for site, plot in plots {
+    at = layout.sites.find(site) else continue
+    rows.push([
+      plot.name,
+      plot.place.east.text().without_trailing_zeros(),
+      plot.place.north.text().without_trailing_zeros(),
+      "{layout.plots_served[at]}",
+      route_text(radio.route(layout.sites, site), plots),
+    ])
+  }
+
+  rows.insert(0, ["Site", "East", "North", "Plots served", "Radio path"])
+  unicode.format_table(rows, [:left, :right, :right, :right, :left])
+}
+
+fn route_text(route: List<Site>?, plots: [Plot]) -> Text {
+  sites = route else return "none"
+  names = sites.map(site => plots[site].name)
+  names.join(" > ") + " > house"
+}
+
+fn score_table(title: Str, prediction_count: Size, old_score: Score, new_score: Score) -> Text {
+  rows: List<List<Text>> = [
+    [title, "Frosts", "Missed", "False alarms", "Mean error"],
+    score_row("Old layout", old_score, prediction_count),
+    score_row("New layout", new_score, prediction_count),
+  ]
+
+  unicode.format_table(rows, [:left, :right, :right, :right, :right])
+}
+
+fn score_row(name: Str, score: Score, prediction_count: Size) -> List<Text> {
+  mean_error = score.error.div(prediction_count, :half_even)
+  [name, "{score.frosts}", "{score.missed}", "{score.false_alarms}", "{mean_error} °C"]
+}
+
+// What the reader should know before trusting the tables.
+fn warnings(request: Request, result: Comparison, incomplete: [time.Date]) -> List<Text> {
+  (old_layout, new_layout) = (result.old_layout, result.new_layout)
+  var notes = List<Text>()
+  if not request.radio.accepts(old_layout.sites, request.count) {
+    notes.push("Some old sites can't reach the house. The old layout is scored as if they could.\n")
+  }
+
+  if new_layout.fitting.frosts == 0 {
+    notes.push("No fitting night had a frost, so the choice couldn't learn where frosts fall.\n")
+  }
+
+  if new_layout.held_back.frosts == 0 {
+    notes.push("No held-back night had a frost, so the test can't show a missed one.\n")
+  }
+
+  if new_layout.held_back.missed > old_layout.held_back.missed {
+    notes.push("On the held-back nights, the new layout missed more frosts than the old one.\n")
+  }
+
+  if not incomplete.is_empty() {
+    notes.push("Left out for a missing reading: {incomplete.map(date => "{date}").join(", ")}.\n")
+  }
+
+  notes
+}
