@@ -71,12 +71,29 @@ pub fn Scoreboard.measure(model: Model, nights: [Night], frost_line: Celsius) ->
 pub fn Scoreboard.sensor_for(self, plot: Site, sites: [Site]) -> Site {
   claim sites.has(result)
   claim every site in sites { @pairings[plot][result].rank <= @pairings[plot][site].rank }
+  claim @pairings[plot][result].score == score_under(@pairings[plot], sites)
 
   pairings = @pairings[plot]
   sites.min_by(site => pairings[site].rank) else panic("a layout has at least one site")
 }
 
+// How one plot fares under a layout. The defaults are for layouts that the code refuses by a panic.
+pub spec fn score_under(pairings: [Pairing], sites: [Site]) -> Score {
+  sensor = sites.min_by(site => (pairings.get(site)?.rank else 0)) else return Score {}
+  pairings.get(sensor)?.score else Score {}
+}
+
+pub spec fn Scoreboard.missed(self, sites: [Site]) -> Int {
+  @pairings.sum(pairings => score_under(pairings, sites).missed)
+}
+
+pub spec fn Scoreboard.false_alarms(self, sites: [Site]) -> Int {
+  @pairings.sum(pairings => score_under(pairings, sites).false_alarms)
+}
+
 pub fn Scoreboard.score(self, sites: [Site]) -> Score {
+  claim result.missed == @missed(sites) and result.false_alarms == @false_alarms(sites)
+
   var total = Score {}
   for plot, pairings in @pairings { total.add(pairings[@sensor_for(plot, sites)].score) }
   total

@@ -15,7 +15,19 @@ data Penalty { excess: Int, cost: Int, error: Degrees }
 
 Penalty is Ordered
 
+pub spec fn cost(board: Scoreboard, sites: [Site], miss_cost: Int) -> Int {
+  board.missed(sites) * miss_cost + board.false_alarms(sites)
+}
+
+// The parts of a layout's penalty that the claims are about.
+spec fn Goal.standing(self, sites: [Site]) -> (Int, Int) {
+  excess = if @max_missed is some(limit) { max(@board.missed(sites) - limit, 0) } else { 0 }
+  (excess, cost(@board, sites, @miss_cost))
+}
+
 fn Goal.penalty(self, sites: [Site]) -> Penalty {
+  claim (result.excess, result.cost) == @standing(sites)
+
   score = @board.score(sites)
   Penalty {
     excess: if @max_missed is some(limit) { max(score.missed - limit, 0) } else { 0 },
@@ -32,6 +44,16 @@ pub fn best_layout(
   old_sites: [Site],
   miss_cost: MissCost,
 ) -> List<Site>? {
+  claim if result is some(sites) { radio.is_valid(sites, count) }
+  claim if result is none {
+    every sites: List<Site> { not radio.is_valid(sites, count) }
+  }
+
+  claim if result is some(sites) and radio.is_valid(old_sites, count) {
+    board.missed(sites) <= board.missed(old_sites)
+      and cost(board, sites, miss_cost) <= cost(board, old_sites, miss_cost)
+  }
+
   nearest = try radio.nearest_layout(count)
   is_old_valid = radio.accepts(old_sites, count)
   max_missed = if is_old_valid { board.score(old_sites).missed } else { none }
@@ -39,6 +61,8 @@ pub fn best_layout(
 
   var best = exchange(radio, goal, if is_old_valid { old_sites } else { nearest })
   for start in starts(radio, nearest) {
+    invariant if is_old_valid { goal.standing(best) <= goal.standing(old_sites) }
+
     if not radio.accepts(start, count) { continue }
     found = exchange(radio, goal, start)
     if goal.penalty(found) < goal.penalty(best) { best = found }
@@ -49,11 +73,20 @@ pub fn best_layout(
 
 // Replaces one site with another for as long as that helps, and leaves every site with a path.
 fn exchange(radio: Radio, goal: Goal, start: [Site]) -> List<Site> {
+  claim if radio.is_valid(start, start.size) { radio.is_valid(result, start.size) }
+  claim goal.standing(result) <= goal.standing(start)
+
   var sites = copy start, penalty = goal.penalty(start), is_improving = true
   while is_improving {
+    invariant (penalty.excess, penalty.cost) == goal.standing(sites) <= goal.standing(start)
+
     is_improving = false
     for at in 0..start.size {
+      invariant (penalty.excess, penalty.cost) == goal.standing(sites) <= goal.standing(start)
+
       for plot in 0..radio.places.size {
+        invariant (penalty.excess, penalty.cost) == goal.standing(sites) <= goal.standing(start)
+
         if sites.has(plot) { continue }
         var trial = copy sites
         trial[at] = plot

@@ -38,9 +38,36 @@ pub data Comparison {
 fn is_held_back(night: Night, hold_every: DayInterval) -> Bool { night.date.day % hold_every == 0 }
 
 pub fn compare(request: Request, nights: [Night]) -> Comparison {
+  // The layouts that are reported are the ones that `choose` made, at its only try.
+  claim choose.calls.size <= 1
+  claim if succeeds {
+    any choose(_, _, _) returned choice {
+      result.new_layout.sites == choice.new_sites and result.old_layout.sites == choice.old_sites
+    }
+  }
+
+  // Neither `choose` nor Python sees a held-back night until the choice has been made.
+  spec kept = nights.filter(night => night.date.day % request.hold_every != 0)
+  claim before choose(asked, _, given) { asked == request and given == kept }
+  claim before Model.fit(given) { given == kept }
+  claim before Model.predict(_, _, given) { given == kept or choose returned _ }
+
+  claim if succeeds {
+    request.radio.is_valid(result.new_layout.sites, request.count)
+  }
+
+  claim if succeeds and request.radio.is_valid(result.old_layout.sites, request.count) {
+    result.new_layout.fitting.missed <= result.old_layout.fitting.missed
+  }
+
+  claim if fails Refusal.too_few_in_range(_) or fails Refusal.too_few_plots(_) {
+    every sites: List<Site> { not request.radio.is_valid(sites, request.count) }
+  }
+
   fitting = nights.filter(night => not is_held_back(night, request.hold_every))
   held_back = nights.filter(night => is_held_back(night, request.hold_every))
   plot_count = request.radio.places.size
+  proof radio.no_more_sites_than_plots(request.radio, request.count)
   if plot_count < request.count { fail Refusal.too_few_plots(plot_count) }
   if fitting.is_empty() { fail Refusal.no_fitting_nights }
   if held_back.is_empty() { fail Refusal.no_held_back_nights }

@@ -105,3 +105,15 @@ proof fn valid_if_all_found(radio: Radio, sites: [Site], found: [Site]) {
   chain_has_paths(radio, sites, found)
   no_layout_is_larger(radio, sites, found, sites)
 }
+
+pub proof fn no_more_sites_than_plots(radio: Radio, count: Int) {
+  claim every sites: List<Site> {
+    if radio.is_valid(sites, count) { count <= radio.places.size }
+  }
+
+  prove every sites: List<Site> {
+    if radio.is_valid(sites, count) { count <= radio.places.size }
+  } by {
+    pigeonhole_in_range(sites, site => site, 0, radio.places.size)
+  }
+}
