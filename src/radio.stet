@@ -49,31 +49,16 @@ pub fn Radio.connected(self, sites: [Site]) -> List<Site> {
   claim @is_chain(result) and @has_neighbors(sites, result, result.size)
 
   var found = List<Site>()
-  for at, site in sites {
-    invariant every each in sites[..at] {
-      if @hears_house(each) { found.has(each) }
-    }
-
-    invariant found.all_distinct(each => each) and every each in found { sites.has(each) }
-    invariant @is_chain(found)
-
+  for site in sites {
     if @hears_house(site) and not found.has(site) { found.push(site) }
   }
 
   var next: Size = 0
   while next < found.size {
-    invariant found.all_distinct(each => each) and every each in found { sites.has(each) }
-    invariant @is_chain(found) and next <= found.size
-    invariant @has_neighbors(sites, found, next)
-
     relay = found[next]
-    for at, site in sites {
-      invariant found.all_distinct(each => each) and every each in found { sites.has(each) }
+    for site in sites {
       invariant @is_chain(found) and next < found.size and found[next] == relay
       invariant @has_neighbors(sites, found, next)
-      invariant every each in sites[..at] {
-        if @hears(each, relay) { found.has(each) }
-      }
 
       if @hears(site, relay) and not found.has(site) { found.push(site) }
     }

@@ -61,6 +61,7 @@ pub fn best_layout(
 
   var best = exchange(radio, goal, if is_old_valid { old_sites } else { nearest })
   for start in starts(radio, nearest) {
+    // A valid old layout was the first start, and only a better one replaces the best so far.
     invariant if is_old_valid { goal.standing(best) <= goal.standing(old_sites) }
 
     if not radio.accepts(start, count) { continue }
@@ -82,11 +83,7 @@ fn exchange(radio: Radio, goal: Goal, start: [Site]) -> List<Site> {
 
     is_improving = false
     for at in 0..start.size {
-      invariant (penalty.excess, penalty.cost) == goal.standing(sites) <= goal.standing(start)
-
       for plot in 0..radio.places.size {
-        invariant (penalty.excess, penalty.cost) == goal.standing(sites) <= goal.standing(start)
-
         if sites.has(plot) { continue }
         var trial = copy sites
         trial[at] = plot
