@@ -63,5 +63,6 @@ These hold for every comparison that the program finishes, whatever Python answe
 
 ## What's only tested
 - Reading the files and options, and printing the report, including the paths that it shows.
+- The test of whether two places are within range. The proofs take it as the meaning of one hop.
 - The Python, and lining up its predictions with the right plots and nights. test/vineyards.py recounts the printed frosts, misses and false alarms with the old module alone. Python runs in a sandbox with no access to your files, and the shape of its answers is checked on every call.
-- That the search ends, and that no single allowed exchange improves the new layout. It needn't be the best of all layouts, and it may do worse than the old one on the held-back nights, in which case the report says so if it missed more frosts.
+- That the search ends, and that no single allowed exchange improves the new layout. It needn't be the best of all layouts. It can also miss more frosts than the old one on the held-back nights, and then the report says so.
