@@ -7,17 +7,50 @@ pub type Range = Metres where 0 < it <= 10_000_000
 
 pub data Radio { places: List<Place>, range: Range }
 
+// Whether a straight line that goes this far east and north, in centimetres, is no longer than the
+// range. The claims rest on this, and never on the code that it judges.
+pub spec fn is_within(east: Int, north: Int, range: Range) -> Bool {
+  opaque
+
+  east.power(2) + north.power(2) <= range.units.power(2)
+}
+
+pub spec fn Radio.is_hop(self, a: Site, b: Site) -> Bool {
+  from = @places.get(a) else return false
+  to = @places.get(b) else return false
+  is_within(from.east.units - to.east.units, from.north.units - to.north.units, @range)
+}
+
+pub spec fn Radio.is_hop_to_house(self, site: Site) -> Bool {
+  place = @places.get(site) else return false
+  is_within(place.east.units, place.north.units, @range)
+}
+
 pub fn is_in_range(a: Place, b: Place, range: Range) -> Bool {
+  claim never panics
+  claim result == is_within(a.east.units - b.east.units, a.north.units - b.north.units, range)
+
+  // Nobody is promised a hop that's longer than the range in one direction alone, or refused one
+  // that they could walk within the range by going east or west and then north or south.
+  spec across = (a.east - b.east).abs()
+  spec along = (a.north - b.north).abs()
+  claim if result { across <= range and along <= range }
+  claim if across + along <= range { result }
+
   east = a.east.units - b.east.units
   north = a.north.units - b.north.units
   east * east + north * north <= range.units * range.units
 }
 
 pub fn Radio.hears_house(self, site: Site) -> Bool {
+  claim result == @is_hop_to_house(site)
+
   site < @places.size and is_in_range(@places[site], house, @range)
 }
 
 pub fn Radio.hears(self, a: Site, b: Site) -> Bool {
+  claim result == @is_hop(a, b)
+
   a < @places.size and b < @places.size and is_in_range(@places[a], @places[b], @range)
 }
 
@@ -27,8 +60,8 @@ pub spec fn Radio.reaches_in(self, sites: [Site], site: Site, hops: Int) -> Bool
 
   hops > 0
     and sites.has(site)
-    and (@hears_house(site)
-      or any relay in sites { @hears(site, relay) and @reaches_in(sites, relay, hops - 1) })
+    and (@is_hop_to_house(site)
+      or any relay in sites { @is_hop(site, relay) and @reaches_in(sites, relay, hops - 1) })
 }
 
 pub spec fn Radio.has_path(self, sites: [Site], site: Site) -> Bool {

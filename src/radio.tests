@@ -1,8 +1,23 @@
 import ./samples { GridPoint, plain_has_paths, radio_on_line }
+import ./vineyard { Offset }
 
 test "the edge of the range is in range" {
   expect is_in_range(Place { east: 30, north: -40 }, house, 50)
   expect not is_in_range(Place { east: 30, north: -40.01 }, house, 50)
+}
+
+type Inland = Offset where -1000 <= it <= 1000
+type Stride = Metres where 0.01 <= it <= 1000
+
+test "a hop of 3 by 4 strides needs a range of 5, from anywhere and either way" (
+  east: Inland,
+  north: Inland,
+  stride: Stride,
+) {
+  a = Place { east, north }
+  b = Place { east: east + stride * each(-3, 3), north: north + stride * each(-4, 4) }
+  expect is_in_range(a, b, stride * 5) and is_in_range(b, a, stride * 5)
+  expect not is_in_range(a, b, stride * 5 - 0.01) and not is_in_range(b, a, stride * 5 - 0.01)
 }
 
 test "the farthest places don't overflow" {

@@ -4,18 +4,18 @@ part of radio
 // Each site hears the house, or a site that's earlier in the list.
 spec fn Radio.is_chain(self, found: [Site]) -> Bool {
   every i in 0..found.size {
-    @hears_house(found[i]) or any j in 0..i { @hears(found[i], found[j]) }
+    @is_hop_to_house(found[i]) or any j in 0..i { @is_hop(found[i], found[j]) }
   }
 }
 
 // `found` has each of `sites` that hears the house, or one of the first `done` that were found.
 spec fn Radio.has_neighbors(self, sites: [Site], found: [Site], done: Int) -> Bool {
   (every site in sites {
-    if @hears_house(site) { found.has(site) }
+    if @is_hop_to_house(site) { found.has(site) }
   })
     and every i in 0..min(done, found.size) {
       every site in sites {
-        if @hears(site, found[i]) { found.has(site) }
+        if @is_hop(site, found[i]) { found.has(site) }
       }
     }
 }
