@@ -75,6 +75,15 @@ pub spec fn Radio.is_valid(self, sites: [Site], count: Int) -> Bool {
     and every site in sites { @has_path(sites, site) }
 }
 
+// `route` leads from `site` to the house, through `sites` alone, with no hop longer than the range.
+pub spec fn Radio.is_route(self, sites: [Site], site: Site, route: [Site]) -> Bool {
+  route.size > 0
+    and route[0] == site
+    and (every relay in route { sites.has(relay) })
+    and (every hop in 1..route.size { @is_hop(route[hop - 1], route[hop]) })
+    and @is_hop_to_house(route[route.size - 1])
+}
+
 // Returns those of `sites` that have a path to the house, starting with those that need the fewest
 // hops.
 pub fn Radio.connected(self, sites: [Site]) -> List<Site> {
@@ -88,6 +97,10 @@ pub fn Radio.connected(self, sites: [Site]) -> List<Site> {
 
   var next: Size = 0
   while next < found.size {
+    invariant found.all_distinct(site => site) and every site in found { sites.has(site) }
+    decreases sites.size - next
+
+    proof pigeonhole(found, site => site, sites)
     relay = found[next]
     for site in sites {
       invariant @is_chain(found) and next < found.size and found[next] == relay
@@ -145,11 +158,22 @@ pub fn Radio.plots(self) -> List<Site> {
 // Returns a path with the fewest hops from `site` to the house, using only `sites`. It starts with
 // `site`, and ends with a site that hears the house.
 pub fn Radio.route(self, sites: [Site], site: Site) -> List<Site>? {
+  claim if result is some(route) { @is_route(sites, site, route) }
+  claim (result is not none) == @has_path(sites, site)
+  claim terminates
+
   nearest_first = @connected(sites)
+  proof found_if_has_path(self, sites, nearest_first, site)
   if not nearest_first.has(site) { return none }
 
   var route: List<Site> = [site], here = site
   while not @hears_house(here) {
+    invariant nearest_first.has(here)
+    invariant route.size > 0 and route[0] == site and route[route.size - 1] == here
+    invariant every relay in route { sites.has(relay) }
+    invariant every hop in 1..route.size { @is_hop(route[hop - 1], route[hop]) }
+    decreases nearest_first.find(here) else 0
+
     here = nearest_first.first_where(relay => @hears(here, relay))
       else panic("a connected site hears the house or a relay")
     route.push(here)

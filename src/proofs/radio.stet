@@ -74,6 +74,19 @@ proof fn reached_is_found(
   }
 }
 
+proof fn found_if_has_path(radio: Radio, sites: [Site], found: [Site], site: Site) {
+  require radio.is_chain(found), radio.has_neighbors(sites, found, found.size)
+  require found.size <= 1 << 56, every each in found { sites.has(each) }
+  claim found.has(site) == radio.has_path(sites, site)
+
+  chain_has_paths(radio, sites, found)
+  prove every hops: Int {
+    if radio.reaches_in(sites, site, hops) { found.has(site) }
+  } by {
+    reached_is_found(radio, sites, found, sites, site, hops)
+  }
+}
+
 proof fn no_layout_is_larger(radio: Radio, sites: [Site], found: [Site], layout: [Site]) {
   require radio.has_neighbors(sites, found, found.size)
   require every each in layout {
