@@ -33,8 +33,21 @@ pub fn text(request: Request, plots: [Plot], result: Comparison, incomplete: [ti
 }
 
 fn layout_table(radio: Radio, plots: [Plot], layout: Layout) -> Text {
+  // Below the headings there's a row for each chosen plot, and for no other.
+  spec chosen = range_list(0, plots.size).filter(site => layout.sites.has(site))
+  claim any unicode.format_table(rows, _) returned table {
+    result == table
+      and rows.size == chosen.size + 1
+      and every at, site in chosen { shows_site(rows[at + 1], radio, plots, layout, site) }
+  }
+
   var rows = List<List<Text>>()
   for site, plot in plots {
+    spec done = range_list(0, site).filter(each => layout.sites.has(each))
+
+    invariant rows.size == done.size
+    invariant every at, each in done { shows_site(rows[at], radio, plots, layout, each) }
+
     at = layout.sites.find(site) else continue
     rows.push([
       plot.name,
@@ -49,10 +62,30 @@ fn layout_table(radio: Radio, plots: [Plot], layout: Layout) -> Text {
   unicode.format_table(rows, [:left, :right, :right, :right, :left])
 }
 
+// The row names the site, and ends with a path through the layout's own sites if there is one.
+spec fn shows_site(row: [Text], radio: Radio, plots: [Plot], layout: Layout, site: Site) -> Bool {
+  row.size == 5
+    and row[0] == plots.get(site)?.name
+    and if radio.has_path(layout.sites, site) {
+      any route: List<Site> {
+        radio.is_route(layout.sites, site, route) and row[4].bytes == spelled(route, plots)
+      }
+    } else {
+      row[4] == "none"
+    }
+}
+
+spec fn spelled(route: [Site], plots: [Plot]) -> [u8] {
+  route.flat_map(site => (plots.get(site)?.name else "").bytes + " > ".bytes) + "house".bytes
+}
+
 fn route_text(route: List<Site>?, plots: [Plot]) -> Text {
+  claim if route is some(sites) { result.bytes == spelled(sites, plots) } else { result == "none" }
+
   sites = route else return "none"
-  names = sites.map(site => plots[site].name)
-  names.join(" > ") + " > house"
+  var path = ""
+  for site in sites { path.add("{plots[site].name} > ") }
+  path + "house"
 }
 
 fn score_table(title: Str, prediction_count: Size, old_score: Score, new_score: Score) -> Text {
