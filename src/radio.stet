@@ -75,6 +75,16 @@ pub spec fn Radio.is_valid(self, sites: [Site], count: Int) -> Bool {
     and every site in sites { @has_path(sites, site) }
 }
 
+// There's a valid layout of each size up to `count`, and none that's larger.
+pub spec fn Radio.is_most_sites(self, count: Int) -> Bool {
+  (every size in 0..=count {
+    any sites: List<Site> { @is_valid(sites, size) }
+  })
+    and every sites: List<Site> {
+      if @is_valid(sites, sites.size) { sites.size <= count }
+    }
+}
+
 // `route` leads from `site` to the house, through `sites` alone, with no hop longer than the range.
 pub spec fn Radio.is_route(self, sites: [Site], site: Site, route: [Site]) -> Bool {
   route.size > 0
@@ -147,6 +157,31 @@ pub fn Radio.nearest_layout(self, count: Size) -> List<Site>? {
 
   proof chain_is_valid(self, found[..count])
   copy found[..count]
+}
+
+// Returns how many plots can be joined to the house.
+pub fn Radio.most_sites(self) -> Size {
+  claim @is_most_sites(result)
+
+  plots = @plots()
+  found = @connected(plots)
+  prove every site: Site {
+    if site < @places.size { plots[site] == site and plots.has(site) }
+  }
+
+  prove every sites: List<Site> {
+    if @is_valid(sites, sites.size) { sites.size <= found.size }
+  } by {
+    no_layout_is_larger(self, plots, found, sites)
+  }
+
+  prove every count in 0..=found.size {
+    any sites: List<Site> { @is_valid(sites, count) }
+  } by {
+    chain_is_valid(self, found[..count])
+  }
+
+  found.size
 }
 
 pub fn Radio.plots(self) -> List<Site> {

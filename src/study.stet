@@ -60,8 +60,22 @@ pub fn compare(request: Request, nights: [Night]) -> Comparison {
     result.new_layout.fitting.missed <= result.old_layout.fitting.missed
   }
 
+  // Each refusal is only given when its reason is true.
+  spec held = nights.filter(night => night.date.day % request.hold_every == 0)
+  claim if fails Refusal.no_fitting_nights { kept.is_empty() }
+  claim if fails Refusal.no_held_back_nights { held.is_empty() }
+  claim if fails Refusal.too_few_plots(count) { count == request.radio.places.size < request.count }
+  claim if fails Refusal.too_few_in_range(count) {
+    count < request.count and request.radio.is_most_sites(count)
+  }
+
   claim if fails Refusal.too_few_in_range(_) or fails Refusal.too_few_plots(_) {
     every sites: List<Site> { not request.radio.is_valid(sites, request.count) }
+  }
+
+  // Nothing is compared without a night of each kind, and every night is counted as one of them.
+  claim if succeeds {
+    result.fitting_nights == kept.size > 0 and result.held_back_nights == held.size > 0
   }
 
   fitting = nights.filter(night => not is_held_back(night, request.hold_every))
@@ -97,7 +111,7 @@ fn choose(request: Request, model: Model, fitting: [Night]) -> Choice {
 
   board = Scoreboard.measure(model, fitting, request.frost_line)
   new_sites = search.best_layout(radio, board, request.count, old_sites, request.miss_cost)
-    else fail Refusal.too_few_in_range(radio.connected(radio.plots()).size)
+    else fail Refusal.too_few_in_range(radio.most_sites())
   Choice { old_sites, new_sites, board }
 }
 
