@@ -1,10 +1,15 @@
 // Counts the frosts that a layout would have missed, and the false alarms that it would have
 // raised.
 import ./predictor { Model }
+import ./recount { Answers, Counts, plot_counts, python_said }
 import ./vineyard { Celsius, Degrees, Night, Site }
 
 // Each plot counts once for each night. `error` adds up how far off the predictions were.
 pub data Score { frosts: Int = 0, missed: Int = 0, false_alarms: Int = 0, error: Degrees = 0 }
+
+pub spec fn Score.counts(self) -> Counts {
+  Counts { frosts: @frosts, missed: @missed, false_alarms: @false_alarms, error: @error.units }
+}
 
 fn Score.add(edit self, other: Score) {
   @frosts += other.frosts
@@ -20,6 +25,7 @@ fn tally(outcomes: [Outcome], frost_line: Celsius) -> Score {
   claim result.frosts == outcomes.count(night => night.low <= frost_line)
   claim result.missed == outcomes.count(night => night.low <= frost_line < night.predicted)
   claim result.false_alarms == outcomes.count(night => night.predicted <= frost_line < night.low)
+  claim result.error.units == outcomes.sum(night => (night.predicted.units - night.low.units).abs())
 
   var score = Score {}
   for night in outcomes {
@@ -34,6 +40,17 @@ fn tally(outcomes: [Outcome], frost_line: Celsius) -> Score {
   score
 }
 
+fn score_plot(nights: [Night], plot: Site, predicted: [Degrees], frost_line: Celsius) -> Score {
+  claim result.counts() == plot_counts(nights, plot, predicted, frost_line)
+
+  outcomes = List.filled_by(nights.size, at => Outcome {
+    low: nights[at].lows[plot],
+    predicted: predicted[at],
+  })
+
+  tally(outcomes, frost_line)
+}
+
 // How a plot fares when one sensor speaks for it. The predictor prefers the lowest `rank`.
 pub data Pairing { rank: Size, score: Score }
 
@@ -44,23 +61,74 @@ pub data Scoreboard { pairings: List<List<Pairing>> }
 // The old module's answer doesn't cover the plots or the nights that it was asked about.
 pub data WrongAnswer {}
 
+// Each pairing so far has its site's place in the plot's ranking, and the counts that come from
+// that site's predictions for that plot.
+pub spec fn records(
+  pairings: [Pairing],
+  plot: Int,
+  answers: Answers,
+  nights: [Night],
+  frost_line: Celsius,
+) -> Bool {
+  every sensor, pairing in pairings {
+    answers.ranking(plot).find_where(site => site == sensor) == pairing.rank
+      and pairing.score.counts()
+        == plot_counts(nights, plot, answers.predicted(sensor, plot), frost_line)
+  }
+}
+
+pub spec fn Scoreboard.is_true(
+  self,
+  answers: Answers,
+  nights: [Night],
+  frost_line: Celsius,
+) -> Bool {
+  @pairings.size == answers.rankings.size
+    and (every night in nights { night.lows.size == @pairings.size })
+    and every plot, pairings in @pairings {
+      pairings.size == @pairings.size and records(pairings, plot, answers, nights, frost_line)
+    }
+}
+
 pub fn Scoreboard.measure(model: Model, nights: [Night], frost_line: Celsius) -> Scoreboard {
+  claim every answers: Answers {
+    if succeeds and python_said(answers, nights) { result.is_true(answers, nights, frost_line) }
+  }
+
+  claim every answers: Answers {
+    if fails WrongAnswer and python_said(answers, nights) { not answers.cover(nights) }
+  }
+
   rankings = model.rankings()
   if nights.any(night => night.lows.size != rankings.size) { fail WrongAnswer {} }
 
   var pairings = List.filled(rankings.size, List<Pairing>())
   for sensor in 0..rankings.size {
+    invariant pairings.size == rankings.size and every row in pairings { row.size == sensor }
+    invariant every answers: Answers {
+      if python_said(answers, nights) {
+        answers.rankings == rankings
+          and every plot, row in pairings { records(row, plot, answers, nights, frost_line) }
+      }
+    }
+
     predictions = model.predict(sensor, nights)
     if predictions.size != rankings.size { fail WrongAnswer {} }
     for plot, predicted in predictions {
+      invariant pairings.size == rankings.size
+      invariant every each, row in pairings {
+        row.size == if each < plot { sensor + 1 } else { sensor }
+      }
+
+      invariant every answers: Answers {
+        if python_said(answers, nights) {
+          every each, row in pairings { records(row, each, answers, nights, frost_line) }
+        }
+      }
+
       if predicted.size != nights.size { fail WrongAnswer {} }
       rank = rankings[plot].find(sensor) else fail WrongAnswer {}
-      outcomes = List.filled_by(nights.size, at => Outcome {
-        low: nights[at].lows[plot],
-        predicted: predicted[at],
-      })
-
-      pairings[plot].push(Pairing { rank, score: tally(outcomes, frost_line) })
+      pairings[plot].push(Pairing { rank, score: score_plot(nights, plot, predicted, frost_line) })
     }
   }
 

@@ -1,0 +1,63 @@
+// What the scores mean, worked out from the readings and the old module's answers alone. Only
+// claims use this. It shares nothing with scoring.stet, so that one slip can't change both.
+import ./predictor { Model }
+import ./vineyard { Celsius, Degrees, Night, Site }
+
+// `error` is in hundredths of a degree.
+pub spec data Counts { frosts: Int, missed: Int, false_alarms: Int, error: Int }
+
+// How a plot fares on these nights, given a prediction for each.
+pub spec fn plot_counts(
+  nights: [Night],
+  plot: Int,
+  predicted: [Degrees],
+  frost_line: Celsius,
+) -> Counts {
+  opaque
+
+  line = frost_line.units
+  all = range_list(0, nights.size)
+  Counts {
+    frosts: all.count(at => low_on(nights, at, plot) <= line),
+    missed: all.count(at => low_on(nights, at, plot) <= line < units_at(predicted, at)),
+    false_alarms: all.count(at => units_at(predicted, at) <= line < low_on(nights, at, plot)),
+    error: all.sum(at => (units_at(predicted, at) - low_on(nights, at, plot)).abs()),
+  }
+}
+
+spec fn low_on(nights: [Night], at: Int, plot: Int) -> Int {
+  night = nights.get(at) else return 0
+  night.lows.get(plot)?.units else 0
+}
+
+spec fn units_at(predicted: [Degrees], at: Int) -> Int { predicted.get(at)?.units else 0 }
+
+// What the old module says about some nights. `predictions` goes by sensor, plot and night.
+pub spec data Answers { rankings: List<List<Site>>, predictions: List<List<List<Degrees>>> }
+
+// Every answer that Python has given about these nights agrees with `answers`.
+pub spec fn python_said(answers: Answers, nights: [Night]) -> Bool {
+  (every Model.rankings(_) returned rankings { rankings == answers.rankings })
+    and every Model.predict(_, sensor, given) returned predicted {
+      if given == nights { answers.predictions.get(sensor) == predicted }
+    }
+}
+
+pub spec fn Answers.ranking(self, plot: Int) -> [Site] { @rankings.get(plot) else [] }
+
+pub spec fn Answers.predicted(self, sensor: Int, plot: Int) -> [Degrees] {
+  by_plot = @predictions.get(sensor) else return []
+  by_plot.get(plot) else []
+}
+
+// The answers rank every site for every plot, and predict every plot on every night.
+pub spec fn Answers.cover(self, nights: [Night]) -> Bool {
+  plot_count = @rankings.size
+  (every night in nights { night.lows.size == plot_count })
+    and (every by_plot in @predictions {
+      by_plot.size == plot_count and every predicted in by_plot { predicted.size == nights.size }
+    })
+    and every ranking in @rankings {
+      every site in 0..plot_count { ranking.has(site) }
+    }
+}
