@@ -61,3 +61,35 @@ pub spec fn Answers.cover(self, nights: [Night]) -> Bool {
       every site in 0..plot_count { ranking.has(site) }
     }
 }
+
+// The plot goes by the first site in its ranking that has a sensor.
+pub spec fn Answers.sensor_for(self, plot: Int, sites: [Site]) -> Int {
+  @ranking(plot).first_where(site => sites.has(site)) else 0
+}
+
+pub spec fn Answers.plots_served(self, sites: [Site], site: Site) -> Int {
+  range_list(0, @rankings.size).count(plot => @sensor_for(plot, sites) == site)
+}
+
+pub spec fn Answers.plot_under(
+  self,
+  sites: [Site],
+  plot: Int,
+  nights: [Night],
+  frost_line: Celsius,
+) -> Counts {
+  plot_counts(nights, plot, @predicted(@sensor_for(plot, sites), plot), frost_line)
+}
+
+// How the whole vineyard fares on these nights, with sensors at `sites`.
+pub spec fn Answers.counts(self, sites: [Site], nights: [Night], frost_line: Celsius) -> Counts {
+  opaque
+
+  plots = range_list(0, @rankings.size)
+  Counts {
+    frosts: plots.sum(plot => @plot_under(sites, plot, nights, frost_line).frosts),
+    missed: plots.sum(plot => @plot_under(sites, plot, nights, frost_line).missed),
+    false_alarms: plots.sum(plot => @plot_under(sites, plot, nights, frost_line).false_alarms),
+    error: plots.sum(plot => @plot_under(sites, plot, nights, frost_line).error),
+  }
+}

@@ -4,6 +4,8 @@ import ./predictor { Model }
 import ./recount { Answers, Counts, plot_counts, python_said }
 import ./vineyard { Celsius, Degrees, Night, Site }
 
+part proofs/scoring
+
 // Each plot counts once for each night. `error` adds up how far off the predictions were.
 pub data Score { frosts: Int = 0, missed: Int = 0, false_alarms: Int = 0, error: Degrees = 0 }
 
@@ -137,7 +139,8 @@ pub fn Scoreboard.measure(model: Model, nights: [Night], frost_line: Celsius) ->
 
 // Returns the site whose sensor speaks for the plot.
 pub fn Scoreboard.sensor_for(self, plot: Site, sites: [Site]) -> Site {
-  claim sites.has(result)
+  claim every site in sites { site < @pairings[plot].size }
+  claim sites.has(result) and result == best_ranked(@pairings[plot], sites)
   claim every site in sites { @pairings[plot][result].rank <= @pairings[plot][site].rank }
   claim @pairings[plot][result].score == score_under(@pairings[plot], sites)
 
@@ -145,9 +148,13 @@ pub fn Scoreboard.sensor_for(self, plot: Site, sites: [Site]) -> Site {
   sites.min_by(site => pairings[site].rank) else panic("a layout has at least one site")
 }
 
+pub spec fn best_ranked(pairings: [Pairing], sites: [Site]) -> Site? {
+  sites.min_by(site => (pairings.get(site)?.rank else 0))
+}
+
 // How one plot fares under a layout. The defaults are for layouts that the code refuses by a panic.
 pub spec fn score_under(pairings: [Pairing], sites: [Site]) -> Score {
-  sensor = sites.min_by(site => (pairings.get(site)?.rank else 0)) else return Score {}
+  sensor = best_ranked(pairings, sites) else return Score {}
   pairings.get(sensor)?.score else Score {}
 }
 
@@ -159,10 +166,59 @@ pub spec fn Scoreboard.false_alarms(self, sites: [Site]) -> Int {
   @pairings.sum(pairings => score_under(pairings, sites).false_alarms)
 }
 
+pub spec fn Scoreboard.counts(self, sites: [Site]) -> Counts {
+  Counts {
+    frosts: @pairings.sum(pairings => score_under(pairings, sites).frosts),
+    missed: @missed(sites),
+    false_alarms: @false_alarms(sites),
+    error: @pairings.sum(pairings => score_under(pairings, sites).error.units),
+  }
+}
+
 pub fn Scoreboard.score(self, sites: [Site]) -> Score {
-  claim result.missed == @missed(sites) and result.false_alarms == @false_alarms(sites)
+  claim result.counts() == @counts(sites)
+  claim every answers: Answers, nights: List<Night>, frost_line: Celsius {
+    if @is_true(answers, nights, frost_line) {
+      result.counts() == answers.counts(sites, nights, frost_line)
+    }
+  }
 
   var total = Score {}
-  for plot, pairings in @pairings { total.add(pairings[@sensor_for(plot, sites)].score) }
+  for plot, pairings in @pairings {
+    invariant plot == 0 or (sites.size > 0 and every site in sites { site < @pairings[0].size })
+
+    total.add(pairings[@sensor_for(plot, sites)].score)
+  }
+
+  prove every answers: Answers, nights: List<Night>, frost_line: Celsius {
+    if @is_true(answers, nights, frost_line) {
+      @counts(sites) == answers.counts(sites, nights, frost_line)
+    }
+  } by {
+    recount_agrees(self, answers, nights, frost_line, sites)
+  }
+
   total
+}
+
+// Returns how many plots each site speaks for.
+pub fn Scoreboard.plots_served(self, sites: [Site]) -> List<Int> {
+  claim every answers: Answers, nights: List<Night>, frost_line: Celsius {
+    if @is_true(answers, nights, frost_line) {
+      result == sites.map(site => answers.plots_served(sites, site))
+    }
+  }
+
+  sensors = List.filled_by(@pairings.size, plot => @sensor_for(plot, sites))
+  prove every answers: Answers, nights: List<Night>, frost_line: Celsius {
+    if @is_true(answers, nights, frost_line) {
+      every plot, sensor in sensors { sensor == answers.sensor_for(plot, sites) }
+    }
+  } by {
+    prove every plot, sensor in sensors { sensor == answers.sensor_for(plot, sites) } by {
+      best_is_first(self, answers, nights, frost_line, sites, plot)
+    }
+  }
+
+  sites.map(site => sensors.count(sensor => sensor == site))
 }

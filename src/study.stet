@@ -1,6 +1,7 @@
 // Chooses both layouts from the fitting nights, and only then tests them on the rest.
 import ./predictor { Model }
 import ./radio { Radio }
+import ./recount { Answers, python_said }
 import ./scoring { Score, Scoreboard, WrongAnswer }
 import ./search { MissCost }
 import ./vineyard { Celsius, Night, Site }
@@ -46,6 +47,13 @@ pub fn compare(request: Request, nights: [Night]) -> Comparison {
     }
   }
 
+  // The old layout is the old module's own choice.
+  claim if succeeds {
+    any Model.coldest_sites(_, count) returned sites {
+      count == request.count and sites == result.old_layout.sites
+    }
+  }
+
   // Neither `choose` nor Python sees a held-back night until the choice has been made.
   spec kept = nights.filter(night => night.date.day % request.hold_every != 0)
   claim before choose(asked, _, given) { asked == request and given == kept }
@@ -76,6 +84,36 @@ pub fn compare(request: Request, nights: [Night]) -> Comparison {
   // Nothing is compared without a night of each kind, and every night is counted as one of them.
   claim if succeeds {
     result.fitting_nights == kept.size > 0 and result.held_back_nights == held.size > 0
+  }
+
+  // Both layouts' scores are what a recount gives, from the readings and Python's predictions.
+  spec line = request.frost_line
+  claim every answers: Answers {
+    if succeeds and python_said(answers, kept) {
+      every layout in [result.old_layout, result.new_layout] {
+        layout.fitting.counts() == answers.counts(layout.sites, kept, line)
+          and layout.plots_served
+            == layout.sites.map(site => answers.plots_served(layout.sites, site))
+      }
+    }
+  }
+
+  claim every answers: Answers {
+    if succeeds and python_said(answers, held) {
+      every layout in [result.old_layout, result.new_layout] {
+        layout.held_back.counts() == answers.counts(layout.sites, held, line)
+      }
+    }
+  }
+
+  // So the promise about misses holds of the frosts themselves, and not just of two numbers.
+  claim every answers: Answers {
+    if succeeds
+        and python_said(answers, kept)
+        and request.radio.is_valid(result.old_layout.sites, request.count) {
+      answers.counts(result.new_layout.sites, kept, line).missed
+        <= answers.counts(result.old_layout.sites, kept, line).missed
+    }
   }
 
   fitting = nights.filter(night => not is_held_back(night, request.hold_every))
@@ -116,10 +154,9 @@ fn choose(request: Request, model: Model, fitting: [Night]) -> Choice {
 }
 
 fn describe(sites: [Site], fitting: Scoreboard, held_back: Scoreboard) -> Layout {
-  sensors = List.filled_by(fitting.pairings.size, plot => fitting.sensor_for(plot, sites))
   Layout {
     sites: copy sites,
-    plots_served: sites.map(site => sensors.count(sensor => sensor == site)),
+    plots_served: fitting.plots_served(sites),
     fitting: fitting.score(sites),
     held_back: held_back.score(sites),
   }
