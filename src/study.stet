@@ -1,4 +1,5 @@
 // Chooses both layouts from the fitting nights, and only then tests them on the rest.
+import glue
 import ./predictor { Model }
 import ./radio { Radio }
 import ./recount { Answers, python_said }
@@ -38,6 +39,13 @@ pub data Comparison {
 // all.
 fn is_held_back(night: Night, hold_every: DayInterval) -> Bool { night.date.day % hold_every == 0 }
 
+// The requested number of different, real plots.
+spec fn is_right_shape(sites: [Site], request: Request) -> Bool {
+  sites.size == request.count
+    and sites.all_distinct(site => site)
+    and every site in sites { site < request.radio.places.size }
+}
+
 pub fn compare(request: Request, nights: [Night]) -> Comparison {
   // The layouts that are reported are the ones that `choose` made, at its only try.
   claim choose.calls.size <= 1
@@ -48,6 +56,7 @@ pub fn compare(request: Request, nights: [Night]) -> Comparison {
   }
 
   // The old layout is the old module's own choice.
+  claim if succeeds { is_right_shape(result.old_layout.sites, request) }
   claim if succeeds {
     any Model.coldest_sites(_, count) returned sites {
       count == request.count and sites == result.old_layout.sites
@@ -79,6 +88,22 @@ pub fn compare(request: Request, nights: [Night]) -> Comparison {
 
   claim if fails Refusal.too_few_in_range(_) or fails Refusal.too_few_plots(_) {
     every sites: List<Site> { not request.radio.is_valid(sites, request.count) }
+  }
+
+  // Python is only blamed if it failed, or if one of its answers has the wrong shape.
+  claim if fails glue.LibraryError {
+    Model.fit failed _
+      or Model.coldest_sites failed _
+      or Model.rankings failed _
+      or Model.predict failed _
+  }
+
+  claim every on_kept: Answers, on_held: Answers {
+    if fails WrongAnswer and python_said(on_kept, kept) and python_said(on_held, held) {
+      not on_kept.cover(kept)
+        or not on_held.cover(held)
+        or any Model.coldest_sites(_, _) returned sites { not is_right_shape(sites, request) }
+    }
   }
 
   // Nothing is compared without a night of each kind, and every night is counted as one of them.
