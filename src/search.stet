@@ -25,6 +25,19 @@ spec fn Goal.standing(self, sites: [Site]) -> (Int, Int) {
   (excess, cost(@board, sites, @miss_cost))
 }
 
+// Moving the site at `at` to `plot` either isn't allowed or doesn't help.
+spec fn Goal.is_no_gain(self, radio: Radio, sites: [Site], at: Int, plot: Site) -> Bool {
+  0 <= at < sites.size
+    and (sites.has(plot)
+      or not radio.is_valid(sites.with_item_at(at, plot), sites.size)
+      or @standing(sites) <= @standing(sites.with_item_at(at, plot)))
+}
+
+// No exchange at any of the first `positions` helps.
+spec fn Goal.is_settled(self, radio: Radio, sites: [Site], positions: Int) -> Bool {
+  every at in 0..positions, plot in 0..radio.places.size { @is_no_gain(radio, sites, at, plot) }
+}
+
 fn Goal.penalty(self, sites: [Site]) -> Penalty {
   claim (result.excess, result.cost) == @standing(sites)
 
@@ -54,6 +67,19 @@ pub fn best_layout(
       and cost(board, sites, miss_cost) <= cost(board, old_sites, miss_cost)
   }
 
+  // No single exchange lowers the cost, unless it misses more frosts than a valid old layout does.
+  claim if result is some(sites) {
+    every at in 0..count, plot in 0..radio.places.size {
+      other = sites.with_item_at(at, plot)
+      if not sites.has(plot) and radio.is_valid(other, count) {
+        cost(board, sites, miss_cost) <= cost(board, other, miss_cost)
+          or (radio.is_valid(old_sites, count) and board.missed(other) > board.missed(old_sites))
+      }
+    }
+  }
+
+  claim terminates
+
   nearest = try radio.nearest_layout(count)
   is_old_valid = radio.accepts(old_sites, count)
   max_missed = if is_old_valid { board.score(old_sites).missed } else { none }
@@ -63,10 +89,16 @@ pub fn best_layout(
   for start in starts(radio, nearest) {
     // A valid old layout was the first start, and only a better one replaces the best so far.
     invariant if is_old_valid { goal.standing(best) <= goal.standing(old_sites) }
+    invariant goal.is_settled(radio, best, best.size)
 
     if not radio.accepts(start, count) { continue }
     found = exchange(radio, goal, start)
     if goal.penalty(found) < goal.penalty(best) { best = found }
+  }
+
+  // This says which facts to use, which keeps the search for a proof short.
+  prove every at in 0..count, plot in 0..radio.places.size {
+    goal.is_no_gain(radio, best, at, plot)
   }
 
   best
@@ -76,14 +108,41 @@ pub fn best_layout(
 fn exchange(radio: Radio, goal: Goal, start: [Site]) -> List<Site> {
   claim if radio.is_valid(start, start.size) { radio.is_valid(result, start.size) }
   claim goal.standing(result) <= goal.standing(start)
+  claim goal.is_settled(radio, result, result.size)
+  claim terminates
 
   var sites = copy start, penalty = goal.penalty(start), is_improving = true
   while is_improving {
     invariant (penalty.excess, penalty.cost) == goal.standing(sites) <= goal.standing(start)
+    invariant sites.size == start.size
+      and (is_improving or goal.is_settled(radio, sites, sites.size))
 
+    // Each pass but the last lowers the penalty, and an Int can't go down forever.
+    decreases (
+      penalty.excess - Int.min_value(),
+      penalty.cost - Int.min_value(),
+      penalty.error.units - Int.min_value(),
+      if is_improving { 1 } else { 0 },
+    )
+
+    spec before = penalty
     is_improving = false
     for at in 0..start.size {
+      invariant if is_improving {
+        penalty < before
+      } else {
+        penalty == before and goal.is_settled(radio, sites, at)
+      }
+
       for plot in 0..radio.places.size {
+        invariant if is_improving {
+          penalty < before
+        } else {
+          penalty == before
+            and goal.is_settled(radio, sites, at)
+            and every tried in 0..plot { goal.is_no_gain(radio, sites, at, tried) }
+        }
+
         if sites.has(plot) { continue }
         var trial = copy sites
         trial[at] = plot
