@@ -46,7 +46,36 @@ spec fn is_right_shape(sites: [Site], request: Request) -> Bool {
     and every site in sites { site < request.radio.places.size }
 }
 
+spec fn true_cost(request: Request, answers: Answers, nights: [Night], sites: [Site]) -> Int {
+  counts = answers.counts(sites, nights, request.frost_line)
+  counts.missed * request.miss_cost + counts.false_alarms
+}
+
+spec fn is_good_choice(
+  request: Request,
+  answers: Answers,
+  nights: [Night],
+  old_sites: [Site],
+  new_sites: [Site],
+) -> Bool {
+  (radio, line) = (request.radio, request.frost_line)
+  is_old_valid = radio.is_valid(old_sites, request.count)
+  cost = true_cost(request, answers, nights, new_sites)
+  (if is_old_valid { cost <= true_cost(request, answers, nights, old_sites) })
+    and every at in 0..new_sites.size, plot in 0..radio.places.size {
+      other = new_sites.with_item_at(at, plot)
+      if not new_sites.has(plot) and radio.is_valid(other, request.count) {
+        cost <= true_cost(request, answers, nights, other)
+          or (is_old_valid
+            and answers.counts(other, nights, line).missed
+              > answers.counts(old_sites, nights, line).missed)
+      }
+    }
+}
+
 pub fn compare(request: Request, nights: [Night]) -> Comparison {
+  proved require every night in nights { night.lows.size == request.radio.places.size }
+
   // The layouts that are reported are the ones that `choose` made, at its only try.
   claim choose.calls.size <= 1
   claim if succeeds {
@@ -141,6 +170,14 @@ pub fn compare(request: Request, nights: [Night]) -> Comparison {
     }
   }
 
+  // The choice weighs a miss as the request says. By that cost, it's no worse than a valid old
+  // layout, and no single exchange improves it without missing more frosts than that layout does.
+  claim every answers: Answers {
+    if succeeds and python_said(answers, kept) {
+      is_good_choice(request, answers, kept, result.old_layout.sites, result.new_layout.sites)
+    }
+  }
+
   fitting = nights.filter(night => not is_held_back(night, request.hold_every))
   held_back = nights.filter(night => is_held_back(night, request.hold_every))
   plot_count = request.radio.places.size
@@ -163,6 +200,13 @@ pub fn compare(request: Request, nights: [Night]) -> Comparison {
 data Choice { old_sites: List<Site>, new_sites: List<Site>, board: Scoreboard }
 
 fn choose(request: Request, model: Model, fitting: [Night]) -> Choice {
+  proved require fitting.size > 0 and fitting[0].lows.size == request.radio.places.size
+  claim every answers: Answers {
+    if succeeds and python_said(answers, fitting) {
+      is_good_choice(request, answers, fitting, result.old_sites, result.new_sites)
+    }
+  }
+
   radio = request.radio
   old_sites = model.coldest_sites(request.count)
   are_real_plots = old_sites.all(site => site < radio.places.size)
@@ -175,6 +219,27 @@ fn choose(request: Request, model: Model, fitting: [Night]) -> Choice {
   board = Scoreboard.measure(model, fitting, request.frost_line)
   new_sites = search.best_layout(radio, board, request.count, old_sites, request.miss_cost)
     else fail Refusal.too_few_in_range(radio.most_sites())
+  prove every answers: Answers {
+    if board.is_true(answers, fitting, request.frost_line) {
+      is_good_choice(request, answers, fitting, old_sites, new_sites)
+    }
+  } by {
+    scoring.recount_agrees(board, answers, fitting, request.frost_line, old_sites)
+    scoring.recount_agrees(board, answers, fitting, request.frost_line, new_sites)
+    prove every at in 0..new_sites.size, plot in 0..radio.places.size {
+      other = new_sites.with_item_at(at, plot)
+      board.counts(other) == answers.counts(other, fitting, request.frost_line)
+    } by {
+      scoring.recount_agrees(
+        board,
+        answers,
+        fitting,
+        request.frost_line,
+        new_sites.with_item_at(at, plot),
+      )
+    }
+  }
+
   Choice { old_sites, new_sites, board }
 }
 

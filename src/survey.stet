@@ -56,6 +56,10 @@ pub fn read_plots(text: Str) -> List<Plot> {
 
 // Reads a file with a column of dates and a column for each plot, in any order.
 pub fn read_nights(text: Str, plots: [Plot]) -> Readings {
+  claim if succeeds {
+    every night in result.nights { night.lows.size == plots.size }
+  }
+
   var rows = open(text), nights = List<Night>(), incomplete = List<time.Date>()
   date_at = column(rows, date_column)
   for name in rows.names {

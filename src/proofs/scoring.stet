@@ -17,7 +17,7 @@ proof fn best_is_first(
     == answers.plot_under(sites, plot, nights, frost_line)
 }
 
-proof fn recount_agrees(
+pub proof fn recount_agrees(
   board: Scoreboard,
   answers: Answers,
   nights: [Night],
