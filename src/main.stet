@@ -5,6 +5,7 @@ import cli
 import glue
 import io
 import system
+import ./predictor { Predictor }
 import ./radio { Radio, Range }
 import ./report
 import ./scoring { WrongAnswer }
@@ -12,6 +13,35 @@ import ./search { MissCost }
 import ./study { DayInterval, Refusal, Request, SensorCount }
 import ./survey { BadInput }
 import ./vineyard { Celsius }
+
+// The comparison is made once, with the options as they were given and the files as they were read.
+claim before study.compare(request, nights) {
+  study.compare never called
+    and (any cli.read<Options>(_, _, _, _, _) returned options {
+      request.radio.range == options.range
+        and request.count == options.sensors
+        and request.frost_line == options.frost
+        and request.miss_cost == options.miss_cost
+        and request.hold_every == options.hold_every
+    })
+    and (any survey.read_plots(_) returned plots {
+      request.radio.places == plots.map(plot => plot.place)
+    })
+    and any survey.read_nights(_, _) returned readings { nights == readings.nights }
+}
+
+// Python can't be shown a night in any other way.
+claim never uses Predictor except [study.compare]
+
+// What's printed is the report of that comparison.
+claim before report.text(request, plots, comparison, _) {
+  survey.read_plots returned plots
+    and any study.compare(asked, _) returned made { asked == request and made == comparison }
+}
+
+claim before io.write_stdout(output) {
+  any report.text(_, _, _, _) returned text { output == text.bytes }
+}
 
 // Chooses the thermometer sites that best reveal a vineyard's frosts.
 data Options {
@@ -65,6 +95,8 @@ fn refusal_message(refusal: Refusal, request: Request) -> Text {
 }
 
 fn run(options: Options) {
+  claim if succeeds { io.write_stdout returned _ }
+
   plots = read_file(options.plots, text => survey.read_plots(text))
   readings = read_file(options.readings, text => survey.read_nights(text, plots))
   request = Request {

@@ -86,6 +86,45 @@ test "a new layout that does worse on the held-back nights is still the one prin
   })
 }
 
+// Alone, Dell's sensor misses nothing and raises 3 false alarms. Pond's misses 1 and raises 1.
+test "the cost of a miss decides which site is chosen" with scenarios {
+  with_tool(() => {
+    write_file("plots", "plot,east,north\nDell,0,10\nPond,0,20\nRidge,0,30\n")
+    write_file(
+      "lows",
+      """
+        date,Dell,Pond,Ridge
+        2026-04-01,3,1,1
+        2026-04-02,4,2,-2
+        2026-04-03,0,2,-3
+        2026-04-04,1,1,1
+        2026-04-05,-3,-3,1
+        """,
+    )
+
+    for (option, site) in [(" --miss-cost 1", "Pond"), (" --miss-cost 3", "Dell"), ("", "Dell")] {
+      output = run_command("plots lows --range 100 --sensors 1{option}").stdout
+      expect output.contains("{site} > house\n\nFitting nights")
+    }
+  })
+}
+
+test "the defaults are the ones that README.md gives" with scenarios {
+  with_tool(() => {
+    help = run_command("--help").stdout.lines()
+    for (option, value) in [
+      ("sensors", "6"),
+      ("frost", "0.00"),
+      ("miss-cost", "5"),
+      ("hold-every", "4"),
+    ] {
+      expect help.any(
+        line => line.contains("--{option} ") and line.ends_with("({value} by default)")
+      )
+    }
+  })
+}
+
 test "nights with a gap are named, and change nothing else" with scenarios {
   with_tool(() => {
     before = run_command("plots lows --range 100 --sensors 2").stdout
@@ -111,6 +150,14 @@ test "a request that can't be met exits with 1" with scenarios {
   })
 }
 
+test "a failure in Python exits with 3, and prints no report" with scenarios {
+  with_tool(() => {
+    Predictor.coldest_sites.answer_next([0, 0])
+    expect run_command("plots lows --range 100 --sensors 2")
+      == failure(3, "the old module's answer doesn't fit the plots or the nights")
+  })
+}
+
 test "a bad file or option exits with 2" with scenarios {
   with_tool(() => {
     expect run_command("plots gone --range 100") == failure(2, "gone: no such file or folder")
@@ -119,6 +166,11 @@ test "a bad file or option exits with 2" with scenarios {
 
     for options in ["", "--range 0", "--range 100 --sensors 0", "--range 100 --hold-every 1"] {
       result = run_command("plots lows {options}")
+      expect result.exit_code == 2 and result.stdout == ""
+    }
+
+    for option in ["--miss-cost 0", "--miss-cost 1000001", "--frost -100.01", "--hold-every 32"] {
+      result = run_command("plots lows --range 100 --sensors 2 {option}")
       expect result.exit_code == 2 and result.stdout == ""
     }
   })

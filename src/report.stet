@@ -6,8 +6,28 @@ import ./scoring { Score }
 import ./study { Comparison, Layout, Request }
 import ./vineyard { Plot, Site }
 
-pub fn text(request: Request, plots: [Plot], result: Comparison, incomplete: [time.Date]) -> Text {
-  (old_layout, new_layout) = (result.old_layout, result.new_layout)
+pub fn text(
+  request: Request,
+  plots: [Plot],
+  comparison: Comparison,
+  incomplete: [time.Date],
+) -> Text {
+  // Each layout's table is printed under its own heading.
+  claim any layout_table(radio, named, layout) returned table {
+    radio == request.radio
+      and named == plots
+      and layout == comparison.old_layout
+      and result.contains("Old layout, in the coldest plots\n" + table)
+  }
+
+  claim any layout_table(radio, named, layout) returned table {
+    radio == request.radio
+      and named == plots
+      and layout == comparison.new_layout
+      and result.contains("New layout\n" + table)
+  }
+
+  (old_layout, new_layout) = (comparison.old_layout, comparison.new_layout)
   var parts: List<Text> = [
     "{request.count.with_noun("sensor", "sensors")} for {plots.size.with_noun("plot", "plots")}, "
       + "with a radio range of {request.radio.range.text().without_trailing_zeros()} m.\n"
@@ -15,20 +35,20 @@ pub fn text(request: Request, plots: [Plot], result: Comparison, incomplete: [ti
     "Old layout, in the coldest plots\n" + layout_table(request.radio, plots, old_layout),
     "New layout\n" + layout_table(request.radio, plots, new_layout),
     score_table(
-      "Fitting nights: {result.fitting_nights}",
-      result.fitting_nights * plots.size,
+      "Fitting nights: {comparison.fitting_nights}",
+      comparison.fitting_nights * plots.size,
       old_layout.fitting,
       new_layout.fitting,
     ),
     score_table(
-      "Held-back nights: {result.held_back_nights}",
-      result.held_back_nights * plots.size,
+      "Held-back nights: {comparison.held_back_nights}",
+      comparison.held_back_nights * plots.size,
       old_layout.held_back,
       new_layout.held_back,
     ),
   ]
 
-  parts.extend(warnings(request, result, incomplete))
+  parts.extend(warnings(request, comparison, incomplete))
   parts.join("\n")
 }
 
@@ -104,8 +124,8 @@ fn score_row(name: Str, score: Score, prediction_count: Size) -> List<Text> {
 }
 
 // What the reader should know before trusting the tables.
-fn warnings(request: Request, result: Comparison, incomplete: [time.Date]) -> List<Text> {
-  (old_layout, new_layout) = (result.old_layout, result.new_layout)
+fn warnings(request: Request, comparison: Comparison, incomplete: [time.Date]) -> List<Text> {
+  (old_layout, new_layout) = (comparison.old_layout, comparison.new_layout)
   var notes = List<Text>()
   if not request.radio.accepts(old_layout.sites, request.count) {
     notes.push("Some old sites can't reach the house. The old layout is scored as if they could.\n")
