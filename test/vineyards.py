@@ -10,6 +10,8 @@ import os
 import re
 import subprocess
 import sys
+from collections import namedtuple
+from decimal import ROUND_HALF_EVEN, Decimal
 from pathlib import Path
 
 project = Path(__file__).resolve().parent.parent
@@ -17,86 +19,171 @@ sys.dont_write_bytecode = True
 sys.path.insert(0, str(project / "legacy"))
 from frost_model import FrostModel
 
+Counts = namedtuple("Counts", "frosts missed false_alarms mean_error")
+defaults = {"frost": 0, "miss_cost": 5, "hold_every": 4}
+house = (0, 0)
+
 
 def read_rows(path):
     with open(path, newline="") as file:
         return list(csv.reader(file))[1:]
 
 
-def run(plots, readings, count, radio_range):
-    """Returns the report's paragraphs."""
-    command = [os.environ["PROGRAM"], plots, readings, "--sensors", str(count), "--range", str(radio_range)]
-    return subprocess.run(command, check=True, stdout=subprocess.PIPE, encoding="utf-8").stdout.split("\n\n")
+def write_rows(path, rows):
+    with open(path, "w", newline="") as file:
+        csv.writer(file).writerows(rows)
 
 
 def cells(paragraph, heading_lines):
     return [re.split(r" {2,}", line) for line in paragraph.splitlines()[heading_lines:]]
 
 
-def is_held_back(row):
-    return int(row[0][-2:]) % 4 == 0
+def hundredths(number):
+    return Decimal(f"{number:.2f}")
 
 
-def counts(model, sites, nights):
-    """Returns the numbers of frosts, missed frosts and false alarms."""
-    outcomes = [
-        (low <= 0, round(predicted, 2) <= 0)
-        for night in nights
-        for low, predicted in zip(night, model.predict({site: night[site] for site in sites}))
-    ]
-    missed = outcomes.count((True, False))
-    return [outcomes.count((True, True)) + missed, missed, outcomes.count((False, True))]
+class Trial:
+    """One run of the program, and what it should have printed. `options` go on its command line."""
+
+    def __init__(self, folder, count, radio_range, **options):
+        self.plots_path, self.count, self.range, self.options = folder / "plots.csv", count, radio_range, options
+        settings = defaults | options
+        self.frost, self.miss_cost, self.hold_every = settings["frost"], settings["miss_cost"], settings["hold_every"]
+
+        self.plots = read_rows(self.plots_path)
+        self.names = [row[0] for row in self.plots]
+        self.places = [(float(east), float(north)) for _, east, north in self.plots]
+        self.rows = read_rows(folder / "readings.csv")
+        self.fitting = [[float(low) for low in row[1:]] for row in self.rows if not self.is_held_back(row)]
+        self.held_back = [[float(low) for low in row[1:]] for row in self.rows if self.is_held_back(row)]
+        self.model = FrostModel(self.fitting)
+
+        self.report = self.run(folder / "readings.csv")
+        self.old, self.new = ([self.names.index(row[0]) for row in cells(table, 2)] for table in self.report[1:3])
+
+    def run(self, readings):
+        """Returns the report's paragraphs."""
+        command = [os.environ["PROGRAM"], self.plots_path, readings]
+        for name, value in {"sensors": self.count, "range": self.range, **self.options}.items():
+            command += ["--" + name.replace("_", "-"), str(value)]
+        return subprocess.run(command, check=True, stdout=subprocess.PIPE, encoding="utf-8").stdout.split("\n\n")
+
+    def is_held_back(self, row):
+        return int(row[0][-2:]) % self.hold_every == 0
+
+    def counts(self, sites, nights):
+        pairs = [
+            (hundredths(low), hundredths(predicted))
+            for night in nights
+            for low, predicted in zip(night, self.model.predict({site: night[site] for site in sites}))
+        ]
+        line = hundredths(self.frost)
+        error = sum(abs(predicted - low) for low, predicted in pairs) / len(pairs)
+        return Counts(
+            frosts=sum(low <= line for low, _ in pairs),
+            missed=sum(low <= line < predicted for low, predicted in pairs),
+            false_alarms=sum(predicted <= line < low for low, predicted in pairs),
+            mean_error=error.quantize(Decimal("0.01"), ROUND_HALF_EVEN),
+        )
+
+    def fewest_hops(self, sites):
+        """Returns the fewest hops to the house, for each site that has a path through `sites`."""
+        hops, relays = {}, [house]
+        for hop in range(1, len(sites) + 1):
+            heard = [s for s in sites if s not in hops and any(math.dist(self.places[s], r) <= self.range for r in relays)]
+            hops |= dict.fromkeys(heard, hop)
+            relays = [self.places[site] for site in heard]
+        return hops
+
+    def reaches_house(self, sites):
+        return len(self.fewest_hops(sites)) == len(sites)
+
+    def check(self):
+        report = self.report
+        assert report[0].endswith(f"range of {self.range} m.\nA frost is a plot's night at {self.frost} °C or below."), report
+        assert self.old == sorted(self.model.coldest_sites(self.count)), report
+        assert len(self.new) == len(set(self.new)) == self.count, report
+        assert self.reaches_house(self.new), report
+
+        self.check_layout(report[1], self.old)
+        self.check_layout(report[2], self.new)
+        self.check_scores(report[3], "Fitting nights", self.fitting)
+        self.check_scores(report[4], "Held-back nights", self.held_back)
+
+        is_old_valid = self.reaches_house(self.old)
+        assert is_old_valid == all(not note.startswith("Some old sites") for note in report[5:]), report
+        if is_old_valid:
+            assert self.counts(self.new, self.fitting).missed <= self.counts(self.old, self.fitting).missed, report
+
+        # With the held-back nights' plots in reverse order, only the last table may change.
+        altered = [[row[0], *reversed(row[1:])] if self.is_held_back(row) else row for row in self.rows]
+        write_rows("altered.csv", [["date", *self.names], *altered])
+        other = self.run("altered.csv")
+        assert other[:4] == report[:4], other
+        return self
+
+    def check_layout(self, table, sites):
+        hops = self.fewest_hops(sites)
+        sensors = [self.model.ranked_sensors(plot, sites)[0] for plot in self.model.plots]
+        for site, (*plot, served, path) in zip(sites, cells(table, 2), strict=True):
+            assert plot == self.plots[site] and int(served) == sensors.count(site), table
+            if site not in hops:
+                assert path == "none", table
+                continue
+
+            *names, end = path.split(" > ")
+            route = [self.names.index(name) for name in names]
+            assert route[0] == site and end == "house" and set(route) <= set(sites), table
+            assert len(route) == hops[site], table
+            stops = [self.places[relay] for relay in route] + [house]
+            assert all(math.dist(a, b) <= self.range for a, b in zip(stops, stops[1:])), table
+
+    def check_scores(self, table, title, nights):
+        heading, *rows = cells(table, 0)
+        assert heading[0] == f"{title}: {len(nights)}", table
+        for row, name, sites in zip(rows, ["Old layout", "New layout"], [self.old, self.new], strict=True):
+            *numbers, mean_error = self.counts(sites, nights)
+            assert row == [name, *map(str, numbers), f"{mean_error} °C"], (table, numbers, mean_error)
+
+    def check_exchanges(self):
+        """No allowed exchange lowers the cost, with a miss weighed as the command line says."""
+
+        def cost(counts):
+            return counts.missed * self.miss_cost + counts.false_alarms
+
+        chosen = self.counts(self.new, self.fitting)
+        max_missed = self.counts(self.old, self.fitting).missed if self.reaches_house(self.old) else math.inf
+        for site in self.new:
+            for plot in set(self.model.plots) - set(self.new):
+                other = [plot if each == site else each for each in self.new]
+                if self.reaches_house(other):
+                    counts = self.counts(other, self.fitting)
+                    assert cost(counts) >= cost(chosen) or counts.missed > max_missed, (other, self.report)
+        return self
 
 
-def reaches_house(places, radio_range):
-    reached = [(0, 0)]
-    for _ in places:
-        reached += [a for a in places if a not in reached and any(math.dist(a, b) <= radio_range for b in reached)]
-    return all(place in reached for place in places)
-
-
-def check(folder, count, radio_range):
-    """Checks one run. Returns the old and the new layout's misses on the held-back nights."""
-    plots, readings = folder / "plots.csv", folder / "readings.csv"
-    names = [row[0] for row in read_rows(plots)]
-    places = [(float(east), float(north)) for _, east, north in read_rows(plots)]
-    rows = read_rows(readings)
-    fitting = [[float(low) for low in row[1:]] for row in rows if not is_held_back(row)]
-    held_back = [[float(low) for low in row[1:]] for row in rows if is_held_back(row)]
-    model = FrostModel(fitting)
-
-    report = run(plots, readings, count, radio_range)
-    old, new = ([names.index(row[0]) for row in cells(table, 2)] for table in report[1:3])
-    assert old == sorted(model.coldest_sites(count)), report
-    assert len(new) == len(set(new)) == count, report
-    assert reaches_house([places[site] for site in new], radio_range), report
-
-    for table, nights in zip(report[3:5], [fitting, held_back], strict=True):
-        printed = [[int(cell) for cell in row[1:4]] for row in cells(table, 1)]
-        assert printed == [counts(model, old, nights), counts(model, new, nights)], report
-
-    is_old_valid = reaches_house([places[site] for site in old], radio_range)
-    assert is_old_valid == all(not note.startswith("Some old sites") for note in report[5:]), report
-    if is_old_valid:
-        assert counts(model, new, fitting)[1] <= counts(model, old, fitting)[1], report
-
-    # With the held-back nights' plots in reverse order, only the last table may change.
-    with open("altered.csv", "w", newline="") as file:
-        altered = [[row[0], *reversed(row[1:])] if is_held_back(row) else row for row in rows]
-        csv.writer(file).writerows([["date", *names], *altered])
-    other = run(plots, "altered.csv", count, radio_range)
-    assert other[:4] == report[:4], other
-
-    return [counts(model, sites, held_back)[1] for sites in (old, new)]
-
-
-old_missed, new_missed = check(project / "examples", 6, 150)
+examples = project / "examples"
+usual = Trial(examples, 6, 150).check()
+old_missed, new_missed = (usual.counts(sites, usual.held_back).missed for sites in (usual.old, usual.new))
 assert new_missed < old_missed / 2, (old_missed, new_missed)
+
+# The order of the readings' rows and columns changes nothing.
+write_rows("reordered.csv", [reversed(row) for row in [["date", *usual.names], *reversed(usual.rows)]])
+assert usual.run("reordered.csv") == usual.report
 
 # A short range, an old layout that's cut off from the house, and the fewest and the most sensors.
 for count, radio_range in [(6, 75), (3, 100), (1, 1000), (25, 90), (50, 60)]:
-    check(project / "examples", count, radio_range)
+    Trial(examples, count, radio_range).check()
+
+# A dearer miss buys fewer misses with more false alarms.
+cheap, dear = (Trial(examples, 3, 150, miss_cost=cost).check().check_exchanges() for cost in [1, 1000])
+cheap, dear = (trial.counts(trial.new, trial.fitting) for trial in (cheap, dear))
+assert dear.missed < cheap.missed and dear.false_alarms > cheap.false_alarms, (cheap, dear)
+
+# Other frost lines, and the most and the fewest nights held back.
+Trial(examples, 3, 150, frost=-1.5, miss_cost=2, hold_every=2).check().check_exchanges()
+Trial(examples, 6, 120, frost=2.25, hold_every=31).check()
 
 # Four times as many plots as the vineyard has, and twice as many sensors.
 subprocess.run([sys.executable, project / "examples/make_vineyard.py", "20", "10", "76", "2"], check=True)
-check(Path.cwd(), 12, 200)
+Trial(Path.cwd(), 12, 200).check()
