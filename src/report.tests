@@ -9,8 +9,9 @@ const row_of_plots = [
   Plot { name: "Far", place: Place { east: 290, north: 40 } },
 ]
 
+const short_radio = Radio { places: row_of_plots.map(plot => plot.place), range: 100 }
+
 fn table_for(sites: [Site], plots_served: [Int]) -> Text {
-  radio = Radio { places: row_of_plots.map(plot => plot.place), range: 100 }
   layout = Layout {
     sites: copy sites,
     plots_served: copy plots_served,
@@ -18,7 +19,7 @@ fn table_for(sites: [Site], plots_served: [Int]) -> Text {
     held_back: Score {},
   }
 
-  layout_table(radio, row_of_plots, layout)
+  layout_table(short_radio, row_of_plots, layout)
 }
 
 test "a path goes the long way around a plot that has no sensor" {
@@ -39,4 +40,30 @@ test "a site has no path if only a plot without a sensor could relay for it" {
     Far    290     40             2  none
 
     """
+}
+
+test "each warning is given exactly when it's true" {
+  (fitting_frosts, held_back_frosts) = (each(0, 1), each(0, 2))
+  (old_missed, new_missed) = (each(0..=held_back_frosts), each(0..=held_back_frosts))
+  old_site: Site = each(0, 1)
+  new_layout = Layout {
+    sites: [0],
+    plots_served: [5],
+    fitting: Score { frosts: fitting_frosts },
+    held_back: Score { frosts: held_back_frosts, missed: new_missed },
+  }
+
+  old_layout = Layout {
+    ..new_layout,
+    sites: [old_site],
+    held_back: Score { frosts: held_back_frosts, missed: old_missed },
+  }
+
+  request = Request { radio: short_radio, count: 1, frost_line: 0, miss_cost: 5, hold_every: 4 }
+  comparison = Comparison { fitting_nights: 1, held_back_nights: 1, old_layout, new_layout }
+  notes = warnings(request, comparison, []).join("")
+  expect notes.contains("can't reach the house") == (old_site == 1)
+  expect notes.contains("No fitting night had a frost") == (fitting_frosts == 0)
+  expect notes.contains("No held-back night had a frost") == (held_back_frosts == 0)
+  expect notes.contains("missed more frosts") == (new_missed > old_missed)
 }
