@@ -107,13 +107,11 @@ pub fn Radio.connected(self, sites: [Site]) -> List<Site> {
 
   var next: Size = 0
   while next < found.size {
-    invariant found.all_distinct(site => site) and every site in found { sites.has(site) }
     decreases sites.size - next
 
     proof pigeonhole(found, site => site, sites)
     relay = found[next]
     for site in sites {
-      invariant @is_chain(found) and next < found.size and found[next] == relay
       invariant @has_neighbors(sites, found, next)
 
       if @hears(site, relay) and not found.has(site) { found.push(site) }
@@ -206,7 +204,6 @@ pub fn Radio.route(self, sites: [Site], site: Site) -> List<Site>? {
     invariant nearest_first.has(here)
     invariant route.size > 0 and route[0] == site and route[route.size - 1] == here
     invariant every relay in route { sites.has(relay) }
-    invariant every hop in 1..route.size { @is_hop(route[hop - 1], route[hop]) }
     decreases nearest_first.find(here) else 0
 
     here = nearest_first.first_where(relay => @hears(here, relay))

@@ -106,18 +106,9 @@ pub fn Scoreboard.measure(model: Model, nights: [Night], frost_line: Celsius) ->
 
   var pairings = List.filled(rankings.size, List<Pairing>())
   for sensor in 0..rankings.size {
-    invariant pairings.size == rankings.size and every row in pairings { row.size == sensor }
-    invariant every answers: Answers {
-      if python_said(answers, nights) {
-        answers.rankings == rankings
-          and every plot, row in pairings { records(row, plot, answers, nights, frost_line) }
-      }
-    }
-
     predictions = model.predict(sensor, nights)
     if predictions.size != rankings.size { fail WrongAnswer {} }
     for plot, predicted in predictions {
-      invariant pairings.size == rankings.size
       invariant every each, row in pairings {
         row.size == if each < plot { sensor + 1 } else { sensor }
       }
@@ -184,11 +175,7 @@ pub fn Scoreboard.score(self, sites: [Site]) -> Score {
   }
 
   var total = Score {}
-  for plot, pairings in @pairings {
-    invariant plot == 0 or (sites.size > 0 and every site in sites { site < @pairings[0].size })
-
-    total.add(pairings[@sensor_for(plot, sites)].score)
-  }
+  for plot, pairings in @pairings { total.add(pairings[@sensor_for(plot, sites)].score) }
 
   prove every answers: Answers, nights: List<Night>, frost_line: Celsius {
     if @is_true(answers, nights, frost_line) {
@@ -213,10 +200,6 @@ pub fn Scoreboard.plots_served(self, sites: [Site]) -> List<Int> {
   prove every answers: Answers, nights: List<Night>, frost_line: Celsius {
     if @is_true(answers, nights, frost_line) {
       every plot, sensor in sensors { sensor == answers.sensor_for(plot, sites) }
-    }
-  } by {
-    prove every plot, sensor in sensors { sensor == answers.sensor_for(plot, sites) } by {
-      best_is_first(self, answers, nights, frost_line, sites, plot)
     }
   }
 

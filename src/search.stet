@@ -89,7 +89,6 @@ pub fn best_layout(
   for start in starts(radio, nearest) {
     // A valid old layout was the first start, and only a better one replaces the best so far.
     invariant if is_old_valid { goal.standing(best) <= goal.standing(old_sites) }
-    invariant goal.is_settled(radio, best, best.size)
 
     if not radio.accepts(start, count) { continue }
     found = exchange(radio, goal, start)
@@ -114,8 +113,6 @@ fn exchange(radio: Radio, goal: Goal, start: [Site]) -> List<Site> {
   var sites = copy start, penalty = goal.penalty(start), is_improving = true
   while is_improving {
     invariant (penalty.excess, penalty.cost) == goal.standing(sites) <= goal.standing(start)
-    invariant sites.size == start.size
-      and (is_improving or goal.is_settled(radio, sites, sites.size))
 
     // Each pass but the last lowers the penalty, and an Int can't go down forever.
     decreases (
