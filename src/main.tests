@@ -150,11 +150,15 @@ test "a request that can't be met exits with 1" with scenarios {
   })
 }
 
-test "a failure in Python exits with 3, and prints no report" with scenarios {
+test "a failure or a wrong answer in Python exits with 3, and prints no report" with scenarios {
   with_tool(() => {
     Predictor.coldest_sites.answer_next([0, 0])
     expect run_command("plots lows --range 100 --sensors 2")
       == failure(3, "the old module's answer doesn't fit the plots or the nights")
+
+    Predictor.rankings.answer_next(glue.LibraryError { message: "oops" })
+    expect run_command("plots lows --range 100 --sensors 2")
+      == failure(3, "the old module failed: oops")
   })
 }
 

@@ -51,6 +51,12 @@ test "a sensor in every plot misses nothing" {
   expect compare(request_for(4), spring).new_layout.held_back == Score { frosts: 2 }
 }
 
+test "one night of each kind is enough" {
+  result = compare(request_for(2), spring[2..4])
+  expect result.fitting_nights == 1 and result.held_back_nights == 1
+  expect result.new_layout.fitting == Score { frosts: 2 }
+}
+
 test "a request that can't be met says why" {
   expect compare(request_for(5), spring) fails Refusal.too_few_plots(4)
   expect compare(request_for(2), spring[..3]) fails Refusal.no_held_back_nights
