@@ -135,6 +135,15 @@ pub fn compare(request: Request, nights: [Night]) -> Comparison {
     }
   }
 
+  // There's no other way to fail, so a new one has to be given a claim that says when.
+  claim succeeds
+    or fails Refusal.no_fitting_nights
+    or fails Refusal.no_held_back_nights
+    or fails Refusal.too_few_plots(_)
+    or fails Refusal.too_few_in_range(_)
+    or fails glue.LibraryError
+    or fails WrongAnswer
+
   // Nothing is compared without a night of each kind, and every night is counted as one of them.
   claim if succeeds {
     result.fitting_nights == kept.size > 0 and result.held_back_nights == held.size > 0
