@@ -54,15 +54,38 @@ The first file has the columns `plot`, `east` and `north`, in metres from the ho
 It exits with 1 if there's no layout or there are too few nights, 2 for a bad file or option, and 3 if Python fails or the output is lost. Fifty plots take under a second. With 200 plots and a year of nights, 6 sensors took 20 seconds and 50 took a minute and a half.
 
 ## What's proved
-These hold for every comparison that the program finishes, whatever Python answers.
+The proofs start from the plots, nights and options once they've been read, and cover every run that doesn't crash. They treat Python's answers as given.
+
+**The layouts**
 - The new layout has exactly the requested number of different plots, and each has a radio path to the house through chosen sites. The search tries the radio check on each layout before it accepts it, and that check is proved exact.
-- If the program finds that there are too few plots, or too few in range, then no such layout exists.
+- A hop is allowed exactly when its straight line is no longer than the range.
+- The old layout is the one that the old module chose.
+- Each layout's table has a row for each of its sites, and no others. The path in that row goes from the site to the house through that layout's own sites, with every hop in range. It says "none" only if there's no such path.
+
+**The choice**
+- The comparison is made once, with all five options as they were read, and the report is made from it.
 - The choice is made once, from the fitting nights alone, and Python isn't given a held-back night until it has been made.
-- If every old site has a radio path, the new layout's count of missed frosts on the fitting nights is no higher than the old one's.
-- Given a plot's lows and one sensor's predictions, the frosts, misses and false alarms are counted correctly. A layout's misses and false alarms add up those of each plot's best-ranked chosen sensor.
+- If every old site has a radio path, the new layout misses no more frosts on the fitting nights than the old one, and its cost is no higher. The cost is the false alarms plus `--miss-cost` for each miss.
+- The search ends. Moving any one sensor to an empty plot would then break a radio path, fail to lower the cost, or miss more frosts than a valid old layout does.
+
+**The scores**
+- For both layouts, on the fitting and on the held-back nights, the frosts, misses, false alarms and total error are those of a recount from the readings, at the requested frost line. So are the plots served. In the recount, each plot takes Python's prediction from the first chosen site in Python's ranking for it.
+- Python is asked for its rankings twice, once for each kind of night. What's said here of the recount, of the cost and of an answer's shape assumes that it gives the same rankings both times, which isn't checked as the program runs.
+
+**Refusals**
+- If the program finds that there are too few plots, or too few in range, then no such layout exists. The number that it finds is the number of plots, or the most that can be joined to the house.
+- It refuses for lack of fitting or held-back nights only if there are none of that kind, and never compares without one of each.
+- The comparison fails in no other way, unless Python fails or one of its answers has the wrong shape.
+
+## What's checked as it runs
+- Python's answers have to cover every plot and night, and its layout has to be the right number of different plots. Otherwise the program exits with 3.
+- Python runs in a sandbox with no access to your files.
+- Indexes and sums that aren't proved safe are guarded. It isn't proved that the program never crashes.
 
 ## What's only tested
-- Reading the files and options, and printing the report, including the paths that it shows.
-- The test of whether two places are within range. The proofs take it as the meaning of one hop.
-- The Python, and lining up its predictions with the right plots and nights. test/vineyards.py recounts the printed frosts, misses and false alarms with the old module alone. Python runs in a sandbox with no access to your files, and the shape of its answers is checked on every call.
-- That the search ends, and that no single allowed exchange improves the new layout. It needn't be the best of all layouts. It can also miss more frosts than the old one on the held-back nights, and then the report says so.
+- Reading the files and options, including which nights are left out for a blank reading.
+- The rest of the report: its positions and printed numbers, the mean error's division, the warnings, the wording of refusals, the lining up of columns, and that a path has the fewest hops.
+- The Python, and src/predictor.py's conversions. test/vineyards.py runs the built program with several values of every option. With the old module alone, it rechecks the printed sites, paths, plots served, frosts, misses, false alarms and mean errors.
+- That a tie in cost goes to the smaller mean error, and that the search builds a line of relays to a distant cold spot.
+
+The new layout needn't be the best of all layouts. It can also miss more frosts than the old one on the held-back nights, and then the report says so.

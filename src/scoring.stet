@@ -63,8 +63,8 @@ pub data Scoreboard { pairings: List<List<Pairing>> }
 // The old module's answer doesn't cover the plots or the nights that it was asked about.
 pub data WrongAnswer {}
 
-// Each pairing so far has its site's place in the plot's ranking, and the counts that come from
-// that site's predictions for that plot.
+// Each of a plot's pairings has its site's place in the plot's ranking, and the counts that come
+// from that site's predictions for that plot.
 pub spec fn records(
   pairings: [Pairing],
   plot: Int,
@@ -79,6 +79,7 @@ pub spec fn records(
   }
 }
 
+// The board has a pairing for every plot and site, and each records what `answers` says of it.
 pub spec fn Scoreboard.is_true(
   self,
   answers: Answers,

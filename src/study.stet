@@ -51,6 +51,8 @@ spec fn true_cost(request: Request, answers: Answers, nights: [Night], sites: [S
   counts.missed * request.miss_cost + counts.false_alarms
 }
 
+// The new sites cost no more than valid old ones. Any allowed exchange that would lower their cost
+// would also miss more frosts than valid old ones do.
 spec fn is_good_choice(
   request: Request,
   answers: Answers,
