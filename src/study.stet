@@ -137,7 +137,8 @@ pub fn compare(request: Request, nights: [Night]) -> Comparison {
     }
   }
 
-  // There's no other way to fail, so a new one has to be given a claim that says when.
+  // These are all of today's failures, so the prover calls this claim empty. It's here to stop a
+  // new kind of refusal from being added without a claim that says when it may be given.
   claim succeeds
     or fails Refusal.no_fitting_nights
     or fails Refusal.no_held_back_nights
