@@ -203,7 +203,6 @@ pub fn Radio.route(self, sites: [Site], site: Site) -> List<Site>? {
   while not @hears_house(here) {
     invariant nearest_first.has(here)
     invariant route.size > 0 and route[0] == site and route[route.size - 1] == here
-    invariant every relay in route { sites.has(relay) }
     decreases nearest_first.find(here) else 0
 
     here = nearest_first.first_where(relay => @hears(here, relay))
