@@ -58,6 +58,12 @@ test "a mistake in the readings is reported with its line" {
     == "line 3: \"{cell}\" for Ridge isn't a temperature from -100 to 100"
 }
 
+test "a logger's code for no reading isn't taken for a temperature" {
+  code = each("-99", "-99.9", "-99.99", "85", "99.9")
+  expect nights_error("date,Dell,Ridge\n2026-04-01,1,{code}\n")
+    .starts_with("line 2: \"{code}\" for Ridge isn't a temperature")
+}
+
 test "any temperature that's written is read back" (dell: Celsius, ridge: Celsius) {
   text = "date,Dell,Ridge\n2026-04-01,{dell},{ridge}\n"
   expect read_nights(text, read_plots(two_plots)).nights == [april(1, [dell, ridge])]
