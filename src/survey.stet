@@ -60,6 +60,11 @@ pub fn read_nights(text: Str, plots: [Plot]) -> Readings {
     every night in result.nights { night.lows.size == plots.size }
   }
 
+  // Every low is one that air could have. The world's records are -89.2 and 56.7 °C.
+  claim if succeeds {
+    every night in result.nights, low in night.lows { -90 <= low <= 60 }
+  }
+
   var rows = open(text), nights = List<Night>(), incomplete = List<time.Date>()
   date_at = column(rows, date_column)
   for name in rows.names {
