@@ -19,6 +19,6 @@
 - The radio reaches exactly as far as the range, in a straight line on the map. Hills don't block it.
 - The radio path that's printed for a site is one with the fewest hops through its own layout's sites.
 - Temperatures, predictions and positions are rounded to two decimal places.
-- A temperature outside -100 to 100 °C is refused, so that a logger's -999 can't pass for a frost. So is a plot more than 10,000 km east, west, north or south of the house.
+- A temperature outside -90 to 60 °C is refused, so that a logger's -999 or -99.9 can't pass for a frost. So is a plot more than 10,000 km east, west, north or south of the house.
 - The readings need a column for every plot and no others, and no date twice. Rows and columns may be in any order. No plot may be named "date".
 - There has to be at least one complete fitting night, and one complete held-back night.

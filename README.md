@@ -54,7 +54,7 @@ The first file has the columns `plot`, `east` and `north`, in metres from the ho
 It exits with 1 if there's no layout or there are too few nights, 2 for a bad file or option, and 3 if Python fails or the output is lost. Fifty plots take under a second. With 200 plots and a year of nights, 6 sensors took 20 seconds and 50 took a minute and a half.
 
 ## What's proved
-The proofs start from the plots, nights and options once they've been read, and cover every run that doesn't crash. They treat Python's answers as given.
+Every reading that's used is from -90 to 60 °C, so a logger's -99.9 can't pass for a frost. The other proofs start from the plots, nights and options once they've been read. They cover every run that doesn't crash, and treat Python's answers as given.
 
 **The layouts**
 - The new layout has exactly the requested number of different plots, and each has a radio path to the house through chosen sites. The search tries the radio check on each layout before it accepts it, and that check is proved exact.

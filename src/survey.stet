@@ -26,7 +26,7 @@ pub fn BadInput.message(self) -> Text {
     :bad_offset(cell) => "\"{cell}\" isn't a number of metres within 10,000 km of the house"
     :bad_date(cell) => "\"{cell}\" isn't a date such as 2026-04-30"
     :repeated_date(date) => "there's already a row for {date}"
-    :bad_temperature(plot, cell) => "\"{cell}\" for {plot} isn't a temperature from -100 to 100"
+    :bad_temperature(plot, cell) => "\"{cell}\" for {plot} isn't a temperature from -90 to 60"
   }
 
   "line {@line}: {reason}"
@@ -61,6 +61,8 @@ pub fn read_nights(text: Str, plots: [Plot]) -> Readings {
   }
 
   // Every low is one that air could have. The world's records are -89.2 and 56.7 °C.
+  // Celsius says as much, so the prover calls this empty. It's here to stop that type from
+  // widening.
   claim if succeeds {
     every night in result.nights, low in night.lows { -90 <= low <= 60 }
   }

@@ -53,15 +53,20 @@ test "a mistake in the readings is reported with its line" {
   expect nights_error(start + "2026-04-02,1").starts_with("line 3: ")
   expect nights_error("date,Dell,Ridge, Dell\n").starts_with("line 1: ")
 
-  cell = each("-999", "100.01", "inf", "cold")
+  cell = each("-999", "100.01", "-90.01", "60.01", "inf", "cold")
   expect nights_error(start + "2026-04-02,,{cell}")
-    == "line 3: \"{cell}\" for Ridge isn't a temperature from -100 to 100"
+    == "line 3: \"{cell}\" for Ridge isn't a temperature from -90 to 60"
 }
 
 test "a logger's code for no reading isn't taken for a temperature" {
   code = each("-99", "-99.9", "-99.99", "85", "99.9")
   expect nights_error("date,Dell,Ridge\n2026-04-01,1,{code}\n")
     .starts_with("line 2: \"{code}\" for Ridge isn't a temperature")
+}
+
+test "the world's coldest and hottest air are read" {
+  text = "date,Dell,Ridge\n2026-04-01,-89.2,56.7\n"
+  expect read_nights(text, read_plots(two_plots)).nights == [april(1, [-89.2, 56.7])]
 }
 
 test "any temperature that's written is read back" (dell: Celsius, ridge: Celsius) {

@@ -6,8 +6,10 @@ pub type Site = Size
 
 pub type Degrees = Decimal(2)
 
-// No air is this hot or cold, so the range catches a logger's codes for "no reading", such as -999.
-pub type Celsius = Degrees where -100 <= it <= 100
+// Just wider than the world's records, so that it catches a logger's codes for "no reading", such
+// as
+// -999, -99.9 and 85.
+pub type Celsius = Degrees where -90 <= it <= 60
 
 // `lows` has the night's lowest temperature in each plot.
 pub data Night { date: time.Date, lows: List<Celsius> }
