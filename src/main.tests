@@ -162,6 +162,14 @@ test "a failure or a wrong answer in Python exits with 3, and prints no report" 
   })
 }
 
+test "a night from a logger whose clock was never set is refused" with scenarios {
+  with_tool(() => {
+    write_file("lows", readings.replace("2026-04-01", "0000-01-01"))
+    expect run_command("plots lows --range 100 --sensors 2")
+      == failure(2, `lows: line 2: "0000-01-01" isn't a date such as 2026-04-30`)
+  })
+}
+
 test "a bad file or option exits with 2" with scenarios {
   with_tool(() => {
     expect run_command("plots gone --range 100") == failure(2, "gone: no such file or folder")
