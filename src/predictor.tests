@@ -1,5 +1,6 @@
 // These tests call the real Python.
 import ./samples { april }
+import ./vineyard { Celsius, NightDate }
 
 // Plot 1 is always 2 degrees below plot 0, and plot 2 has little to do with either.
 fn fitted() -> Model {
@@ -23,6 +24,15 @@ test "a prediction uses only the sensor's reading" {
 test "a sensor that never moved predicts by a fixed difference" {
   model = Model.fit([april(1, [0.1, 1]), april(2, [0.1, 2]), april(3, [0.1, 3])])
   expect model.predict(0, [april(4, [-0.9, 50])]) == [[-0.9], [1]]
+}
+
+test "Python can fit and predict any nights that the types allow" (
+  dates: [NightDate; 3],
+  lows: [[Celsius; 2]; 3],
+) {
+  nights = List.filled_by(3, at => Night { date: dates[at], lows: copy lows[at][..] })
+  predicted = Model.fit(nights[..2]).predict(0, nights)
+  expect predicted[0] == nights.map(night => Degrees(night.lows[0]))
 }
 
 test "an exception in Python is a failure" { expect Model.fit([]) fails glue.LibraryError { .. } }

@@ -11,8 +11,11 @@ pub type Degrees = Decimal(2)
 // -999, -99.9 and 85.
 pub type Celsius = Degrees where -90 <= it <= 60
 
+// Nights are passed to Python, which has no year 0.
+pub type NightDate = time.Date where it.year >= 1
+
 // `lows` has the night's lowest temperature in each plot.
-pub data Night { date: time.Date, lows: List<Celsius> }
+pub data Night { date: NightDate, lows: List<Celsius> }
 
 pub type Metres = Decimal(2)
 
