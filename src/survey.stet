@@ -1,7 +1,7 @@
 // Reads the two CSV files from the spring with the borrowed thermometers.
 import csv
 import time
-import ./vineyard { Celsius, Degrees, Metres, Night, Offset, Place, Plot }
+import ./vineyard { Celsius, Degrees, Metres, Night, NightDate, Offset, Place, Plot }
 
 pub type Problem =
   | not_csv(csv.ErrorKind)
@@ -78,7 +78,7 @@ pub fn read_nights(text: Str, plots: [Plot]) -> Readings {
   var dates = Set<time.Date>()
   while next_row(edit rows) {
     cell = rows.row[date_at].trim()
-    date = time.Date.read(cell) else fail problem_at(rows, :bad_date(cell))
+    date = parse_date(cell) else fail problem_at(rows, :bad_date(cell))
     if dates.has(date) { fail problem_at(rows, :repeated_date(date)) }
     dates.add(date)
 
@@ -121,6 +121,8 @@ fn read_low(rows: csv.Reader, at: Size) -> Celsius? {
   low = parse_celsius(cell) else fail problem_at(rows, :bad_temperature(rows.names[at], cell))
   low
 }
+
+fn parse_date(cell: Str) -> NightDate? { NightDate.of(try time.Date.read(cell)) }
 
 // Loggers and survey tools often write more than two places, so these round.
 fn parse_offset(cell: Str) -> Offset? {
