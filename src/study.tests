@@ -47,6 +47,15 @@ test "held-back nights can be changed or added without changing the choice" (
   expect first.new_layout.fitting.missed <= first.old_layout.fitting.missed
 }
 
+// A module that broke ties at random could rank the sites differently each time that it's asked.
+test "the held-back nights test the same pairing of plots and sensors that was chosen" {
+  Predictor.rankings.answer_next([[0, 3, 2, 1], [1, 3, 2, 0], [2, 1, 0, 3], [3, 1, 0, 2]])
+  fitting = spring[..3]
+  repeated = List.filled_by(3, at => april(4 * at + 4, fitting[at].lows))
+  result = compare(request_for(3), fitting + repeated)
+  for layout in [result.old_layout, result.new_layout] { expect layout.held_back == layout.fitting }
+}
+
 test "a sensor in every plot misses nothing" {
   expect compare(request_for(4), spring).new_layout.held_back == Score { frosts: 2 }
 }
