@@ -152,6 +152,12 @@ pub fn compare(request: Request, nights: [Night]) -> Comparison {
     result.fitting_nights == kept.size > 0 and result.held_back_nights == held.size > 0
   }
 
+  // There's one model, and it's never asked the same thing twice. So its answers can't disagree,
+  // and some Answers always meets the `python_said` that the claims below begin with.
+  claim Model.fit.calls.size <= 1
+  claim Model.rankings.calls.size <= 1
+  claim before Model.predict(_, sensor, given) { Model.predict(_, sensor, given) never called }
+
   // Both layouts' scores are what a recount gives, from the readings and Python's predictions.
   spec line = request.frost_line
   claim every answers: Answers {
