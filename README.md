@@ -70,7 +70,7 @@ Every reading that's used is from -90 to 60 °C, so a logger's -99.9 can't pass 
 
 **The scores**
 - For both layouts, on the fitting and on the held-back nights, the frosts, misses, false alarms and total error are those of a recount from the readings, at the requested frost line. So are the plots served. In the recount, each plot takes Python's prediction from the first chosen site in Python's ranking for it.
-- Python is asked for its rankings twice, once for each kind of night. What's said here of the recount, of the cost and of an answer's shape assumes that it gives the same rankings both times, which isn't checked as the program runs.
+- Python is never asked the same thing twice, so the held-back nights test the very predictor and rankings that the choice was made with.
 
 **Refusals**
 - If the program finds that there are too few plots, or too few in range, then no such layout exists. The number that it finds is the number of plots, or the most that can be joined to the house.

@@ -93,16 +93,24 @@ pub spec fn Scoreboard.is_true(
     }
 }
 
-pub fn Scoreboard.measure(model: Model, nights: [Night], frost_line: Celsius) -> Scoreboard {
+pub fn Scoreboard.measure(
+  model: Model,
+  rankings: [List<Site>],
+  nights: [Night],
+  frost_line: Celsius,
+) -> Scoreboard {
   claim every answers: Answers {
-    if succeeds and python_said(answers, nights) { result.is_true(answers, nights, frost_line) }
+    if succeeds and answers.rankings == rankings and python_said(answers, nights) {
+      result.is_true(answers, nights, frost_line)
+    }
   }
 
   claim every answers: Answers {
-    if fails WrongAnswer and python_said(answers, nights) { not answers.cover(nights) }
+    if fails WrongAnswer and answers.rankings == rankings and python_said(answers, nights) {
+      not answers.cover(nights)
+    }
   }
 
-  rankings = model.rankings()
   if nights.any(night => night.lows.size != rankings.size) { fail WrongAnswer {} }
 
   var pairings = List.filled(rankings.size, List<Pairing>())
@@ -115,7 +123,7 @@ pub fn Scoreboard.measure(model: Model, nights: [Night], frost_line: Celsius) ->
       }
 
       invariant every answers: Answers {
-        if python_said(answers, nights) {
+        if answers.rankings == rankings and python_said(answers, nights) {
           every each, row in pairings { records(row, each, answers, nights, frost_line) }
         }
       }

@@ -81,7 +81,7 @@ pub fn compare(request: Request, nights: [Night]) -> Comparison {
   // The layouts that are reported are the ones that `choose` made, at its only try.
   claim choose.calls.size <= 1
   claim if succeeds {
-    any choose(_, _, _) returned choice {
+    any choose(_, _, _, _) returned choice {
       result.new_layout.sites == choice.new_sites and result.old_layout.sites == choice.old_sites
     }
   }
@@ -96,7 +96,7 @@ pub fn compare(request: Request, nights: [Night]) -> Comparison {
 
   // Neither `choose` nor Python sees a held-back night until the choice has been made.
   spec kept = nights.filter(night => night.date.day % request.hold_every != 0)
-  claim before choose(asked, _, given) { asked == request and given == kept }
+  claim before choose(asked, _, _, given) { asked == request and given == kept }
   claim before Model.fit(given) { given == kept }
   claim before Model.predict(_, _, given) { given == kept or choose returned _ }
 
@@ -205,8 +205,9 @@ pub fn compare(request: Request, nights: [Night]) -> Comparison {
   if held_back.is_empty() { fail Refusal.no_held_back_nights }
 
   model = Model.fit(fitting)
-  choice = choose(request, model, fitting)
-  test_board = Scoreboard.measure(model, held_back, request.frost_line)
+  rankings = model.rankings()
+  choice = choose(request, model, rankings, fitting)
+  test_board = Scoreboard.measure(model, rankings, held_back, request.frost_line)
   Comparison {
     fitting_nights: fitting.size,
     held_back_nights: held_back.size,
@@ -217,10 +218,10 @@ pub fn compare(request: Request, nights: [Night]) -> Comparison {
 
 data Choice { old_sites: List<Site>, new_sites: List<Site>, board: Scoreboard }
 
-fn choose(request: Request, model: Model, fitting: [Night]) -> Choice {
+fn choose(request: Request, model: Model, rankings: [List<Site>], fitting: [Night]) -> Choice {
   proved require fitting.size > 0 and fitting[0].lows.size == request.radio.places.size
   claim every answers: Answers {
-    if succeeds and python_said(answers, fitting) {
+    if succeeds and answers.rankings == rankings and python_said(answers, fitting) {
       is_good_choice(request, answers, fitting, result.old_sites, result.new_sites)
     }
   }
@@ -234,7 +235,7 @@ fn choose(request: Request, model: Model, fitting: [Night]) -> Choice {
     fail WrongAnswer {}
   }
 
-  board = Scoreboard.measure(model, fitting, request.frost_line)
+  board = Scoreboard.measure(model, rankings, fitting, request.frost_line)
   new_sites = search.best_layout(radio, board, request.count, old_sites, request.miss_cost)
     else fail Refusal.too_few_in_range(radio.most_sites())
   prove every answers: Answers {
