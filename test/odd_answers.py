@@ -1,0 +1,43 @@
+#!/usr/bin/env python3
+"""Gives src/predictor.py an old module whose answers are wrong.
+
+It has to raise an exception, which the program reports with exit code 3. A value that got past it
+would crash the program. The .tests files can't try this, since their fakes give only Stet's values.
+"""
+import math
+import sys
+from collections import namedtuple
+from pathlib import Path
+from types import SimpleNamespace
+from unittest.mock import patch
+
+project = Path(__file__).resolve().parent.parent
+sys.dont_write_bytecode = True
+sys.path[:0] = [str(project / "src"), str(project / "legacy")]
+Night = namedtuple("Night", "lows")
+sys.modules["stet"] = SimpleNamespace(Night=Night)
+from predictor import Model
+
+nights = [Night([1, 2]), Night([3, 5])]
+model = Model.fit(nights)
+
+# Each of the old module's methods, and the call that passes its answer on.
+calls = {
+    "coldest_sites": lambda: model.coldest_sites(2),
+    "ranked_sensors": model.rankings,
+    "predict_from": lambda: model.predict(0, nights),
+}
+
+
+def is_refused(method, answer):
+    with patch.object(model.fitted, method, return_value=answer):
+        try:
+            calls[method]()
+        except Exception:
+            return True
+    return False
+
+
+# A fit to a stuck thermometer often gives NaN, and -1 often stands for "no site".
+assert is_refused("predict_from", [1.0, math.nan])
+assert is_refused("coldest_sites", [0, -1])
