@@ -78,7 +78,7 @@ Every reading that's used is from -90 to 60 °C, so a logger's -99.9 can't pass 
 - The comparison fails in no other way, unless Python fails or one of its answers has the wrong shape.
 
 ## What's checked as it runs
-- Python's answers have to cover every plot and night, and its layout has to be the right number of different plots. Otherwise the program exits with 3.
+- Python's answers have to cover every plot and night, each prediction has to be a number, and its layout has to be the right number of different plots. Otherwise the program exits with 3, as it does for an exception. If Python's process ends, even by `sys.exit`, the program crashes with 101.
 - Python runs in a sandbox with no access to your files.
 - Indexes and sums that aren't proved safe are guarded. It isn't proved that the program never crashes.
 
