@@ -171,6 +171,13 @@ assert new_missed < old_missed / 2, (old_missed, new_missed)
 write_rows("reordered.csv", [reversed(row) for row in [["date", *usual.names], *reversed(usual.rows)]])
 assert usual.run("reordered.csv") == usual.report
 
+# A report that can't be written is a failure.
+with open("/dev/full", "w") as full:
+    command = [os.environ["PROGRAM"], usual.plots_path, examples / "readings.csv", "--range", "150"]
+    lost = subprocess.run(command, stdout=full, stderr=subprocess.PIPE, encoding="utf-8")
+assert lost.returncode == 3, lost
+assert lost.stderr == "frost-sensors: the output is incomplete: standard output: the disk is full\n", lost
+
 # A short range, an old layout that's cut off from the house, and the fewest and the most sensors.
 for count, radio_range in [(6, 75), (3, 100), (1, 1000), (25, 90), (50, 60)]:
     Trial(examples, count, radio_range).check()
