@@ -4,6 +4,9 @@
 - **Where is the old Python module?** SPEC.md speaks of one, but none was given. legacy/frost_model.py is a stand-in, written from SPEC.md's one sentence about it. If the real one turns up, it goes there, and src/predictor.py is the only file of the program that calls it.
 - **How much worse is a missed frost than a false alarm?** SPEC.md asks for fewer of both. Here one miss counts as five false alarms, unless `--miss-cost` says otherwise.
 - **What if the old layout isn't valid?** SPEC.md promises no more misses only than "a valid old one". Here valid means that every site has a radio path to the house. An old layout without one is still printed and scored, with a warning, and the new one may miss more frosts than it does.
+- **Does the vineyard have cold spots in several directions, each out of the house's range?** SPEC.md asks only for exchanges, and the search tries a line of relays to one distant plot at a time. With a hollow at each end of a made-up vineyard and a range of 90 m, four springs of six got a layout that cost 2.5 to 5 times the best one. The worst missed 67 frosts where the best missed 10. Trying pairs of lines should help, and would be slower.
+- **Should one blank reading lose the whole night?** Here it does, since the stand-in needs a reading from every plot. With 2% of the example's readings blank, 24 of its 76 nights were left. A thermometer that dies loses every later night, and the report gives the dates but not the plot. The other ways are to drop that plot, or to fit each pair of plots on the nights that they share.
+- **Should a reading that's far from its neighbours' be questioned?** Here any reading from -90 to 60 °C is believed. One false -40 in the example moved a sensor to that plot, with no warning. A limit would need the owner's idea of how far two plots can differ.
 
 ## Rules that must always hold
 1. I get exactly as many sites as I asked for, and no plot twice.
@@ -18,7 +21,7 @@
 - Between layouts that cost the same, the one with the smaller mean error on the fitting nights wins. The same input always gives the same layout.
 - The radio reaches exactly as far as the range, in a straight line on the map. Hills don't block it.
 - The radio path that's printed for a site is one with the fewest hops through its own layout's sites.
-- Temperatures, predictions and positions are rounded to two decimal places.
+- Readings, predictions and positions are rounded to two decimal places. `--range` and `--frost` are refused if they have more.
 - A temperature outside -90 to 60 °C is refused, so that a logger's -999 or -99.9 can't pass for a frost. So is a plot more than 10,000 km east, west, north or south of the house.
-- The readings need a column for every plot and no others, and no date twice. Rows and columns may be in any order. No plot may be named "date".
+- The readings need a column for every plot and no others, and no date twice or in the year 0000. Rows and columns may be in any order. No plot may be named "date".
 - There has to be at least one complete fitting night, and one complete held-back night.

@@ -85,7 +85,8 @@ Every reading that's used is from -90 to 60 °C, so a logger's -99.9 can't pass 
 ## What's only tested
 - Reading the files and options, including which nights are left out for a blank reading.
 - The rest of the report: its positions and printed numbers, the mean error's division, the warnings, the wording of refusals, the lining up of columns, and that a path has the fewest hops.
-- The Python, and src/predictor.py's conversions. test/vineyards.py runs the built program with several values of every option. With the old module alone, it rechecks the printed sites, paths, plots served, frosts, misses, false alarms and mean errors.
+- The exit for lost output.
+- The Python, and src/predictor.py's conversions, which test/odd_answers.py tries on wrong answers. test/vineyards.py runs the built program with several values of every option. With the old module alone, it rechecks the printed sites, paths, plots served, frosts, misses, false alarms and mean errors.
 - That a tie in cost goes to the smaller mean error, and that the search builds a line of relays to a distant cold spot.
 
-The new layout needn't be the best of all layouts. It can also miss more frosts than the old one on the held-back nights, and then the report says so.
+The new layout needn't be the best of all layouts, and can be far from it if two cold spots each need their own line of relays. It can also miss more frosts than the old one on the held-back nights, and then the report says so.
