@@ -155,6 +155,7 @@ pub fn compare(request: Request, nights: [Night]) -> Comparison {
   // There's one model, and it's never asked the same thing twice. So its answers can't disagree,
   // and some Answers always meets the `python_said` that the claims below begin with.
   claim Model.fit.calls.size <= 1
+  claim Model.coldest_sites.calls.size <= 1
   claim Model.rankings.calls.size <= 1
   claim before Model.predict(_, sensor, given) { Model.predict(_, sensor, given) never called }
 
