@@ -60,9 +60,8 @@ pub fn read_nights(text: Str, plots: [Plot]) -> Readings {
     every night in result.nights { night.lows.size == plots.size }
   }
 
-  // Every low is one that air could have. The world's records are -89.2 and 56.7 °C.
-  // Celsius says as much, so the prover calls this empty. It's here to stop that type from
-  // widening.
+  // Every low is one that air could have. The world's records are -89.2 and 56.7 °C. Celsius says
+  // as much, so the prover calls this claim empty. It's here to stop that type from widening.
   claim if succeeds {
     every night in result.nights, low in night.lows { -90 <= low <= 60 }
   }

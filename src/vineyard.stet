@@ -6,9 +6,8 @@ pub type Site = Size
 
 pub type Degrees = Decimal(2)
 
-// Just wider than the world's records, so that it catches a logger's codes for "no reading", such
-// as
-// -999, -99.9 and 85.
+// This is just wider than the world's records, so it catches a logger's codes for "no reading",
+// such as -999, -99.9 and 85.
 pub type Celsius = Degrees where -90 <= it <= 60
 
 // Nights are passed to Python, which has no year 0.
