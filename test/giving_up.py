@@ -35,3 +35,29 @@ def reported(method, call, stop):
 
 message = reported("__init__", lambda: Model.fit(nights), SystemExit("too few nights"))
 assert message and "too few nights" in message, message
+
+# Each call that the program can make, and the old module's method that answers it.
+model = Model.fit(nights)
+calls = {
+    "fit": ("__init__", lambda: Model.fit(nights)),
+    "coldest_sites": ("coldest_sites", lambda: model.coldest_sites(2)),
+    "rankings": ("ranked_sensors", model.rankings),
+    "predict": ("predict_from", lambda: model.predict(0, nights)),
+}
+assert set(calls) == {name for name in vars(Model) if not name.startswith("_")}
+
+
+class GaveUp(BaseException):
+    pass
+
+
+# However it stops, that's reported, along with its message if it gave one.
+silent = [SystemExit(), *map(SystemExit, [None, 0, 1, ""]), KeyboardInterrupt(), GeneratorExit()]
+worded = [kind("too few nights") for kind in (SystemExit, GaveUp, ValueError)]
+lost = [
+    (name, stop)
+    for name, (method, call) in calls.items()
+    for stop in silent + worded
+    if (message := reported(method, call, stop)) is None or (stop in worded and "too few nights" not in message)
+]
+assert not lost, (len(lost), lost)
