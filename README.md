@@ -78,7 +78,7 @@ Every reading that's used is from -90 to 60 °C, so a logger's -99.9 can't pass 
 - The comparison fails in no other way, unless Python fails or one of its answers has the wrong shape.
 
 ## What's checked as it runs
-- Python's answers have to cover every plot and night, each prediction has to be a number, and its layout has to be the right number of different plots. Otherwise the program exits with 3, as it does for an exception. If Python's process ends, even by `sys.exit`, the program crashes with 101.
+- Python's answers have to cover every plot and night, each prediction has to be a number, and its layout has to be the right number of different plots. Otherwise the program exits with 3, as it does for an exception or any `sys.exit` in the old module. If Python's process is killed outright, or ends itself by `os._exit`, the program crashes with 101.
 - Python runs in a sandbox with no access to your files.
 - Indexes and sums that aren't proved safe are guarded. It isn't proved that the program never crashes.
 
@@ -86,7 +86,7 @@ Every reading that's used is from -90 to 60 °C, so a logger's -99.9 can't pass 
 - Reading the files and options, including which nights are left out for a blank reading.
 - The rest of the report: its positions and printed numbers, the mean error's division, the warnings, the wording of refusals, the lining up of columns, and that a path has the fewest hops.
 - The exit for lost output.
-- The Python, and src/predictor.py's conversions, which test/odd_answers.py tries on wrong answers. test/vineyards.py runs the built program with several values of every option. With the old module alone, it rechecks the printed sites, paths, plots served, frosts, misses, false alarms and mean errors.
+- The Python, and src/predictor.py's conversions, which test/odd_answers.py tries on wrong answers, and test/giving_up.py on exits. test/vineyards.py runs the built program with several values of every option. With the old module alone, it rechecks the printed sites, paths, plots served, frosts, misses, false alarms and mean errors.
 - That a tie in cost goes to the smaller mean error, and that the search builds a line of relays to a distant cold spot.
 
 The new layout needn't be the best of all layouts, and can be far from it if two cold spots each need their own line of relays. It can also miss more frosts than the old one on the held-back nights, and then the report says so.

@@ -5,6 +5,7 @@ exception for it, which the program reports.
 """
 from __future__ import annotations
 
+import functools
 import operator
 from decimal import Decimal
 
@@ -25,21 +26,41 @@ def to_degrees(predicted) -> Decimal:
     return Decimal(f"{predicted:.2f}")
 
 
+def reporting_exits(call):
+    """Turns sys.exit, and whatever else would crash the program, into an exception that it reports."""
+
+    @functools.wraps(call)
+    def reporting(*args):
+        try:
+            return call(*args)
+        except Exception:
+            raise
+        except BaseException as stop:
+            reason = f": {stop}" if str(stop) else ""
+            raise RuntimeError(f"it gave up with {type(stop).__name__}{reason}") from stop
+
+    return reporting
+
+
 class Model:
     def __init__(self, fitted: FrostModel):
         self.fitted = fitted
 
     @staticmethod
+    @reporting_exits
     def fit(nights: list[Night]) -> Model:
         return Model(FrostModel([[float(low) for low in night.lows] for night in nights]))
 
+    @reporting_exits
     def coldest_sites(self, count: int) -> list[int]:
         return self._to_sites(self.fitted.coldest_sites(count))
 
+    @reporting_exits
     def rankings(self) -> list[list[int]]:
         plots = self.fitted.plots
         return [self._to_sites(self.fitted.ranked_sensors(plot, plots)) for plot in plots]
 
+    @reporting_exits
     def predict(self, sensor: int, nights: list[Night]) -> list[list[Decimal]]:
         by_night = [self.fitted.predict_from(sensor, float(night.lows[sensor])) for night in nights]
         return [[to_degrees(lows[plot]) for lows in by_night] for plot in self.fitted.plots]
