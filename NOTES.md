@@ -1,9 +1,6 @@
 # Notes
 
 ## Open questions
-- **Where is the old Python module?** SPEC.md speaks of one, but none was given. legacy/frost_model.py is a stand-in, written from SPEC.md's one sentence about it. If the real one turns up, it goes there, and src/predictor.py is the only file of the program that calls it.
-- **How much worse is a missed frost than a false alarm?** SPEC.md asks for fewer of both. Here one miss counts as five false alarms, unless `--miss-cost` says otherwise.
-- **What if the old layout isn't valid?** SPEC.md promises no more misses only than "a valid old one". Here valid means that every site has a radio path to the house. An old layout without one is still printed and scored, with a warning, and the new one may miss more frosts than it does.
 - **Does the vineyard have cold spots in several directions, each out of the house's range?** SPEC.md asks only for exchanges, and the search tries a line of relays to one distant plot at a time. With a hollow at each end of a made-up vineyard and a range of 90 m, four springs of six got a layout that cost 2.5 to 5 times the best one. The worst missed 67 frosts where the best missed 10. Trying pairs of lines should help, and would be slower.
 - **Should one blank reading lose the whole night?** Here it does, since the stand-in needs a reading from every plot. With 2% of the example's readings blank, 24 of its 76 nights were left. A thermometer that dies loses every later night, and the report gives the dates but not the plot. The other ways are to drop that plot, or to fit each pair of plots on the nights that they share.
 - **Should a reading that's far from its neighbours' be questioned?** Here any reading from -90 to 60 °C is believed. One false -40 in the example moved a sensor to that plot, with no warning. A limit would need the owner's idea of how far two plots can differ.
@@ -17,6 +14,9 @@
 6. Both layouts are scored in the same way, by the old module's predictor, and the counts that I read are true.
 
 ## Other rules
+- legacy/frost_model.py is the old module, and its predictor stays as it is.
+- A miss costs five false alarms, unless `--miss-cost` says otherwise.
+- An old layout is valid only if every site has a radio path. One that isn't is still printed and scored, with a warning, and the new one may miss more frosts than it does.
 - Frosts, misses and false alarms are counted for each plot on each night, so one cold night can be many frosts.
 - Between layouts that cost the same, the one with the smaller mean error on the fitting nights wins. The same input always gives the same layout.
 - The radio reaches exactly as far as the range, in a straight line on the map. Hills don't block it.

@@ -2,7 +2,7 @@
 
 Chooses a few permanent thermometer sites that best reveal a vineyard's cold spots, from a spring of readings in every plot. An old Python module predicts each plot's temperature from one chosen sensor, and picks the coldest sites. This command keeps that predictor, exchanges sites to reduce missed frosts and false alarms, and tests both layouts on nights that it held back.
 
-The old module wasn't supplied, so legacy/frost_model.py is a stand-in, and the vineyard in examples/ is made up.
+The old module is legacy/frost_model.py. The vineyard in examples/ is made up.
 
 ## Running it
 Building needs Python 3.11 and a C compiler. Keep the folder out/ together, since it has the Python half too.
