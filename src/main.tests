@@ -187,3 +187,24 @@ test "a bad file or option exits with 2" with scenarios {
     }
   })
 }
+
+// Each folder in cases/ is a vineyard from the owner, with the reports that it should get.
+const case_files = embed "cases/"
+
+fn case_file(path: Str) -> Text {
+  file = case_files.first_where(file => file.0 == path) else panic("cases/ has that file")
+  file.1.utf8_lossy()
+}
+
+fn expect_report(vineyard: Str, options: Str, report: Str = "report.txt") {
+  with_tool(() => {
+    write_file("plots", case_file("{vineyard}/plots.csv"))
+    write_file("lows", case_file("{vineyard}/readings.csv"))
+    expect run_command("plots lows {options}")
+      == CommandResult { stdout: case_file("{vineyard}/{report}") }
+  })
+}
+
+test "a reading that's far from the rest of its night is used, and pointed out" with scenarios {
+  expect_report("false_readings", "--range 90 --sensors 2")
+}
