@@ -208,3 +208,64 @@ fn expect_report(vineyard: Str, options: Str, report: Str = "report.txt") {
 test "a reading that's far from the rest of its night is used, and pointed out" with scenarios {
   expect_report("false_readings", "--range 90 --sensors 2")
 }
+
+// A reading in hundredths of a degree, or a blank. These put many readings at 10 °C from their
+// night's median, or half a hundredth to either side of that.
+const sample_lows: List<Int?> = [0, 1, -1, 1000, 1001, -1000, -1001, 2001, -9000, 6000, none]
+type SampleLow = Int where 0 <= it < 11
+
+// The nights from April 1 on, of which the fourth is held back.
+data Spring { nights: [[SampleLow; 4]; 5], has_crest: Bool }
+
+fn Spring.names(self) -> List<Text> {
+  if @has_crest { ["Dell", "Pond", "Ridge", "Crest"] } else { ["Dell", "Pond", "Ridge"] }
+}
+
+fn Spring.lows(self, day: Int) -> List<Int?> {
+  @nights[day - 1][..@names().size].map(low => sample_lows[low])
+}
+
+// The rows and the columns are written backward, since the notes mustn't follow their order.
+fn Spring.run(self, more_days: [Int]) -> CommandResult {
+  names = @names()
+  var rows: List<Text> = ["date," + names.reversed().join(",")]
+  for day in reverse 1..=5 {
+    cells = @lows(day).map(low => if low is some(units) { "{Celsius.units(units)}" } else { "" })
+    rows.push("2026-04-0{day}," + cells.reversed().join(","))
+  }
+
+  for day in more_days { rows.push("2026-04-{day}" + ",1".repeat(names.size)) }
+  write_file("plots", "plot,east,north\n" + names.map(name => "{name},0,10\n").join(""))
+  write_file("lows", rows.join("\n"))
+  run_command("plots lows --range 100 --sensors 1")
+}
+
+// This finds the median by dropping the warmest and the coldest, until one or two are left.
+fn plain_is_doubtful(low: Int, night: [Int]) -> Bool {
+  middle = night.sorted()
+  if middle.size > 2 { return plain_is_doubtful(low, middle[1..middle.size - 1]) }
+  (F64(low) - F64(middle.sum()) / F64(middle.size)).abs() > 1000.0
+}
+
+test "every doubtful reading that's used is pointed out, and no other" (spring: Spring)
+    with scenarios {
+  var expected = List<Text>()
+  for plot, name in spring.names() {
+    var dates = List<Text>()
+    for day in 1..=5 {
+      lows = spring.lows(day).filter_map(low => low)
+      if lows.size == spring.names().size and plain_is_doubtful(lows[plot], lows) {
+        dates.push("2026-04-0{day}")
+      }
+    }
+
+    if dates.is_empty() { continue }
+    expected.push("\nDoubtful readings for {name}, used as given: {dates.join(", ")}.\n")
+  }
+
+  with_tool(() => {
+    output = spring.run([11, 12]).stdout
+    expect output.contains("New layout") and output.ends_with(expected.join(""))
+    expect output.count("Doubtful") == expected.size
+  })
+}
