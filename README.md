@@ -43,6 +43,8 @@ New layout               204      17            24     0.28 °C
 
 The first file has the columns `plot`, `east` and `north`, in metres from the house. The second has a row for each night, with a `date` column (2026-04-30) and a column of lows in °C named for each plot. A night with a blank reading is left out, and the report says so.
 
+A reading in a complete night, fitting or held back, is doubtful if it's more than 10 °C from the median of that night's readings. It's still used, and a note gives its plot and date so that you can check it. Smaller errors go unnoticed, and can move a sensor too.
+
 | Option | Meaning | Default |
 |-|-|-|
 | `--range METRES` | The longest radio hop. Chosen sensors relay for one another | required |
@@ -72,6 +74,10 @@ Every reading that's used is from -90 to 60 °C, so a logger's -99.9 can't pass 
 - For both layouts, on the fitting and on the held-back nights, the frosts, misses, false alarms and total error are those of a recount from the readings, at the requested frost line. So are the plots served. In the recount, each plot takes Python's prediction from the first chosen site in Python's ranking for it.
 - Python is never asked the same thing twice, so the held-back nights test the very predictor and rankings that the choice was made with.
 
+**Doubtful readings**
+- The report has a note for each plot with a doubtful reading in the nights that were compared. The note is made from that plot's name and the dates of just those readings.
+- A reading that's over 10 °C above most of its night's readings, or below them, is always doubtful. One that's within 10 °C of most of them never is.
+
 **Refusals**
 - If the program finds that there are too few plots, or too few in range, then no such layout exists. The number that it finds is the number of plots, or the most that can be joined to the house.
 - It refuses for lack of fitting or held-back nights only if there are none of that kind, and never compares without one of each.
@@ -84,7 +90,7 @@ Every reading that's used is from -90 to 60 °C, so a logger's -99.9 can't pass 
 
 ## What's only tested
 - Reading the files and options, including which nights are left out for a blank reading.
-- The rest of the report: its positions and printed numbers, the mean error's division, the warnings, the wording of refusals, the lining up of columns, and that a path has the fewest hops.
+- The rest of the report: its positions and printed numbers, the mean error's division, the warnings, the wording and order of the notes, the wording of refusals, the lining up of columns, and that a path has the fewest hops.
 - The exit for lost output.
 - The Python, and src/predictor.py's conversions, which test/odd_answers.py tries on wrong answers, and test/giving_up.py on exits. test/vineyards.py runs the built program with several values of every option. With the old module alone, it rechecks the printed sites, paths, plots served, frosts, misses, false alarms and mean errors.
 - That a tie in cost goes to the smaller mean error, and that the search builds a line of relays to a distant cold spot.

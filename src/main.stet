@@ -34,9 +34,12 @@ claim before study.compare(request, nights) {
 claim never uses Predictor except [study.compare]
 
 // What's printed is the report of that comparison.
-claim before report.text(request, plots, comparison, _) {
+claim before report.text(request, plots, comparison, readings) {
   survey.read_plots returned plots
-    and any study.compare(asked, _) returned made { asked == request and made == comparison }
+    and survey.read_nights returned readings
+    and any study.compare(asked, nights) returned made {
+      asked == request and nights == readings.nights and made == comparison
+    }
 }
 
 claim before io.write_stdout(output) {
@@ -121,7 +124,7 @@ fn run(options: Options) {
     }
   }
 
-  io.write_stdout(report.text(request, plots, result, readings.incomplete)) catch e {
+  io.write_stdout(report.text(request, plots, result, readings)) catch e {
     fail Failure { kind: :broken, message: "the output is incomplete: {e.unquoted()}" }
   }
 }

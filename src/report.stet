@@ -1,17 +1,16 @@
 // Puts a comparison into words and tables.
 import time
 import unicode
+import ./doubt { doubtful_dates }
 import ./radio { Radio }
 import ./scoring { Score }
 import ./study { Comparison, Layout, Request }
-import ./vineyard { Plot, Site }
+import ./survey { Readings }
+import ./vineyard { Night, NightDate, Plot, Site }
 
-pub fn text(
-  request: Request,
-  plots: [Plot],
-  comparison: Comparison,
-  incomplete: [time.Date],
-) -> Text {
+part proofs/report
+
+pub fn text(request: Request, plots: [Plot], comparison: Comparison, readings: Readings) -> Text {
   // Each layout's table is printed under its own heading.
   claim any layout_table(radio, named, layout) returned table {
     radio == request.radio
@@ -25,6 +24,11 @@ pub fn text(
       and named == plots
       and layout == comparison.new_layout
       and result.contains("New layout\n" + table)
+  }
+
+  // Each note on doubtful readings is printed.
+  claim any doubt_notes(named, nights) returned notes {
+    named == plots and nights == readings.nights and every note in notes { result.contains(note) }
   }
 
   (old_layout, new_layout) = (comparison.old_layout, comparison.new_layout)
@@ -48,7 +52,9 @@ pub fn text(
     ),
   ]
 
-  parts.extend(warnings(request, comparison, incomplete))
+  parts.extend(warnings(request, comparison, readings.incomplete))
+  parts.extend(doubt_notes(plots, readings.nights))
+  proof joined_has_each(parts)
   parts.join("\n")
 }
 
@@ -148,4 +154,27 @@ fn warnings(request: Request, comparison: Comparison, incomplete: [time.Date]) -
   }
 
   notes
+}
+
+fn doubt_notes(plots: [Plot], nights: [Night]) -> List<Text> {
+  // There's a note for each plot that has a doubtful reading, with just those readings' dates.
+  spec doubted = range_list(0, plots.size).filter(plot => doubtful_dates(nights, plot).size > 0)
+  claim result.size == doubted.size
+  claim every at, plot in doubted {
+    any doubt_note(name, dates) returned note {
+      note == result[at] and name == plots[plot].name and dates == doubtful_dates(nights, plot)
+    }
+  }
+
+  var notes = List<Text>()
+  for at, plot in plots {
+    dates = doubt.dates_to_check(nights, at)
+    if not dates.is_empty() { notes.push(doubt_note(plot.name, dates)) }
+  }
+
+  notes
+}
+
+fn doubt_note(name: Str, dates: [NightDate]) -> Text {
+  "Doubtful readings for {name}, used as given: {dates.map(date => "{date}").join(", ")}.\n"
 }
