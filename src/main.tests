@@ -269,3 +269,27 @@ test "every doubtful reading that's used is pointed out, and no other" (spring: 
     expect output.count("Doubtful") == expected.size
   })
 }
+
+test "the plots whose blanks lost nights are named" with scenarios {
+  expect_report("blanks", "--range 90 --sensors 2")
+}
+
+test "a refusal for lack of a complete night names the dead thermometer" with scenarios {
+  with_tool(() => {
+    write_file("plots", case_file("blanks/plots.csv"))
+    write_file(
+      "lows",
+      """
+        date,Top,Slope,Hollow,Gate
+        2026-04-01,2.1,1,,1.7
+        2026-04-02,0.4,1,,0.2
+        2026-04-03,3.3,1,,1
+        2026-04-04,1.2,1,,0.9
+        """,
+    )
+
+    reason = "there's no complete night to fit, apart from any on a day of the month that's a multiple of 4"
+    expect run_command("plots lows --range 90 --sensors 2")
+      == failure(1, "{reason}. Blank readings by plot: Hollow (4).")
+  })
+}
