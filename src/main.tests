@@ -212,7 +212,8 @@ test "a reading that's far from the rest of its night is used, and pointed out" 
 // A reading in hundredths of a degree, or a blank. These put many readings at 10 °C from their
 // night's median, or half a hundredth to either side of that.
 const sample_lows: List<Int?> = [0, 1, -1, 1000, 1001, -1000, -1001, 2001, -9000, 6000, none]
-type SampleLow = Int where 0 <= it < 11
+type SampleLow = Int where 0 <= it <= blank
+const blank = 10
 
 // The nights from April 1 on, of which the fourth is held back.
 data Spring { nights: [[SampleLow; 4]; 5], has_crest: Bool }
@@ -291,5 +292,36 @@ test "a refusal for lack of a complete night names the dead thermometer" with sc
     reason = "there's no complete night to fit, apart from any on a day of the month that's a multiple of 4"
     expect run_command("plots lows --range 90 --sensors 2")
       == failure(1, "{reason}. Blank readings by plot: Hollow (4).")
+  })
+}
+
+// Pond's thermometer dies on this day, which may be after the spring.
+type Day = Int where 1 <= it <= 6
+
+test "each plot's blanks are counted, in the report or in a refusal for lack of nights" (
+  spring: Spring,
+  dead_from: Day,
+) with scenarios {
+  var worn = copy spring
+  for day in dead_from..=5 { worn.nights[day - 1][1] = blank }
+
+  var counts = List<Text>()
+  for plot, name in worn.names() {
+    count = [1, 2, 3, 4, 5].count(day => worn.lows(day)[plot] is none)
+    if count > 0 { counts.push("{name} ({count})") }
+  }
+
+  with_tool(() => {
+    result = worn.run([])
+    complete = [1, 2, 3, 4, 5].filter(day => not worn.lows(day).has(none))
+    is_refused = not complete.has(4) or complete.size == 1
+    expect result.exit_code == if is_refused { 1 } else { 0 }
+    expect (if is_refused { result.stdout } else { result.stderr }) == ""
+
+    words = result.stdout + result.stderr
+    expect words.count("Blank") == if counts.is_empty() { 0 } else { 1 }
+    if not counts.is_empty() {
+      expect words.contains("Blank readings by plot: {counts.join(", ")}.\n")
+    }
   })
 }
