@@ -2,7 +2,6 @@
 
 ## Open questions
 - **Does the vineyard have cold spots in several directions, each out of the house's range?** SPEC.md asks only for exchanges, and the search tries a line of relays to one distant plot at a time. With a hollow at each end of a made-up vineyard and a range of 90 m, four springs of six got a layout that cost 2.5 to 5 times the best one. The worst missed 67 frosts where the best missed 10. Trying pairs of lines should help, and would be slower.
-- **Should one blank reading lose the whole night?** Here it does, since the stand-in needs a reading from every plot. With 2% of the example's readings blank, 24 of its 76 nights were left. A thermometer that dies loses every later night, and the report gives the dates but not the plot. The other ways are to drop that plot, or to fit each pair of plots on the nights that they share.
 
 ## Rules that must always hold
 1. I get exactly as many sites as I asked for, and no plot twice.

@@ -41,7 +41,7 @@ Old layout               204      61            45     0.54 °C
 New layout               204      17            24     0.28 °C
 ```
 
-The first file has the columns `plot`, `east` and `north`, in metres from the house. The second has a row for each night, with a `date` column (2026-04-30) and a column of lows in °C named for each plot. A night with a blank reading is left out, and the report says so.
+The first file has the columns `plot`, `east` and `north`, in metres from the house. The second has a row for each night, with a `date` column (2026-04-30) and a column of lows in °C named for each plot. A night with a blank reading is left out. The report gives those dates and counts each plot's blanks, and a refusal for lack of a complete night has the counts too.
 
 A reading in a complete night, fitting or held back, is doubtful if it's more than 10 °C from the median of that night's readings. It's still used, and a note gives its plot and date so that you can check it. Smaller errors go unnoticed, and can move a sensor too.
 
@@ -89,7 +89,7 @@ Every reading that's used is from -90 to 60 °C, so a logger's -99.9 can't pass 
 - Indexes and sums that aren't proved safe are guarded. It isn't proved that the program never crashes.
 
 ## What's only tested
-- Reading the files and options, including which nights are left out for a blank reading.
+- Reading the files and options, including which nights are left out for a blank reading, and each plot's count of blanks.
 - The rest of the report: its positions and printed numbers, the mean error's division, the warnings, the wording and order of the notes, the wording of refusals, the lining up of columns, and that a path has the fewest hops.
 - The exit for lost output.
 - The Python, and src/predictor.py's conversions, which test/odd_answers.py tries on wrong answers, and test/giving_up.py on exits. test/vineyards.py runs the built program with several values of every option. With the old module alone, it rechecks the printed sites, paths, plots served, frosts, misses, false alarms and mean errors.

@@ -85,15 +85,17 @@ fn read_file<T: Owned>(file: cli.File, parse: fn(Str) -> T fails BadInput) -> T 
   }
 }
 
-fn refusal_message(refusal: Refusal, request: Request) -> Text {
+fn refusal_message(refusal: Refusal, request: Request, blanks_note: Text?) -> Text {
   wanted = "can't place {request.count.with_noun("sensor", "sensors")}"
   held_back_day = "a day of the month that's a multiple of {request.hold_every}"
+  blanks = if blanks_note is some(note) { ". {note}" } else { "" }
   match refusal {
     :too_few_plots(count) => "{wanted} in {count.with_noun("plot", "plots")}"
     :too_few_in_range(count) =>
       "{wanted}: at this range, {count.with_noun("plot", "plots")} can be joined to the house"
-    :no_fitting_nights => "there's no complete night to fit, apart from any on {held_back_day}"
-    :no_held_back_nights => "there's no complete night to hold back, on {held_back_day}"
+    :no_fitting_nights =>
+      "there's no complete night to fit, apart from any on {held_back_day}{blanks}"
+    :no_held_back_nights => "there's no complete night to hold back, on {held_back_day}{blanks}"
   }
 }
 
@@ -112,7 +114,10 @@ fn run(options: Options) {
 
   result = study.compare(request, readings.nights) catch e {
     fail match e {
-      Refusal(refusal) => Failure { kind: :refused, message: refusal_message(refusal, request) }
+      Refusal(refusal) => Failure {
+        kind: :refused,
+        message: refusal_message(refusal, request, report.blanks_note(plots, readings.blanks)),
+      }
       WrongAnswer(_) => Failure {
         kind: :broken,
         message: "the old module's answer doesn't fit the plots or the nights",

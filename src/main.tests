@@ -130,7 +130,9 @@ test "nights with a gap are named, and change nothing else" with scenarios {
     before = run_command("plots lows --range 100 --sensors 2").stdout
     write_file("lows", readings + "2026-04-08,,-9,-9,-9\n2026-03-31,-9,-9,-9,\n")
     expect run_command("plots lows --range 100 --sensors 2").stdout
-      == before + "\nLeft out for a missing reading: 2026-03-31, 2026-04-08.\n"
+      == before
+        + "\nLeft out for a missing reading: 2026-03-31, 2026-04-08.\n"
+        + "\nBlank readings by plot: Dell (1), Crest (1).\n"
   })
 }
 

@@ -53,6 +53,7 @@ pub fn text(request: Request, plots: [Plot], comparison: Comparison, readings: R
   ]
 
   parts.extend(warnings(request, comparison, readings.incomplete))
+  if blanks_note(plots, readings.blanks) is some(note) { parts.push(note + "\n") }
   parts.extend(doubt_notes(plots, readings.nights))
   proof joined_has_each(parts)
   parts.join("\n")
@@ -154,6 +155,16 @@ fn warnings(request: Request, comparison: Comparison, incomplete: [time.Date]) -
   }
 
   notes
+}
+
+// Returns none if no plot has a blank.
+pub fn blanks_note(plots: [Plot], blanks: [Size]) -> Text? {
+  var counts = List<Text>()
+  for at, plot in plots {
+    if blanks[at] > 0 { counts.push("{plot.name} ({blanks[at]})") }
+  }
+
+  if counts.is_empty() { none } else { "Blank readings by plot: {counts.join(", ")}." }
 }
 
 fn doubt_notes(plots: [Plot], nights: [Night]) -> List<Text> {

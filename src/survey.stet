@@ -32,8 +32,9 @@ pub fn BadInput.message(self) -> Text {
   "line {@line}: {reason}"
 }
 
-// The complete nights, and the dates of those that lack a reading, both in date order.
-pub data Readings { nights: List<Night>, incomplete: List<time.Date> }
+// The complete nights, and the dates of those that lack a reading, both in date order. `blanks`
+// says how many readings each plot lacks.
+pub data Readings { nights: List<Night>, incomplete: List<time.Date>, blanks: List<Size> }
 
 const date_column = "date"
 
@@ -74,18 +75,26 @@ pub fn read_nights(text: Str, plots: [Plot]) -> Readings {
   }
 
   plot_columns = plots.map(plot => column(rows, plot.name))
-  var dates = Set<time.Date>()
+  var dates = Set<time.Date>(), blanks = List.filled(plots.size, Size(0))
   while next_row(edit rows) {
     cell = rows.row[date_at].trim()
     date = parse_date(cell) else fail problem_at(rows, :bad_date(cell))
     if dates.has(date) { fail problem_at(rows, :repeated_date(date)) }
     dates.add(date)
 
-    lows = plot_columns.filter_map(at => read_low(rows, at))
+    var lows = List<Celsius>()
+    for plot, at in plot_columns {
+      if read_low(rows, at) is some(low) { lows.push(low) } else { blanks[plot] += 1 }
+    }
+
     if lows.size == plots.size { nights.push(Night { date, lows }) } else { incomplete.push(date) }
   }
 
-  Readings { nights: nights.sorted_by(night => night.date), incomplete: incomplete.sorted() }
+  Readings {
+    nights: nights.sorted_by(night => night.date),
+    incomplete: incomplete.sorted(),
+    blanks,
+  }
 }
 
 fn open(text: Str) -> csv.Reader {

@@ -19,8 +19,11 @@ test "plots are read by their columns' names" {
 
 test "nights come in date order, with their lows in the plots' order" {
   text = "Ridge,date,Dell\n4,2026-04-02,-1.0625\n3.5,2026-04-01, 0\n"
-  expect read_nights(text, read_plots(two_plots))
-    == Readings { nights: [april(1, [0, 3.5]), april(2, [-1.06, 4])], incomplete: [] }
+  expect read_nights(text, read_plots(two_plots)) == Readings {
+    nights: [april(1, [0, 3.5]), april(2, [-1.06, 4])],
+    incomplete: [],
+    blanks: [0, 0],
+  }
 }
 
 test "a night with a blank reading is set aside" {
@@ -28,6 +31,7 @@ test "a night with a blank reading is set aside" {
   readings = read_nights(text, read_plots(two_plots))
   expect readings.nights == [april(2, [1, 2])]
   expect "{readings.incomplete}" == "[2026-04-01, 2026-04-03]"
+  expect readings.blanks == [2, 1]
 }
 
 test "a mistake in the plots is reported with its line" {
