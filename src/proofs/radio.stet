@@ -2,7 +2,7 @@
 part of radio
 
 // Each site hears the house, or a site that's earlier in the list.
-spec fn Radio.is_chain(self, found: [Site]) -> Bool {
+pub spec fn Radio.is_chain(self, found: [Site]) -> Bool {
   every i in 0..found.size {
     @is_hop_to_house(found[i]) or any j in 0..i { @is_hop(found[i], found[j]) }
   }
@@ -41,7 +41,7 @@ proof fn chain_has_paths(radio: Radio, sites: [Site], chain: [Site]) {
   }
 }
 
-proof fn chain_is_valid(radio: Radio, chain: [Site]) {
+pub proof fn chain_is_valid(radio: Radio, chain: [Site]) {
   require radio.is_chain(chain), chain.all_distinct(site => site), chain.size <= 1 << 56
   claim radio.is_valid(chain, chain.size)
 
@@ -128,5 +128,44 @@ pub proof fn no_more_sites_than_plots(radio: Radio, count: Int) {
     if radio.is_valid(sites, count) { count <= radio.places.size }
   } by {
     pigeonhole_in_range(sites, site => site, 0, radio.places.size)
+  }
+}
+
+// If no layout is larger than a chain, the chain has every plot that hears one of its sites.
+pub proof fn longest_chain_is_closed(radio: Radio, chain: [Site], relay: Site, site: Site) {
+  require radio.is_chain(chain),
+    chain.all_distinct(each => each),
+    chain.has(relay),
+    chain.size <= 1 << 48
+  require every sites: List<Site> {
+    if radio.is_valid(sites, sites.size) { sites.size <= chain.size }
+  }
+
+  claim if radio.is_hop(site, relay) { chain.has(site) }
+
+  if radio.is_hop(site, relay) and not chain.has(site) {
+    chain_is_valid(radio, chain + [site])
+    pigeonhole_in_range(chain + [site], each => each, 0, radio.places.size)
+    prove radio.is_valid(chain + [site], (chain + [site]).size)
+  }
+}
+
+// A valid layout can't get away from `sites` without one of the plots that hear them or the house.
+pub proof fn stays_within(radio: Radio, layout: [Site], sites: [Site]) {
+  require radio.is_valid(layout, layout.size)
+  require every site in layout {
+    if radio.is_hop_to_house(site) or any relay in sites { radio.is_hop(site, relay) } {
+      sites.has(site)
+    }
+  }
+
+  claim every site in layout { sites.has(site) }
+
+  prove every site in layout { sites.has(site) } by {
+    prove every hops: Int {
+      if radio.reaches_in(layout, site, hops) { sites.has(site) }
+    } by {
+      reached_is_found(radio, layout, sites, layout, site, hops)
+    }
   }
 }

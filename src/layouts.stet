@@ -1,0 +1,174 @@
+// Goes through the valid layouts, each once, and never tries the far greater number that are cut
+// off.
+//
+// A layout grows outward from the house. Each plot that comes in earshot is either chosen or passed
+// over. The next layout starts in the same way, but passes over the last site that it can.
+import ./earshot { Earshot }
+import ./radio { Radio }
+import ./vineyard { Site }
+
+part proofs/layouts
+
+// A chosen site's position among the plots in earshot, and how many there were before it was
+// chosen.
+data Pick { at: Size, heard_before: Size }
+
+pub type Layouts {
+  pub readonly count: Size,
+  pub readonly earshot: Earshot,
+  pub readonly sites: List<Site> = [],
+  picks: List<Pick> = [],
+  decided: Size = 0,  // This many of the plots in earshot have been chosen or passed over.
+  kept: Size = 0,     // This many sites were chosen before the last plot that was passed over.
+}
+  claim @is_sound()
+
+// Whether `layout` is valid, and has the sites that are chosen now, in any order.
+pub spec fn Layouts.is_current(self, layout: [Site]) -> Bool {
+  @earshot.radio.is_valid(layout, @count) and every site in layout { @sites.has(site) }
+}
+
+// Whether `layout` is valid, and is still to come.
+pub spec fn Layouts.is_ahead(self, layout: [Site]) -> Bool {
+  @earshot.radio.is_valid(layout, @count)
+    and not @is_current(layout)
+    and is_pending(layout, @earshot.plots, @decided, @sites)
+}
+
+// Returns none if there's no valid layout of `count` sites.
+pub fn Layouts.first(radio: Radio, count: Size) -> Layouts? {
+  claim if result is some(layouts) {
+    layouts.earshot.radio == radio
+      and layouts.count == count
+      and radio.is_valid(layouts.sites, count)
+  }
+
+  claim every layout: List<Site> {
+    radio.is_valid(layout, count)
+      == (result is some(layouts) and (layouts.is_current(layout) or layouts.is_ahead(layout)))
+  }
+
+  claim terminates
+
+  var layouts = Layouts { count, earshot: Earshot.of_house(radio) }
+  layouts.fill()
+  proof sites_are_valid(layouts)
+  prove every layout: List<Site> {
+    if layouts.open_sites() == 0 { not layouts.is_ahead(layout) }
+  } by {
+    nothing_is_left(layouts, layout)
+  }
+
+  prove every layout: List<Site> {
+    if layouts.is_current(layout) { layouts.sites.size == count }
+  } by {
+    current_is_full(layouts, layout)
+  }
+
+  if layouts.sites.size == count { layouts } else { none }
+}
+
+// Moves on to the next layout, or returns false if there's none.
+pub fn Layouts.advance(edit self) -> Bool {
+  proved require @sites.size == @count
+  claim @earshot.radio == old @earshot.radio and @count == old @count
+  claim if result { @earshot.radio.is_valid(@sites, @count) }
+  claim every layout: List<Site> {
+    (old self).is_ahead(layout) == (result and (@is_current(layout) or @is_ahead(layout)))
+  }
+
+  claim terminates
+
+  loop {
+    invariant @is_sound() and @earshot.radio == old @earshot.radio and @count == old @count
+    invariant @sites.size == @count or @decided == @earshot.plots.size
+    invariant every layout: List<Site> { (old self).is_ahead(layout) == @is_ahead(layout) }
+    decreases if @sites.size == @count { @count + 1 } else { @kept }
+
+    open = @open_sites()
+    if open == 0 {
+      prove every layout: List<Site> { not @is_ahead(layout) } by { nothing_is_left(self, layout) }
+      return false
+    }
+
+    spec before = self
+    @pass_over(open - 1)
+    @fill()
+    prove every layout: List<Site> {
+      before.is_ahead(layout) == (@is_current(layout) or @is_ahead(layout))
+    } by {
+      skips_only_current(before, layout)
+      current_is_pending(self, layout)
+    }
+
+    proof sites_are_valid(self)
+    if @sites.size == @count { return true }
+    prove every layout: List<Site> { not @is_current(layout) } by { current_is_full(self, layout) }
+  }
+}
+
+// Returns how many of the first sites a later layout might pass over. If no plot in earshot is
+// left, then nothing could replace any of the sites since the last plot that was passed over.
+// Without this, choosing 48 of 50 plots would try nearly every set of them.
+fn Layouts.open_sites(self) -> Size {
+  if @decided == @earshot.plots.size { @kept } else { @sites.size }
+}
+
+// Chooses the next plots in earshot, until the layout is full or there are no more.
+fn Layouts.fill(edit self) {
+  claim @earshot.radio == old @earshot.radio and @count == old @count and @kept == old @kept
+  claim @sites.size == @count or @decided == @earshot.plots.size
+  claim every layout: List<Site> {
+    is_pending(layout, @earshot.plots, @decided, @sites)
+      == is_pending(layout, old @earshot.plots, old @decided, old @sites)
+  }
+
+  claim terminates
+
+  while @sites.size < @count and @decided < @earshot.plots.size {
+    invariant @is_sound()
+      and @earshot.radio == old @earshot.radio
+      and @count == old @count
+      and @kept == old @kept
+    invariant every layout: List<Site> {
+      is_pending(layout, @earshot.plots, @decided, @sites)
+        == is_pending(layout, old @earshot.plots, old @decided, old @sites)
+    }
+
+    decreases @count - @sites.size
+
+    @choose_next()
+  }
+}
+
+fn Layouts.choose_next(edit self) {
+  proved require @sites.size < @count and @decided < @earshot.plots.size
+  claim @earshot.radio == old @earshot.radio and @count == old @count and @kept == old @kept
+  claim @sites.size == old @sites.size + 1
+  claim every layout: List<Site> {
+    is_pending(layout, @earshot.plots, @decided, @sites)
+      == is_pending(layout, old @earshot.plots, old @decided, old @sites)
+  }
+
+  site = @earshot.plots[@decided]
+  @sites.push(site)
+  @picks.push(Pick { at: @decided, heard_before: @earshot.plots.size })
+  @decided += 1
+  @earshot.add_relay(site)
+}
+
+// Keeps the first `kept` sites, and passes over the one after them.
+fn Layouts.pass_over(edit self, kept: Size) {
+  proved require kept < @sites.size
+  claim @earshot.radio == old @earshot.radio and @count == old @count and @kept == kept
+  claim every layout: List<Site> {
+    is_pending(layout, @earshot.plots, @decided, @sites)
+      == is_pending(layout, old @earshot.plots, (old @picks)[kept].at + 1, (old @sites)[..kept])
+  }
+
+  pick = @picks[kept]
+  @earshot.truncate(pick.heard_before)
+  @sites.truncate(kept)
+  @picks.truncate(kept)
+  (@decided, @kept) = (pick.at + 1, kept)
+}

@@ -1,0 +1,164 @@
+// Why going through the layouts leaves none out, and repeats none.
+part of layouts
+
+// The first `size` of `heard` are the plots that hear the house or one of the first `chosen` sites.
+spec fn hears_exactly(radio: Radio, heard: [Site], size: Int, sites: [Site], chosen: Int) -> Bool {
+  0 <= size <= heard.size and 0 <= chosen <= sites.size and every site: Site {
+    heard[..size].has(site)
+      == (radio.is_hop_to_house(site) or any relay in sites[..chosen] { radio.is_hop(site, relay) })
+  }
+}
+
+spec fn Layouts.is_sound(self) -> Bool {
+  heard = @earshot.plots
+  @picks.size == @sites.size
+    and @kept <= @sites.size <= @count
+    and @decided <= heard.size
+    and hears_exactly(@earshot.radio, heard, heard.size, @sites, @sites.size)
+    and (every i, pick in @picks {
+      pick.at < @decided
+        and pick.at < pick.heard_before <= heard.size
+        and heard[pick.at] == @sites[i]
+        and hears_exactly(@earshot.radio, heard, pick.heard_before, @sites, i)
+    })
+    and (every j in 0..@picks.size, i in 0..j {
+      @picks[i].at < @picks[j].at and @picks[i].heard_before <= @picks[j].heard_before
+    })
+    and (every i in @kept..@picks.size { @picks[i].at == @decided - @picks.size + i })
+}
+
+// If `layout` has a plot that was passed over, it also lacks a site that was chosen before that.
+spec fn is_pending(layout: [Site], heard: [Site], decided: Int, sites: [Site]) -> Bool {
+  every at in 0..min(decided, heard.size) {
+    if layout.has(heard[at]) and not sites.has(heard[at]) {
+      any earlier in 0..at { sites.has(heard[earlier]) and not layout.has(heard[earlier]) }
+    }
+  }
+}
+
+proof fn sites_are_valid(layouts: Layouts) {
+  claim layouts.earshot.radio.is_valid(layouts.sites, layouts.sites.size)
+  claim layouts.earshot.radio.is_chain(layouts.sites)
+
+  prove layouts.earshot.radio.is_chain(layouts.sites)
+
+  radio.chain_is_valid(layouts.earshot.radio, layouts.sites)
+}
+
+proof fn current_is_full(layouts: Layouts, layout: [Site]) {
+  claim if layouts.is_current(layout) {
+    layouts.sites.size == layouts.count and every site in layouts.sites { layout.has(site) }
+  }
+
+  if layouts.is_current(layout) {
+    pigeonhole(layout, site => site, layouts.sites)
+    prove every site in layouts.sites { layout.has(site) } by {
+      if not layout.has(site) { pigeonhole(layout + [site], each => each, layouts.sites) }
+    }
+  }
+}
+
+proof fn current_is_pending(layouts: Layouts, layout: [Site]) {
+  claim if layouts.is_current(layout) {
+    is_pending(layout, layouts.earshot.plots, layouts.decided, layouts.sites)
+  }
+}
+
+// A layout that has none of the plots that were passed over is the current one, unless that's full
+// and the layout lacks one of its sites.
+proof fn only_current_fits(layouts: Layouts, layout: [Site]) {
+  spec heard = layouts.earshot.plots
+
+  require layouts.earshot.radio.is_valid(layout, layouts.count)
+  require every at in 0..layouts.decided {
+    if layout.has(heard[at]) { layouts.sites.has(heard[at]) }
+  }
+
+  require layouts.decided == heard.size
+    or (layouts.sites.size == layouts.count and every site in layouts.sites { layout.has(site) })
+
+  claim layouts.is_current(layout)
+
+  if layouts.decided == heard.size {
+    radio.stays_within(layouts.earshot.radio, layout, layouts.sites)
+  } else {
+    sites_are_valid(layouts)
+    prove every site in layout { layouts.sites.has(site) } by {
+      if not layouts.sites.has(site) { pigeonhole(layouts.sites + [site], each => each, layout) }
+    }
+  }
+}
+
+// The sites after the first `kept` were chosen one after another, with no plot passed over since.
+proof fn latest_are_chosen(layouts: Layouts) {
+  claim every at in layouts.decided - layouts.sites.size + layouts.kept..layouts.decided {
+    0 <= at and layouts.sites.has(layouts.earshot.plots[at])
+  }
+
+  prove every at in layouts.decided - layouts.sites.size + layouts.kept..layouts.decided {
+    0 <= at and layouts.sites.has(layouts.earshot.plots[at])
+  } by {
+    prove layouts.picks[at - layouts.decided + layouts.sites.size].at == at
+  }
+}
+
+proof fn nothing_is_left(layouts: Layouts, layout: [Site]) {
+  require layouts.sites.size == layouts.count or layouts.decided == layouts.earshot.plots.size
+  claim if layouts.open_sites() == 0 { not layouts.is_ahead(layout) }
+
+  if layouts.open_sites() == 0 and layouts.is_ahead(layout) {
+    spec heard = layouts.earshot.plots
+    latest_are_chosen(layouts)
+    prove every at in 0..layouts.decided - layouts.sites.size { not layouts.sites.has(heard[at]) }
+    only_current_fits(layouts, layout)
+  }
+}
+
+// Which of the plots up to one of the picks are among the sites before it.
+proof fn chosen_before(layouts: Layouts, kept: Int) {
+  require 0 <= kept < layouts.sites.size
+
+  spec heard = layouts.earshot.plots
+  spec end = layouts.picks[kept].at
+  claim every at in 0..end {
+    layouts.sites[..kept].has(heard[at]) == layouts.sites.has(heard[at])
+  }
+
+  claim layouts.sites.has(heard[end]) and not layouts.sites[..kept].has(heard[end])
+}
+
+proof fn skips_only_current(layouts: Layouts, layout: [Site]) {
+  require layouts.sites.size == layouts.count or layouts.decided == layouts.earshot.plots.size
+  require layouts.open_sites() > 0
+
+  spec kept = layouts.open_sites() - 1
+  spec heard = layouts.earshot.plots
+  spec end = layouts.picks[kept].at
+  spec is_valid = layouts.earshot.radio.is_valid(layout, layouts.count)
+  claim layouts.is_ahead(layout)
+    == (is_valid and is_pending(layout, heard, end + 1, layouts.sites[..kept]))
+
+  chosen_before(layouts, kept)
+  spec sites = layouts.sites
+  if every at in 0..end + 1 {
+    if sites.has(heard[at]) { layout.has(heard[at]) }
+  } {
+    prove not is_pending(layout, heard, end + 1, sites[..kept])
+    if layouts.is_ahead(layout) {
+      latest_are_chosen(layouts)
+      prove every i in 0..kept + 1 { layout.has(sites[i]) } by { prove layouts.picks[i].at <= end }
+      prove every at in 0..layouts.decided {
+        if layout.has(heard[at]) { sites.has(heard[at]) }
+      }
+
+      only_current_fits(layouts, layout)
+    }
+  } else {
+    current_is_full(layouts, layout)
+    prove not layouts.is_current(layout)
+    prove is_pending(layout, heard, layouts.decided, sites) == is_pending(layout, heard, end, sites)
+    prove is_pending(layout, heard, end, sites) == is_pending(layout, heard, end, sites[..kept])
+    prove is_pending(layout, heard, end + 1, sites[..kept])
+      == is_pending(layout, heard, end, sites[..kept])
+  }
+}
