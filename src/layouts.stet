@@ -35,6 +35,45 @@ pub spec fn Layouts.is_ahead(self, layout: [Site]) -> Bool {
     and is_pending(layout, @earshot.plots, @decided, @sites)
 }
 
+// Each set of the first `plot_count` plots, once.
+pub spec fn plot_sets(plot_count: Size) -> List<List<Site>> {
+  claim every sites in result {
+    sites.size <= plot_count
+      and sites.all_distinct(site => site)
+      and every site in sites { site < plot_count }
+  }
+
+  decreases plot_count
+
+  if plot_count == 0 { return [[]] }
+  last: Site = plot_count - 1
+  plot_sets(last) + plot_sets(last).map(sites => sites + [last])
+}
+
+pub spec fn valid_count(radio: Radio, count: Size) -> Int {
+  plot_sets(radio.places.size).count(sites => radio.is_valid(sites, count))
+}
+
+pub spec fn Layouts.count_ahead(self) -> Int {
+  plot_sets(@earshot.radio.places.size).count(sites => @is_ahead(sites))
+}
+
+// Returns whether more than `limit` layouts of `count` sites are valid.
+pub fn are_more_than(limit: Size, radio: Radio, count: Size) -> Bool {
+  claim result == (valid_count(radio, count) > limit)
+  claim terminates
+
+  var layouts = Layouts.first(radio, count) else return false
+  for passed in 0..limit {
+    invariant layouts.sites.size == count and layouts.count == count
+    invariant valid_count(radio, count) == passed + 1 + layouts.count_ahead()
+
+    if not layouts.advance() { return false }
+  }
+
+  true
+}
+
 // Returns none if there's no valid layout of `count` sites.
 pub fn Layouts.first(radio: Radio, count: Size) -> Layouts? {
   claim if result is some(layouts) {
@@ -48,6 +87,8 @@ pub fn Layouts.first(radio: Radio, count: Size) -> Layouts? {
       == (result is some(layouts) and (layouts.is_current(layout) or layouts.is_ahead(layout)))
   }
 
+  claim valid_count(radio, count)
+    == if result is some(layouts) { 1 + layouts.count_ahead() } else { 0 }
   claim terminates
 
   var layouts = Layouts { count, earshot: Earshot.of_house(radio) }
@@ -65,6 +106,7 @@ pub fn Layouts.first(radio: Radio, count: Size) -> Layouts? {
     current_is_full(layouts, layout)
   }
 
+  proof current_counts_once(layouts, sites => radio.is_valid(sites, count))
   if layouts.sites.size == count { layouts } else { none }
 }
 
@@ -77,6 +119,7 @@ pub fn Layouts.advance(edit self) -> Bool {
     (old self).is_ahead(layout) == (result and (@is_current(layout) or @is_ahead(layout)))
   }
 
+  claim (old self).count_ahead() == if result { 1 + @count_ahead() } else { 0 }
   claim terminates
 
   loop {
@@ -102,6 +145,7 @@ pub fn Layouts.advance(edit self) -> Bool {
     }
 
     proof sites_are_valid(self)
+    proof current_counts_once(self, sites => (old self).is_ahead(sites))
     if @sites.size == @count { return true }
     prove every layout: List<Site> { not @is_current(layout) } by { current_is_full(self, layout) }
   }

@@ -30,3 +30,9 @@ test "a few layouts are found quickly among a great many sets of plots" {
   expect all_layouts(radio_on_line(line, 1000), 48).size == 1225
   expect all_layouts(radio_on_line(line, 10), 25).size == 26
 }
+
+test "only valid layouts count toward a limit, and the limit itself is allowed" {
+  radio = radio_on_line([200, 100, -100, -200, 900], 100)
+  expect are_more_than(2, radio, 2) and not are_more_than(3, radio, 2)
+  expect are_more_than(0, radio, 4) and not are_more_than(0, radio, 5)
+}

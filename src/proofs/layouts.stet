@@ -162,3 +162,90 @@ proof fn skips_only_current(layouts: Layouts, layout: [Site]) {
       == is_pending(layout, heard, end, sites[..kept])
   }
 }
+
+// Whether two lists agree on which of the first `plot_count` plots they have.
+spec fn agree_on(plot_count: Size, a: [Site], b: [Site]) -> Bool {
+  every site in 0..plot_count { a.has(site) == b.has(site) }
+}
+
+proof fn one_set_agrees(plot_count: Size, sites: [Site]) {
+  claim plot_sets(plot_count).count(set => agree_on(plot_count, set, sites)) == 1
+  decreases plot_count
+
+  if plot_count > 0 {
+    spec last: Site = plot_count - 1
+    spec fewer = plot_sets(last)
+    one_set_agrees(last, sites)
+    prove every set in fewer {
+      agree_on(plot_count, set, sites) == (agree_on(last, set, sites) and not sites.has(last))
+    }
+
+    prove every set in fewer {
+      agree_on(plot_count, set + [last], sites) == (agree_on(last, set, sites) and sites.has(last))
+    }
+
+    prove fewer.count(set => agree_on(plot_count, set, sites))
+      == if sites.has(last) { 0 } else { 1 }
+    prove fewer.map(set => set + [last]).count(set => agree_on(plot_count, set, sites))
+      == if sites.has(last) { 1 } else { 0 }
+    count_join(fewer, fewer.map(set => set + [last]), set => agree_on(plot_count, set, sites))
+  }
+}
+
+proof fn current_if_agrees(layouts: Layouts, set: [Site]) {
+  spec plot_count = layouts.earshot.radio.places.size
+
+  require set.size <= plot_count,
+    set.all_distinct(site => site),
+    every site in set { site < plot_count }
+
+  claim layouts.is_current(set)
+    == (layouts.sites.size == layouts.count and agree_on(plot_count, set, layouts.sites))
+
+  current_is_full(layouts, set)
+  sites_are_valid(layouts)
+  if layouts.sites.size == layouts.count and agree_on(plot_count, set, layouts.sites) {
+    prove every site in layouts.sites { site < plot_count and set.has(site) }
+    prove every site in set { layouts.sites.has(site) }
+    pigeonhole(set, site => site, layouts.sites)
+    pigeonhole(layouts.sites, site => site, set)
+    radio.chain_has_paths(layouts.earshot.radio, set, layouts.sites)
+  }
+}
+
+// Just one of the sets of plots is the current layout.
+proof fn current_counts_once(layouts: Layouts, is_due: fn([Site]) -> Bool) {
+  spec plot_count = layouts.earshot.radio.places.size
+  spec sets = plot_sets(plot_count)
+
+  require every set in sets {
+    is_due(set) == (layouts.is_current(set) or layouts.is_ahead(set))
+  }
+
+  claim sets.count(set => is_due(set))
+    == Int(layouts.sites.size == layouts.count) + layouts.count_ahead()
+
+  prove every set in sets {
+    layouts.is_current(set)
+      == (layouts.sites.size == layouts.count and agree_on(plot_count, set, layouts.sites))
+  } by {
+    current_if_agrees(layouts, set)
+  }
+
+  one_set_agrees(plot_count, layouts.sites)
+  prove sets.count(set => layouts.is_current(set)) == Int(layouts.sites.size == layouts.count)
+  counts_add_up(sets, is_due, set => layouts.is_current(set), set => layouts.is_ahead(set))
+}
+
+proof fn counts_add_up(
+  sets: [List<Site>],
+  whole: fn([Site]) -> Bool,
+  a: fn([Site]) -> Bool,
+  b: fn([Site]) -> Bool,
+) {
+  require every set in sets { Int(whole(set)) == Int(a(set)) + Int(b(set)) }
+  claim sets.count(set => whole(set)) == sets.count(set => a(set)) + sets.count(set => b(set))
+  decreases sets.size
+
+  if sets.size > 0 { counts_add_up(sets[..sets.size - 1], whole, a, b) }
+}

@@ -31,7 +31,7 @@ proof fn chain_reaches(radio: Radio, sites: [Site], chain: [Site], at: Int, hops
   }
 }
 
-proof fn chain_has_paths(radio: Radio, sites: [Site], chain: [Site]) {
+pub proof fn chain_has_paths(radio: Radio, sites: [Site], chain: [Site]) {
   require radio.is_chain(chain), every site in chain { sites.has(site) }
   require chain.size <= 1 << 56
   claim every site in chain { radio.has_path(sites, site) }
