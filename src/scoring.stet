@@ -13,7 +13,7 @@ pub spec fn Score.counts(self) -> Counts {
   Counts { frosts: @frosts, missed: @missed, false_alarms: @false_alarms, error: @error.units }
 }
 
-fn Score.add(edit self, other: Score) {
+pub fn Score.add(edit self, other: Score) {
   @frosts += other.frosts
   @missed += other.missed
   @false_alarms += other.false_alarms
@@ -91,6 +91,11 @@ pub spec fn Scoreboard.is_true(
     and every plot, pairings in @pairings {
       pairings.size == @pairings.size and records(pairings, plot, answers, nights, frost_line)
     }
+}
+
+// No plot ranks two sites the same, so the order of a layout's sites can't change its score.
+pub spec fn Scoreboard.has_no_ties(self) -> Bool {
+  every pairings in @pairings { pairings.all_distinct(pairing => pairing.rank) }
 }
 
 pub fn Scoreboard.measure(
