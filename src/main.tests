@@ -327,3 +327,20 @@ test "each plot's blanks are counted, in the report or in a refusal for lack of 
     }
   })
 }
+
+test "two hollows each get a line of relays, if that's cheapest" with scenarios {
+  expect_report("two_hollows", "--range 90")
+}
+
+test "the cheapest layout that misses no more frosts than the old one is chosen" with scenarios {
+  expect_report("six_plots", "--range 90 --sensors 2 --miss-cost 1")
+}
+
+test "38 of 40 plots are few enough layouts to try them all" with scenarios {
+  expect_report("forty_plots", "--range 200 --sensors 38", "report-38.txt")
+}
+
+test "8 of 40 plots are too many layouts, and the report says so" with scenarios {
+  set_time_limit(120s)
+  expect_report("forty_plots", "--range 200 --sensors 8", "report-8.txt")
+}
