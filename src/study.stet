@@ -1,5 +1,6 @@
 // Chooses both layouts from the fitting nights, and only then tests them on the rest.
 import glue
+import ./layouts { valid_count }
 import ./predictor { Model }
 import ./radio { Radio }
 import ./recount { Answers, python_said }
@@ -73,6 +74,28 @@ spec fn is_good_choice(
               > answers.counts(old_sites, nights, line).missed)
       }
     }
+}
+
+// Every other valid layout costs more, or costs the same with no less error, or else misses more
+// frosts than valid old sites do.
+spec fn is_cheapest(
+  request: Request,
+  answers: Answers,
+  nights: [Night],
+  old_sites: [Site],
+  new_sites: [Site],
+) -> Bool {
+  (radio, line) = (request.radio, request.frost_line)
+  chosen =
+    (true_cost(request, answers, nights, new_sites), answers.counts(new_sites, nights, line).error)
+  every other: List<Site> {
+    counts = answers.counts(other, nights, line)
+    if radio.is_valid(other, request.count) {
+      chosen <= (true_cost(request, answers, nights, other), counts.error)
+        or (radio.is_valid(old_sites, request.count)
+          and counts.missed > answers.counts(old_sites, nights, line).missed)
+    }
+  }
 }
 
 pub fn compare(request: Request, nights: [Night]) -> Comparison {
@@ -194,6 +217,15 @@ pub fn compare(request: Request, nights: [Night]) -> Comparison {
   claim every answers: Answers {
     if succeeds and python_said(answers, kept) {
       is_good_choice(request, answers, kept, result.old_layout.sites, result.new_layout.sites)
+    }
+  }
+
+  // If at most twenty million layouts are valid, none that could have been given is cheaper.
+  claim every answers: Answers {
+    if succeeds
+        and python_said(answers, kept)
+        and valid_count(request.radio, request.count) <= 20_000_000 {
+      is_cheapest(request, answers, kept, result.old_layout.sites, result.new_layout.sites)
     }
   }
 
