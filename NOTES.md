@@ -1,7 +1,7 @@
 # Notes
 
 ## Open questions
-- **Does the vineyard have cold spots in several directions, each out of the house's range?** SPEC.md asks only for exchanges, and the search tries a line of relays to one distant plot at a time. With a hollow at each end of a made-up vineyard and a range of 90 m, four springs of six got a layout that cost 2.5 to 5 times the best one. The worst missed 67 frosts where the best missed 10. Trying pairs of lines should help, and would be slower.
+None.
 
 ## Rules that must always hold
 1. I get exactly as many sites as I asked for, and no plot twice.
@@ -11,13 +11,15 @@
 5. I'm only told that there's no layout if there really is none.
 6. Both layouts are scored in the same way, by the old module's predictor, and the counts that I read are true.
 7. Every doubtful reading that was used is pointed out to me, and no other.
+8. Unless the report says that there were too many, no layout that I could have been given is cheaper than mine.
 
 ## Other rules
 - legacy/frost_model.py is the old module, and its predictor stays as it is.
 - A miss costs five false alarms, unless `--miss-cost` says otherwise.
 - An old layout is valid only if every site has a radio path. One that isn't is still printed and scored, with a warning, and the new one may miss more frosts than it does.
 - Frosts, misses and false alarms are counted for each plot on each night, so one cold night can be many frosts.
-- Between layouts that cost the same, the one with the smaller mean error on the fitting nights wins. The same input always gives the same layout.
+- Between layouts that cost the same, the one with the smaller mean error on the fitting nights wins. If that ties too, the layout that the exchanges found is kept. The same input always gives the same layout.
+- The notes on blanks, doubtful readings and too many layouts come last, in that order.
 - The radio reaches exactly as far as the range, in a straight line on the map. Hills don't block it.
 - The radio path that's printed for a site is one with the fewest hops through its own layout's sites.
 - Readings, predictions and positions are rounded to two decimal places. `--range` and `--frost` are refused if they have more.

@@ -1,6 +1,6 @@
 # Where the Frost Sensors Go
 
-Chooses a few permanent thermometer sites that best reveal a vineyard's cold spots, from a spring of readings in every plot. An old Python module predicts each plot's temperature from one chosen sensor, and picks the coldest sites. This command keeps that predictor, exchanges sites to reduce missed frosts and false alarms, and tests both layouts on nights that it held back.
+Chooses a few permanent thermometer sites that best reveal a vineyard's cold spots, from a spring of readings in every plot. An old Python module predicts each plot's temperature from one chosen sensor, and picks the coldest sites. This command keeps that predictor, finds the layout whose missed frosts and false alarms cost least, and tests both layouts on nights that it held back.
 
 The old module is legacy/frost_model.py. The vineyard in examples/ is made up.
 
@@ -53,13 +53,15 @@ A reading in a complete night, fitting or held back, is doubtful if it's more th
 | `--miss-cost N` | How many false alarms are as bad as one missed frost | 5 |
 | `--hold-every N` | Hold back the days of the month that are multiples of N | 4 |
 
+A layout is valid if it has the requested number of different plots, each with a radio path. If at most 20,000,000 layouts are valid, which covers any six of fifty plots, the program tries them all. If more are, it exchanges one site at a time for as long as that helps, and the report says that a cheaper layout may exist.
+
 It exits with 1 if there's no layout or there are too few nights, 2 for a bad file or option, and 3 if Python fails or the output is lost. Fifty plots take under a second. With 200 plots and a year of nights, 6 sensors took 20 seconds and 50 took a minute and a half.
 
 ## What's proved
 Every reading that's used is from -90 to 60 °C, so a logger's -99.9 can't pass for a frost. The other proofs start from the plots, nights and options once they've been read. They cover every run that doesn't crash, and treat Python's answers as given.
 
 **The layouts**
-- The new layout has exactly the requested number of different plots, and each has a radio path to the house through chosen sites. The search tries the radio check on each layout before it accepts it, and that check is proved exact.
+- The new layout has exactly the requested number of different plots, and each has a radio path to the house through chosen sites. The exchanges try the radio check on each layout before they accept it, and that check is proved exact.
 - A hop is allowed exactly when its straight line is no longer than the range.
 - The old layout is the one that the old module chose.
 - Each layout's table has a row for each of its sites, and no others. The path in that row goes from the site to the house through that layout's own sites, with every hop in range. It says "none" only if there's no such path.
@@ -68,7 +70,8 @@ Every reading that's used is from -90 to 60 °C, so a logger's -99.9 can't pass 
 - The comparison is made once, with all five options as they were read, and the report is made from it.
 - The choice is made once, from the fitting nights alone, and Python isn't given a held-back night until it has been made.
 - If every old site has a radio path, the new layout misses no more frosts on the fitting nights than the old one, and its cost is no higher. The cost is the false alarms plus `--miss-cost` for each miss.
-- The search ends. Moving any one sensor to an empty plot would then break a radio path, fail to lower the cost, or miss more frosts than a valid old layout does.
+- If at most 20,000,000 layouts are valid, none of them costs less on the fitting nights than the new one, or costs the same with less error, unless it misses more frosts than a valid old layout does. If more are valid, the report says that there were too many.
+- The search ends. However many layouts are valid, moving any one sensor to an empty plot would then break a radio path, fail to lower the cost, or miss more frosts than a valid old layout does.
 
 **The scores**
 - For both layouts, on the fitting and on the held-back nights, the frosts, misses, false alarms and total error are those of a recount from the readings, at the requested frost line. So are the plots served. In the recount, each plot takes Python's prediction from the first chosen site in Python's ranking for it.
@@ -93,6 +96,6 @@ Every reading that's used is from -90 to 60 °C, so a logger's -99.9 can't pass 
 - The rest of the report: its positions and printed numbers, the mean error's division, the warnings, the wording and order of the notes, the wording of refusals, the lining up of columns, and that a path has the fewest hops.
 - The exit for lost output.
 - The Python, and src/predictor.py's conversions, which test/odd_answers.py tries on wrong answers, and test/giving_up.py on exits. test/vineyards.py runs the built program with several values of every option. With the old module alone, it rechecks the printed sites, paths, plots served, frosts, misses, false alarms and mean errors.
-- That a tie in cost goes to the smaller mean error, and that the search builds a line of relays to a distant cold spot.
+- That the note on too many layouts isn't printed otherwise. When it is, that a tie in cost goes to the smaller mean error, and that the exchanges build a line of relays to a distant cold spot.
 
-The new layout needn't be the best of all layouts, and can be far from it if two cold spots each need their own line of relays. It can also miss more frosts than the old one on the held-back nights, and then the report says so.
+When there are too many layouts, the new one can be far from the best, as when two cold spots each need their own line of relays. The new layout can always miss more frosts than the old one on the held-back nights, and then the report says so.

@@ -10,6 +10,9 @@ import ./vineyard { Night, NightDate, Plot, Site }
 
 part proofs/report
 
+const too_many_layouts =
+  "There were too many layouts to try them all, so a cheaper one may exist.\n"
+
 pub fn text(request: Request, plots: [Plot], comparison: Comparison, readings: Readings) -> Text {
   // Each layout's table is printed under its own heading.
   claim any layout_table(radio, named, layout) returned table {
@@ -25,6 +28,8 @@ pub fn text(request: Request, plots: [Plot], comparison: Comparison, readings: R
       and layout == comparison.new_layout
       and result.contains("New layout\n" + table)
   }
+
+  claim if comparison.has_too_many_layouts { result.contains(too_many_layouts) }
 
   // Each note on doubtful readings is printed.
   claim any doubt_notes(named, nights) returned notes {
@@ -55,6 +60,7 @@ pub fn text(request: Request, plots: [Plot], comparison: Comparison, readings: R
   parts.extend(warnings(request, comparison, readings.incomplete))
   if blanks_note(plots, readings.blanks) is some(note) { parts.push(note + "\n") }
   parts.extend(doubt_notes(plots, readings.nights))
+  if comparison.has_too_many_layouts { parts.push(too_many_layouts) }
   proof joined_has_each(parts)
   parts.join("\n")
 }

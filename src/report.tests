@@ -60,7 +60,14 @@ test "each warning is given exactly when it's true" {
   }
 
   request = Request { radio: short_radio, count: 1, frost_line: 0, miss_cost: 5, hold_every: 4 }
-  comparison = Comparison { fitting_nights: 1, held_back_nights: 1, old_layout, new_layout }
+  comparison = Comparison {
+    fitting_nights: 1,
+    held_back_nights: 1,
+    old_layout,
+    new_layout,
+    has_too_many_layouts: false,
+  }
+
   notes = warnings(request, comparison, []).join("")
   expect notes.contains("can't reach the house") == (old_site == 1)
   expect notes.contains("No fitting night had a frost") == (fitting_frosts == 0)

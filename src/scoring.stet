@@ -116,6 +116,10 @@ pub fn Scoreboard.measure(
     }
   }
 
+  claim if succeeds {
+    result.has_no_ties() and every pairings in result.pairings { pairings.size == rankings.size }
+  }
+
   if nights.any(night => night.lows.size != rankings.size) { fail WrongAnswer {} }
 
   var pairings = List.filled(rankings.size, List<Pairing>())
@@ -125,6 +129,10 @@ pub fn Scoreboard.measure(
     for plot, predicted in predictions {
       invariant every each, row in pairings {
         row.size == if each < plot { sensor + 1 } else { sensor }
+      }
+
+      invariant every each, row in pairings {
+        every site, pairing in row { rankings[each].get(pairing.rank) == Size(site) }
       }
 
       invariant every answers: Answers {

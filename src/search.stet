@@ -1,6 +1,8 @@
-// Finds a layout by exchanging one site at a time.
-import ./radio { Radio }
-import ./scoring { Scoreboard }
+// Finds a good layout by exchanging one site at a time, and the cheapest by trying them all.
+import ./layouts { Layouts, current_is_full }
+import ./radio { Radio, sites_are_plots }
+import ./rescoring { Rescorer }
+import ./scoring { Score, Scoreboard }
 import ./vineyard { Degrees, Site }
 
 // How many false alarms are as bad as one missed frost.
@@ -8,6 +10,17 @@ pub type MissCost = Int where 1 <= it <= 1_000_000
 
 // `max_missed` is the old layout's number of missed frosts, if that layout is valid.
 data Goal { board: read Scoreboard, miss_cost: MissCost, max_missed: Int? }
+
+fn Goal.new(
+  radio: Radio,
+  board: Scoreboard,
+  count: Size,
+  old_sites: [Site],
+  miss_cost: MissCost,
+) -> Goal {
+  max_missed = if radio.accepts(old_sites, count) { board.score(old_sites).missed } else { none }
+  Goal { board, miss_cost, max_missed }
+}
 
 // What's wrong with a layout, in order of importance. `excess` comes first so that no saving in
 // false alarms can pay for missing more frosts than the old layout does.
@@ -25,6 +38,11 @@ spec fn Goal.standing(self, sites: [Site]) -> (Int, Int) {
   (excess, cost(@board, sites, @miss_cost))
 }
 
+// The whole penalty, in which the error settles a tie.
+spec fn Goal.rating(self, sites: [Site]) -> ((Int, Int), Int) {
+  (@standing(sites), @board.counts(sites).error)
+}
+
 // Moving the site at `at` to `plot` either isn't allowed or doesn't help.
 spec fn Goal.is_no_gain(self, radio: Radio, sites: [Site], at: Int, plot: Site) -> Bool {
   0 <= at < sites.size
@@ -39,9 +57,12 @@ spec fn Goal.is_settled(self, radio: Radio, sites: [Site], positions: Int) -> Bo
 }
 
 fn Goal.penalty(self, sites: [Site]) -> Penalty {
-  claim (result.excess, result.cost) == @standing(sites)
+  claim ((result.excess, result.cost), result.error.units) == @rating(sites)
 
-  score = @board.score(sites)
+  @penalty_for(@board.score(sites))
+}
+
+fn Goal.penalty_for(self, score: Score) -> Penalty {
   Penalty {
     excess: if @max_missed is some(limit) { max(score.missed - limit, 0) } else { 0 },
     cost: score.missed * @miss_cost + score.false_alarms,
@@ -49,8 +70,63 @@ fn Goal.penalty(self, sites: [Site]) -> Penalty {
   }
 }
 
-// Returns the best layout of `count` sites that it finds, or none if there's no valid one.
-pub fn best_layout(
+// Tries every valid layout of as many sites as `start` has. If none is better, it returns `start`.
+pub fn cheapest_layout(
+  radio: Radio,
+  board: Scoreboard,
+  start: [Site],
+  old_sites: [Site],
+  miss_cost: MissCost,
+) -> List<Site> {
+  spec count = start.size
+  proved require count > 0 and radio.is_valid(start, count) and board.has_no_ties()
+  proved require every pairings in board.pairings { pairings.size == radio.places.size }
+  claim radio.is_valid(result, count)
+  claim if radio.is_valid(old_sites, count) { board.missed(result) <= board.missed(old_sites) }
+  claim every other: List<Site> {
+    if radio.is_valid(other, count) {
+      (cost(board, result, miss_cost), board.counts(result).error)
+          <= (cost(board, other, miss_cost), board.counts(other).error)
+        or (radio.is_valid(old_sites, count) and board.missed(other) > board.missed(old_sites))
+    }
+  }
+
+  claim terminates
+
+  goal = Goal(radio, board, start.size, old_sites, miss_cost)
+  var best = copy start, least = goal.penalty(start)
+  var rescorer = Rescorer(board, radio.places.size, start.size)
+  var layouts = Layouts.first(radio, start.size) else panic("`start` is a valid layout")
+  loop {
+    invariant layouts.earshot.radio == radio and layouts.count == count and rescorer.board == board
+    invariant radio.is_valid(layouts.sites, count) and radio.is_valid(best, count)
+    invariant ((least.excess, least.cost), least.error.units) == goal.rating(best)
+    invariant every other: List<Site> {
+      if radio.is_valid(other, count) {
+        layouts.is_current(other)
+          or layouts.is_ahead(other)
+          or goal.rating(best) <= goal.rating(other)
+      }
+    }
+
+    decreases layouts.count_ahead()
+
+    penalty = goal.penalty_for(rescorer.score(layouts.sites))
+    if penalty < least { (best, least) = (layouts.sites, penalty) }
+    prove every other: List<Site> {
+      if layouts.is_current(other) { goal.rating(best) <= goal.rating(other) }
+    } by {
+      current_is_full(layouts, other)
+      sites_are_plots(radio, other)
+      scoring.order_is_ignored(board, layouts.sites, other)
+    }
+
+    if not layouts.advance() { return best }
+  }
+}
+
+// Returns the best layout of `count` sites that exchanges find, or none if there's no valid one.
+pub fn good_layout(
   radio: Radio,
   board: Scoreboard,
   count: Size,
@@ -82,8 +158,7 @@ pub fn best_layout(
 
   nearest = try radio.nearest_layout(count)
   is_old_valid = radio.accepts(old_sites, count)
-  max_missed = if is_old_valid { board.score(old_sites).missed } else { none }
-  goal = Goal { board, miss_cost, max_missed }
+  goal = Goal(radio, board, count, old_sites, miss_cost)
 
   var best = exchange(radio, goal, if is_old_valid { old_sites } else { nearest })
   for start in starts(radio, nearest) {

@@ -16,31 +16,31 @@ fn board_of(results: [(Int, Int)]) -> Scoreboard {
 test "the cost of a miss decides between misses and false alarms" {
   radio = radio_on_line([10, 20, 30], 100)
   board = board_of([(9, 9), (1, 0), (0, 3)])
-  expect best_layout(radio, board, 1, [0], 2) == [1]
-  expect best_layout(radio, board, 1, [0], 4) == [2]
+  expect good_layout(radio, board, 1, [0], 2) == [1]
+  expect good_layout(radio, board, 1, [0], 4) == [2]
 }
 
 test "no number of false alarms is worth one more miss than a valid old layout has" {
   board = board_of([(1, 1000), (2, 0)])
-  expect best_layout(radio_on_line([10, 20], 100), board, 1, [0], 1) == [0]
+  expect good_layout(radio_on_line([10, 20], 100), board, 1, [0], 1) == [0]
 }
 
 test "an old layout that's out of range sets no limit" {
   board = board_of([(0, 0), (1, 1000), (2, 0)])
-  expect best_layout(radio_on_line([500, 10, 20], 100), board, 1, [0], 1) == [2]
+  expect good_layout(radio_on_line([500, 10, 20], 100), board, 1, [0], 1) == [2]
 }
 
 test "a tie goes to the layout that predicts more closely" {
   var board = board_of([(0, 0), (0, 0)])
   board.pairings[0][0].score.error = 0.01
-  expect best_layout(radio_on_line([10, 20], 100), board, 1, [0], 5) == [1]
+  expect good_layout(radio_on_line([10, 20], 100), board, 1, [0], 5) == [1]
 }
 
 test "a line of relays is built to a distant site, if there are sensors enough" {
   radio = radio_on_line([300, 200, 100, -10, -20, -30], 100)
   board = board_of([(0, 0), (9, 0), (9, 0), (5, 0), (5, 0), (5, 0)])
-  expect best_layout(radio, board, 3, [3, 4, 5], 5) == [0, 1, 2]
-  expect best_layout(radio, board, 2, [3, 4], 5) == [3, 4]
+  expect good_layout(radio, board, 3, [3, 4, 5], 5) == [0, 1, 2]
+  expect good_layout(radio, board, 2, [3, 4], 5) == [3, 4]
 }
 
 type Small = Int where 0 <= it <= 3
@@ -93,7 +93,7 @@ test "in a small world, the layout is valid and no single exchange improves it" 
   valid = layouts.filter(sites => not plain_has_paths(world.points, range, sites).has(false))
   old_sites = layouts[Int(old_choice) % layouts.size]
 
-  result = best_layout(radio, world.board(), count, old_sites, 2)
+  result = good_layout(radio, world.board(), count, old_sites, 2)
   expect (result is none) == valid.is_empty()
   sites = result else return
   expect valid.has(sites.sorted())
@@ -107,4 +107,35 @@ test "in a small world, the layout is valid and no single exchange improves it" 
     (other_missed, other_cost) = world.plain_result(other)
     expect other_cost >= cost or (is_old_valid and other_missed > old_missed)
   }
+}
+
+test "the cheapest layout is no dearer than any other that's allowed" (
+  world: World,
+  count: Count,
+  old_choice: u8,
+  start_choice: u8,
+) {
+  range = each(2, 3, 9)
+  radio = Radio { places: world.points.map(point => point.place()), range: Metres(range) }
+  layouts = every_layout(count)
+  valid = layouts.filter(sites => not plain_has_paths(world.points, range, sites).has(false))
+  if valid.is_empty() { return }
+  old_sites = layouts[Int(old_choice) % layouts.size]
+  start = valid[Int(start_choice) % valid.size]
+
+  old_missed = world.plain_result(old_sites).0
+  allowed =
+    valid.filter(sites => not valid.has(old_sites) or world.plain_result(sites).0 <= old_missed)
+  least = allowed.map(sites => world.plain_result(sites).1).min()
+  sites = cheapest_layout(radio, world.board(), start, old_sites, 2)
+  expect allowed.has(sites.sorted()) and world.plain_result(sites).1 == least
+  if allowed.has(start) and world.plain_result(start).1 == least { expect sites == start }
+}
+
+test "of the cheapest layouts, the one that predicts most closely wins" {
+  var board = board_of([(0, 1), (0, 1), (0, 1), (0, 2)])
+  (board.pairings[0][0].score.error, board.pairings[0][1].score.error) = (0.02, 0.01)
+  board.pairings[0][2].score.error = 0.02
+  start: Site = each(0, 1, 2, 3)
+  expect cheapest_layout(radio_on_line([10, 20, 30, 40], 100), board, [start], [3], 5) == [1]
 }

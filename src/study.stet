@@ -2,11 +2,14 @@
 import glue
 import ./layouts { valid_count }
 import ./predictor { Model }
-import ./radio { Radio }
+import ./radio { Radio, sites_are_plots }
 import ./recount { Answers, python_said }
 import ./scoring { Score, Scoreboard, WrongAnswer }
 import ./search { MissCost }
 import ./vineyard { Celsius, Night, Site }
+
+// With more valid layouts than this, the choice is left to exchanges.
+const max_layouts = 20_000_000
 
 pub type SensorCount = Int where it >= 1
 pub type DayInterval = Int where 2 <= it <= 31
@@ -33,6 +36,7 @@ pub data Comparison {
   held_back_nights: Size,
   old_layout: Layout,
   new_layout: Layout,
+  has_too_many_layouts: Bool,
 }
 
 // This goes by the night's own date, so that adding or removing a night can't change another's
@@ -220,6 +224,10 @@ pub fn compare(request: Request, nights: [Night]) -> Comparison {
     }
   }
 
+  claim if succeeds {
+    result.has_too_many_layouts == (valid_count(request.radio, request.count) > 20_000_000)
+  }
+
   // If at most twenty million layouts are valid, none that could have been given is cheaper.
   claim every answers: Answers {
     if succeeds
@@ -246,16 +254,24 @@ pub fn compare(request: Request, nights: [Night]) -> Comparison {
     held_back_nights: held_back.size,
     old_layout: describe(choice.old_sites, choice.board, test_board),
     new_layout: describe(choice.new_sites, choice.board, test_board),
+    has_too_many_layouts: choice.has_too_many_layouts,
   }
 }
 
-data Choice { old_sites: List<Site>, new_sites: List<Site>, board: Scoreboard }
+data Choice {
+  old_sites: List<Site>,
+  new_sites: List<Site>,
+  board: Scoreboard,
+  has_too_many_layouts: Bool,
+}
 
 fn choose(request: Request, model: Model, rankings: [List<Site>], fitting: [Night]) -> Choice {
   proved require fitting.size > 0 and fitting[0].lows.size == request.radio.places.size
   claim every answers: Answers {
     if succeeds and answers.rankings == rankings and python_said(answers, fitting) {
       is_good_choice(request, answers, fitting, result.old_sites, result.new_sites)
+        and (result.has_too_many_layouts
+          or is_cheapest(request, answers, fitting, result.old_sites, result.new_sites))
     }
   }
 
@@ -269,30 +285,39 @@ fn choose(request: Request, model: Model, rankings: [List<Site>], fitting: [Nigh
   }
 
   board = Scoreboard.measure(model, rankings, fitting, request.frost_line)
-  new_sites = search.best_layout(radio, board, request.count, old_sites, request.miss_cost)
+  var new_sites = search.good_layout(radio, board, request.count, old_sites, request.miss_cost)
     else fail Refusal.too_few_in_range(radio.most_sites())
+  has_too_many_layouts = layouts.are_more_than(max_layouts, radio, request.count)
+  if not has_too_many_layouts {
+    new_sites = search.cheapest_layout(radio, board, new_sites, old_sites, request.miss_cost)
+  }
+
+  prove every answers: Answers, other: List<Site> {
+    if board.is_true(answers, fitting, request.frost_line)
+        and radio.is_valid(other, request.count) {
+      board.counts(other) == answers.counts(other, fitting, request.frost_line)
+    }
+  } by {
+    sites_are_plots(radio, other)
+    scoring.recount_agrees(board, answers, fitting, request.frost_line, other)
+  }
+
+  prove every answers: Answers {
+    if board.is_true(answers, fitting, request.frost_line) and not has_too_many_layouts {
+      is_cheapest(request, answers, fitting, old_sites, new_sites)
+    }
+  }
+
   prove every answers: Answers {
     if board.is_true(answers, fitting, request.frost_line) {
       is_good_choice(request, answers, fitting, old_sites, new_sites)
     }
   } by {
-    scoring.recount_agrees(board, answers, fitting, request.frost_line, old_sites)
-    scoring.recount_agrees(board, answers, fitting, request.frost_line, new_sites)
-    prove every at in 0..new_sites.size, plot in 0..radio.places.size {
-      other = new_sites.with_item_at(at, plot)
-      board.counts(other) == answers.counts(other, fitting, request.frost_line)
-    } by {
-      scoring.recount_agrees(
-        board,
-        answers,
-        fitting,
-        request.frost_line,
-        new_sites.with_item_at(at, plot),
-      )
-    }
+    prove board.counts(new_sites) == answers.counts(new_sites, fitting, request.frost_line)
+    cases has_too_many_layouts
   }
 
-  Choice { old_sites, new_sites, board }
+  Choice { old_sites, new_sites, board, has_too_many_layouts }
 }
 
 fn describe(sites: [Site], fitting: Scoreboard, held_back: Scoreboard) -> Layout {

@@ -45,7 +45,7 @@ proof fn sites_are_valid(layouts: Layouts) {
   radio.chain_is_valid(layouts.earshot.radio, layouts.sites)
 }
 
-proof fn current_is_full(layouts: Layouts, layout: [Site]) {
+pub proof fn current_is_full(layouts: Layouts, layout: [Site]) {
   claim if layouts.is_current(layout) {
     layouts.sites.size == layouts.count and every site in layouts.sites { layout.has(site) }
   }

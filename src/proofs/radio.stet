@@ -169,3 +169,9 @@ pub proof fn stays_within(radio: Radio, layout: [Site], sites: [Site]) {
     }
   }
 }
+
+pub proof fn sites_are_plots(radio: Radio, sites: [Site]) {
+  claim if radio.is_valid(sites, sites.size) {
+    every site in sites { site < radio.places.size }
+  }
+}

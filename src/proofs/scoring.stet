@@ -48,3 +48,15 @@ pub proof fn recount_agrees(
     == plots.sum(plot => answers.plot_under(sites, plot, nights, frost_line).false_alarms)
   prove counts.error == plots.sum(plot => answers.plot_under(sites, plot, nights, frost_line).error)
 }
+
+pub proof fn order_is_ignored(board: Scoreboard, a: [Site], b: [Site]) {
+  require board.has_no_ties(), every site in a { b.has(site) }, every site in b { a.has(site) }
+  require every pairings in board.pairings, site in b { site < pairings.size }
+  claim board.counts(a) == board.counts(b)
+
+  prove every pairings in board.pairings {
+    score_under(pairings, a) == score_under(pairings, b)
+  } by {
+    prove best_ranked(pairings, a) == best_ranked(pairings, b)
+  }
+}
