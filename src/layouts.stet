@@ -6,11 +6,11 @@
 import ./earshot { Earshot }
 import ./radio { Radio }
 import ./vineyard { Site }
+import ./waiting { Waiting }
 
 part proofs/layouts
 
-// A chosen site's position among the plots in earshot, and how many there were before it was
-// chosen.
+// Where a chosen site is in `decided`, and how many plots were in earshot before it was chosen.
 data Pick { at: Size, heard_before: Size }
 
 pub type Layouts {
@@ -18,8 +18,9 @@ pub type Layouts {
   pub readonly earshot: Earshot,
   pub readonly sites: List<Site> = [],
   picks: List<Pick> = [],
-  decided: Size = 0,  // This many of the plots in earshot have been chosen or passed over.
-  kept: Size = 0,     // This many sites were chosen before the last plot that was passed over.
+  decided: List<Site> = [],  // These plots have been chosen or passed over, in this order.
+  waiting: Waiting,  // These are the rest of the plots in earshot.
+  kept: Size = 0,  // This many sites were chosen before the last plot that was passed over.
 }
   claim @is_sound()
 
@@ -32,7 +33,7 @@ pub spec fn Layouts.is_current(self, layout: [Site]) -> Bool {
 pub spec fn Layouts.is_ahead(self, layout: [Site]) -> Bool {
   @earshot.radio.is_valid(layout, @count)
     and not @is_current(layout)
-    and is_pending(layout, @earshot.plots, @decided, @sites)
+    and is_pending(layout, @decided, @decided.size, @sites)
 }
 
 // Each set of the first `plot_count` plots, once.
@@ -91,7 +92,10 @@ pub fn Layouts.first(radio: Radio, count: Size) -> Layouts? {
     == if result is some(layouts) { 1 + layouts.count_ahead() } else { 0 }
   claim terminates
 
-  var layouts = Layouts { count, earshot: Earshot.of_house(radio) }
+  earshot = Earshot.of_house(radio)
+  var waiting = Waiting.empty(radio)
+  waiting.add_all(earshot.plots)
+  var layouts = Layouts { count, earshot, waiting }
   layouts.fill()
   proof sites_are_valid(layouts)
   prove every layout: List<Site> {
@@ -124,7 +128,7 @@ pub fn Layouts.advance(edit self) -> Bool {
 
   loop {
     invariant @is_sound() and @earshot.radio == old @earshot.radio and @count == old @count
-    invariant @sites.size == @count or @decided == @earshot.plots.size
+    invariant @sites.size == @count or @waiting.is_empty()
     invariant every layout: List<Site> { (old self).is_ahead(layout) == @is_ahead(layout) }
     decreases if @sites.size == @count { @count + 1 } else { @kept }
 
@@ -151,54 +155,57 @@ pub fn Layouts.advance(edit self) -> Bool {
   }
 }
 
-// Returns how many of the first sites a later layout might pass over. If no plot in earshot is
-// left, then nothing could replace any of the sites since the last plot that was passed over.
+// Returns how many of the first sites a later layout might pass over. If no plot is
+// waiting, then nothing could replace any of the sites since the last plot that was passed over.
 // Without this, choosing 48 of 50 plots would try nearly every set of them.
 fn Layouts.open_sites(self) -> Size {
-  if @decided == @earshot.plots.size { @kept } else { @sites.size }
+  if @waiting.first() is none { @kept } else { @sites.size }
 }
 
-// Chooses the next plots in earshot, until the layout is full or there are no more.
+// Chooses the plots that are waiting, until the layout is full or there are no more.
 fn Layouts.fill(edit self) {
   claim @earshot.radio == old @earshot.radio and @count == old @count and @kept == old @kept
-  claim @sites.size == @count or @decided == @earshot.plots.size
+  claim @sites.size == @count or @waiting.is_empty()
   claim every layout: List<Site> {
-    is_pending(layout, @earshot.plots, @decided, @sites)
-      == is_pending(layout, old @earshot.plots, old @decided, old @sites)
+    is_pending(layout, @decided, @decided.size, @sites)
+      == is_pending(layout, old @decided, old @decided.size, old @sites)
   }
 
   claim terminates
 
-  while @sites.size < @count and @decided < @earshot.plots.size {
+  while @sites.size < @count {
     invariant @is_sound()
       and @earshot.radio == old @earshot.radio
       and @count == old @count
       and @kept == old @kept
     invariant every layout: List<Site> {
-      is_pending(layout, @earshot.plots, @decided, @sites)
-        == is_pending(layout, old @earshot.plots, old @decided, old @sites)
+      is_pending(layout, @decided, @decided.size, @sites)
+        == is_pending(layout, old @decided, old @decided.size, old @sites)
     }
 
     decreases @count - @sites.size
 
-    @choose_next()
+    site = @waiting.first() else return
+    @choose(site)
   }
 }
 
-fn Layouts.choose_next(edit self) {
-  proved require @sites.size < @count and @decided < @earshot.plots.size
+fn Layouts.choose(edit self, site: Site) {
+  proved require @sites.size < @count and @waiting.has(site)
   claim @earshot.radio == old @earshot.radio and @count == old @count and @kept == old @kept
   claim @sites.size == old @sites.size + 1
   claim every layout: List<Site> {
-    is_pending(layout, @earshot.plots, @decided, @sites)
-      == is_pending(layout, old @earshot.plots, old @decided, old @sites)
+    is_pending(layout, @decided, @decided.size, @sites)
+      == is_pending(layout, old @decided, old @decided.size, old @sites)
   }
 
-  site = @earshot.plots[@decided]
+  heard_before = @earshot.plots.size
   @sites.push(site)
-  @picks.push(Pick { at: @decided, heard_before: @earshot.plots.size })
-  @decided += 1
+  @picks.push(Pick { at: @decided.size, heard_before })
+  @decided.push(site)
   @earshot.add_relay(site)
+  @waiting.remove(site)
+  @waiting.add_all(@earshot.plots[heard_before..])
 }
 
 // Keeps the first `kept` sites, and passes over the one after them.
@@ -206,13 +213,16 @@ fn Layouts.pass_over(edit self, kept: Size) {
   proved require kept < @sites.size
   claim @earshot.radio == old @earshot.radio and @count == old @count and @kept == kept
   claim every layout: List<Site> {
-    is_pending(layout, @earshot.plots, @decided, @sites)
-      == is_pending(layout, old @earshot.plots, (old @picks)[kept].at + 1, (old @sites)[..kept])
+    is_pending(layout, @decided, @decided.size, @sites)
+      == is_pending(layout, old @decided, (old @picks)[kept].at + 1, (old @sites)[..kept])
   }
 
   pick = @picks[kept]
+  @waiting.add_all(@decided[pick.at + 1..])
+  @waiting.remove_all(@earshot.plots[pick.heard_before..])
   @earshot.truncate(pick.heard_before)
+  @decided.truncate(pick.at + 1)
   @sites.truncate(kept)
   @picks.truncate(kept)
-  (@decided, @kept) = (pick.at + 1, kept)
+  @kept = kept
 }

@@ -13,25 +13,32 @@ spec fn Layouts.is_sound(self) -> Bool {
   heard = @earshot.plots
   @picks.size == @sites.size
     and @kept <= @sites.size <= @count
-    and @decided <= heard.size
+    and @decided.all_distinct(site => site)
+    and (every site in @decided { heard.has(site) })
+    and (every site: Site {
+      @waiting.has(site) == (heard.has(site) and not @decided.has(site))
+    })
     and hears_exactly(@earshot.radio, heard, heard.size, @sites, @sites.size)
     and (every i, pick in @picks {
-      pick.at < @decided
-        and pick.at < pick.heard_before <= heard.size
-        and heard[pick.at] == @sites[i]
+      pick.at < @decided.size
+        and pick.heard_before <= heard.size
+        and @decided[pick.at] == @sites[i]
+        and (every at in 0..=pick.at { heard[..pick.heard_before].has(@decided[at]) })
         and hears_exactly(@earshot.radio, heard, pick.heard_before, @sites, i)
     })
     and (every j in 0..@picks.size, i in 0..j {
       @picks[i].at < @picks[j].at and @picks[i].heard_before <= @picks[j].heard_before
     })
-    and (every i in @kept..@picks.size { @picks[i].at == @decided - @picks.size + i })
+    and (every i in @kept..@picks.size { @picks[i].at == @decided.size - @picks.size + i })
 }
 
 // If `layout` has a plot that was passed over, it also lacks a site that was chosen before that.
-spec fn is_pending(layout: [Site], heard: [Site], decided: Int, sites: [Site]) -> Bool {
-  every at in 0..min(decided, heard.size) {
-    if layout.has(heard[at]) and not sites.has(heard[at]) {
-      any earlier in 0..at { sites.has(heard[earlier]) and not layout.has(heard[earlier]) }
+spec fn is_pending(layout: [Site], decided: [Site], end: Int, sites: [Site]) -> Bool {
+  every at in 0..min(end, decided.size) {
+    if layout.has(decided[at]) and not sites.has(decided[at]) {
+      any earlier in 0..at {
+        sites.has(decided[earlier]) and not layout.has(decided[earlier])
+      }
     }
   }
 }
@@ -60,26 +67,26 @@ pub proof fn current_is_full(layouts: Layouts, layout: [Site]) {
 
 proof fn current_is_pending(layouts: Layouts, layout: [Site]) {
   claim if layouts.is_current(layout) {
-    is_pending(layout, layouts.earshot.plots, layouts.decided, layouts.sites)
+    is_pending(layout, layouts.decided, layouts.decided.size, layouts.sites)
   }
 }
 
 // A layout that has none of the plots that were passed over is the current one, unless that's full
 // and the layout lacks one of its sites.
 proof fn only_current_fits(layouts: Layouts, layout: [Site]) {
-  spec heard = layouts.earshot.plots
+  spec decided = layouts.decided
 
   require layouts.earshot.radio.is_valid(layout, layouts.count)
-  require every at in 0..layouts.decided {
-    if layout.has(heard[at]) { layouts.sites.has(heard[at]) }
+  require every at in 0..layouts.decided.size {
+    if layout.has(decided[at]) { layouts.sites.has(decided[at]) }
   }
 
-  require layouts.decided == heard.size
+  require layouts.waiting.is_empty()
     or (layouts.sites.size == layouts.count and every site in layouts.sites { layout.has(site) })
 
   claim layouts.is_current(layout)
 
-  if layouts.decided == heard.size {
+  if layouts.waiting.is_empty() {
     radio.stays_within(layouts.earshot.radio, layout, layouts.sites)
   } else {
     sites_are_valid(layouts)
@@ -91,25 +98,28 @@ proof fn only_current_fits(layouts: Layouts, layout: [Site]) {
 
 // The sites after the first `kept` were chosen one after another, with no plot passed over since.
 proof fn latest_are_chosen(layouts: Layouts) {
-  claim every at in layouts.decided - layouts.sites.size + layouts.kept..layouts.decided {
-    0 <= at and layouts.sites.has(layouts.earshot.plots[at])
+  claim every at in layouts.decided.size - layouts.sites.size + layouts.kept..layouts.decided.size {
+    0 <= at and layouts.sites.has(layouts.decided[at])
   }
 
-  prove every at in layouts.decided - layouts.sites.size + layouts.kept..layouts.decided {
-    0 <= at and layouts.sites.has(layouts.earshot.plots[at])
+  prove every at in layouts.decided.size - layouts.sites.size + layouts.kept..layouts.decided.size {
+    0 <= at and layouts.sites.has(layouts.decided[at])
   } by {
-    prove layouts.picks[at - layouts.decided + layouts.sites.size].at == at
+    prove layouts.picks[at - layouts.decided.size + layouts.sites.size].at == at
   }
 }
 
 proof fn nothing_is_left(layouts: Layouts, layout: [Site]) {
-  require layouts.sites.size == layouts.count or layouts.decided == layouts.earshot.plots.size
+  require layouts.sites.size == layouts.count or layouts.waiting.is_empty()
   claim if layouts.open_sites() == 0 { not layouts.is_ahead(layout) }
 
   if layouts.open_sites() == 0 and layouts.is_ahead(layout) {
-    spec heard = layouts.earshot.plots
+    spec decided = layouts.decided
     latest_are_chosen(layouts)
-    prove every at in 0..layouts.decided - layouts.sites.size { not layouts.sites.has(heard[at]) }
+    prove every at in 0..layouts.decided.size - layouts.sites.size {
+      not layouts.sites.has(decided[at])
+    }
+
     only_current_fits(layouts, layout)
   }
 }
@@ -118,37 +128,37 @@ proof fn nothing_is_left(layouts: Layouts, layout: [Site]) {
 proof fn chosen_before(layouts: Layouts, kept: Int) {
   require 0 <= kept < layouts.sites.size
 
-  spec heard = layouts.earshot.plots
+  spec decided = layouts.decided
   spec end = layouts.picks[kept].at
   claim every at in 0..end {
-    layouts.sites[..kept].has(heard[at]) == layouts.sites.has(heard[at])
+    layouts.sites[..kept].has(decided[at]) == layouts.sites.has(decided[at])
   }
 
-  claim layouts.sites.has(heard[end]) and not layouts.sites[..kept].has(heard[end])
+  claim layouts.sites.has(decided[end]) and not layouts.sites[..kept].has(decided[end])
 }
 
 proof fn skips_only_current(layouts: Layouts, layout: [Site]) {
-  require layouts.sites.size == layouts.count or layouts.decided == layouts.earshot.plots.size
+  require layouts.sites.size == layouts.count or layouts.waiting.is_empty()
   require layouts.open_sites() > 0
 
   spec kept = layouts.open_sites() - 1
-  spec heard = layouts.earshot.plots
+  spec decided = layouts.decided
   spec end = layouts.picks[kept].at
   spec is_valid = layouts.earshot.radio.is_valid(layout, layouts.count)
   claim layouts.is_ahead(layout)
-    == (is_valid and is_pending(layout, heard, end + 1, layouts.sites[..kept]))
+    == (is_valid and is_pending(layout, decided, end + 1, layouts.sites[..kept]))
 
   chosen_before(layouts, kept)
   spec sites = layouts.sites
   if every at in 0..end + 1 {
-    if sites.has(heard[at]) { layout.has(heard[at]) }
+    if sites.has(decided[at]) { layout.has(decided[at]) }
   } {
-    prove not is_pending(layout, heard, end + 1, sites[..kept])
+    prove not is_pending(layout, decided, end + 1, sites[..kept])
     if layouts.is_ahead(layout) {
       latest_are_chosen(layouts)
       prove every i in 0..kept + 1 { layout.has(sites[i]) } by { prove layouts.picks[i].at <= end }
-      prove every at in 0..layouts.decided {
-        if layout.has(heard[at]) { sites.has(heard[at]) }
+      prove every at in 0..layouts.decided.size {
+        if layout.has(decided[at]) { sites.has(decided[at]) }
       }
 
       only_current_fits(layouts, layout)
@@ -156,10 +166,11 @@ proof fn skips_only_current(layouts: Layouts, layout: [Site]) {
   } else {
     current_is_full(layouts, layout)
     prove not layouts.is_current(layout)
-    prove is_pending(layout, heard, layouts.decided, sites) == is_pending(layout, heard, end, sites)
-    prove is_pending(layout, heard, end, sites) == is_pending(layout, heard, end, sites[..kept])
-    prove is_pending(layout, heard, end + 1, sites[..kept])
-      == is_pending(layout, heard, end, sites[..kept])
+    prove is_pending(layout, decided, layouts.decided.size, sites)
+      == is_pending(layout, decided, end, sites)
+    prove is_pending(layout, decided, end, sites) == is_pending(layout, decided, end, sites[..kept])
+    prove is_pending(layout, decided, end + 1, sites[..kept])
+      == is_pending(layout, decided, end, sites[..kept])
   }
 }
 
