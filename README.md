@@ -55,7 +55,7 @@ A reading in a complete night, fitting or held back, is doubtful if it's more th
 
 A layout is valid if it has the requested number of different plots, each with a radio path. If at most 20,000,000 layouts are valid, which covers any six of fifty plots, the program tries them all. If more are, it exchanges one site at a time for as long as that helps, and the report says that a cheaper layout may exist.
 
-It exits with 1 if there's no layout or there are too few nights, 2 for a bad file or option, and 3 if Python fails or the output is lost. Fifty plots take under a second. With 200 plots and a year of nights, 6 sensors took 20 seconds and 50 took a minute and a half.
+It exits with 1 if there's no layout or there are too few nights, 2 for a bad file or option, and 3 if Python fails or the output is lost. Six of fifty plots took at most four seconds, and 48 took under one. With 200 plots and a year of nights, 6 sensors took 35 seconds, nearly all of it in Python. Trying close to 20,000,000 layouts of 145 sensors added 40 seconds, which is the most that was seen.
 
 ## What's proved
 Every reading that's used is from -90 to 60 °C, so a logger's -99.9 can't pass for a frost. The other proofs start from the plots, nights and options once they've been read. They cover every run that doesn't crash, and treat Python's answers as given.
@@ -95,7 +95,8 @@ Every reading that's used is from -90 to 60 °C, so a logger's -99.9 can't pass 
 - Reading the files and options, including which nights are left out for a blank reading, and each plot's count of blanks.
 - The rest of the report: its positions and printed numbers, the mean error's division, the warnings, the wording and order of the notes, the wording of refusals, the lining up of columns, and that a path has the fewest hops.
 - The exit for lost output.
-- The Python, and src/predictor.py's conversions, which test/odd_answers.py tries on wrong answers, and test/giving_up.py on exits. test/vineyards.py runs the built program with several values of every option. With the old module alone, it rechecks the printed sites, paths, plots served, frosts, misses, false alarms and mean errors.
+- The Python, and src/predictor.py's conversions, which test/odd_answers.py tries on wrong answers, and test/giving_up.py on exits. test/vineyards.py runs the built program with several values of every option. With the old module alone, it rechecks the printed sites, paths, plots served, frosts, misses, false alarms and mean errors, and tries every layout of a small vineyard.
+- The speed. test/speed.py times fifty plots, and slow/year.py times 200 with a year of nights.
 - That the note on too many layouts isn't printed otherwise. When it is, that a tie in cost goes to the smaller mean error, and that the exchanges build a line of relays to a distant cold spot.
 
 When there are too many layouts, the new one can be far from the best, as when two cold spots each need their own line of relays. The new layout can always miss more frosts than the old one on the held-back nights, and then the report says so.

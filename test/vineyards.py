@@ -5,6 +5,7 @@ The program scores layouts from a table of sensor and plot pairs. This asks the 
 `predict` about each night instead, as the vineyard will once the sensors are in place.
 """
 import csv
+import itertools
 import math
 import os
 import re
@@ -161,6 +162,17 @@ class Trial:
                     assert cost(counts) >= cost(chosen) or counts.missed > max_missed, (other, self.report)
         return self
 
+    def check_cheapest(self):
+        """No allowed layout costs less, or costs the same with a smaller mean error."""
+
+        def rating(counts):
+            return counts.missed * self.miss_cost + counts.false_alarms, counts.mean_error
+
+        max_missed = self.counts(self.old, self.fitting).missed if self.reaches_house(self.old) else math.inf
+        layouts = filter(self.reaches_house, itertools.combinations(self.model.plots, self.count))
+        allowed = [counts for sites in layouts if (counts := self.counts(sites, self.fitting)).missed <= max_missed]
+        assert rating(self.counts(self.new, self.fitting)) == min(map(rating, allowed)), self.report
+
 
 examples = project / "examples"
 usual = Trial(examples, 6, 150).check()
@@ -190,6 +202,11 @@ assert dear.missed < cheap.missed and dear.false_alarms > cheap.false_alarms, (c
 # Other frost lines, and the most and the fewest nights held back.
 Trial(examples, 3, 150, frost=-1.5, miss_cost=2, hold_every=2).check().check_exchanges()
 Trial(examples, 6, 120, frost=2.25, hold_every=31).check()
+
+# A vineyard that's small enough for Python to try every layout.
+subprocess.run([sys.executable, project / "examples/make_vineyard.py", "7", "2", "24", "3"], check=True)
+for count, radio_range, miss_cost in [(3, 1000, 1), (4, 125, 5), (7, 60, 5), (12, 60, 2)]:
+    Trial(Path.cwd(), count, radio_range, miss_cost=miss_cost).check().check_cheapest()
 
 # Four times as many plots as the vineyard has, and twice as many sensors.
 subprocess.run([sys.executable, project / "examples/make_vineyard.py", "20", "10", "76", "2"], check=True)

@@ -1,0 +1,34 @@
+#!/usr/bin/env python3
+"""Times the built program on 200 plots with a year of nights, which takes about five minutes.
+
+Usage: slow/year.py PROGRAM
+
+A run may take twice as long as it would with exchanges alone. Nearly all of that time is Python's,
+so a run with one sensor stands in for it.
+"""
+import subprocess
+import sys
+import tempfile
+import time
+from pathlib import Path
+
+program = Path(sys.argv[1]).resolve()
+make_vineyard = Path(__file__).resolve().parent.parent / "examples/make_vineyard.py"
+
+
+def timed(folder, count, radio_range):
+    command = [program, "plots.csv", "readings.csv", "--sensors", str(count), "--range", str(radio_range)]
+    start = time.monotonic()
+    subprocess.run(command, check=True, cwd=folder, stdout=subprocess.DEVNULL)
+    seconds = time.monotonic() - start
+    print(f"--sensors {count} --range {radio_range}: {seconds:.0f} s")
+    return seconds
+
+
+with tempfile.TemporaryDirectory() as folder:
+    subprocess.run([sys.executable, make_vineyard, "20", "10", "365", "2"], check=True, cwd=folder)
+    limit = 2 * timed(folder, 1, 150)
+
+    # The fourth and the last have too many layouts, and the others have millions to try.
+    for count, radio_range in [(6, 150), (14, 60), (3, 2000), (6, 2000), (197, 60), (196, 60)]:
+        assert timed(folder, count, radio_range) < limit
