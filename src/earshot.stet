@@ -57,7 +57,6 @@ pub fn Earshot.add_relay(edit self, relay: Site) {
   for at, site in @neighbors[relay] {
     invariant (old @plots).is_prefix_of(@plots) and @plots.has(relay)
     invariant @plots.all_distinct(each => each) and @radio.is_chain(@plots)
-    invariant @is_heard.size == @radio.places.size
     invariant every each, is_heard in @is_heard { is_heard == @plots.has(each) }
     invariant every each: Site {
       @plots.has(each) == ((old @plots).has(each) or @neighbors[relay][..at].has(each))
@@ -76,7 +75,6 @@ pub fn Earshot.truncate(edit self, size: Size) {
   claim @radio == old @radio and @plots == (old @plots)[..size]
 
   for at, site in @plots[size..] {
-    invariant @is_heard.size == @radio.places.size
     invariant every each, is_heard in @is_heard {
       is_heard == (@plots.has(each) and not @plots[size..][..at].has(each))
     }

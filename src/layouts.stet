@@ -1,5 +1,4 @@
-// Goes through the valid layouts, each once, and never tries the far greater number that are cut
-// off.
+// Goes through the valid layouts, each once, without building any that's cut off from the house.
 //
 // A layout grows outward from the house. Each plot that comes in earshot is either chosen or passed
 // over. The next layout starts in the same way, but passes over the last site that it can.
@@ -127,7 +126,6 @@ pub fn Layouts.advance(edit self) -> Bool {
   claim terminates
 
   loop {
-    invariant @is_sound() and @earshot.radio == old @earshot.radio and @count == old @count
     invariant @sites.size == @count or @waiting.is_empty()
     invariant every layout: List<Site> { (old self).is_ahead(layout) == @is_ahead(layout) }
     decreases if @sites.size == @count { @count + 1 } else { @kept }
@@ -145,7 +143,6 @@ pub fn Layouts.advance(edit self) -> Bool {
       before.is_ahead(layout) == (@is_current(layout) or @is_ahead(layout))
     } by {
       skips_only_current(before, layout)
-      current_is_pending(self, layout)
     }
 
     proof sites_are_valid(self)
@@ -155,9 +152,9 @@ pub fn Layouts.advance(edit self) -> Bool {
   }
 }
 
-// Returns how many of the first sites a later layout might pass over. If no plot is
-// waiting, then nothing could replace any of the sites since the last plot that was passed over.
-// Without this, choosing 48 of 50 plots would try nearly every set of them.
+// Returns how many of the first sites a later layout might pass over. If no plot is waiting, then
+// nothing could replace any of the sites since the last plot that was passed over. Without this,
+// choosing 48 of 50 plots would try nearly every set of them.
 fn Layouts.open_sites(self) -> Size {
   if @waiting.first() is none { @kept } else { @sites.size }
 }
@@ -174,15 +171,6 @@ fn Layouts.fill(edit self) {
   claim terminates
 
   while @sites.size < @count {
-    invariant @is_sound()
-      and @earshot.radio == old @earshot.radio
-      and @count == old @count
-      and @kept == old @kept
-    invariant every layout: List<Site> {
-      is_pending(layout, @decided, @decided.size, @sites)
-        == is_pending(layout, old @decided, old @decided.size, old @sites)
-    }
-
     decreases @count - @sites.size
 
     site = @waiting.first() else return

@@ -63,11 +63,7 @@ fn by_rank(pairings: [Pairing]) -> List<Score> {
   }
 
   var scores = List<Score>()
-  for at, pairing in pairings {
-    invariant if pairings.all_distinct(each => each.rank) {
-      every each in pairings[..at] { scores.get(each.rank) == each.score }
-    }
-
+  for pairing in pairings {
     scores.grow_to(pairing.rank + 1, Score {})
     scores[pairing.rank] = pairing.score
   }
@@ -80,12 +76,7 @@ pub simd fn Rescorer.score(edit self, sites: [Site]) -> Score {
   claim @board == old @board and result.counts() == @board.counts(sites)
 
   var shared: Size = 0
-  while shared < min(@sites.size, sites.size) and @sites[shared] == sites[shared] {
-    invariant shared <= min(@sites.size, sites.size) and @sites[..shared] == sites[..shared]
-
-    shared += 1
-  }
-
+  while shared < min(@sites.size, sites.size) and @sites[shared] == sites[shared] { shared += 1 }
   @sites.truncate(shared)
   for length in shared..sites.size {
     invariant @sites == sites[..length] and @board == old @board
@@ -93,6 +84,7 @@ pub simd fn Rescorer.score(edit self, sites: [Site]) -> Score {
     @push(sites[length])
   }
 
+  // No two sites tie, so a plot's best rank is enough to find its score.
   best = @best_ranks[sites.size]
   prove every plot, rank in best {
     @scores_by_rank[plot].get(Int(rank)) == score_under(@board.pairings[plot], sites)

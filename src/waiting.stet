@@ -55,13 +55,7 @@ pub fn Waiting.first(self) -> Site? {
 pub fn Waiting.add_all(edit self, sites: [Site]) {
   claim every site: Site { @has(site) == ((old self).has(site) or sites.has(site)) }
 
-  for at, site in sites {
-    invariant every each: Site {
-      @has(each) == ((old self).has(each) or sites[..at].has(each))
-    }
-
-    @members.add(@positions[site])
-  }
+  for site in sites { @members.add(@positions[site]) }
 }
 
 pub fn Waiting.remove(edit self, site: Site) {
@@ -73,11 +67,5 @@ pub fn Waiting.remove(edit self, site: Site) {
 pub fn Waiting.remove_all(edit self, sites: [Site]) {
   claim every site: Site { @has(site) == ((old self).has(site) and not sites.has(site)) }
 
-  for at, site in sites {
-    invariant every each: Site {
-      @has(each) == ((old self).has(each) and not sites[..at].has(each))
-    }
-
-    @remove(site)
-  }
+  for site in sites { @remove(site) }
 }

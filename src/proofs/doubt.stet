@@ -8,14 +8,6 @@ proof fn counts_around(ordered: [Celsius], at: Int, bound: Int) {
   claim if bound >= ordered[at].units {
     ordered.count(low => low.units > bound) < ordered.size - at
   }
-
-  prove ordered == ordered[..at] + ordered[at..]
-  prove ordered == ordered[..at + 1] + ordered[at + 1..]
-
-  count_join(ordered[..at], ordered[at..], low => low.units < bound)
-  count_range(ordered[at..], low => low.units < bound)
-  count_join(ordered[..at + 1], ordered[at + 1..], low => low.units > bound)
-  count_range(ordered[..at + 1], low => low.units > bound)
 }
 
 proof fn median_follows_most(lows: [Celsius], from: Int, to: Int) {
@@ -30,8 +22,6 @@ proof fn median_follows_most(lows: [Celsius], from: Int, to: Int) {
 
   if lows.size > 0 {
     spec ordered = lows.sorted()
-    prove lows.count(low => low.units < from) == ordered.count(low => low.units < from)
-    prove lows.count(low => low.units > to) == ordered.count(low => low.units > to)
     prove lows.count(low => from <= low.units <= to)
       == ordered.count(low => from <= low.units <= to)
     prove ordered.count(low => from <= low.units <= to) <= ordered.count(low => low.units < to + 1)

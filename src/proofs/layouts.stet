@@ -47,8 +47,6 @@ proof fn sites_are_valid(layouts: Layouts) {
   claim layouts.earshot.radio.is_valid(layouts.sites, layouts.sites.size)
   claim layouts.earshot.radio.is_chain(layouts.sites)
 
-  prove layouts.earshot.radio.is_chain(layouts.sites)
-
   radio.chain_is_valid(layouts.earshot.radio, layouts.sites)
 }
 
@@ -57,18 +55,7 @@ pub proof fn current_is_full(layouts: Layouts, layout: [Site]) {
     layouts.sites.size == layouts.count and every site in layouts.sites { layout.has(site) }
   }
 
-  if layouts.is_current(layout) {
-    pigeonhole(layout, site => site, layouts.sites)
-    prove every site in layouts.sites { layout.has(site) } by {
-      if not layout.has(site) { pigeonhole(layout + [site], each => each, layouts.sites) }
-    }
-  }
-}
-
-proof fn current_is_pending(layouts: Layouts, layout: [Site]) {
-  claim if layouts.is_current(layout) {
-    is_pending(layout, layouts.decided, layouts.decided.size, layouts.sites)
-  }
+  if layouts.is_current(layout) { pigeonhole(layout, site => site, layouts.sites) }
 }
 
 // A layout that has none of the plots that were passed over is the current one, unless that's full
@@ -89,7 +76,6 @@ proof fn only_current_fits(layouts: Layouts, layout: [Site]) {
   if layouts.waiting.is_empty() {
     radio.stays_within(layouts.earshot.radio, layout, layouts.sites)
   } else {
-    sites_are_valid(layouts)
     prove every site in layout { layouts.sites.has(site) } by {
       if not layouts.sites.has(site) { pigeonhole(layouts.sites + [site], each => each, layout) }
     }
@@ -114,11 +100,7 @@ proof fn nothing_is_left(layouts: Layouts, layout: [Site]) {
   claim if layouts.open_sites() == 0 { not layouts.is_ahead(layout) }
 
   if layouts.open_sites() == 0 and layouts.is_ahead(layout) {
-    spec decided = layouts.decided
     latest_are_chosen(layouts)
-    prove every at in 0..layouts.decided.size - layouts.sites.size {
-      not layouts.sites.has(decided[at])
-    }
 
     only_current_fits(layouts, layout)
   }
@@ -150,10 +132,12 @@ proof fn skips_only_current(layouts: Layouts, layout: [Site]) {
 
   chosen_before(layouts, kept)
   spec sites = layouts.sites
+
+  // A layout that has every site up to the one that's passed over drops out, and can only be the
+  // current one. Any other is pending just if it was before.
   if every at in 0..end + 1 {
     if sites.has(decided[at]) { layout.has(decided[at]) }
   } {
-    prove not is_pending(layout, decided, end + 1, sites[..kept])
     if layouts.is_ahead(layout) {
       latest_are_chosen(layouts)
       prove every i in 0..kept + 1 { layout.has(sites[i]) } by { prove layouts.picks[i].at <= end }
@@ -165,12 +149,6 @@ proof fn skips_only_current(layouts: Layouts, layout: [Site]) {
     }
   } else {
     current_is_full(layouts, layout)
-    prove not layouts.is_current(layout)
-    prove is_pending(layout, decided, layouts.decided.size, sites)
-      == is_pending(layout, decided, end, sites)
-    prove is_pending(layout, decided, end, sites) == is_pending(layout, decided, end, sites[..kept])
-    prove is_pending(layout, decided, end + 1, sites[..kept])
-      == is_pending(layout, decided, end, sites[..kept])
   }
 }
 
@@ -217,7 +195,6 @@ proof fn current_if_agrees(layouts: Layouts, set: [Site]) {
   sites_are_valid(layouts)
   if layouts.sites.size == layouts.count and agree_on(plot_count, set, layouts.sites) {
     prove every site in layouts.sites { site < plot_count and set.has(site) }
-    prove every site in set { layouts.sites.has(site) }
     pigeonhole(set, site => site, layouts.sites)
     pigeonhole(layouts.sites, site => site, set)
     radio.chain_has_paths(layouts.earshot.radio, set, layouts.sites)

@@ -146,7 +146,6 @@ pub proof fn longest_chain_is_closed(radio: Radio, chain: [Site], relay: Site, s
   if radio.is_hop(site, relay) and not chain.has(site) {
     chain_is_valid(radio, chain + [site])
     pigeonhole_in_range(chain + [site], each => each, 0, radio.places.size)
-    prove radio.is_valid(chain + [site], (chain + [site]).size)
   }
 }
 
