@@ -97,6 +97,7 @@ Every reading that's used is from -90 to 60 °C, so a logger's -99.9 can't pass 
 - The exit for lost output.
 - The Python, and src/predictor.py's conversions, which test/odd_answers.py tries on wrong answers, and test/giving_up.py on exits. test/vineyards.py runs the built program with several values of every option. With the old module alone, it rechecks the printed sites, paths, plots served, frosts, misses, false alarms and mean errors, and tries every layout of a small vineyard.
 - The speed. test/speed.py times fifty plots, and slow/year.py times 200 with a year of nights.
-- That the note on too many layouts isn't printed otherwise. When it is, that a tie in cost goes to the smaller mean error, and that the exchanges build a line of relays to a distant cold spot.
+- That the report has no other notes on doubtful readings or too many layouts than those above.
+- When there are too many layouts, that a tie in cost goes to the smaller mean error, and that the exchanges build a line of relays to a distant cold spot.
 
 When there are too many layouts, the new one can be far from the best, as when two cold spots each need their own line of relays. The new layout can always miss more frosts than the old one on the held-back nights, and then the report says so.
