@@ -12,6 +12,9 @@ None.
 6. Both layouts are scored in the same way, by the old module's predictor, and the counts that I read are true.
 7. Every doubtful reading that was used is pointed out to me, and no other.
 8. Unless the report says that there were too many, no layout that I could have been given is cheaper than mine.
+9. An estimate is never scored as if it were a reading, and no reading that I gave is replaced by one.
+10. Nothing on a held-back night, not even a blank, affects which plots are set aside, a fitting night's estimates, or the choice.
+11. If there are no blanks, `--fill-gaps` leaves my report as it was.
 
 ## Other rules
 - legacy/frost_model.py is the old module, and its predictor stays as it is.
@@ -19,10 +22,12 @@ None.
 - An old layout is valid only if every site has a radio path. One that isn't is still printed and scored, with a warning, and the new one may miss more frosts than it does.
 - Frosts, misses and false alarms are counted for each plot on each night, so one cold night can be many frosts.
 - Between layouts that cost the same, the one with the smaller mean error on the fitting nights wins. If that ties too, the layout that the exchanges found is kept. The same input always gives the same layout.
-- The notes on blanks, doubtful readings and too many layouts come last, in that order.
+- The notes on nights left out, blanks, set-aside plots, estimates, doubtful readings and too many layouts come last, in that order.
 - The radio reaches exactly as far as the range, in a straight line on the map. Hills don't block it.
 - The radio path that's printed for a site is one with the fewest hops through its own layout's sites.
 - Readings, predictions and positions are rounded to two decimal places. `--range` and `--frost` are refused if they have more.
 - A temperature outside -90 to 60 °C is refused, so that a logger's -999 or -99.9 can't pass for a frost. So is a plot more than 10,000 km east, west, north or south of the house.
 - The readings need a column for every plot and no others, and no date twice or in the year 0000. Rows and columns may be in any order. No plot may be named "date".
-- There has to be at least one complete fitting night, and one complete held-back night.
+- There has to be at least one complete fitting night, and one complete held-back night. With `--fill-gaps` they only have to be usable, with a reading from a plot that isn't set aside, and the refusals say "usable night".
+- A refusal is one line. The note on set-aside plots ends it, after any counts of blanks, and its numbers of plots leave those out.
+- A set-aside plot's column is still read, so a bad temperature in it is refused.
