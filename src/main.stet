@@ -5,6 +5,7 @@ import cli
 import glue
 import io
 import system
+import ./gaps
 import ./predictor { Predictor }
 import ./radio { Radio, Range }
 import ./report
@@ -13,6 +14,13 @@ import ./search { MissCost }
 import ./study { DayInterval, Refusal, Request, SensorCount }
 import ./survey { BadInput }
 import ./vineyard { Celsius }
+
+// The spring was made from the two files as they were read.
+spec fn is_from_files(spring: gaps.Spring) -> Bool {
+  any gaps.leave_out(plots, logged) returned made {
+    made == spring and survey.read_plots returned plots and survey.read_nights returned logged
+  }
+}
 
 // The comparison is made once, with the options as they were given and the files as they were read.
 claim before study.compare(request, nights) {
@@ -24,26 +32,25 @@ claim before study.compare(request, nights) {
         and request.miss_cost == options.miss_cost
         and request.hold_every == options.hold_every
     })
-    and (any survey.read_plots(_) returned plots {
-      request.radio.places == plots.map(plot => plot.place)
-    })
-    and any survey.read_nights(_, _) returned readings { nights == readings.nights }
+    and any spring: gaps.Spring {
+      is_from_files(spring)
+        and request.radio.places == spring.plots.map(plot => plot.place)
+        and nights == spring.nights
+    }
 }
 
 // Python can't be shown a night in any other way.
 claim never uses Predictor except [study.compare]
 
 // What's printed is the report of that comparison.
-claim before report.text(request, plots, comparison, readings) {
-  survey.read_plots returned plots
-    and survey.read_nights returned readings
-    and any study.compare(asked, nights) returned made {
-      asked == request and nights == readings.nights and made == comparison
-    }
+claim before report.text(request, spring, comparison) {
+  is_from_files(spring) and any study.compare(asked, nights) returned made {
+    asked == request and nights == spring.nights and made == comparison
+  }
 }
 
 claim before io.write_stdout(output) {
-  any report.text(_, _, _, _) returned text { output == text.bytes }
+  any report.text(_, _, _) returned text { output == text.bytes }
 }
 
 // Chooses the thermometer sites that best reveal a vineyard's frosts.
@@ -103,20 +110,21 @@ fn run(options: Options) {
   claim if succeeds { io.write_stdout returned _ }
 
   plots = read_file(options.plots, text => survey.read_plots(text))
-  readings = read_file(options.readings, text => survey.read_nights(text, plots))
+  logged = read_file(options.readings, text => survey.read_nights(text, plots))
+  spring = gaps.leave_out(plots, logged)
   request = Request {
-    radio: Radio { places: plots.map(plot => plot.place), range: options.range },
+    radio: Radio { places: spring.plots.map(plot => plot.place), range: options.range },
     count: options.sensors,
     frost_line: options.frost,
     miss_cost: options.miss_cost,
     hold_every: options.hold_every,
   }
 
-  result = study.compare(request, readings.nights) catch e {
+  result = study.compare(request, spring.nights) catch e {
     fail match e {
       Refusal(refusal) => Failure {
         kind: :refused,
-        message: refusal_message(refusal, request, report.blanks_note(plots, readings.blanks)),
+        message: refusal_message(refusal, request, report.blanks_note(spring.blanks)),
       }
       WrongAnswer(_) => Failure {
         kind: :broken,
@@ -129,7 +137,7 @@ fn run(options: Options) {
     }
   }
 
-  io.write_stdout(report.text(request, plots, result, readings)) catch e {
+  io.write_stdout(report.text(request, spring, result)) catch e {
     fail Failure { kind: :broken, message: "the output is incomplete: {e.unquoted()}" }
   }
 }

@@ -1,11 +1,10 @@
 // Puts a comparison into words and tables.
-import time
 import unicode
 import ./doubt { doubtful_dates }
+import ./gaps { Blanks, Spring }
 import ./radio { Radio }
 import ./scoring { Score }
 import ./study { Comparison, Layout, Request }
-import ./survey { Readings }
 import ./vineyard { Night, NightDate, Plot, Site }
 
 part proofs/report
@@ -13,18 +12,18 @@ part proofs/report
 const too_many_layouts =
   "There were too many layouts to try them all, so a cheaper one may exist.\n"
 
-pub fn text(request: Request, plots: [Plot], comparison: Comparison, readings: Readings) -> Text {
+pub fn text(request: Request, spring: Spring, comparison: Comparison) -> Text {
   // Each layout's table is printed under its own heading.
   claim any layout_table(radio, named, layout) returned table {
     radio == request.radio
-      and named == plots
+      and named == spring.plots
       and layout == comparison.old_layout
       and result.contains("Old layout, in the coldest plots\n" + table)
   }
 
   claim any layout_table(radio, named, layout) returned table {
     radio == request.radio
-      and named == plots
+      and named == spring.plots
       and layout == comparison.new_layout
       and result.contains("New layout\n" + table)
   }
@@ -33,9 +32,12 @@ pub fn text(request: Request, plots: [Plot], comparison: Comparison, readings: R
 
   // Each note on doubtful readings is printed.
   claim any doubt_notes(named, nights) returned notes {
-    named == plots and nights == readings.nights and every note in notes { result.contains(note) }
+    named == spring.plots
+      and nights == spring.nights
+      and every note in notes { result.contains(note) }
   }
 
+  plots = spring.plots
   (old_layout, new_layout) = (comparison.old_layout, comparison.new_layout)
   var parts: List<Text> = [
     "{request.count.with_noun("sensor", "sensors")} for {plots.size.with_noun("plot", "plots")}, "
@@ -57,9 +59,9 @@ pub fn text(request: Request, plots: [Plot], comparison: Comparison, readings: R
     ),
   ]
 
-  parts.extend(warnings(request, comparison, readings.incomplete))
-  if blanks_note(plots, readings.blanks) is some(note) { parts.push(note + "\n") }
-  parts.extend(doubt_notes(plots, readings.nights))
+  parts.extend(warnings(request, comparison, spring.left_out))
+  if blanks_note(spring.blanks) is some(note) { parts.push(note + "\n") }
+  parts.extend(doubt_notes(plots, spring.nights))
   if comparison.has_too_many_layouts { parts.push(too_many_layouts) }
   proof joined_has_each(parts)
   parts.join("\n")
@@ -137,7 +139,7 @@ fn score_row(name: Str, score: Score, prediction_count: Size) -> List<Text> {
 }
 
 // What the reader should know before trusting the tables.
-fn warnings(request: Request, comparison: Comparison, incomplete: [time.Date]) -> List<Text> {
+fn warnings(request: Request, comparison: Comparison, left_out: [NightDate]) -> List<Text> {
   (old_layout, new_layout) = (comparison.old_layout, comparison.new_layout)
   var notes = List<Text>()
   if not request.radio.accepts(old_layout.sites, request.count) {
@@ -156,20 +158,16 @@ fn warnings(request: Request, comparison: Comparison, incomplete: [time.Date]) -
     notes.push("On the held-back nights, the new layout missed more frosts than the old one.\n")
   }
 
-  if not incomplete.is_empty() {
-    notes.push("Left out for a missing reading: {incomplete.map(date => "{date}").join(", ")}.\n")
+  if not left_out.is_empty() {
+    notes.push("Left out for a missing reading: {left_out.map(date => "{date}").join(", ")}.\n")
   }
 
   notes
 }
 
 // Returns none if no plot has a blank.
-pub fn blanks_note(plots: [Plot], blanks: [Size]) -> Text? {
-  var counts = List<Text>()
-  for at, plot in plots {
-    if blanks[at] > 0 { counts.push("{plot.name} ({blanks[at]})") }
-  }
-
+pub fn blanks_note(blanks: [Blanks]) -> Text? {
+  counts = blanks.filter(plot => plot.count > 0).map(plot => "{plot.name} ({plot.count})")
   if counts.is_empty() { none } else { "Blank readings by plot: {counts.join(", ")}." }
 }
 

@@ -1,11 +1,15 @@
 // Values that several modules' tests share.
 import time
 import ./radio { Radio, Range }
-import ./vineyard { Celsius, Metres, Night, Offset, Place, Site }
+import ./vineyard { Celsius, LoggedNight, Metres, Night, Offset, Place, Site }
 
 pub fn april(day: Int, lows: [Celsius]) -> Night {
   date = time.Date.of(2026, 4, day) else panic("April has that day")
   Night { date, lows: copy lows }
+}
+
+pub fn logged_in_april(day: Int, lows: [Celsius?]) -> LoggedNight {
+  LoggedNight { date: april(day, []).date, lows: copy lows }
 }
 
 // Plots on a line that runs east from the house, at these distances.

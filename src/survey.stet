@@ -1,7 +1,7 @@
 // Reads the two CSV files from the spring with the borrowed thermometers.
 import csv
 import time
-import ./vineyard { Celsius, Degrees, Metres, Night, NightDate, Offset, Place, Plot }
+import ./vineyard { Celsius, Degrees, LoggedNight, Metres, NightDate, Offset, Place, Plot }
 
 pub type Problem =
   | not_csv(csv.ErrorKind)
@@ -32,10 +32,6 @@ pub fn BadInput.message(self) -> Text {
   "line {@line}: {reason}"
 }
 
-// The complete nights, and the dates of those that lack a reading, both in date order. `blanks`
-// says how many readings each plot lacks.
-pub data Readings { nights: List<Night>, incomplete: List<time.Date>, blanks: List<Size> }
-
 const date_column = "date"
 
 // Reads a file with the columns plot, east and north. Other columns are ignored.
@@ -55,19 +51,22 @@ pub fn read_plots(text: Str) -> List<Plot> {
   plots
 }
 
-// Reads a file with a column of dates and a column for each plot, in any order.
-pub fn read_nights(text: Str, plots: [Plot]) -> Readings {
+// Reads a file with a column of dates and a column for each plot, in any order. Returns the nights
+// in date order.
+pub fn read_nights(text: Str, plots: [Plot]) -> List<LoggedNight> {
   claim if succeeds {
-    every night in result.nights { night.lows.size == plots.size }
+    every night in result { night.lows.size == plots.size }
   }
 
   // Every low is one that air could have. The world's records are -89.2 and 56.7 °C. Celsius says
   // as much, so the prover calls this claim empty. It's here to stop that type from widening.
   claim if succeeds {
-    every night in result.nights, low in night.lows { -90 <= low <= 60 }
+    every night in result, cell in night.lows {
+      if cell is some(low) { -90 <= low <= 60 }
+    }
   }
 
-  var rows = open(text), nights = List<Night>(), incomplete = List<time.Date>()
+  var rows = open(text), nights = List<LoggedNight>()
   date_at = column(rows, date_column)
   for name in rows.names {
     is_known = name == date_column or plots.any(plot => plot.name == name)
@@ -75,26 +74,16 @@ pub fn read_nights(text: Str, plots: [Plot]) -> Readings {
   }
 
   plot_columns = plots.map(plot => column(rows, plot.name))
-  var dates = Set<time.Date>(), blanks = List.filled(plots.size, Size(0))
+  var dates = Set<time.Date>()
   while next_row(edit rows) {
     cell = rows.row[date_at].trim()
     date = parse_date(cell) else fail problem_at(rows, :bad_date(cell))
     if dates.has(date) { fail problem_at(rows, :repeated_date(date)) }
     dates.add(date)
-
-    var lows = List<Celsius>()
-    for plot, at in plot_columns {
-      if read_low(rows, at) is some(low) { lows.push(low) } else { blanks[plot] += 1 }
-    }
-
-    if lows.size == plots.size { nights.push(Night { date, lows }) } else { incomplete.push(date) }
+    nights.push(LoggedNight { date, lows: plot_columns.map(at => read_low(rows, at)) })
   }
 
-  Readings {
-    nights: nights.sorted_by(night => night.date),
-    incomplete: incomplete.sorted(),
-    blanks,
-  }
+  nights.sorted_by(night => night.date)
 }
 
 fn open(text: Str) -> csv.Reader {

@@ -1,4 +1,4 @@
-import ./samples { april }
+import ./samples { logged_in_april }
 
 const two_plots = "plot,east,north\nDell,10,-20.5\nRidge,0,300\n"
 
@@ -19,19 +19,14 @@ test "plots are read by their columns' names" {
 
 test "nights come in date order, with their lows in the plots' order" {
   text = "Ridge,date,Dell\n4,2026-04-02,-1.0625\n3.5,2026-04-01, 0\n"
-  expect read_nights(text, read_plots(two_plots)) == Readings {
-    nights: [april(1, [0, 3.5]), april(2, [-1.06, 4])],
-    incomplete: [],
-    blanks: [0, 0],
-  }
+  expect read_nights(text, read_plots(two_plots))
+    == [logged_in_april(1, [0, 3.5]), logged_in_april(2, [-1.06, 4])]
 }
 
-test "a night with a blank reading is set aside" {
+test "a blank cell is no reading" {
   text = "date,Dell,Ridge\n2026-04-03,,\n2026-04-01, ,2\n2026-04-02,1,2\n"
-  readings = read_nights(text, read_plots(two_plots))
-  expect readings.nights == [april(2, [1, 2])]
-  expect "{readings.incomplete}" == "[2026-04-01, 2026-04-03]"
-  expect readings.blanks == [2, 1]
+  expect read_nights(text, read_plots(two_plots))
+    == [logged_in_april(1, [none, 2]), logged_in_april(2, [1, 2]), logged_in_april(3, [none, none])]
 }
 
 test "a mistake in the plots is reported with its line" {
@@ -70,18 +65,18 @@ test "a logger's code for no reading isn't taken for a temperature" {
 
 test "the world's coldest and hottest air are read" {
   text = "date,Dell,Ridge\n2026-04-01,-89.2,56.7\n"
-  expect read_nights(text, read_plots(two_plots)).nights == [april(1, [-89.2, 56.7])]
+  expect read_nights(text, read_plots(two_plots)) == [logged_in_april(1, [-89.2, 56.7])]
 }
 
 test "any temperature that's written is read back" (dell: Celsius, ridge: Celsius) {
   text = "date,Dell,Ridge\n2026-04-01,{dell},{ridge}\n"
-  expect read_nights(text, read_plots(two_plots)).nights == [april(1, [dell, ridge])]
+  expect read_nights(text, read_plots(two_plots)) == [logged_in_april(1, [dell, ridge])]
 }
 
 test "a damaged file is read or refused, without a panic" (position: u8, byte: Ascii) {
   var bytes = copy "date,Dell,Ridge\n2026-04-01,-1.5,\n2026-04-02,\"3\",4\n".bytes
   bytes[Int(position) % bytes.size] = byte
   text = bytes.utf8() else panic("it's all ASCII")
-  readings = read_nights(text, read_plots(two_plots)) catch _ { return }
-  expect readings.nights.all(night => night.lows.size == 2)
+  nights = read_nights(text, read_plots(two_plots)) catch _ { return }
+  expect nights.all(night => night.lows.size == 2)
 }

@@ -13,6 +13,9 @@ pub type Celsius = Degrees where -90 <= it <= 60
 // Nights are passed to Python, which has no year 0.
 pub type NightDate = time.Date where it.year >= 1
 
+// A night as the readings file has it, with none for a blank.
+pub data LoggedNight { date: NightDate, lows: List<Celsius?> }
+
 // `lows` has the night's lowest temperature in each plot.
 pub data Night { date: NightDate, lows: List<Celsius> }
 
