@@ -6,7 +6,7 @@ import ./vineyard { Celsius, Degrees, Night, Site }
 // `error` is in hundredths of a degree.
 pub spec data Counts { frosts: Int, missed: Int, false_alarms: Int, error: Int }
 
-// How a plot fares on these nights, given a prediction for each.
+// How a plot fares on these nights, given a prediction for each. Only its real readings count.
 pub spec fn plot_counts(
   nights: [Night],
   plot: Int,
@@ -16,13 +16,26 @@ pub spec fn plot_counts(
   opaque
 
   line = frost_line.units
-  all = range_list(0, nights.size)
+  real = range_list(0, nights.size).filter(at => is_read_on(nights, at, plot))
   Counts {
-    frosts: all.count(at => low_on(nights, at, plot) <= line),
-    missed: all.count(at => low_on(nights, at, plot) <= line < units_at(predicted, at)),
-    false_alarms: all.count(at => units_at(predicted, at) <= line < low_on(nights, at, plot)),
-    error: all.sum(at => (units_at(predicted, at) - low_on(nights, at, plot)).abs()),
+    frosts: real.count(at => low_on(nights, at, plot) <= line),
+    missed: real.count(at => low_on(nights, at, plot) <= line < units_at(predicted, at)),
+    false_alarms: real.count(at => units_at(predicted, at) <= line < low_on(nights, at, plot)),
+    error: real.sum(at => (units_at(predicted, at) - low_on(nights, at, plot)).abs()),
   }
+}
+
+spec fn is_read_on(nights: [Night], at: Int, plot: Int) -> Bool {
+  nights.get(at) is some(night) and is_read(night, plot)
+}
+
+spec fn is_read(night: Night, plot: Int) -> Bool {
+  every site in night.estimated { site != plot }
+}
+
+// How many real readings these nights have.
+pub spec fn reading_count(nights: [Night]) -> Int {
+  nights.sum(night => range_list(0, night.lows.size).count(plot => is_read(night, plot)))
 }
 
 spec fn low_on(nights: [Night], at: Int, plot: Int) -> Int {

@@ -47,13 +47,13 @@ pub fn text(request: Request, spring: Spring, comparison: Comparison) -> Text {
     "New layout\n" + layout_table(request.radio, plots, new_layout),
     score_table(
       "Fitting nights: {comparison.fitting_nights}",
-      comparison.fitting_nights * plots.size,
+      comparison.fitting_readings,
       old_layout.fitting,
       new_layout.fitting,
     ),
     score_table(
       "Held-back nights: {comparison.held_back_nights}",
-      comparison.held_back_nights * plots.size,
+      comparison.held_back_readings,
       old_layout.held_back,
       new_layout.held_back,
     ),
@@ -123,18 +123,18 @@ fn route_text(route: List<Site>?, plots: [Plot]) -> Text {
   path + "house"
 }
 
-fn score_table(title: Str, prediction_count: Size, old_score: Score, new_score: Score) -> Text {
+fn score_table(title: Str, reading_count: Size, old_score: Score, new_score: Score) -> Text {
   rows: List<List<Text>> = [
     [title, "Frosts", "Missed", "False alarms", "Mean error"],
-    score_row("Old layout", old_score, prediction_count),
-    score_row("New layout", new_score, prediction_count),
+    score_row("Old layout", old_score, reading_count),
+    score_row("New layout", new_score, reading_count),
   ]
 
   unicode.format_table(rows, [:left, :right, :right, :right, :right])
 }
 
-fn score_row(name: Str, score: Score, prediction_count: Size) -> List<Text> {
-  mean_error = score.error.div(prediction_count, :half_even)
+fn score_row(name: Str, score: Score, reading_count: Size) -> List<Text> {
+  mean_error = score.error.div(reading_count, :half_even)
   [name, "{score.frosts}", "{score.missed}", "{score.false_alarms}", "{mean_error} °C"]
 }
 

@@ -63,6 +63,8 @@ test "each warning is given exactly when it's true" {
   comparison = Comparison {
     fitting_nights: 1,
     held_back_nights: 1,
+    fitting_readings: 5,
+    held_back_readings: 5,
     old_layout,
     new_layout,
     has_too_many_layouts: false,

@@ -6,7 +6,8 @@ import ./vineyard { Celsius, Degrees, Night, Site }
 
 part proofs/scoring
 
-// Each plot counts once for each night. `error` adds up how far off the predictions were.
+// Each plot counts once for each night on which it has a real reading. `error` adds up how far off
+// the predictions were.
 pub data Score { frosts: Int = 0, missed: Int = 0, false_alarms: Int = 0, error: Degrees = 0 }
 
 pub spec fn Score.counts(self) -> Counts {
@@ -20,23 +21,30 @@ pub fn Score.add(edit self, other: Score) {
   @error += other.error
 }
 
-// What a plot's low was on one night, and what a sensor predicted.
-data Outcome { low: Degrees, predicted: Degrees }
+// What a plot's thermometer read on one night, if anything, and what a sensor predicted.
+data Outcome { low: Celsius?, predicted: Degrees }
 
 fn tally(outcomes: [Outcome], frost_line: Celsius) -> Score {
-  claim result.frosts == outcomes.count(night => night.low <= frost_line)
-  claim result.missed == outcomes.count(night => night.low <= frost_line < night.predicted)
-  claim result.false_alarms == outcomes.count(night => night.predicted <= frost_line < night.low)
-  claim result.error.units == outcomes.sum(night => (night.predicted.units - night.low.units).abs())
+  claim result.frosts == outcomes.count(night => night.low is some(low) and low <= frost_line)
+  claim result.missed
+    == outcomes.count(night => night.low is some(low) and low <= frost_line < night.predicted)
+  claim result.false_alarms
+    == outcomes.count(night => night.low is some(low) and night.predicted <= frost_line < low)
+  claim result.error.units == outcomes.sum(night => if night.low is some(low) {
+    (night.predicted.units - low.units).abs()
+  } else {
+    0
+  })
 
   var score = Score {}
   for night in outcomes {
-    is_frost = night.low <= frost_line
+    low = night.low else continue
+    is_frost = low <= frost_line
     is_alarm = night.predicted <= frost_line
     if is_frost { score.frosts += 1 }
     if is_frost and not is_alarm { score.missed += 1 }
     if is_alarm and not is_frost { score.false_alarms += 1 }
-    score.error += (night.predicted - night.low).abs()
+    score.error += (night.predicted - low).abs()
   }
 
   score
@@ -46,7 +54,7 @@ fn score_plot(nights: [Night], plot: Site, predicted: [Degrees], frost_line: Cel
   claim result.counts() == plot_counts(nights, plot, predicted, frost_line)
 
   outcomes = List.filled_by(nights.size, at => Outcome {
-    low: nights[at].lows[plot],
+    low: nights[at].reading(plot),
     predicted: predicted[at],
   })
 

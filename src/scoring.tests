@@ -26,6 +26,17 @@ test "a layout is scored on other nights than those that were fitted" {
   expect board.score([2, 0, 1]) == Score { frosts: 2 }
 }
 
+test "an estimate is never a frost, a miss, a false alarm or an error" (estimate: Celsius) {
+  night = Night { ..april(3, [1.5, estimate, -1]), estimated: [1] }
+  expect measured([night]).score([0]) == Score { frosts: 1, missed: 1, error: 3.5 }
+}
+
+test "a site with a blank speaks for its plots from its estimate" {
+  // From plot 0's estimate, the predictions are [-1.5, -3.5, -0.5].
+  night = Night { ..april(3, [-1.5, -3, 0.5]), estimated: [0] }
+  expect measured([night]).score([0]) == Score { frosts: 1, false_alarms: 1, error: 1.5 }
+}
+
 test "each plot follows the best of the chosen sensors" {
   Predictor.rankings.answer_next([[0, 1, 2], [1, 2, 0], [2, 0, 1]])
   board = measured([april(3, [1, 1, 1])])

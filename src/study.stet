@@ -3,7 +3,7 @@ import glue
 import ./layouts { valid_count }
 import ./predictor { Model }
 import ./radio { Radio, sites_are_plots }
-import ./recount { Answers, python_said }
+import ./recount { Answers, python_said, reading_count }
 import ./scoring { Score, Scoreboard, WrongAnswer }
 import ./search { MissCost }
 import ./vineyard { Celsius, Night, Site }
@@ -31,9 +31,12 @@ pub type Refusal =
 // `plots_served` says how many plots each site speaks for.
 pub data Layout { sites: List<Site>, plots_served: List<Int>, fitting: Score, held_back: Score }
 
+// The scores are over the real readings, which the two counts of readings give.
 pub data Comparison {
   fitting_nights: Size,
   held_back_nights: Size,
+  fitting_readings: Size,
+  held_back_readings: Size,
   old_layout: Layout,
   new_layout: Layout,
   has_too_many_layouts: Bool,
@@ -179,6 +182,11 @@ pub fn compare(request: Request, nights: [Night]) -> Comparison {
     result.fitting_nights == kept.size > 0 and result.held_back_nights == held.size > 0
   }
 
+  claim if succeeds {
+    result.fitting_readings == reading_count(kept)
+      and result.held_back_readings == reading_count(held)
+  }
+
   // There's one model, and it's never asked the same thing twice. So its answers can't disagree,
   // and some Answers always meets the `python_said` that the claims below begin with.
   claim Model.fit.calls.size <= 1
@@ -252,6 +260,8 @@ pub fn compare(request: Request, nights: [Night]) -> Comparison {
   Comparison {
     fitting_nights: fitting.size,
     held_back_nights: held_back.size,
+    fitting_readings: fitting.sum(night => night.readings().size),
+    held_back_readings: held_back.sum(night => night.readings().size),
     old_layout: describe(choice.old_sites, choice.board, test_board),
     new_layout: describe(choice.new_sites, choice.board, test_board),
     has_too_many_layouts: choice.has_too_many_layouts,

@@ -60,6 +60,15 @@ test "a sensor in every plot misses nothing" {
   expect compare(request_for(4), spring).new_layout.held_back == Score { frosts: 2 }
 }
 
+test "the readings that are counted leave out the estimates" {
+  var nights = copy spring
+  (nights[0].estimated, nights[3].estimated) = ([1], [0, 2])
+  result = compare(request_for(4), nights)
+  expect result.fitting_readings == 15 and result.held_back_readings == 2
+  expect result.new_layout.fitting == Score { frosts: 5 }
+  expect result.new_layout.held_back == Score { frosts: 1 }
+}
+
 test "one night of each kind is enough" {
   result = compare(request_for(2), spring[2..4])
   expect result.fitting_nights == 1 and result.held_back_nights == 1

@@ -16,8 +16,19 @@ pub type NightDate = time.Date where it.year >= 1
 // A night as the readings file has it, with none for a blank.
 pub data LoggedNight { date: NightDate, lows: List<Celsius?> }
 
-// `lows` has the night's lowest temperature in each plot.
-pub data Night { date: NightDate, lows: List<Celsius> }
+// `lows` has the night's lowest temperature in each plot. For the plots in `estimated`, that's an
+// estimate that stands in for a blank.
+pub data Night { date: NightDate, lows: List<Celsius>, estimated: List<Site> = [] }
+
+// Returns none if the plot's low is only an estimate.
+pub fn Night.reading(self, plot: Site) -> Celsius? {
+  if @estimated.has(plot) { none } else { @lows[plot] }
+}
+
+// The night's real readings.
+pub fn Night.readings(self) -> List<Celsius> {
+  List.filled_by(@lows.size, plot => @reading(plot)).filter_map(low => low)
+}
 
 pub type Metres = Decimal(2)
 
