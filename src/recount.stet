@@ -29,14 +29,16 @@ spec fn is_read_on(nights: [Night], at: Int, plot: Int) -> Bool {
   nights.get(at) is some(night) and is_read(night, plot)
 }
 
-spec fn is_read(night: Night, plot: Int) -> Bool {
+pub spec fn is_read(night: Night, plot: Int) -> Bool {
   every site in night.estimated { site != plot }
 }
 
-// How many real readings these nights have.
-pub spec fn reading_count(nights: [Night]) -> Int {
-  nights.sum(night => range_list(0, night.lows.size).count(plot => is_read(night, plot)))
+pub spec fn real_lows(night: Night) -> [Celsius] {
+  range_list(0, night.lows.size)
+    .filter_map(plot => if is_read(night, plot) { night.lows.get(plot) } else { none })
 }
+
+pub spec fn reading_count(nights: [Night]) -> Int { nights.sum(night => real_lows(night).size) }
 
 spec fn low_on(nights: [Night], at: Int, plot: Int) -> Int {
   night = nights.get(at) else return 0
