@@ -6,7 +6,7 @@ import ./radio { Radio, sites_are_plots }
 import ./recount { Answers, python_said, reading_count }
 import ./scoring { Score, Scoreboard, WrongAnswer }
 import ./search { MissCost }
-import ./vineyard { Celsius, Night, Site }
+import ./vineyard { Celsius, Night, NightDate, Site }
 
 // With more valid layouts than this, the choice is left to exchanges.
 const max_layouts = 20_000_000
@@ -45,7 +45,7 @@ pub data Comparison {
 // This goes by the night's own date, so that adding or removing a night can't change another's
 // role. It also spreads the held-back nights over the spring, whose last weeks may have no frost at
 // all.
-fn is_held_back(night: Night, hold_every: DayInterval) -> Bool { night.date.day % hold_every == 0 }
+pub fn is_held_back(date: NightDate, hold_every: DayInterval) -> Bool { date.day % hold_every == 0 }
 
 // The requested number of different, real plots.
 spec fn is_right_shape(sites: [Site], request: Request) -> Bool {
@@ -245,8 +245,8 @@ pub fn compare(request: Request, nights: [Night]) -> Comparison {
     }
   }
 
-  fitting = nights.filter(night => not is_held_back(night, request.hold_every))
-  held_back = nights.filter(night => is_held_back(night, request.hold_every))
+  fitting = nights.filter(night => not is_held_back(night.date, request.hold_every))
+  held_back = nights.filter(night => is_held_back(night.date, request.hold_every))
   plot_count = request.radio.places.size
   proof radio.no_more_sites_than_plots(request.radio, request.count)
   if plot_count < request.count { fail Refusal.too_few_plots(plot_count) }
