@@ -13,13 +13,26 @@ import ./scoring { WrongAnswer }
 import ./search { MissCost }
 import ./study { DayInterval, Refusal, Request, SensorCount }
 import ./survey { BadInput }
-import ./vineyard { Celsius }
+import ./vineyard { Celsius, LoggedNight, Plot }
 
-// The spring was made from the two files as they were read.
+// The spring was made from the two files as they were read, and filled just if that was asked for.
 spec fn is_from_files(spring: gaps.Spring) -> Bool {
-  any gaps.leave_out(plots, logged) returned made {
-    made == spring and survey.read_plots returned plots and survey.read_nights returned logged
+  any cli.read<Options>(_, _, _, _, _) returned options {
+    if options.fill_gaps {
+      any gaps.fill(plots, logged, hold_every) returned made {
+        made == spring and hold_every == options.hold_every and were_read(plots, logged)
+      }
+    } else {
+      any gaps.leave_out(plots, logged) returned made {
+        made == spring and were_read(plots, logged)
+      }
+    }
   }
+}
+
+spec fn were_read(plots: [Plot], logged: [LoggedNight]) -> Bool {
+  (any survey.read_plots(_) returned parsed { parsed == plots })
+    and any survey.read_nights(_, _) returned parsed { parsed == logged }
 }
 
 // The comparison is made once, with the options as they were given and the files as they were read.
@@ -62,6 +75,7 @@ data Options {
   frost: Celsius = 0,           // a low at or below this is a frost
   miss_cost: MissCost = 5,      // how many false alarms are as bad as one missed frost
   hold_every: DayInterval = 4,  // hold back the days of the month that are multiples of N
+  fill_gaps: Bool,              // estimate blank readings, and set aside plots that have too many
 }
 
 Options is cli.Cli {
@@ -71,7 +85,8 @@ Options is cli.Cli {
   sensors as "--sensors N",
   frost as "--frost CELSIUS",
   miss_cost as "--miss-cost N",
-  hold_every as "--hold-every N"
+  hold_every as "--hold-every N",
+  fill_gaps as "--fill-gaps"
 }
 
 table FailureKind | exit_code: u8 {
@@ -92,18 +107,23 @@ fn read_file<T: Owned>(file: cli.File, parse: fn(Str) -> T fails BadInput) -> T 
   }
 }
 
-fn refusal_message(refusal: Refusal, request: Request, blanks_note: Text?) -> Text {
-  wanted = "can't place {request.count.with_noun("sensor", "sensors")}"
-  held_back_day = "a day of the month that's a multiple of {request.hold_every}"
-  blanks = if blanks_note is some(note) { ". {note}" } else { "" }
-  match refusal {
+fn refusal_message(refusal: Refusal, options: Options, spring: gaps.Spring) -> Text {
+  wanted = "can't place {options.sensors.with_noun("sensor", "sensors")}"
+  held_back_day = "a day of the month that's a multiple of {options.hold_every}"
+  night = if options.fill_gaps { "usable night" } else { "complete night" }
+  reason = match refusal {
     :too_few_plots(count) => "{wanted} in {count.with_noun("plot", "plots")}"
     :too_few_in_range(count) =>
       "{wanted}: at this range, {count.with_noun("plot", "plots")} can be joined to the house"
-    :no_fitting_nights =>
-      "there's no complete night to fit, apart from any on {held_back_day}{blanks}"
-    :no_held_back_nights => "there's no complete night to hold back, on {held_back_day}{blanks}"
+    :no_fitting_nights => "there's no {night} to fit, apart from any on {held_back_day}"
+    :no_held_back_nights => "there's no {night} to hold back, on {held_back_day}"
   }
+
+  var notes = List<Text>()
+  lacks_nights = refusal is :no_fitting_nights | :no_held_back_nights
+  if lacks_nights and report.blanks_note(spring.blanks) is some(note) { notes.push(note) }
+  if report.set_aside_note(spring.set_aside) is some(note) { notes.push(note) }
+  if notes.is_empty() { reason } else { "{reason}. {notes.join(" ")}" }
 }
 
 fn run(options: Options) {
@@ -111,7 +131,12 @@ fn run(options: Options) {
 
   plots = read_file(options.plots, text => survey.read_plots(text))
   logged = read_file(options.readings, text => survey.read_nights(text, plots))
-  spring = gaps.leave_out(plots, logged)
+  spring = if options.fill_gaps {
+    gaps.fill(plots, logged, options.hold_every)
+  } else {
+    gaps.leave_out(plots, logged)
+  }
+
   request = Request {
     radio: Radio { places: spring.plots.map(plot => plot.place), range: options.range },
     count: options.sensors,
@@ -124,7 +149,7 @@ fn run(options: Options) {
     fail match e {
       Refusal(refusal) => Failure {
         kind: :refused,
-        message: refusal_message(refusal, request, report.blanks_note(spring.blanks)),
+        message: refusal_message(refusal, options, spring),
       }
       WrongAnswer(_) => Failure {
         kind: :broken,

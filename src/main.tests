@@ -344,3 +344,81 @@ test "8 of 40 plots are too many layouts, and the report says so" with scenarios
   set_time_limit(120s)
   expect_report("forty_plots", "--range 200 --sensors 8", "report-8.txt")
 }
+
+fn expect_refusal(vineyard: Str, options: Str, message: Str) {
+  with_tool(() => {
+    write_file("plots", case_file("{vineyard}/plots.csv"))
+    write_file("lows", case_file("{vineyard}/readings.csv"))
+    expect run_command("plots lows {options}") == failure(1, message)
+  })
+}
+
+test "a spring with hardly a complete night is used, but only with --fill-gaps" with scenarios {
+  expect_report("scattered_blanks", "--range 90 --sensors 2 --fill-gaps")
+  expect_refusal(
+    "scattered_blanks",
+    "--range 90 --sensors 2",
+    "there's no complete night to hold back, on a day of the month that's a multiple of 4. "
+      + "Blank readings by plot: Top (3), Slope (2), Hollow (2), Gate (1), Pond (1).",
+  )
+}
+
+test "a plot with too few readings is set aside, and named" with scenarios {
+  expect_report("dying_thermometer", "--range 60 --sensors 3 --fill-gaps")
+}
+
+test "most plots can be set aside, along with a night that only they read" with scenarios {
+  expect_report("two_plots_left", "--range 90 --sensors 1 --fill-gaps")
+}
+
+test "doubtful readings are found on filled nights, and never among the estimates" with scenarios {
+  expect_report("blanks", "--range 90 --sensors 2 --fill-gaps", "report-filled.txt")
+}
+
+test "with no blanks, --fill-gaps leaves the report as it was" with scenarios {
+  expect_report("six_plots", "--range 90 --sensors 2 --miss-cost 1 --fill-gaps")
+}
+
+test "a refusal for lack of a usable night says so" with scenarios {
+  day = "a day of the month that's a multiple of 4"
+  expect_refusal(
+    "half_blank_night",
+    "--range 90 --sensors 2 --fill-gaps",
+    "there's no usable night to hold back, on {day}. "
+      + "Blank readings by plot: Top (1), Slope (1), Gate (2).",
+  )
+
+  with_tool(() => {
+    write_file("lows", "date,Dell,Pond,Ridge,Crest\n2026-04-01,1,2,,\n2026-04-04,1,2,3,\n")
+    expect run_command("plots lows --range 100 --sensors 4 --fill-gaps") == failure(
+      1,
+      "there's no usable night to fit, apart from any on {day}. "
+        + "Blank readings by plot: Ridge (1), Crest (2).",
+    )
+  })
+}
+
+test "each refusal names the plots that were set aside" with scenarios {
+  note = "Set aside for too few readings, and covered by neither layout: Slope."
+  for (options, reason) in [
+    ("--sensors 4", "can't place 4 sensors: at this range, 3 plots can be joined to the house."),
+    ("--sensors 6", "can't place 6 sensors in 5 plots."),
+    (
+      "--sensors 2 --hold-every 9",
+      "there's no usable night to hold back, on a day of the month that's a multiple of 9. "
+        + "Blank readings by plot: Slope (8).",
+    ),
+  ] {
+    expect_refusal("dead_relay", "--range 45 --fill-gaps {options}", "{reason} {note}")
+  }
+}
+
+test "a long refusal still ends with every plot that was set aside" with scenarios {
+  names = List.filled_by(400, at => "The plot that is number {at}")
+  with_tool(() => {
+    write_file("plots", "plot,east,north\n" + names.map(name => "{name},0,10\n").join(""))
+    write_file("lows", "date,{names.join(",")}\n2026-04-01" + ",1".repeat(201) + ",".repeat(199))
+    expect run_command("plots lows --range 100 --fill-gaps").stderr
+      .ends_with("covered by neither layout: {names[201..].join(", ")}.\n")
+  })
+}

@@ -61,6 +61,8 @@ pub fn text(request: Request, spring: Spring, comparison: Comparison) -> Text {
 
   parts.extend(warnings(request, comparison, spring.left_out))
   if blanks_note(spring.blanks) is some(note) { parts.push(note + "\n") }
+  if set_aside_note(spring.set_aside) is some(note) { parts.push(note + "\n") }
+  if estimates_note(comparison, plots.size) is some(note) { parts.push(note + "\n") }
   parts.extend(doubt_notes(plots, spring.nights))
   if comparison.has_too_many_layouts { parts.push(too_many_layouts) }
   proof joined_has_each(parts)
@@ -169,6 +171,20 @@ fn warnings(request: Request, comparison: Comparison, left_out: [NightDate]) -> 
 pub fn blanks_note(blanks: [Blanks]) -> Text? {
   counts = blanks.filter(plot => plot.count > 0).map(plot => "{plot.name} ({plot.count})")
   if counts.is_empty() { none } else { "Blank readings by plot: {counts.join(", ")}." }
+}
+
+pub fn set_aside_note(plots: [Plot]) -> Text? {
+  if plots.is_empty() { return none }
+  names = plots.map(plot => plot.name).join(", ")
+  "Set aside for too few readings, and covered by neither layout: {names}."
+}
+
+// Every low that isn't a real reading is an estimate.
+fn estimates_note(comparison: Comparison, plot_count: Size) -> Text? {
+  fitting = comparison.fitting_nights * plot_count - comparison.fitting_readings
+  held_back = comparison.held_back_nights * plot_count - comparison.held_back_readings
+  if fitting + held_back == 0 { return none }
+  "Blanks filled with estimates: {fitting} on fitting nights, {held_back} on held-back nights."
 }
 
 fn doubt_notes(plots: [Plot], nights: [Night]) -> List<Text> {
