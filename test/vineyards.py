@@ -9,6 +9,7 @@ import itertools
 import math
 import os
 import re
+import shutil
 import subprocess
 import sys
 from collections import namedtuple
@@ -18,6 +19,7 @@ from pathlib import Path
 project = Path(__file__).resolve().parent.parent
 sys.dont_write_bytecode = True
 sys.path.insert(0, str(project / "legacy"))
+import plain_gaps
 from frost_model import FrostModel
 
 Counts = namedtuple("Counts", "frosts missed false_alarms mean_error")
@@ -51,13 +53,14 @@ class Trial:
         settings = defaults | options
         self.frost, self.miss_cost, self.hold_every = settings["frost"], settings["miss_cost"], settings["hold_every"]
 
-        self.plots = read_rows(self.plots_path)
+        all_plots, self.rows = read_rows(self.plots_path), read_rows(folder / "readings.csv")
+        self.columns = [row[0] for row in all_plots]
+        self.plots, self.nights = plain_gaps.fill(all_plots, self.rows, self.hold_every)
         self.names = [row[0] for row in self.plots]
         self.places = [(float(east), float(north)) for _, east, north in self.plots]
-        self.rows = read_rows(folder / "readings.csv")
-        self.fitting = [[float(low) for low in row[1:]] for row in self.rows if not self.is_held_back(row)]
-        self.held_back = [[float(low) for low in row[1:]] for row in self.rows if self.is_held_back(row)]
-        self.model = FrostModel(self.fitting)
+        self.fitting = [night for night in self.nights if not self.is_held_back(night)]
+        self.held_back = [night for night in self.nights if self.is_held_back(night)]
+        self.model = FrostModel([night.lows for night in self.fitting])
 
         self.report = self.run(folder / "readings.csv")
         self.old, self.new = ([self.names.index(row[0]) for row in cells(table, 2)] for table in self.report[1:3])
@@ -66,17 +69,19 @@ class Trial:
         """Returns the report's paragraphs."""
         command = [os.environ["PROGRAM"], self.plots_path, readings]
         for name, value in {"sensors": self.count, "range": self.range, **self.options}.items():
-            command += ["--" + name.replace("_", "-"), str(value)]
+            flag = "--" + name.replace("_", "-")
+            command += [flag] if value is True else [flag, str(value)]
         return subprocess.run(command, check=True, stdout=subprocess.PIPE, encoding="utf-8").stdout.split("\n\n")
 
     def is_held_back(self, row):
-        return int(row[0][-2:]) % self.hold_every == 0
+        return plain_gaps.is_held_back(row[0], self.hold_every)
 
     def counts(self, sites, nights):
         pairs = [
             (hundredths(low), hundredths(predicted))
             for night in nights
-            for low, predicted in zip(night, self.model.predict({site: night[site] for site in sites}))
+            for low, predicted in zip(night.readings, self.model.predict({site: night.lows[site] for site in sites}))
+            if low is not None
         ]
         line = hundredths(self.frost)
         error = sum(abs(predicted - low) for low, predicted in pairs) / len(pairs)
@@ -118,7 +123,7 @@ class Trial:
 
         # With the held-back nights' plots in reverse order, only the last table may change.
         altered = [[row[0], *reversed(row[1:])] if self.is_held_back(row) else row for row in self.rows]
-        write_rows("altered.csv", [["date", *self.names], *altered])
+        write_rows("altered.csv", [["date", *self.columns], *altered])
         other = self.run("altered.csv")
         assert other[:4] == report[:4], other
         return self
@@ -145,6 +150,24 @@ class Trial:
         for row, name, sites in zip(rows, ["Old layout", "New layout"], [self.old, self.new], strict=True):
             *numbers, mean_error = self.counts(sites, nights)
             assert row == [name, *map(str, numbers), f"{mean_error} °C"], (table, numbers, mean_error)
+
+    def check_gap_notes(self):
+        """The report counts the plots that remain, and ends with just the notes that the gaps call for."""
+        used = [night.date for night in self.nights]
+        left_out = [row[0] for row in self.rows if row[0] not in used]
+        blanks = {name: sum(not row[at + 1] for row in self.rows) for at, name in enumerate(self.columns)}
+        set_aside = [name for name in self.columns if name not in self.names]
+        estimates = [sum(night.readings.count(None) for night in nights) for nights in (self.fitting, self.held_back)]
+        notes = [
+            (left_out, f"Left out for a missing reading: {', '.join(left_out)}."),
+            (True, f"Blank readings by plot: {', '.join(f'{name} ({count})' for name, count in blanks.items() if count)}."),
+            (set_aside, f"Set aside for too few readings, and covered by neither layout: {', '.join(set_aside)}."),
+            (any(estimates), "Blanks filled with estimates: {} on fitting nights, {} on held-back nights.".format(*estimates)),
+        ]
+        expected = "".join(f"\n\n{note}" for is_due, note in notes if is_due) + "\n"
+        assert "\n\n".join(self.report).endswith(expected), (self.report, expected)
+        assert f" for {len(self.plots)} plots, " in self.report[0], self.report
+        return self
 
     def check_exchanges(self):
         """No allowed exchange lowers the cost, with a miss weighed as the command line says."""
@@ -203,10 +226,25 @@ assert dear.missed < cheap.missed and dear.false_alarms > cheap.false_alarms, (c
 Trial(examples, 3, 150, frost=-1.5, miss_cost=2, hold_every=2).check().check_exchanges()
 Trial(examples, 6, 120, frost=2.25, hold_every=31).check()
 
+# With no blanks, filling them changes nothing.
+assert Trial(examples, 6, 150, fill_gaps=True).report == usual.report
+
+# A few blanks, dying thermometers, and so many blanks that nights and plots are lost.
+shutil.copy(examples / "plots.csv", "plots.csv")
+for share, dead_count, hold_every in [(0.05, 0, 4), (0.1, 12, 3), (0.45, 5, 2)]:
+    write_rows("readings.csv", [["date", *usual.names], *plain_gaps.with_gaps(usual.rows, share, dead_count)])
+    Trial(Path.cwd(), 4, 150, hold_every=hold_every, fill_gaps=True).check().check_gap_notes()
+
 # A vineyard that's small enough for Python to try every layout.
 subprocess.run([sys.executable, project / "examples/make_vineyard.py", "7", "2", "24", "3"], check=True)
 for count, radio_range, miss_cost in [(3, 1000, 1), (4, 125, 5), (7, 60, 5), (12, 60, 2)]:
     Trial(Path.cwd(), count, radio_range, miss_cost=miss_cost).check().check_cheapest()
+
+# The same with gaps, where only the real readings decide which layout is cheapest.
+columns, rows = [row[0] for row in read_rows("plots.csv")], read_rows("readings.csv")
+for seed, share in enumerate([0.1, 0.25, 0.4]):
+    write_rows("readings.csv", [["date", *columns], *plain_gaps.with_gaps(rows, share, 3, seed)])
+    Trial(Path.cwd(), 3, 200, fill_gaps=True).check().check_gap_notes().check_cheapest()
 
 # Four times as many plots as the vineyard has, and twice as many sensors.
 subprocess.run([sys.executable, project / "examples/make_vineyard.py", "20", "10", "76", "2"], check=True)
