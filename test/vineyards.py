@@ -1,201 +1,12 @@
 #!/usr/bin/env python3
-"""Runs the built program on whole vineyards, and checks its report against the old module alone.
-
-The program scores layouts from a table of sensor and plot pairs. This asks the old module's own
-`predict` about each night instead, as the vineyard will once the sensors are in place.
-"""
-import csv
-import itertools
-import math
+"""Runs the built program on whole vineyards, with several values of every option but --fill-gaps."""
 import os
-import re
-import shutil
 import subprocess
 import sys
-from collections import namedtuple
-from decimal import ROUND_HALF_EVEN, Decimal
 from pathlib import Path
 
-project = Path(__file__).resolve().parent.parent
 sys.dont_write_bytecode = True
-sys.path.insert(0, str(project / "legacy"))
-import plain_gaps
-from frost_model import FrostModel
-
-Counts = namedtuple("Counts", "frosts missed false_alarms mean_error")
-defaults = {"frost": 0, "miss_cost": 5, "hold_every": 4}
-house = (0, 0)
-
-
-def read_rows(path):
-    with open(path, newline="") as file:
-        return list(csv.reader(file))[1:]
-
-
-def write_rows(path, rows):
-    with open(path, "w", newline="") as file:
-        csv.writer(file).writerows(rows)
-
-
-def cells(paragraph, heading_lines):
-    return [re.split(r" {2,}", line) for line in paragraph.splitlines()[heading_lines:]]
-
-
-def hundredths(number):
-    return Decimal(f"{number:.2f}")
-
-
-class Trial:
-    """One run of the program, and what it should have printed. `options` go on its command line."""
-
-    def __init__(self, folder, count, radio_range, **options):
-        self.plots_path, self.count, self.range, self.options = folder / "plots.csv", count, radio_range, options
-        settings = defaults | options
-        self.frost, self.miss_cost, self.hold_every = settings["frost"], settings["miss_cost"], settings["hold_every"]
-
-        all_plots, self.rows = read_rows(self.plots_path), read_rows(folder / "readings.csv")
-        self.columns = [row[0] for row in all_plots]
-        self.plots, self.nights = plain_gaps.fill(all_plots, self.rows, self.hold_every)
-        self.names = [row[0] for row in self.plots]
-        self.places = [(float(east), float(north)) for _, east, north in self.plots]
-        self.fitting = [night for night in self.nights if not self.is_held_back(night)]
-        self.held_back = [night for night in self.nights if self.is_held_back(night)]
-        self.model = FrostModel([night.lows for night in self.fitting])
-
-        self.report = self.run(folder / "readings.csv")
-        self.old, self.new = ([self.names.index(row[0]) for row in cells(table, 2)] for table in self.report[1:3])
-
-    def run(self, readings):
-        """Returns the report's paragraphs."""
-        command = [os.environ["PROGRAM"], self.plots_path, readings]
-        for name, value in {"sensors": self.count, "range": self.range, **self.options}.items():
-            flag = "--" + name.replace("_", "-")
-            command += [flag] if value is True else [flag, str(value)]
-        return subprocess.run(command, check=True, stdout=subprocess.PIPE, encoding="utf-8").stdout.split("\n\n")
-
-    def is_held_back(self, row):
-        return plain_gaps.is_held_back(row[0], self.hold_every)
-
-    def counts(self, sites, nights):
-        pairs = [
-            (hundredths(low), hundredths(predicted))
-            for night in nights
-            for low, predicted in zip(night.readings, self.model.predict({site: night.lows[site] for site in sites}))
-            if low is not None
-        ]
-        line = hundredths(self.frost)
-        error = sum(abs(predicted - low) for low, predicted in pairs) / len(pairs)
-        return Counts(
-            frosts=sum(low <= line for low, _ in pairs),
-            missed=sum(low <= line < predicted for low, predicted in pairs),
-            false_alarms=sum(predicted <= line < low for low, predicted in pairs),
-            mean_error=error.quantize(Decimal("0.01"), ROUND_HALF_EVEN),
-        )
-
-    def fewest_hops(self, sites):
-        """Returns the fewest hops to the house, for each site that has a path through `sites`."""
-        hops, relays = {}, [house]
-        for hop in range(1, len(sites) + 1):
-            heard = [s for s in sites if s not in hops and any(math.dist(self.places[s], r) <= self.range for r in relays)]
-            hops |= dict.fromkeys(heard, hop)
-            relays = [self.places[site] for site in heard]
-        return hops
-
-    def reaches_house(self, sites):
-        return len(self.fewest_hops(sites)) == len(sites)
-
-    def check(self):
-        report = self.report
-        assert report[0].endswith(f"range of {self.range} m.\nA frost is a plot's night at {self.frost} °C or below."), report
-        assert self.old == sorted(self.model.coldest_sites(self.count)), report
-        assert len(self.new) == len(set(self.new)) == self.count, report
-        assert self.reaches_house(self.new), report
-
-        self.check_layout(report[1], self.old)
-        self.check_layout(report[2], self.new)
-        self.check_scores(report[3], "Fitting nights", self.fitting)
-        self.check_scores(report[4], "Held-back nights", self.held_back)
-
-        is_old_valid = self.reaches_house(self.old)
-        assert is_old_valid == all(not note.startswith("Some old sites") for note in report[5:]), report
-        if is_old_valid:
-            assert self.counts(self.new, self.fitting).missed <= self.counts(self.old, self.fitting).missed, report
-
-        # With the held-back nights' plots in reverse order, only the last table may change.
-        altered = [[row[0], *reversed(row[1:])] if self.is_held_back(row) else row for row in self.rows]
-        write_rows("altered.csv", [["date", *self.columns], *altered])
-        other = self.run("altered.csv")
-        assert other[:4] == report[:4], other
-        return self
-
-    def check_layout(self, table, sites):
-        hops = self.fewest_hops(sites)
-        sensors = [self.model.ranked_sensors(plot, sites)[0] for plot in self.model.plots]
-        for site, (*plot, served, path) in zip(sites, cells(table, 2), strict=True):
-            assert plot == self.plots[site] and int(served) == sensors.count(site), table
-            if site not in hops:
-                assert path == "none", table
-                continue
-
-            *names, end = path.split(" > ")
-            route = [self.names.index(name) for name in names]
-            assert route[0] == site and end == "house" and set(route) <= set(sites), table
-            assert len(route) == hops[site], table
-            stops = [self.places[relay] for relay in route] + [house]
-            assert all(math.dist(a, b) <= self.range for a, b in zip(stops, stops[1:])), table
-
-    def check_scores(self, table, title, nights):
-        heading, *rows = cells(table, 0)
-        assert heading[0] == f"{title}: {len(nights)}", table
-        for row, name, sites in zip(rows, ["Old layout", "New layout"], [self.old, self.new], strict=True):
-            *numbers, mean_error = self.counts(sites, nights)
-            assert row == [name, *map(str, numbers), f"{mean_error} °C"], (table, numbers, mean_error)
-
-    def check_gap_notes(self):
-        """The report counts the plots that remain, and ends with just the notes that the gaps call for."""
-        used = [night.date for night in self.nights]
-        left_out = [row[0] for row in self.rows if row[0] not in used]
-        blanks = {name: sum(not row[at + 1] for row in self.rows) for at, name in enumerate(self.columns)}
-        set_aside = [name for name in self.columns if name not in self.names]
-        estimates = [sum(night.readings.count(None) for night in nights) for nights in (self.fitting, self.held_back)]
-        notes = [
-            (left_out, f"Left out for a missing reading: {', '.join(left_out)}."),
-            (True, f"Blank readings by plot: {', '.join(f'{name} ({count})' for name, count in blanks.items() if count)}."),
-            (set_aside, f"Set aside for too few readings, and covered by neither layout: {', '.join(set_aside)}."),
-            (any(estimates), "Blanks filled with estimates: {} on fitting nights, {} on held-back nights.".format(*estimates)),
-        ]
-        expected = "".join(f"\n\n{note}" for is_due, note in notes if is_due) + "\n"
-        assert "\n\n".join(self.report).endswith(expected), (self.report, expected)
-        assert f" for {len(self.plots)} plots, " in self.report[0], self.report
-        return self
-
-    def check_exchanges(self):
-        """No allowed exchange lowers the cost, with a miss weighed as the command line says."""
-
-        def cost(counts):
-            return counts.missed * self.miss_cost + counts.false_alarms
-
-        chosen = self.counts(self.new, self.fitting)
-        max_missed = self.counts(self.old, self.fitting).missed if self.reaches_house(self.old) else math.inf
-        for site in self.new:
-            for plot in set(self.model.plots) - set(self.new):
-                other = [plot if each == site else each for each in self.new]
-                if self.reaches_house(other):
-                    counts = self.counts(other, self.fitting)
-                    assert cost(counts) >= cost(chosen) or counts.missed > max_missed, (other, self.report)
-        return self
-
-    def check_cheapest(self):
-        """No allowed layout costs less, or costs the same with a smaller mean error."""
-
-        def rating(counts):
-            return counts.missed * self.miss_cost + counts.false_alarms, counts.mean_error
-
-        max_missed = self.counts(self.old, self.fitting).missed if self.reaches_house(self.old) else math.inf
-        layouts = filter(self.reaches_house, itertools.combinations(self.model.plots, self.count))
-        allowed = [counts for sites in layouts if (counts := self.counts(sites, self.fitting)).missed <= max_missed]
-        assert rating(self.counts(self.new, self.fitting)) == min(map(rating, allowed)), self.report
-
+from trial import Trial, project, write_rows
 
 examples = project / "examples"
 usual = Trial(examples, 6, 150).check()
@@ -226,25 +37,10 @@ assert dear.missed < cheap.missed and dear.false_alarms > cheap.false_alarms, (c
 Trial(examples, 3, 150, frost=-1.5, miss_cost=2, hold_every=2).check().check_exchanges()
 Trial(examples, 6, 120, frost=2.25, hold_every=31).check()
 
-# With no blanks, filling them changes nothing.
-assert Trial(examples, 6, 150, fill_gaps=True).report == usual.report
-
-# A few blanks, dying thermometers, and so many blanks that nights and plots are lost.
-shutil.copy(examples / "plots.csv", "plots.csv")
-for share, dead_count, hold_every in [(0.05, 0, 4), (0.1, 12, 3), (0.45, 5, 2)]:
-    write_rows("readings.csv", [["date", *usual.names], *plain_gaps.with_gaps(usual.rows, share, dead_count)])
-    Trial(Path.cwd(), 4, 150, hold_every=hold_every, fill_gaps=True).check().check_gap_notes()
-
 # A vineyard that's small enough for Python to try every layout.
 subprocess.run([sys.executable, project / "examples/make_vineyard.py", "7", "2", "24", "3"], check=True)
 for count, radio_range, miss_cost in [(3, 1000, 1), (4, 125, 5), (7, 60, 5), (12, 60, 2)]:
     Trial(Path.cwd(), count, radio_range, miss_cost=miss_cost).check().check_cheapest()
-
-# The same with gaps, where only the real readings decide which layout is cheapest.
-columns, rows = [row[0] for row in read_rows("plots.csv")], read_rows("readings.csv")
-for seed, share in enumerate([0.1, 0.25, 0.4]):
-    write_rows("readings.csv", [["date", *columns], *plain_gaps.with_gaps(rows, share, 3, seed)])
-    Trial(Path.cwd(), 3, 200, fill_gaps=True).check().check_gap_notes().check_cheapest()
 
 # Four times as many plots as the vineyard has, and twice as many sensors.
 subprocess.run([sys.executable, project / "examples/make_vineyard.py", "20", "10", "76", "2"], check=True)
