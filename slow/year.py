@@ -4,8 +4,9 @@
 Usage: slow/year.py PROGRAM
 
 A run may take twice as long as it would with exchanges alone. Nearly all of that time is Python's,
-so a run with one sensor stands in for it.
+so a run with one sensor stands in for it. A run with gaps may take twice as long as one without.
 """
+import csv
 import subprocess
 import sys
 import tempfile
@@ -13,15 +14,19 @@ import time
 from pathlib import Path
 
 program = Path(sys.argv[1]).resolve()
-make_vineyard = Path(__file__).resolve().parent.parent / "examples/make_vineyard.py"
+project = Path(__file__).resolve().parent.parent
+make_vineyard = project / "examples/make_vineyard.py"
+sys.dont_write_bytecode = True
+sys.path.insert(0, str(project / "test"))
+from plain_gaps import with_gaps
 
 
-def timed(folder, count, radio_range):
-    command = [program, "plots.csv", "readings.csv", "--sensors", str(count), "--range", str(radio_range)]
+def timed(folder, count, radio_range, *options):
+    command = [program, "plots.csv", "readings.csv", "--sensors", str(count), "--range", str(radio_range), *options]
     start = time.monotonic()
     subprocess.run(command, check=True, cwd=folder, stdout=subprocess.DEVNULL)
     seconds = time.monotonic() - start
-    print(f"--sensors {count} --range {radio_range}: {seconds:.0f} s")
+    print(f"{' '.join(command[3:])}: {seconds:.0f} s")
     return seconds
 
 
@@ -32,3 +37,10 @@ with tempfile.TemporaryDirectory() as folder:
     # The fourth and the last have too many layouts, and the others have millions to try.
     for count, radio_range in [(6, 150), (14, 60), (3, 2000), (6, 2000), (197, 60), (196, 60)]:
         assert timed(folder, count, radio_range) < limit
+
+    # This is about as many blanks as there can be without losing plots or nights.
+    whole = timed(folder, 6, 150)
+    readings = Path(folder) / "readings.csv"
+    heading, *rows = csv.reader(readings.read_text().splitlines())
+    readings.write_text("".join(",".join(row) + "\n" for row in [heading, *with_gaps(rows, 0.4)]))
+    assert timed(folder, 6, 150, "--fill-gaps") < 2 * whole

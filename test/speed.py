@@ -1,5 +1,5 @@
 #!/usr/bin/env python3
-"""Times the built program on the most layouts that fifty plots allow, and on an awkward vineyard.
+"""Times the built program on the most layouts that fifty plots allow, an awkward vineyard and gaps.
 
 It counts the processor's time, since the other scripts run beside this one.
 """
@@ -9,12 +9,15 @@ import subprocess
 import sys
 from pathlib import Path
 
+sys.dont_write_bytecode = True
+from plain_gaps import with_gaps
+
 examples = Path(__file__).resolve().parent.parent / "examples"
 
 
-def run(folder, count, radio_range, max_seconds=10):
+def run(folder, count, radio_range, *options, max_seconds=10):
     """Returns whether the program found too many layouts."""
-    command = [os.environ["PROGRAM"], folder / "plots.csv", folder / "readings.csv"]
+    command = [os.environ["PROGRAM"], folder / "plots.csv", folder / "readings.csv", *options]
     command += ["--sensors", str(count), "--range", str(radio_range)]
     before = resource.getrusage(resource.RUSAGE_CHILDREN).ru_utime
     report = subprocess.run(command, check=True, stdout=subprocess.PIPE, encoding="utf-8").stdout
@@ -37,3 +40,9 @@ places += [(0, -60 * at) for at in range(1, 86)] + [(60 * at, -60) for at in ran
 moved = [f"{row.split(',')[0]},{east},{north}" for row, (east, north) in zip(rows, places, strict=True)]
 Path("plots.csv").write_text("\n".join([heading, *moved]))
 assert run(Path.cwd(), 188, 60, max_seconds=30)
+
+# So many nights that a pass over them for each blank would take seconds. This takes a tenth of one.
+subprocess.run([sys.executable, examples / "make_vineyard.py", "5", "1", "40000", "2"], check=True)
+heading, *rows = (line.split(",") for line in Path("readings.csv").read_text().splitlines())
+Path("readings.csv").write_text("\n".join(",".join(row) for row in [heading, *with_gaps(rows, 0.25)]))
+assert not run(Path.cwd(), 2, 150, "--fill-gaps", max_seconds=1)
