@@ -16,16 +16,28 @@ pub spec fn plot_counts(
   opaque
 
   line = frost_line.units
-  real = range_list(0, nights.size).filter(at => is_read_on(nights, at, plot))
+  all = range_list(0, nights.size)
   Counts {
-    frosts: real.count(at => low_on(nights, at, plot) <= line),
-    missed: real.count(at => low_on(nights, at, plot) <= line < units_at(predicted, at)),
-    false_alarms: real.count(at => units_at(predicted, at) <= line < low_on(nights, at, plot)),
-    error: real.sum(at => (units_at(predicted, at) - low_on(nights, at, plot)).abs()),
+    frosts: all.count(at => is_read_on(nights, at, plot) and low_on(nights, at, plot) <= line),
+    missed: all.count(
+      at => is_read_on(nights, at, plot)
+        and low_on(nights, at, plot) <= line < units_at(predicted, at)
+    ),
+    false_alarms: all.count(
+      at => is_read_on(nights, at, plot)
+        and units_at(predicted, at) <= line < low_on(nights, at, plot)
+    ),
+    error: all.sum(at => if is_read_on(nights, at, plot) {
+      (units_at(predicted, at) - low_on(nights, at, plot)).abs()
+    } else {
+      0
+    }),
   }
 }
 
-spec fn is_read_on(nights: [Night], at: Int, plot: Int) -> Bool {
+pub spec fn is_read_on(nights: [Night], at: Int, plot: Int) -> Bool {
+  opaque
+
   nights.get(at) is some(night) and is_read(night, plot)
 }
 
@@ -34,18 +46,20 @@ pub spec fn is_read(night: Night, plot: Int) -> Bool {
 }
 
 pub spec fn real_lows(night: Night) -> [Celsius] {
+  opaque
+
   range_list(0, night.lows.size)
     .filter_map(plot => if is_read(night, plot) { night.lows.get(plot) } else { none })
 }
 
 pub spec fn reading_count(nights: [Night]) -> Int { nights.sum(night => real_lows(night).size) }
 
-spec fn low_on(nights: [Night], at: Int, plot: Int) -> Int {
+pub spec fn low_on(nights: [Night], at: Int, plot: Int) -> Int {
   night = nights.get(at) else return 0
   night.lows.get(plot)?.units else 0
 }
 
-spec fn units_at(predicted: [Degrees], at: Int) -> Int { predicted.get(at)?.units else 0 }
+pub spec fn units_at(predicted: [Degrees], at: Int) -> Int { predicted.get(at)?.units else 0 }
 
 // What the old module says about some nights. `predictions` goes by sensor, plot and night.
 pub spec data Answers { rankings: List<List<Site>>, predictions: List<List<List<Degrees>>> }

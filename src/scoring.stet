@@ -1,7 +1,7 @@
 // Counts the frosts that a layout would have missed, and the false alarms that it would have
 // raised.
 import ./predictor { Model }
-import ./recount { Answers, Counts, plot_counts, python_said }
+import ./recount { Answers, Counts, is_read_on, low_on, plot_counts, python_said, units_at }
 import ./vineyard { Celsius, Degrees, Night, Site }
 
 part proofs/scoring
@@ -57,6 +57,15 @@ fn score_plot(nights: [Night], plot: Site, predicted: [Degrees], frost_line: Cel
     low: nights[at].reading(plot),
     predicted: predicted[at],
   })
+
+  prove every at, outcome in outcomes {
+    outcome.predicted.units == units_at(predicted, at)
+      and if outcome.low is some(low) {
+        is_read_on(nights, at, plot) and low.units == low_on(nights, at, plot)
+      } else {
+        not is_read_on(nights, at, plot)
+      }
+  }
 
   tally(outcomes, frost_line)
 }

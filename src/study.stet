@@ -260,12 +260,18 @@ pub fn compare(request: Request, nights: [Night]) -> Comparison {
   Comparison {
     fitting_nights: fitting.size,
     held_back_nights: held_back.size,
-    fitting_readings: fitting.sum(night => night.readings().size),
-    held_back_readings: held_back.sum(night => night.readings().size),
+    fitting_readings: count_readings(fitting),
+    held_back_readings: count_readings(held_back),
     old_layout: describe(choice.old_sites, choice.board, test_board),
     new_layout: describe(choice.new_sites, choice.board, test_board),
     has_too_many_layouts: choice.has_too_many_layouts,
   }
+}
+
+fn count_readings(nights: [Night]) -> Size {
+  claim result == reading_count(nights)
+
+  nights.sum(night => night.readings().size)
 }
 
 data Choice {

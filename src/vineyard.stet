@@ -1,5 +1,6 @@
 // The things that the rest of the program talks about: plots, and the nights that were recorded.
 import time
+import ./recount { is_read, real_lows }
 
 // A plot's position in the list of plots. Any plot can be a sensor's site.
 pub type Site = Size
@@ -22,12 +23,21 @@ pub data Night { date: NightDate, lows: List<Celsius>, estimated: List<Site> = [
 
 // Returns none if the plot's low is only an estimate.
 pub fn Night.reading(self, plot: Site) -> Celsius? {
+  claim result == if is_read(self, plot) { @lows.get(plot) } else { none }
+
   if @estimated.has(plot) { none } else { @lows[plot] }
 }
 
 // The night's real readings.
 pub fn Night.readings(self) -> List<Celsius> {
-  List.filled_by(@lows.size, plot => @reading(plot)).filter_map(low => low)
+  claim result == real_lows(self)
+
+  var readings = List<Celsius>()
+  for plot in 0..@lows.size {
+    if @reading(plot) is some(low) { readings.push(low) }
+  }
+
+  readings
 }
 
 pub type Metres = Decimal(2)
