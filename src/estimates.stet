@@ -1,23 +1,122 @@
 // Estimates the low in a plot that has a blank, from the nearest plot that has a reading.
-import ./vineyard { Celsius, Degrees, LoggedNight, Night, Place, Site }
+import ./vineyard { Celsius, Degrees, LoggedNight, Night, Plot, Site }
+
+// `filled` has a low for each of the `kept` plots. That's the plot's reading if it has one, and
+// otherwise its estimate, which is marked as one.
+pub spec fn is_filled(
+  filled: Night,
+  night: LoggedNight,
+  plots: [Plot],
+  kept: [Site],
+  fitting: [LoggedNight],
+) -> Bool {
+  filled.date == night.date
+    and filled.lows.size == kept.size
+    and filled.estimated
+      == range_list(0, kept.size).filter(at => not has_reading(night, kept.get(at) else 0))
+    and every at, plot in kept {
+      filled.lows[at].units
+        == if has_reading(night, plot) {
+          units_of(night, plot)
+        } else {
+          estimate_from(night, plot, nearest(night, plot, plots, kept), fitting)
+        }
+    }
+}
+
+pub spec fn has_reading(night: LoggedNight, plot: Int) -> Bool {
+  night.lows.get(plot) is some(some(_))
+}
+
+// In hundredths of a degree.
+spec fn units_of(night: LoggedNight, plot: Int) -> Int {
+  if night.lows.get(plot) is some(some(low)) { low.units } else { 0 }
+}
+
+// The first of the kept plots with a reading that no other such plot is nearer than.
+spec fn nearest(night: LoggedNight, plot: Int, plots: [Plot], kept: [Site]) -> Int {
+  opaque
+
+  candidates = kept.filter(other => has_reading(night, other))
+  candidates.first_where(neighbour => every other in candidates {
+    squared_gap(plots, plot, neighbour) <= squared_gap(plots, plot, other)
+  }) else 0
+}
+
+spec fn squared_gap(plots: [Plot], a: Int, b: Int) -> Int {
+  opaque
+
+  from = plots.get(a)?.place else return 0
+  to = plots.get(b)?.place else return 0
+  (from.east.units - to.east.units).power(2) + (from.north.units - to.north.units).power(2)
+}
+
+spec fn estimate_from(
+  night: LoggedNight,
+  plot: Int,
+  neighbour: Int,
+  fitting: [LoggedNight],
+) -> Int {
+  opaque
+
+  count = shared_count(fitting, plot, neighbour)
+  total = units_of(night, neighbour) * count + shared_total(fitting, plot, neighbour)
+  min(max(rounded(total, count), -9000), 6000)
+}
+
+spec fn shared_count(nights: [LoggedNight], plot: Int, other: Int) -> Int {
+  nights.count(night => has_reading(night, plot) and has_reading(night, other))
+}
+
+spec fn shared_total(nights: [LoggedNight], plot: Int, other: Int) -> Int {
+  nights.sum(night => if has_reading(night, plot) and has_reading(night, other) {
+    units_of(night, plot) - units_of(night, other)
+  } else {
+    0
+  })
+}
+
+// The whole number that's nearest to `total / count`, or the even one of two.
+spec fn rounded(total: Int, count: Int) -> Int {
+  if count <= 0 { return 0 }
+  below = total.floor_div(count)
+  twice_rest = 2 * (total - below * count)
+  if twice_rest < count or (twice_rest == count and below % 2 == 0) { below } else { below + 1 }
+}
 
 // One plot's readings minus another's, added up over the nights on which both have one.
 data Difference { total: Degrees = 0, nights: Size = 0 }
 
+spec fn Difference.is_true(self, nights: [LoggedNight], plot: Int, other: Int) -> Bool {
+  @nights == shared_count(nights, plot, other) and @total.units == shared_total(nights, plot, other)
+}
+
 // `differences` goes by the plot with the blank, and then by its neighbour. They're worked out in
 // advance, or each blank would take a pass over all the nights.
-pub type Estimator { places: List<Place>, differences: List<List<Difference>> }
+pub type Estimator {
+  pub readonly plots: List<Plot>,
+  pub readonly kept: List<Site>,
+  pub readonly fitting: ProofOnly<List<LoggedNight>>,
+  differences: List<List<Difference>>,
+}
+  claim every plot, row in @differences {
+    every other, difference in row { difference.is_true(@fitting, plot, other) }
+  }
 
-// Any two plots have to have readings on the same one of these nights.
-pub fn Estimator.new(places: [Place], fitting: [LoggedNight]) -> Estimator {
+// Any two of the `kept` plots have to have readings on the same fitting night.
+pub fn Estimator.new(plots: [Plot], kept: [Site], fitting: [LoggedNight]) -> Estimator {
+  claim result.plots == plots and result.kept == kept and result.fitting == fitting
+
   differences = List.filled_by(
-    places.size,
-    plot => List.filled_by(places.size, other => difference(fitting, plot, other)),
+    plots.size,
+    plot => List.filled_by(plots.size, other => difference(fitting, plot, other)),
   )
-  Estimator { places: copy places, differences }
+  Estimator { plots: copy plots, kept: copy kept, fitting: proof_only(copy fitting), differences }
 }
 
 fn difference(nights: [LoggedNight], plot: Site, other: Site) -> Difference {
+  claim result.is_true(nights, plot, other)
+
   var sum = Difference {}
   for night in nights {
     if night.lows[plot] is some(low) and night.lows[other] is some(other_low) {
@@ -29,32 +128,39 @@ fn difference(nights: [LoggedNight], plot: Site, other: Site) -> Difference {
   sum
 }
 
-// Gives each blank an estimate. The night has to have at least one reading.
+// Returns the night as it is for the kept plots alone, one of which has to have a reading.
 pub fn Estimator.fill(self, night: LoggedNight) -> Night {
-  plots = List.filled_by(night.lows.size, plot => Site(plot))
+  claim is_filled(result, night, @plots, @kept, @fitting)
+
   Night {
     date: night.date,
-    lows: plots.map(plot => night.lows[plot] else @estimate(night, plot)),
-    estimated: plots.filter(plot => night.lows[plot] is none),
+    lows: @kept.map(plot => night.lows[plot] else @estimate(night, plot)),
+    estimated: List
+      .filled_by(@kept.size, at => Site(at))
+      .filter(at => night.lows[@kept[at]] is none),
   }
 }
 
 fn Estimator.estimate(self, night: LoggedNight, plot: Site) -> Celsius {
-  neighbour = nearest_with_reading(@places, night, plot)
+  claim result.units == estimate_from(night, plot, nearest(night, plot, @plots, @kept), @fitting)
+
+  neighbour = @neighbour(night, plot)
   reading = night.lows[neighbour] else panic("the neighbour has a reading")
   add_mean(reading, @differences[plot][neighbour])
 }
 
-// A tie goes to the first.
-fn nearest_with_reading(places: [Place], night: LoggedNight, plot: Site) -> Site {
-  List
-      .filled_by(places.size, other => Site(other))
-      .filter(other => night.lows[other] is not none)
-      .min_by(other => squared_distance(places[plot], places[other]))
-    else panic("the night has a reading")
+fn Estimator.neighbour(self, night: LoggedNight, plot: Site) -> Site {
+  claim result == nearest(night, plot, @plots, @kept)
+
+  candidates = @kept.filter(other => night.lows[other] is not none)
+  prove candidates == @kept.filter(other => has_reading(night, other))
+  candidates.min_by(other => @squared_distance(plot, other)) else panic("a kept plot has a reading")
 }
 
-fn squared_distance(a: Place, b: Place) -> Int {
+fn Estimator.squared_distance(self, plot: Site, other: Site) -> Int {
+  claim result == squared_gap(@plots, plot, other)
+
+  (a, b) = (@plots[plot].place, @plots[other].place)
   east = a.east.units - b.east.units
   north = a.north.units - b.north.units
   east * east + north * north
@@ -62,6 +168,9 @@ fn squared_distance(a: Place, b: Place) -> Int {
 
 // It's the sum that's rounded. Rounding the mean first would send some halves to odd.
 fn add_mean(reading: Celsius, difference: Difference) -> Celsius {
+  spec total = reading.units * difference.nights + difference.total.units
+  claim result.units == min(max(rounded(total, difference.nights), -9000), 6000)
+
   sum = (Degrees(reading) * difference.nights + difference.total).div(difference.nights, :half_even)
   Celsius(sum.clamp(-90, 60))
 }

@@ -1,11 +1,14 @@
 import ./samples { april, logged_in_april }
-import ./vineyard { Offset }
+import ./vineyard { Offset, Place }
 
 fn on_line(easts: [Offset]) -> List<Place> { easts.map(east => Place { east, north: 0 }) }
 
 // Fits to the `fitting` lows, and fills the blanks in `lows`.
 fn filled(places: [Place], fitting: [List<Celsius?>], lows: [Celsius?]) -> Night {
-  Estimator(places, fitting.map(night => logged_in_april(1, night))).fill(logged_in_april(4, lows))
+  plots = places.map(place => Plot { name: "", place })
+  all = List.filled_by(plots.size, plot => Site(plot))
+  Estimator(plots, all, fitting.map(night => logged_in_april(1, night)))
+    .fill(logged_in_april(4, lows))
 }
 
 test "a blank follows the nearest plot that has a reading, and never another estimate" {

@@ -47,13 +47,10 @@ pub fn fill(plots: [Plot], logged: [LoggedNight], hold_every: DayInterval) -> Sp
 
   all = List.filled_by(plots.size, plot => Site(plot))
   kept = all.filter(plot => has_enough_readings(fitting, plot))
-  estimator =
-    Estimator(kept.map(plot => plots[plot].place), fitting.map(night => narrowed(night, kept)))
+  estimator = Estimator(plots, kept, fitting)
   Spring {
     plots: kept.map(plot => plots[plot]),
-    nights: logged
-      .filter(night => is_used(night, kept))
-      .map(night => estimator.fill(narrowed(night, kept))),
+    nights: logged.filter(night => is_used(night, kept)).map(night => estimator.fill(night)),
     left_out: logged.filter(night => not is_used(night, kept)).map(night => night.date),
     set_aside: all.filter(plot => not has_enough_readings(fitting, plot)).map(plot => plots[plot]),
     blanks: count_blanks(plots, logged),
@@ -72,11 +69,6 @@ fn has_enough_readings(fitting: [LoggedNight], plot: Site) -> Bool {
 
 fn is_used(night: LoggedNight, kept: [Site]) -> Bool {
   is_usable(night) and kept.any(plot => night.lows[plot] is not none)
-}
-
-// The night as it would be if the files had only these plots.
-fn narrowed(night: LoggedNight, kept: [Site]) -> LoggedNight {
-  LoggedNight { date: night.date, lows: kept.map(plot => night.lows[plot]) }
 }
 
 fn count_blanks(plots: [Plot], logged: [LoggedNight]) -> List<Blanks> {
