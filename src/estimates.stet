@@ -29,7 +29,7 @@ pub spec fn has_reading(night: LoggedNight, plot: Int) -> Bool {
 }
 
 // In hundredths of a degree.
-spec fn units_of(night: LoggedNight, plot: Int) -> Int {
+pub spec fn units_of(night: LoggedNight, plot: Int) -> Int {
   if night.lows.get(plot) is some(some(low)) { low.units } else { 0 }
 }
 
@@ -64,7 +64,7 @@ spec fn estimate_from(
   min(max(rounded(total, count), -9000), 6000)
 }
 
-spec fn shared_count(nights: [LoggedNight], plot: Int, other: Int) -> Int {
+pub spec fn shared_count(nights: [LoggedNight], plot: Int, other: Int) -> Int {
   nights.count(night => has_reading(night, plot) and has_reading(night, other))
 }
 
@@ -103,8 +103,9 @@ pub type Estimator {
     every other, difference in row { difference.is_true(@fitting, plot, other) }
   }
 
-// Any two of the `kept` plots have to have readings on the same fitting night.
 pub fn Estimator.new(plots: [Plot], kept: [Site], fitting: [LoggedNight]) -> Estimator {
+  // There's no mean difference between two plots that never had readings on the same night.
+  proved require every plot in kept, other in kept { shared_count(fitting, plot, other) > 0 }
   claim result.plots == plots and result.kept == kept and result.fitting == fitting
 
   differences = List.filled_by(

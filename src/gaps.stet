@@ -1,5 +1,5 @@
 // Decides what becomes of the nights and the plots that lack some readings.
-import ./estimates { Estimator }
+import ./estimates { Estimator, has_reading, is_filled, shared_count, units_of }
 import ./study { DayInterval, is_held_back }
 import ./vineyard { LoggedNight, Night, NightDate, Plot, Site }
 
@@ -14,6 +14,38 @@ pub data Spring {
 
 // How many of a plot's cells in the readings file are blank.
 pub data Blanks { name: Text, count: Size }
+
+// The rules for filling gaps, which only claims use.
+spec fn usable(night: LoggedNight) -> Bool {
+  night.lows.count(low => low is not none) > night.lows.size / 2
+}
+
+spec fn fitting_nights(logged: [LoggedNight], hold_every: DayInterval) -> [LoggedNight] {
+  logged.filter(night => usable(night) and night.date.day % hold_every != 0)
+}
+
+spec fn remains(plot: Int, fitting: [LoggedNight]) -> Bool {
+  fitting.count(night => has_reading(night, plot)) > fitting.size / 2
+}
+
+spec fn used(night: LoggedNight, kept: [Site]) -> Bool {
+  usable(night) and any plot in kept { has_reading(night, plot) }
+}
+
+spec fn are_plots(chosen: [Plot], sites: [Site], plots: [Plot]) -> Bool {
+  chosen.size == sites.size and every at, site in sites { plots.get(site) == chosen[at] }
+}
+
+spec fn are_filled(
+  filled: [Night],
+  nights: [LoggedNight],
+  plots: [Plot],
+  kept: [Site],
+  fitting: [LoggedNight],
+) -> Bool {
+  filled.size == nights.size
+    and every at, night in nights { is_filled(filled[at], night, plots, kept, fitting) }
+}
 
 // Leaves out each night that has a blank.
 pub fn leave_out(plots: [Plot], logged: [LoggedNight]) -> Spring {
@@ -39,14 +71,43 @@ fn is_complete(night: LoggedNight) -> Bool { night.lows.all(low => low is not no
 pub fn fill(plots: [Plot], logged: [LoggedNight], hold_every: DayInterval) -> Spring {
   proved require every night in logged { night.lows.size == plots.size }
   claim every night in result.nights { night.lows.size == result.plots.size }
+  claim result.blanks == count_blanks(plots, logged)
+
+  spec basis = fitting_nights(logged, hold_every)
+  spec remaining = all_sites(plots).filter(plot => remains(plot, basis))
+  spec others = all_sites(plots).filter(plot => not remains(plot, basis))
+  claim if basis.is_empty() { result == leave_out(plots, logged) }
+  claim if not basis.is_empty() {
+    are_plots(result.plots, remaining, plots) and are_plots(result.set_aside, others, plots)
+  }
+
+  claim if not basis.is_empty() {
+    result.left_out == logged.filter(night => not used(night, remaining)).map(night => night.date)
+  }
+
+  claim if not basis.is_empty() {
+    are_filled(
+      result.nights,
+      logged.filter(night => used(night, remaining)),
+      plots,
+      remaining,
+      basis,
+    )
+  }
 
   fitting = logged.filter(night => is_usable(night) and not is_held_back(night.date, hold_every))
 
   // There's nothing to estimate from, and the study will refuse a spring with nothing to fit.
   if fitting.is_empty() { return leave_out(plots, logged) }
 
-  all = List.filled_by(plots.size, plot => Site(plot))
+  all = all_sites(plots)
   kept = all.filter(plot => has_enough_readings(fitting, plot))
+  prove fitting == basis
+  prove kept == remaining
+  prove every plot in kept, other in kept { shared_count(fitting, plot, other) > 0 } by {
+    counts_overlap(fitting, night => has_reading(night, plot), night => has_reading(night, other))
+  }
+
   estimator = Estimator(plots, kept, fitting)
   Spring {
     plots: kept.map(plot => plots[plot]),
@@ -57,17 +118,30 @@ pub fn fill(plots: [Plot], logged: [LoggedNight], hold_every: DayInterval) -> Sp
   }
 }
 
+fn all_sites(plots: [Plot]) -> List<Site> {
+  claim never panics
+  claim result.size == plots.size and every at, site in result { site == at }
+
+  List.filled_by(plots.size, plot => Site(plot))
+}
+
 // This counts all the plots, even those that are then set aside.
 fn is_usable(night: LoggedNight) -> Bool {
+  claim result == usable(night)
+
   2 * night.lows.count(low => low is not none) > night.lows.size
 }
 
 // Any two plots that pass have readings on the same night, which their estimates need.
 fn has_enough_readings(fitting: [LoggedNight], plot: Site) -> Bool {
+  claim result == remains(plot, fitting)
+
   2 * fitting.count(night => night.lows[plot] is not none) > fitting.size
 }
 
 fn is_used(night: LoggedNight, kept: [Site]) -> Bool {
+  claim result == used(night, kept)
+
   is_usable(night) and kept.any(plot => night.lows[plot] is not none)
 }
 
