@@ -133,6 +133,9 @@ fn difference(nights: [LoggedNight], plot: Site, other: Site) -> Difference {
 pub fn Estimator.fill(self, night: LoggedNight) -> Night {
   claim is_filled(result, night, @plots, @kept, @fitting)
 
+  // What the scores take for a plot's reading is just what the file has for it.
+  claim every at, plot in @kept { result.reading(at) == night.lows[plot] }
+
   Night {
     date: night.date,
     lows: @kept.map(plot => night.lows[plot] else @estimate(night, plot)),

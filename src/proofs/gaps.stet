@@ -1,0 +1,116 @@
+// Why filling treats each night by itself, and leaves a complete one as it is.
+part of gaps
+
+proof fn filters_swap<T: Exact>(xs: [T], f: fn(T) -> Bool, g: fn(T) -> Bool) {
+  claim identical(xs.filter(f).filter(g), xs.filter(g).filter(f))
+  claim identical(xs.filter(f).filter(g), xs.filter(x => g(x) and f(x)))
+  decreases xs.size
+
+  if xs.size > 0 { filters_swap(xs[..xs.size - 1], f, g) }
+}
+
+// Two lists that match item by item still do when the same items are dropped from both.
+proof fn filter_in_step<A: Exact, B: Exact>(
+  xs: [A],
+  ys: [B],
+  matches: fn(A, B) -> Bool,
+  f: fn(A) -> Bool,
+  g: fn(B) -> Bool,
+) {
+  require xs.size == ys.size, every at, x in xs { matches(x, ys[at]) and f(x) == g(ys[at]) }
+  claim xs.filter(f).size == ys.filter(g).size
+    and every at, x in xs.filter(f) { matches(x, ys.filter(g)[at]) }
+  decreases xs.size
+
+  if xs.size > 0 {
+    filter_in_step(xs[..xs.size - 1], ys[..ys.size - 1], matches, f, g)
+  }
+}
+
+proof fn filled_once(
+  a: [Night],
+  b: [Night],
+  nights: [LoggedNight],
+  plots: [Plot],
+  kept: [Site],
+  fitting: [LoggedNight],
+) {
+  require are_filled(a, nights, plots, kept, fitting), are_filled(b, nights, plots, kept, fitting)
+  claim a == b
+
+  prove every at, night in a { night == b[at] } by {
+    prove is_filled(night, nights[at], plots, kept, fitting)
+    prove is_filled(b[at], nights[at], plots, kept, fitting)
+    prove night.lows == b[at].lows
+  }
+}
+
+proof fn read_once(a: [Night], b: [Night], nights: [LoggedNight]) {
+  require are_as_read(a, nights), are_as_read(b, nights)
+  claim a == b
+
+  prove every at, night in a { night == b[at] } by { prove night.lows == b[at].lows }
+}
+
+// The fitting nights that come out are those that the log's fitting nights alone would give.
+proof fn filled_fitting(
+  filled: [Night],
+  logged: [LoggedNight],
+  hold_every: DayInterval,
+  plots: [Plot],
+  kept: [Site],
+  fitting: [LoggedNight],
+) {
+  require are_filled(filled, logged.filter(night => used(night, kept)), plots, kept, fitting)
+  claim are_filled(
+    filled.filter(night => night.date.day % hold_every != 0),
+    logged.filter(night => night.date.day % hold_every != 0).filter(night => used(night, kept)),
+    plots,
+    kept,
+    fitting,
+  )
+
+  filters_swap(logged, night => night.date.day % hold_every != 0, night => used(night, kept))
+  filter_in_step(
+    filled,
+    logged.filter(night => used(night, kept)),
+    (made, night) => is_filled(made, night, plots, kept, fitting),
+    night => night.date.day % hold_every != 0,
+    night => night.date.day % hold_every != 0,
+  )
+}
+
+proof fn read_fitting(nights: [Night], logged: [LoggedNight], hold_every: DayInterval) {
+  require are_as_read(nights, logged.filter(night => not night.lows.has(none)))
+  claim are_as_read(
+    nights.filter(night => night.date.day % hold_every != 0),
+    logged
+      .filter(night => night.date.day % hold_every != 0)
+      .filter(night => not night.lows.has(none)),
+  )
+
+  filters_swap(logged, night => night.date.day % hold_every != 0, night => not night.lows.has(none))
+  filter_in_step(
+    nights,
+    logged.filter(night => not night.lows.has(none)),
+    (made, night) => is_as_read(made, night),
+    night => night.date.day % hold_every != 0,
+    night => night.date.day % hold_every != 0,
+  )
+}
+
+proof fn complete_is_as_read(
+  filled: Night,
+  night: LoggedNight,
+  plots: [Plot],
+  kept: [Site],
+  fitting: [LoggedNight],
+) {
+  require is_filled(filled, night, plots, kept, fitting), not night.lows.has(none)
+  require kept.size == night.lows.size, every at, plot in kept { plot == at }
+  claim is_as_read(filled, night)
+
+  prove every plot in kept { has_reading(night, plot) }
+
+  filter_none(range_list(0, kept.size), at => not has_reading(night, kept.get(at) else 0))
+}
