@@ -157,7 +157,6 @@ fn Estimator.neighbour(self, night: LoggedNight, plot: Site) -> Site {
   claim result == nearest(night, plot, @plots, @kept)
 
   candidates = @kept.filter(other => night.lows[other] is not none)
-  prove candidates == @kept.filter(other => has_reading(night, other))
   candidates.min_by(other => @squared_distance(plot, other)) else panic("a kept plot has a reading")
 }
 

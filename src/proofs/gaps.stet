@@ -37,19 +37,11 @@ proof fn filled_once(
 ) {
   require are_filled(a, nights, plots, kept, fitting), are_filled(b, nights, plots, kept, fitting)
   claim a == b
-
-  prove every at, night in a { night == b[at] } by {
-    prove is_filled(night, nights[at], plots, kept, fitting)
-    prove is_filled(b[at], nights[at], plots, kept, fitting)
-    prove night.lows == b[at].lows
-  }
 }
 
 proof fn read_once(a: [Night], b: [Night], nights: [LoggedNight]) {
   require are_as_read(a, nights), are_as_read(b, nights)
   claim a == b
-
-  prove every at, night in a { night == b[at] } by { prove night.lows == b[at].lows }
 }
 
 // The fitting nights that come out are those that the log's fitting nights alone would give.
@@ -109,8 +101,6 @@ proof fn complete_is_as_read(
   require is_filled(filled, night, plots, kept, fitting), not night.lows.has(none)
   require kept.size == night.lows.size, every at, plot in kept { plot == at }
   claim is_as_read(filled, night)
-
-  prove every plot in kept { has_reading(night, plot) }
 
   filter_none(range_list(0, kept.size), at => not has_reading(night, kept.get(at) else 0))
 }
