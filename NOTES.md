@@ -1,7 +1,7 @@
 # Notes
 
 ## Open questions
-None.
+- Does "twice as long as the same spring without any gaps" outrank trying every layout? They clash when setting plots aside brings the valid layouts from over 20,000,000 to under it. Seven of fifty plots take 0.6 seconds, by exchanges alone, and 3 seconds with eleven set aside, when every layout is tried. Today they're all tried, since the run goes on as if those plots were in neither file, with all of today's promises.
 
 ## Rules that must always hold
 1. I get exactly as many sites as I asked for, and no plot twice.

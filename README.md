@@ -41,9 +41,9 @@ Old layout               204      61            45     0.54 °C
 New layout               204      17            24     0.28 °C
 ```
 
-The first file has the columns `plot`, `east` and `north`, in metres from the house. The second has a row for each night, with a `date` column (2026-04-30) and a column of lows in °C named for each plot. A night with a blank reading is left out. The report gives those dates and counts each plot's blanks, and a refusal for lack of a complete night has the counts too.
+The first file has the columns `plot`, `east` and `north`, in metres from the house. The second has a row for each night, with a `date` column (2026-04-30) and a column of lows in °C named for each plot. A night with a blank reading is left out, unless you give `--fill-gaps`. The report gives those dates and counts each plot's blanks, and a refusal for lack of a complete night has the counts too.
 
-A reading in a complete night, fitting or held back, is doubtful if it's more than 10 °C from the median of that night's readings. It's still used, and a note gives its plot and date so that you can check it. Smaller errors go unnoticed, and can move a sensor too.
+A reading in a night that's used, fitting or held back, is doubtful if it's more than 10 °C from the median of that night's readings. It's still used, and a note gives its plot and date so that you can check it. Smaller errors go unnoticed, and can move a sensor too.
 
 | Option | Meaning | Default |
 |-|-|-|
@@ -52,13 +52,38 @@ A reading in a complete night, fitting or held back, is doubtful if it's more th
 | `--frost CELSIUS` | A low at or below this is a frost, and such a prediction is an alarm | 0 |
 | `--miss-cost N` | How many false alarms are as bad as one missed frost | 5 |
 | `--hold-every N` | Hold back the days of the month that are multiples of N | 4 |
+| `--fill-gaps` | Use nights that have blanks, as described below. It takes no value | off |
 
 A layout is valid if it has the requested number of different plots, each with a radio path. If at most 20,000,000 layouts are valid, which covers any six of fifty plots, the program tries them all. If more are, it exchanges one site at a time for as long as that helps, and the report says that a cheaper layout may exist.
 
 It exits with 1 if there's no layout or there are too few nights, 2 for a bad file or option, and 3 if Python fails or the output is lost. Six of fifty plots took at most four seconds, and 48 took under one. With 200 plots and a year of nights, 6 sensors took 35 seconds, nearly all of it in Python. Trying close to 20,000,000 layouts of 145 sensors added 40 seconds, which is the most that was seen.
 
+## A spring with gaps
+With `--fill-gaps`, a blank no longer costs the whole night. **A plot with too few readings is set aside, and gets no frost warning from either layout.** The rules apply in this order.
+
+1. A night is usable if more than half of all the plots have a reading. The others are left out. Nights are still held back by date.
+2. A plot is set aside unless it has a reading on more than half of the usable fitting nights. If there's no such night, none is set aside, and the run is refused. The run goes on as if a set-aside plot were in neither file, so it's no site or relay, and isn't scored or counted. A night on which only set-aside plots have readings is left out too.
+3. Each remaining blank gets an estimate from the nearest remaining plot that has a real reading that night, or the first in the plots file if several are as near. The estimate is that reading plus the mean difference between the two plots, over the usable fitting nights on which both have real readings. It's rounded to two places, with halves going to even, and kept from -90 to 60 °C.
+4. The old module is given the estimates, and a site with a blank speaks for its plots from its estimate. But only real readings count towards frosts, misses, false alarms and mean error. Only the remaining plots' real readings make a night's median, or can be doubtful.
+
+The report still counts every blank in the file. Then it names any plots that were set aside, as a refusal with exit code 1 does too, and counts any estimates:
+
+```text
+Set aside for too few readings, and covered by neither layout: Top, Pond.
+
+Blanks filled with estimates: 6 on fitting nights, 0 on held-back nights.
+```
+
+Filling takes next to no time: 200 plots and a year with 40% blanks took no longer than with none. But setting plots aside can bring the valid layouts down to 20,000,000, and then they're all tried, as they would be in a vineyard of just the remaining plots. Seven of fifty plots took 0.6 seconds, and three seconds with eleven set aside.
+
 ## What's proved
-Every reading that's used is from -90 to 60 °C, so a logger's -99.9 can't pass for a frost. The other proofs start from the plots, nights and options once they've been read. They cover every run that doesn't crash, and treat Python's answers as given.
+Every reading that's used is from -90 to 60 °C, so a logger's -99.9 can't pass for a frost. The other proofs start from the plots, nights and options once they've been read. They cover every run that doesn't crash, and treat Python's answers as given. With `--fill-gaps`, the layouts, the choice, the scores, the doubts and the refusals are about the plots that remain.
+
+**Gaps**
+- Without `--fill-gaps`, the comparison gets every plot and just the complete nights, as they were read. With it, the comparison gets just the nights and the plots of rules 1 and 2, and each blank has the estimate of rule 3. The two plots always have a night to take the mean over.
+- No reading is replaced, and just the blanks are marked as estimates.
+- Nothing on a held-back night affects which plots are set aside, which fitting nights are used, or their estimates.
+- If there are no blanks, the comparison and the report are given the same plots, nights and counts with the option as without it.
 
 **The layouts**
 - The new layout has exactly the requested number of different plots, and each has a radio path to the house through chosen sites. The exchanges try the radio check on each layout before they accept it, and that check is proved exact.
@@ -74,12 +99,12 @@ Every reading that's used is from -90 to 60 °C, so a logger's -99.9 can't pass 
 - The search ends. However many layouts are valid, moving any one sensor to an empty plot would then break a radio path, fail to lower the cost, or miss more frosts than a valid old layout does.
 
 **The scores**
-- For both layouts, on the fitting and on the held-back nights, the frosts, misses, false alarms and total error are those of a recount from the readings, at the requested frost line. So are the plots served. In the recount, each plot takes Python's prediction from the first chosen site in Python's ranking for it.
+- For both layouts, on the fitting and on the held-back nights, the frosts, misses, false alarms and total error are those of a recount from the real readings alone, at the requested frost line. So are the plots served. In the recount, each plot takes Python's prediction from the first chosen site in Python's ranking for it. The comparison's counts of real readings are true too.
 - Python is never asked the same thing twice, so the held-back nights test the very predictor and rankings that the choice was made with.
 
 **Doubtful readings**
 - The report has a note for each plot with a doubtful reading in the nights that were compared. The note is made from that plot's name and the dates of just those readings.
-- A reading that's over 10 °C above most of its night's readings, or below them, is always doubtful. One that's within 10 °C of most of them never is.
+- A reading that's over 10 °C above most of its night's real readings, or below them, is always doubtful. One that's within 10 °C of most of them never is, and nor is an estimate.
 
 **Refusals**
 - If the program finds that there are too few plots, or too few in range, then no such layout exists. The number that it finds is the number of plots, or the most that can be joined to the house.
@@ -92,11 +117,12 @@ Every reading that's used is from -90 to 60 °C, so a logger's -99.9 can't pass 
 - Indexes and sums that aren't proved safe are guarded. It isn't proved that the program never crashes.
 
 ## What's only tested
-- Reading the files and options, including which nights are left out for a blank reading, and each plot's count of blanks.
+- Reading the files and options, and each plot's count of blanks.
+- That the report and the refusals name the nights left out and the plots set aside, and the counts of estimates.
 - The rest of the report: its positions and printed numbers, the mean error's division, the warnings, the wording and order of the notes, the wording of refusals, the lining up of columns, and that a path has the fewest hops.
 - The exit for lost output.
-- The Python, and src/predictor.py's conversions, which test/odd_answers.py tries on wrong answers, and test/giving_up.py on exits. test/vineyards.py runs the built program with several values of every option. With the old module alone, it rechecks the printed sites, paths, plots served, frosts, misses, false alarms and mean errors, and tries every layout of a small vineyard.
-- The speed. test/speed.py times fifty plots, and slow/year.py times 200 with a year of nights.
+- The Python, and src/predictor.py's conversions, which test/odd_answers.py tries on wrong answers, and test/giving_up.py on exits. test/vineyards.py runs the built program with several values of every option. With the old module alone, it rechecks the printed sites, paths, plots served, frosts, misses, false alarms and mean errors, and tries every layout of a small vineyard. test/gaps.py does the same for springs with gaps, against a plain model of the rules above.
+- The speed. test/speed.py times fifty plots, and 40,000 nights with gaps. slow/year.py times 200 plots with a year of nights, with gaps and without.
 - That the report has no other notes on doubtful readings or too many layouts than those above.
 - When there are too many layouts, that a tie in cost goes to the smaller mean error, and that the exchanges build a line of relays to a distant cold spot.
 
