@@ -1,7 +1,7 @@
 # Notes
 
 ## Open questions
-- Does "twice as long as the same spring without any gaps" outrank trying every layout? They clash when setting plots aside brings the valid layouts from over 20,000,000 to under it. Seven of fifty plots take 0.6 seconds, by exchanges alone, and 3 seconds with eleven set aside, when every layout is tried. Today they're all tried, since the run goes on as if those plots were in neither file, with all of today's promises.
+- Should `--keep` be allowed to cost frosts? It clashes with rule 4 when the old layout is valid and every layout with the kept plot misses more. The ticket doesn't lift that rule, so today the run is refused, and says why. With too many layouts to try them all, it's also refused if the exchanges find none that meets rule 4. That line says that there were too many, and not that there's none (rule 5).
 
 ## Rules that must always hold
 1. I get exactly as many sites as I asked for, and no plot twice.
@@ -11,10 +11,12 @@
 5. I'm only told that there's no layout if there really is none.
 6. Both layouts are scored in the same way, by the old module's predictor, and the counts that I read are true.
 7. Every doubtful reading that was used is pointed out to me, and no other.
-8. Unless the report says that there were too many, no layout that I could have been given is cheaper than mine.
+8. Unless the report says that there were too many, no layout that I could have been given is cheaper than mine. With `--keep`, those are the layouts that include the plot.
 9. An estimate is never scored as if it were a reading, and no reading that I gave is replaced by one.
 10. Nothing on a held-back night, not even a blank, affects which plots are set aside, a fitting night's estimates, or the choice.
 11. If there are no blanks, `--fill-gaps` leaves my report as it was.
+12. With `--keep`, any new layout that I'm given includes that plot.
+13. `--keep` changes nothing about the old layout or its scores.
 
 ## Other rules
 - legacy/frost_model.py is the old module, and its predictor stays as it is.
@@ -31,3 +33,6 @@
 - There has to be at least one complete fitting night, and one complete held-back night. With `--fill-gaps` they only have to be usable, with a reading from a plot that isn't set aside, and the refusals say "usable night".
 - A refusal is one line. The note on set-aside plots ends it, after any counts of blanks, and its numbers of plots leave those out.
 - A set-aside plot's column is still read, so a bad temperature in it is refused.
+- Trying every layout comes before speed. A spring with gaps may take more than twice as long as one without, when setting plots aside makes that possible.
+- A run that would be refused without `--keep` gets the same refusal with it, unless the option itself is bad. A bad file is reported before an unknown plot.
+- `--keep` twice is refused even if both name the same plot. The name isn't trimmed, and may start with a dash.
