@@ -157,6 +157,24 @@ pub fn Radio.nearest_layout(self, count: Size) -> List<Site>? {
   copy found[..count]
 }
 
+// Returns `site` and the relays on its shortest path, filled up with the plots that are the fewest
+// hops from the house, or none if no valid layout includes it.
+pub fn Radio.nearest_layout_with(self, site: Site, count: Size) -> List<Site>? {
+  nearest = try @nearest_layout(count)
+  route = try @route(@plots(), site)
+  if route.size > count { return none }
+  filled_up(route.reversed(), nearest)
+}
+
+// Adds the first of `others` that `sites` lacks, until it has as many.
+pub fn filled_up(take sites: List<Site>, others: [Site]) -> List<Site> {
+  for site in others {
+    if sites.size < others.size { sites.push_unique(site) }
+  }
+
+  sites
+}
+
 // Returns how many plots can be joined to the house.
 pub fn Radio.most_sites(self) -> Size {
   claim @is_most_sites(result)

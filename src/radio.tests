@@ -75,3 +75,27 @@ test "there's a layout for as many plots as can be joined to the house" {
   expect radio.nearest_layout(2) == [2, 0]
   expect radio.nearest_layout(3) is none
 }
+
+test "a layout with a given site has its relays, and then the nearest plots" {
+  radio = radio_on_line([300, 200, 100, -10, -110, 900], 100)
+  expect radio.nearest_layout_with(0, 4) == [2, 1, 0, 3]
+  expect radio.nearest_layout_with(0, 3) == [2, 1, 0]
+  expect radio.nearest_layout_with(0, 2) is none
+  expect radio.nearest_layout_with(0, 6) is none
+  expect radio.nearest_layout_with(5, 3) is none
+}
+
+test "there's a layout with a given site just if a valid one has it" (points: [GridPoint; 6]) {
+  range = each(2, 3)
+  radio = Radio { places: points.map(point => point.place()), range: Metres(range) }
+  valid = List
+    .filled_by(64, bits => radio.plots().filter(site => (bits >> site) % 2 == 1))
+    .filter(sites => not plain_has_paths(points, range, sites).has(false))
+  for site in radio.plots() {
+    for count in 1..=7 {
+      with_site = valid.filter(sites => sites.size == count and sites.has(site))
+      found = radio.nearest_layout_with(site, count)
+      expect if found is some(sites) { with_site.has(sites.sorted()) } else { with_site.is_empty() }
+    }
+  }
+}

@@ -1,6 +1,6 @@
 // Finds a good layout by exchanging one site at a time, and the cheapest by trying them all.
 import ./layouts { Layouts, current_is_full }
-import ./radio { Radio, sites_are_plots }
+import ./radio { Radio, filled_up, sites_are_plots }
 import ./rescoring { Rescorer }
 import ./scoring { Score, Scoreboard }
 import ./vineyard { Degrees, Site }
@@ -235,13 +235,8 @@ fn starts(radio: Radio, nearest: [Site]) -> List<List<Site>> {
   plots = radio.plots()
   var layouts = List<List<Site>>()
   for plot in plots {
-    var sites = radio.route(plots, plot) else continue
-    if sites.size > nearest.size { continue }
-    for site in nearest {
-      if sites.size < nearest.size { sites.push_unique(site) }
-    }
-
-    layouts.push_unique(sites.sorted())
+    route = radio.route(plots, plot) else continue
+    if route.size <= nearest.size { layouts.push_unique(filled_up(route, nearest).sorted()) }
   }
 
   layouts
