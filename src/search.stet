@@ -8,8 +8,9 @@ import ./vineyard { Degrees, Site }
 // How many false alarms are as bad as one missed frost.
 pub type MissCost = Int where 1 <= it <= 1_000_000
 
-// `max_missed` is the old layout's number of missed frosts, if that layout is valid.
-data Goal { board: read Scoreboard, miss_cost: MissCost, max_missed: Int? }
+// `max_missed` is the old layout's number of missed frosts, if that layout is valid. `kept` is a
+// plot that has to be one of the sites.
+data Goal { board: read Scoreboard, miss_cost: MissCost, max_missed: Int?, kept: Site? }
 
 fn Goal.new(
   radio: Radio,
@@ -17,14 +18,15 @@ fn Goal.new(
   count: Size,
   old_sites: [Site],
   miss_cost: MissCost,
+  kept: Site?,
 ) -> Goal {
   max_missed = if radio.accepts(old_sites, count) { board.score(old_sites).missed } else { none }
-  Goal { board, miss_cost, max_missed }
+  Goal { board, miss_cost, max_missed, kept }
 }
 
-// What's wrong with a layout, in order of importance. `excess` comes first so that no saving in
-// false alarms can pay for missing more frosts than the old layout does.
-data Penalty { excess: Int, cost: Int, error: Degrees }
+// What's wrong with a layout, in order of importance. `excess` comes before `cost` so that no
+// saving in false alarms can pay for missing more frosts than the old layout does.
+data Penalty { lacks_kept: Bool, excess: Int, cost: Int, error: Degrees }
 
 Penalty is Ordered
 
@@ -32,15 +34,23 @@ pub spec fn cost(board: Scoreboard, sites: [Site], miss_cost: Int) -> Int {
   board.missed(sites) * miss_cost + board.false_alarms(sites)
 }
 
+pub spec fn includes(sites: [Site], kept: Site?) -> Bool {
+  if kept is some(site) { sites.has(site) } else { true }
+}
+
 // The parts of a layout's penalty that the claims are about.
-spec fn Goal.standing(self, sites: [Site]) -> (Int, Int) {
+spec fn Goal.standing(self, sites: [Site]) -> (Bool, Int, Int) {
   excess = if @max_missed is some(limit) { max(@board.missed(sites) - limit, 0) } else { 0 }
-  (excess, cost(@board, sites, @miss_cost))
+  (not includes(sites, @kept), excess, cost(@board, sites, @miss_cost))
 }
 
 // The whole penalty, in which the error settles a tie.
-spec fn Goal.rating(self, sites: [Site]) -> ((Int, Int), Int) {
+spec fn Goal.rating(self, sites: [Site]) -> ((Bool, Int, Int), Int) {
   (@standing(sites), @board.counts(sites).error)
+}
+
+spec fn Penalty.rating(self) -> ((Bool, Int, Int), Int) {
+  ((@lacks_kept, @excess, @cost), @error.units)
 }
 
 // Moving the site at `at` to `plot` either isn't allowed or doesn't help.
@@ -57,13 +67,14 @@ spec fn Goal.is_settled(self, radio: Radio, sites: [Site], positions: Int) -> Bo
 }
 
 fn Goal.penalty(self, sites: [Site]) -> Penalty {
-  claim ((result.excess, result.cost), result.error.units) == @rating(sites)
+  claim result.rating() == @rating(sites)
 
-  @penalty_for(@board.score(sites))
+  @penalty_for(sites, @board.score(sites))
 }
 
-fn Goal.penalty_for(self, score: Score) -> Penalty {
+fn Goal.penalty_for(self, sites: [Site], score: Score) -> Penalty {
   Penalty {
+    lacks_kept: @kept is some(site) and not sites.has(site),
     excess: if @max_missed is some(limit) { max(score.missed - limit, 0) } else { 0 },
     cost: score.missed * @miss_cost + score.false_alarms,
     error: score.error,
@@ -77,14 +88,25 @@ pub fn cheapest_layout(
   start: [Site],
   old_sites: [Site],
   miss_cost: MissCost,
+  kept: Site? = none,
 ) -> List<Site> {
   spec count = start.size
   proved require count > 0 and radio.is_valid(start, count) and board.has_no_ties()
   proved require every pairings in board.pairings { pairings.size == radio.places.size }
   claim radio.is_valid(result, count)
-  claim if radio.is_valid(old_sites, count) { board.missed(result) <= board.missed(old_sites) }
+
+  // It misses more frosts than a valid old layout only if every layout with the kept plot does.
   claim every other: List<Site> {
-    if radio.is_valid(other, count) {
+    if radio.is_valid(other, count) and includes(other, kept) {
+      includes(result, kept)
+        and if radio.is_valid(old_sites, count) and board.missed(other) <= board.missed(old_sites) {
+          board.missed(result) <= board.missed(old_sites)
+        }
+    }
+  }
+
+  claim every other: List<Site> {
+    if radio.is_valid(other, count) and includes(other, kept) {
       (cost(board, result, miss_cost), board.counts(result).error)
           <= (cost(board, other, miss_cost), board.counts(other).error)
         or (radio.is_valid(old_sites, count) and board.missed(other) > board.missed(old_sites))
@@ -93,14 +115,14 @@ pub fn cheapest_layout(
 
   claim terminates
 
-  goal = Goal(radio, board, start.size, old_sites, miss_cost)
+  goal = Goal(radio, board, start.size, old_sites, miss_cost, kept)
   var best = copy start, least = goal.penalty(start)
   var rescorer = Rescorer(board, radio.places.size, start.size)
   var layouts = Layouts.first(radio, start.size) else panic("`start` is a valid layout")
   loop {
     invariant layouts.earshot.radio == radio and layouts.count == count and rescorer.board == board
     invariant radio.is_valid(layouts.sites, count) and radio.is_valid(best, count)
-    invariant ((least.excess, least.cost), least.error.units) == goal.rating(best)
+    invariant least.rating() == goal.rating(best)
     invariant every other: List<Site> {
       if radio.is_valid(other, count) {
         layouts.is_current(other)
@@ -111,7 +133,7 @@ pub fn cheapest_layout(
 
     decreases layouts.count_ahead()
 
-    penalty = goal.penalty_for(rescorer.score(layouts.sites))
+    penalty = goal.penalty_for(layouts.sites, rescorer.score(layouts.sites))
     if penalty < least { (best, least) = (layouts.sites, penalty) }
     prove every other: List<Site> {
       if layouts.is_current(other) { goal.rating(best) <= goal.rating(other) }
@@ -158,7 +180,7 @@ pub fn good_layout(
 
   nearest = try radio.nearest_layout(count)
   is_old_valid = radio.accepts(old_sites, count)
-  goal = Goal(radio, board, count, old_sites, miss_cost)
+  goal = Goal(radio, board, count, old_sites, miss_cost, none)
 
   var best = exchange(radio, goal, if is_old_valid { old_sites } else { nearest })
   for start in starts(radio, nearest) {
@@ -187,10 +209,11 @@ fn exchange(radio: Radio, goal: Goal, start: [Site]) -> List<Site> {
 
   var sites = copy start, penalty = goal.penalty(start), is_improving = true
   while is_improving {
-    invariant (penalty.excess, penalty.cost) == goal.standing(sites) <= goal.standing(start)
+    invariant penalty.rating().0 == goal.standing(sites) <= goal.standing(start)
 
     // Each pass but the last lowers the penalty, and an Int can't go down forever.
     decreases (
+      if penalty.lacks_kept { 1 } else { 0 },
       penalty.excess - Int.min_value(),
       penalty.cost - Int.min_value(),
       penalty.error.units - Int.min_value(),

@@ -139,3 +139,27 @@ test "of the cheapest layouts, the one that predicts most closely wins" {
   start: Site = each(0, 1, 2, 3)
   expect cheapest_layout(radio_on_line([10, 20, 30, 40], 100), board, [start], [3], 5) == [1]
 }
+
+test "with a kept plot, the cheapest layout is the best of those that have it" (
+  world: World,
+  count: Count,
+  old_choice: u8,
+  start_choice: u8,
+) {
+  (range, kept) = (each(2, 3, 9), Site(each(0..5)))
+  radio = Radio { places: world.points.map(point => point.place()), range: Metres(range) }
+  layouts = every_layout(count)
+  valid = layouts.filter(sites => not plain_has_paths(world.points, range, sites).has(false))
+  with_kept = valid.filter(sites => sites.has(kept))
+  if with_kept.is_empty() { return }
+  old_sites = layouts[Int(old_choice) % layouts.size]
+  start = with_kept[Int(start_choice) % with_kept.size]
+
+  old_missed = world.plain_result(old_sites).0
+  allowed =
+    with_kept.filter(sites => not valid.has(old_sites) or world.plain_result(sites).0 <= old_missed)
+  sites = cheapest_layout(radio, world.board(), start, old_sites, 2, kept).sorted()
+  expect with_kept.has(sites)
+  least = allowed.map(other => world.plain_result(other).1).min() else return
+  expect allowed.has(sites) and world.plain_result(sites).1 == least
+}
