@@ -179,22 +179,37 @@ pub fn good_layout(
   claim terminates
 
   nearest = try radio.nearest_layout(count)
-  is_old_valid = radio.accepts(old_sites, count)
+  first = if radio.accepts(old_sites, count) { old_sites } else { nearest }
   goal = Goal(radio, board, count, old_sites, miss_cost, none)
+  best_exchanged(radio, goal, first, starts(radio, [], nearest))
+}
 
-  var best = exchange(radio, goal, if is_old_valid { old_sites } else { nearest })
-  for start in starts(radio, nearest) {
-    // A valid old layout was the first start, and only a better one replaces the best so far.
-    invariant if is_old_valid { goal.standing(best) <= goal.standing(old_sites) }
+// Returns the best layout with `kept` that exchanges find, or none if no valid one has that plot.
+// `usual` is what `good_layout` chose, which stands if it has the plot already.
+pub fn good_layout_with(
+  kept: Site,
+  radio: Radio,
+  board: Scoreboard,
+  usual: [Site],
+  old_sites: [Site],
+  miss_cost: MissCost,
+) -> List<Site>? {
+  if usual.has(kept) { return copy usual }
+  nearest = try radio.nearest_layout_with(kept, usual.size)
+  line = try radio.route(nearest, kept)
+  goal = Goal(radio, board, usual.size, old_sites, miss_cost, kept)
+  var layouts: List<List<Site>> = [old_sites, usual]
+  layouts.extend(starts(radio, line, nearest))
+  best_exchanged(radio, goal, nearest, layouts)
+}
 
-    if not radio.accepts(start, count) { continue }
+// Makes exchanges from `first` and from each valid one of `others`. The earliest wins a tie.
+fn best_exchanged(radio: Radio, goal: Goal, first: [Site], others: [List<Site>]) -> List<Site> {
+  var best = exchange(radio, goal, first)
+  for start in others {
+    if not radio.accepts(start, first.size) { continue }
     found = exchange(radio, goal, start)
     if goal.penalty(found) < goal.penalty(best) { best = found }
-  }
-
-  // This says which facts to use, which keeps the search for a proof short.
-  prove every at in 0..count, plot in 0..radio.places.size {
-    goal.is_no_gain(radio, best, at, plot)
   }
 
   best
@@ -253,13 +268,22 @@ fn exchange(radio: Radio, goal: Goal, start: [Site]) -> List<Site> {
 }
 
 // Single exchanges won't build a line of relays to a distant cold spot, since the relays don't help
-// until the line is finished. So each start has the route to one plot, filled up from `nearest`.
-fn starts(radio: Radio, nearest: [Site]) -> List<List<Site>> {
+// until the line is finished. So each start has the kept plot's `line`, if any, and the route to
+// one plot, and is filled up from `nearest`.
+fn starts(radio: Radio, line: [Site], nearest: [Site]) -> List<List<Site>> {
   plots = radio.plots()
   var layouts = List<List<Site>>()
   for plot in plots {
     route = radio.route(plots, plot) else continue
-    if route.size <= nearest.size { layouts.push_unique(filled_up(route, nearest).sorted()) }
+    var sites = copy line
+    for relay in route {
+      sites.push_unique(relay)
+
+      // The line can relay from here on.
+      if line.any(site => radio.hears(relay, site)) { break }
+    }
+
+    if sites.size <= nearest.size { layouts.push_unique(filled_up(sites, nearest).sorted()) }
   }
 
   layouts

@@ -163,3 +163,48 @@ test "with a kept plot, the cheapest layout is the best of those that have it" (
   least = allowed.map(other => world.plain_result(other).1).min() else return
   expect allowed.has(sites) and world.plain_result(sites).1 == least
 }
+
+test "with a kept plot, the layout has it and no exchange of another site improves it" (
+  world: World,
+  count: Count,
+  old_choice: u8,
+) {
+  (range, kept) = (each(2, 3, 9), Site(each(0..5)))
+  radio = Radio { places: world.points.map(point => point.place()), range: Metres(range) }
+  layouts = every_layout(count)
+  valid = layouts.filter(sites => not plain_has_paths(world.points, range, sites).has(false))
+  with_kept = valid.filter(sites => sites.has(kept))
+  old_sites = layouts[Int(old_choice) % layouts.size]
+  usual = good_layout(radio, world.board(), count, old_sites, 2) else return
+
+  result = good_layout_with(kept, radio, world.board(), usual, old_sites, 2)
+  expect (result is none) == with_kept.is_empty()
+  sites = result else return
+  expect with_kept.has(sites.sorted())
+  if usual.has(kept) { expect sites == usual }
+
+  (missed, cost) = world.plain_result(sites)
+  (old_missed, old_cost) = world.plain_result(old_sites)
+  if with_kept.has(old_sites) { expect missed <= old_missed and cost <= old_cost }
+
+  is_allowed = not valid.has(old_sites) or missed <= old_missed
+  for other in with_kept.filter(layout => layout.count(site => not sites.has(site)) == 1) {
+    (other_missed, other_cost) = world.plain_result(other)
+    if not valid.has(old_sites) or other_missed <= old_missed {
+      expect is_allowed and other_cost >= cost
+    }
+  }
+}
+
+test "the kept plot gets its own line of relays, beside the line to a distant site" {
+  radio = radio_on_line([300, 200, 100, -10, 20, -110, -210], 100)
+  board = board_of([(0, 0), (9, 0), (9, 0), (5, 0), (5, 0), (9, 0), (9, 0)])
+  expect good_layout_with(6, radio, board, [0, 1, 2, 3, 4, 5], [], 5)?.sorted()
+    == [0, 1, 2, 3, 5, 6]
+}
+
+// Plot 3 is kept. The shortest path from plot 0 goes by 1, 2, 4 and 6, but 2 also hears 3.
+test "a line to a distant site may start from the kept plot's line" {
+  radio = radio_on_line([500, 400, 300, 205, 200, 105, 100, 10, 20, 30], 100)
+  expect starts(radio, [3, 5, 7], [7, 5, 3, 6, 8, 9]).has([0, 1, 2, 3, 5, 7])
+}
