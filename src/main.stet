@@ -11,7 +11,7 @@ import ./radio { Radio, Range }
 import ./report
 import ./scoring { WrongAnswer }
 import ./search { MissCost }
-import ./study { DayInterval, Refusal, Request, SensorCount }
+import ./study { DayInterval, Keep, Obstacle, Refusal, Request, SensorCount }
 import ./survey { BadInput }
 import ./vineyard { Celsius, LoggedNight, Plot }
 
@@ -76,7 +76,11 @@ data Options {
   miss_cost: MissCost = 5,      // how many false alarms are as bad as one missed frost
   hold_every: DayInterval = 4,  // hold back the days of the month that are multiples of N
   fill_gaps: Bool,              // estimate blank readings, and set aside plots that have too many
+  keep: KeptNames,              // a plot that the new layout has to include
 }
+
+// This is a list so that a second use is noticed. Other options take their last value.
+type KeptNames = List<cli.AnyText> where it.size <= 1, "can only be given once"
 
 Options is cli.Cli {
   plots as "PLOTS",
@@ -86,7 +90,8 @@ Options is cli.Cli {
   frost as "--frost CELSIUS",
   miss_cost as "--miss-cost N",
   hold_every as "--hold-every N",
-  fill_gaps as "--fill-gaps"
+  fill_gaps as "--fill-gaps",
+  keep as "--keep PLOT"
 }
 
 table FailureKind | exit_code: u8 {
@@ -107,6 +112,28 @@ fn read_file<T: Owned>(file: cli.File, parse: fn(Str) -> T fails BadInput) -> T 
   }
 }
 
+// Says what has become of the plot that `--keep` names.
+fn find_kept(options: Options, spring: gaps.Spring) -> Keep {
+  name = options.keep.first()?.text() else return :nothing
+  if spring.plots.find_where(plot => plot.name == name) is some(site) { return :site(site) }
+  if spring.set_aside.any(plot => plot.name == name) { return :set_aside }
+  fail Failure { kind: :bad_input, message: "--keep: there's no plot named \"{name}\"" }
+}
+
+fn obstacle_message(obstacle: Obstacle, options: Options) -> Text {
+  name = options.keep[0].text()
+  misses_more = "misses more frosts on the fitting nights than the old layout"
+  reason = match obstacle {
+    :set_aside => "it has too few readings"
+    :out_of_range => "at this range, it can't be joined to the house"
+    :too_few_sensors => "at this range, joining it to the house takes more than {options.sensors.with_noun("sensor", "sensors")}"
+    :all_miss_more => "every layout with it {misses_more}"
+    :tried_miss_more => "there were too many layouts to try them all, and the best that was found with it {misses_more}"
+  }
+
+  "can't keep {name}: {reason}"
+}
+
 fn refusal_message(refusal: Refusal, options: Options, spring: gaps.Spring) -> Text {
   wanted = "can't place {options.sensors.with_noun("sensor", "sensors")}"
   held_back_day = "a day of the month that's a multiple of {options.hold_every}"
@@ -117,6 +144,7 @@ fn refusal_message(refusal: Refusal, options: Options, spring: gaps.Spring) -> T
       "{wanted}: at this range, {count.with_noun("plot", "plots")} can be joined to the house"
     :no_fitting_nights => "there's no {night} to fit, apart from any on {held_back_day}"
     :no_held_back_nights => "there's no {night} to hold back, on {held_back_day}"
+    :cannot_keep(obstacle) => obstacle_message(obstacle, options)
   }
 
   var notes = List<Text>()
@@ -143,6 +171,7 @@ fn run(options: Options) {
     frost_line: options.frost,
     miss_cost: options.miss_cost,
     hold_every: options.hold_every,
+    keep: find_kept(options, spring),
   }
 
   result = study.compare(request, spring.nights) catch e {
@@ -168,7 +197,14 @@ fn run(options: Options) {
 }
 
 fn main() -> u8 {
-  options = cli.read<Options>("frost-sensors") catch e { return cli.report(e) }
+  options = cli.read<Options>("frost-sensors", prints_help: false) catch e {
+    if e.reason is not :help { return cli.report(e) }
+
+    // cli says this of every list, but the only one here is `--keep`.
+    for line in e.help { Console.print("{line}".replace(" (can be repeated)", "")) }
+    return 0
+  }
+
   run(options) catch failure {
     return io.report(
       failure.kind.exit_code,

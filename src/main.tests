@@ -422,3 +422,95 @@ test "a long refusal still ends with every plot that was set aside" with scenari
       .ends_with("covered by neither layout: {names[201..].join(", ")}.\n")
   })
 }
+
+test "the kept plot is a site and is in the heading, even if it would have been chosen anyway"
+    with scenarios {
+  expect_report("mast", "--range 100 --sensors 3 --keep 'Long Row'", "report-long-row.txt")
+  expect_report("mast", "--range 100 --sensors 3 --keep Pond", "report-pond.txt")
+}
+
+test "the kept plot can relay, or be the only site" with scenarios {
+  expect_report("mast_relay", "--range 100 --sensors 2 --keep Pond")
+  expect_report("mast_alone", "--range 100 --sensors 1 --keep Mill")
+}
+
+test "a plot can be kept when one before it is set aside, but that one can't" with scenarios {
+  expect_report("mast_gaps", "--range 100 --sensors 2 --fill-gaps --keep Mill")
+  expect_refusal(
+    "mast_gaps",
+    "--range 100 --sensors 2 --fill-gaps --keep Pond",
+    "can't keep Pond: it has too few readings. "
+      + "Set aside for too few readings, and covered by neither layout: Pond.",
+  )
+}
+
+test "a plot that can't be joined to the house isn't kept" with scenarios {
+  expect_refusal(
+    "mast",
+    "--range 100 --sensors 1 --keep Top",
+    "can't keep Top: at this range, joining it to the house takes more than 1 sensor",
+  )
+
+  expect_refusal(
+    "mast",
+    "--range 90 --sensors 3 --keep Top",
+    "can't keep Top: at this range, it can't be joined to the house",
+  )
+}
+
+// The old layout misses 3 frosts. Long Row misses as many with Top, which is 92 m from it, and 4 or
+// 5 with any other plot.
+test "a kept plot may cost more than a valid old layout, but may not miss more frosts"
+    with scenarios {
+  expect_refusal(
+    "mast",
+    "--range 90 --sensors 2 --keep 'Long Row'",
+    "can't keep Long Row: every layout with it misses more frosts on the fitting nights than the "
+      + "old layout",
+  )
+
+  with_tool(() => {
+    write_file("plots", case_file("mast/plots.csv"))
+    write_file("lows", case_file("mast/readings.csv"))
+    output = run_command("plots lows --range 100 --sensors 2 --keep 'Long Row'").stdout
+    expect output.contains("Top > Long Row > house")
+    expect output.contains("Old layout              24       3             0")
+    expect output.contains("New layout              24       3             5")
+  })
+}
+
+test "a refusal that's due without --keep stays as it is" with scenarios {
+  with_tool(() => {
+    write_file("plots", case_file("dead_relay/plots.csv"))
+    write_file("lows", case_file("dead_relay/readings.csv"))
+    for options in ["--sensors 4", "--sensors 6", "--sensors 2 --hold-every 9"] {
+      command = "plots lows --range 45 --fill-gaps {options}"
+      usual = run_command(command)
+      expect usual.exit_code == 1
+      for name in ["Slope", "Top", "Gate"] {
+        expect run_command("{command} --keep {name}") == usual
+      }
+    }
+  })
+}
+
+test "--keep takes one exact name, once" with scenarios {
+  with_tool(() => {
+    write_file("plots", case_file("mast/plots.csv"))
+    write_file("lows", case_file("mast/readings.csv"))
+    command = "plots lows --range 100 --sensors 3"
+    for name in ["mill", "Long", " Mill", "Gate,Mill", "date", "house", "", "-x"] {
+      expect run_command("{command} --keep '{name}'")
+        == failure(2, "--keep: there's no plot named \"{name}\"")
+    }
+
+    for twice in ["--keep Gate --keep Mill", "--keep Gate --keep Gate", "--keep=Gate --keep=Mill"] {
+      expect run_command("{command} {twice}")
+        == failure(2, "--keep: can only be given once (see --help)")
+    }
+
+    expect run_command("{command} --sensors 2 --keep Pond --range 5 --sensors 3 --range 100")
+      == CommandResult { stdout: case_file("mast/report-pond.txt") }
+    expect run_command("--help").stdout.contains("a plot that the new layout has to include\n")
+  })
+}

@@ -25,7 +25,7 @@ pub fn text(request: Request, spring: Spring, comparison: Comparison) -> Text {
     radio == request.radio
       and named == spring.plots
       and layout == comparison.new_layout
-      and result.contains("New layout\n" + table)
+      and result.contains(new_heading(request, spring.plots) + table)
   }
 
   claim if comparison.has_too_many_layouts { result.contains(too_many_layouts) }
@@ -44,7 +44,7 @@ pub fn text(request: Request, spring: Spring, comparison: Comparison) -> Text {
       + "with a radio range of {request.radio.range.text().without_trailing_zeros()} m.\n"
       + "A frost is a plot's night at {request.frost_line.text().without_trailing_zeros()} °C or below.\n",
     "Old layout, in the coldest plots\n" + layout_table(request.radio, plots, old_layout),
-    "New layout\n" + layout_table(request.radio, plots, new_layout),
+    new_heading(request, plots) + layout_table(request.radio, plots, new_layout),
     score_table(
       "Fitting nights: {comparison.fitting_nights}",
       comparison.fitting_readings,
@@ -67,6 +67,11 @@ pub fn text(request: Request, spring: Spring, comparison: Comparison) -> Text {
   if comparison.has_too_many_layouts { parts.push(too_many_layouts) }
   proof joined_has_each(parts)
   parts.join("\n")
+}
+
+fn new_heading(request: Request, plots: [Plot]) -> Text {
+  site = request.keep.kept_site() else return "New layout\n"
+  "New layout, keeping {plots[site].name}\n"
 }
 
 fn layout_table(radio: Radio, plots: [Plot], layout: Layout) -> Text {

@@ -20,6 +20,14 @@ pub data Request {
   frost_line: Celsius,
   miss_cost: MissCost,
   hold_every: DayInterval,
+  keep: Keep = :nothing,
+}
+
+// The plot that the new layout has to include. One that was set aside isn't a site any more.
+pub type Keep = nothing | site(Site) | set_aside
+
+pub fn Keep.kept_site(self) -> Site? {
+  if self is :site(site) { site } else { none }
 }
 
 pub type Refusal =
@@ -27,6 +35,14 @@ pub type Refusal =
   | no_held_back_nights
   | too_few_plots(Size)     // There are only this many.
   | too_few_in_range(Size)  // Only this many can be joined to the house.
+  | cannot_keep(Obstacle)
+
+pub type Obstacle =
+  | set_aside
+  | out_of_range
+  | too_few_sensors  // Its shortest path has more sites than were asked for.
+  | all_miss_more    // Every valid layout with it misses more frosts than the valid old one.
+  | tried_miss_more  // So does the best that exchanges found, and there are too many to try.
 
 // `plots_served` says how many plots each site speaks for.
 pub data Layout { sites: List<Site>, plots_served: List<Int>, fitting: Score, held_back: Score }
@@ -303,9 +319,23 @@ fn choose(request: Request, model: Model, rankings: [List<Site>], fitting: [Nigh
   board = Scoreboard.measure(model, rankings, fitting, request.frost_line)
   var new_sites = search.good_layout(radio, board, request.count, old_sites, request.miss_cost)
     else fail Refusal.too_few_in_range(radio.most_sites())
+  if request.keep is :set_aside { fail Refusal.cannot_keep(:set_aside) }
+  kept = request.keep.kept_site()
+  if kept is some(site) {
+    if radio.route(radio.plots(), site) is none { fail Refusal.cannot_keep(:out_of_range) }
+    new_sites = search.good_layout_with(site, radio, board, new_sites, old_sites, request.miss_cost)
+      else fail Refusal.cannot_keep(:too_few_sensors)
+  }
+
   has_too_many_layouts = layouts.are_more_than(max_layouts, radio, request.count)
   if not has_too_many_layouts {
-    new_sites = search.cheapest_layout(radio, board, new_sites, old_sites, request.miss_cost)
+    new_sites = search.cheapest_layout(radio, board, new_sites, old_sites, request.miss_cost, kept)
+  }
+
+  // Only a kept plot can force this, and it's no reason to miss more frosts than before.
+  if radio.accepts(old_sites, request.count)
+      and board.score(new_sites).missed > board.score(old_sites).missed {
+    fail Refusal.cannot_keep(if has_too_many_layouts { :tried_miss_more } else { :all_miss_more })
   }
 
   prove every answers: Answers, other: List<Site> {

@@ -1,0 +1,24 @@
+3 sensors for 7 plots, with a radio range of 100 m.
+A frost is a plot's night at 0 °C or below.
+
+Old layout, in the coldest plots
+Site  East  North  Plots served  Radio path
+Pond   -60     30             3  Pond > house
+Mill    70    -20             3  Mill > house
+Barn   110     70             1  Barn > Mill > house
+
+New layout, keeping Pond
+Site    East  North  Plots served  Radio path
+Pond     -60     30             3  Pond > house
+Mill      70    -20             2  Mill > house
+Hollow  -130     70             2  Hollow > Pond > house
+
+Fitting nights: 11  Frosts  Missed  False alarms  Mean error
+Old layout              24       3             0     0.67 °C
+New layout              24       0             0     0.33 °C
+
+Held-back nights: 3  Frosts  Missed  False alarms  Mean error
+Old layout                7       0             0     0.65 °C
+New layout                7       1             0     0.47 °C
+
+On the held-back nights, the new layout missed more frosts than the old one.
