@@ -198,9 +198,23 @@ pub fn good_layout_with(
   nearest = try radio.nearest_layout_with(kept, usual.size)
   line = try radio.route(nearest, kept)
   goal = Goal(radio, board, usual.size, old_sites, miss_cost, kept)
-  var layouts: List<List<Site>> = [old_sites, usual]
-  layouts.extend(starts(radio, line, nearest))
-  best_exchanged(radio, goal, nearest, layouts)
+  swaps = [swapped_in(kept, radio, goal, usual), swapped_in(kept, radio, goal, old_sites)]
+  best_exchanged(radio, goal, nearest, swaps + starts(radio, line, nearest))
+}
+
+// Returns the best valid layout that has `kept` in place of one of `sites`, or else `sites`.
+fn swapped_in(kept: Site, radio: Radio, goal: Goal, sites: [Site]) -> List<Site> {
+  var best = copy sites
+  for at in 0..sites.size {
+    var trial = copy sites
+    trial[at] = kept
+    if not radio.accepts(trial, sites.size) { continue }
+    if not radio.accepts(best, sites.size) or goal.penalty(trial) < goal.penalty(best) {
+      best = trial
+    }
+  }
+
+  best
 }
 
 // Makes exchanges from `first` and from each valid one of `others`. The earliest wins a tie.

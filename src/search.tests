@@ -164,7 +164,7 @@ test "with a kept plot, the cheapest layout is the best of those that have it" (
   expect allowed.has(sites) and world.plain_result(sites).1 == least
 }
 
-test "with a kept plot, the layout has it and no exchange of another site improves it" (
+test "with a kept plot, the layout has it, and neither an exchange nor a swap by hand is better" (
   world: World,
   count: Count,
   old_choice: u8,
@@ -188,7 +188,10 @@ test "with a kept plot, the layout has it and no exchange of another site improv
   if with_kept.has(old_sites) { expect missed <= old_missed and cost <= old_cost }
 
   is_allowed = not valid.has(old_sites) or missed <= old_missed
-  for other in with_kept.filter(layout => layout.count(site => not sites.has(site)) == 1) {
+  for other in with_kept {
+    is_exchange = other.count(site => not sites.has(site)) == 1
+    is_swap = [usual, old_sites].any(from => other.all(site => site == kept or from.has(site)))
+    if not is_exchange and (usual.has(kept) or not is_swap) { continue }
     (other_missed, other_cost) = world.plain_result(other)
     if not valid.has(old_sites) or other_missed <= old_missed {
       expect is_allowed and other_cost >= cost
