@@ -35,4 +35,4 @@
 - A set-aside plot's column is still read, so a bad temperature in it is refused.
 - Trying every layout comes before speed. A spring with gaps may take more than twice as long as one without, when setting plots aside makes that possible.
 - A run that would be refused without `--keep` gets the same refusal with it, unless the option itself is bad. A bad file is reported before an unknown plot.
-- `--keep` twice is refused even if both name the same plot. The name isn't trimmed, and may start with a dash.
+- `--keep` twice is refused even if both name the same plot. The name isn't trimmed, and may start with a dash. If the tables print a name differently, as they do one with a line break, either form will do, and an exact match in the plots file comes first.

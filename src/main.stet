@@ -113,11 +113,12 @@ fn read_file<T: Owned>(file: cli.File, parse: fn(Str) -> T fails BadInput) -> T 
 }
 
 // Says what has become of the plot that `--keep` names.
-fn find_kept(options: Options, spring: gaps.Spring) -> Keep {
+fn find_kept(options: Options, plots: [Plot], spring: gaps.Spring) -> Keep {
   name = options.keep.first()?.text() else return :nothing
-  if spring.plots.find_where(plot => plot.name == name) is some(site) { return :site(site) }
-  if spring.set_aside.any(plot => plot.name == name) { return :set_aside }
-  fail Failure { kind: :bad_input, message: "--keep: there's no plot named \"{name}\"" }
+  at = plots.find_where(plot => plot.name == name)
+    else plots.find_where(plot => report.printed_name(plot.name) == name)
+    else fail Failure { kind: :bad_input, message: "--keep: there's no plot named \"{name}\"" }
+  if spring.plots.find(plots[at]) is some(site) { :site(site) } else { :set_aside }
 }
 
 fn obstacle_message(obstacle: Obstacle, options: Options) -> Text {
@@ -171,7 +172,7 @@ fn run(options: Options) {
     frost_line: options.frost,
     miss_cost: options.miss_cost,
     hold_every: options.hold_every,
-    keep: find_kept(options, spring),
+    keep: find_kept(options, plots, spring),
   }
 
   result = study.compare(request, spring.nights) catch e {

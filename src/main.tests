@@ -514,3 +514,22 @@ test "--keep takes one exact name, once" with scenarios {
     expect run_command("--help").stdout.contains("a plot that the new layout has to include\n")
   })
 }
+
+test "a plot is kept by the name in its file, or as the tables print it" with scenarios {
+  (name, printed) = each(
+    ("-north, upper", "-north, upper"),
+    ("Côte  Rôtie", "Côte  Rôtie"),
+    ("Long\nRow", "Long\u{fffd}Row"),
+    ("Ridge\u{200e}", "Ridge"),
+  )
+
+  with_tool(() => {
+    write_file("plots", plots.replace("Ridge", "\"{name}\""))
+    write_file("lows", readings.replace("Ridge", "\"{name}\""))
+    for given in [name, printed] {
+      output = run_command("plots lows --range 100 --sensors 2 --keep '{given}'").stdout
+      expect output.contains("New layout, keeping {printed}\nSite ")
+      expect output.contains("{printed} > Dell > house")
+    }
+  })
+}

@@ -71,8 +71,11 @@ pub fn text(request: Request, spring: Spring, comparison: Comparison) -> Text {
 
 fn new_heading(request: Request, plots: [Plot]) -> Text {
   site = request.keep.kept_site() else return "New layout\n"
-  "New layout, keeping {plots[site].name}\n"
+  "New layout, keeping {printed_name(plots[site].name)}\n"
 }
+
+// A table replaces a name's control characters, and leaves out its invisible direction marks.
+pub fn printed_name(name: Str) -> Text { unicode.format_table([[name]], []).trim_suffix("\n") }
 
 fn layout_table(radio: Radio, plots: [Plot], layout: Layout) -> Text {
   // Below the headings there's a row for each chosen plot, and for no other.
