@@ -1,5 +1,5 @@
 #!/usr/bin/env python3
-"""Times the built program on 200 plots with a year of nights, which takes about five minutes.
+"""Times the built program on 200 plots with a year of nights, which takes about seven minutes.
 
 Usage: slow/year.py PROGRAM
 
@@ -37,6 +37,9 @@ with tempfile.TemporaryDirectory() as folder:
     # The fourth and the last have too many layouts, and the others have millions to try.
     for count, radio_range in [(6, 150), (14, 60), (3, 2000), (6, 2000), (197, 60), (196, 60)]:
         assert timed(folder, count, radio_range) < limit
+
+    for count, radio_range in [(6, 150), (6, 2000), (197, 60)]:
+        assert timed(folder, count, radio_range, "--keep", "F10") < limit
 
     # This is about as many blanks as there can be without losing plots or nights.
     whole = timed(folder, 6, 150)

@@ -32,6 +32,10 @@ for count in [6, 48]:
 
 assert run(examples, 7, 1000)
 
+# Keeping a plot leaves far fewer layouts, but whether there are too many goes by them all.
+assert not run(examples, 6, 1000, "--keep", "E1") and not run(examples, 48, 1000, "--keep", "E1")
+assert run(examples, 7, 1000, "--keep", "E1")
+
 # A block of 30 plots and two long lines. Counting these took minutes when the lines came last.
 subprocess.run([sys.executable, examples / "make_vineyard.py", "20", "10", "4", "2"], check=True)
 heading, *rows = Path("plots.csv").read_text().splitlines()

@@ -101,12 +101,15 @@ class Trial:
     def reaches_house(self, sites):
         return len(self.fewest_hops(sites)) == len(sites)
 
+    def has_kept(self, sites):
+        return "keep" not in self.options or self.names.index(self.options["keep"]) in sites
+
     def check(self):
         report = self.report
         assert report[0].endswith(f"range of {self.range} m.\nA frost is a plot's night at {self.frost} °C or below."), report
         assert self.old == sorted(self.model.coldest_sites(self.count)), report
         assert len(self.new) == len(set(self.new)) == self.count, report
-        assert self.reaches_house(self.new), report
+        assert self.reaches_house(self.new) and self.has_kept(self.new), report
 
         self.check_layout(report[1], self.old)
         self.check_layout(report[2], self.new)
@@ -177,7 +180,7 @@ class Trial:
         for site in self.new:
             for plot in set(self.model.plots) - set(self.new):
                 other = [plot if each == site else each for each in self.new]
-                if self.reaches_house(other):
+                if self.reaches_house(other) and self.has_kept(other):
                     counts = self.counts(other, self.fitting)
                     assert cost(counts) >= cost(chosen) or counts.missed > max_missed, (other, self.report)
         return self
@@ -189,6 +192,6 @@ class Trial:
             return counts.missed * self.miss_cost + counts.false_alarms, counts.mean_error
 
         max_missed = self.counts(self.old, self.fitting).missed if self.reaches_house(self.old) else math.inf
-        layouts = filter(self.reaches_house, itertools.combinations(self.model.plots, self.count))
+        layouts = filter(self.reaches_house, filter(self.has_kept, itertools.combinations(self.model.plots, self.count)))
         allowed = [counts for sites in layouts if (counts := self.counts(sites, self.fitting)).missed <= max_missed]
         assert rating(self.counts(self.new, self.fitting)) == min(map(rating, allowed)), self.report

@@ -1,5 +1,5 @@
 #!/usr/bin/env python3
-"""Runs the built program on whole vineyards, with several values of every option but --fill-gaps."""
+"""Runs the built program on whole vineyards, with several values of every option but --fill-gaps and --keep."""
 import os
 import subprocess
 import sys

@@ -1,0 +1,76 @@
+#!/usr/bin/env python3
+"""Runs the built program with --keep on whole vineyards."""
+import itertools
+import math
+import os
+import shutil
+import subprocess
+import sys
+from pathlib import Path
+
+sys.dont_write_bytecode = True
+from trial import Trial, project, read_rows, write_rows
+
+examples, here = project / "examples", Path.cwd()
+misses_more = "misses more frosts on the fitting nights than the old layout"
+
+
+def keeping(folder, usual, name):
+    """Runs `usual` again with a kept plot, which may change nothing about the old layout."""
+    trial = Trial(folder, usual.count, usual.range, keep=name, **usual.options).check()
+    assert trial.report[2].startswith(f"New layout, keeping {name}\n"), trial.report
+    assert trial.report[:2] == usual.report[:2], trial.report
+    for table in [3, 4]:
+        assert trial.report[table].splitlines()[:2] == usual.report[table].splitlines()[:2], trial.report
+    assert ("too many layouts" in trial.report[-1]) == ("too many layouts" in usual.report[-1]), trial.report
+    return trial
+
+
+def check_refused(usual, name, reason):
+    command = [os.environ["PROGRAM"], "plots.csv", "readings.csv", "--keep", name]
+    command += ["--sensors", str(usual.count), "--range", str(usual.range)]
+    result = subprocess.run(command, capture_output=True, encoding="utf-8")
+    assert (result.returncode, result.stdout) == (1, ""), result
+    assert result.stderr == f"frost-sensors: can't keep {name}: {reason}\n", result
+
+
+# With too many layouts, no exchange helps, and a plot that was chosen anyway changes no site.
+usual = Trial(examples, 8, 1000)
+assert "too many layouts" in usual.report[-1], usual.report
+unchosen = next(name for site, name in enumerate(usual.names) if site not in usual.new)
+keeping(examples, usual, unchosen).check_exchanges()
+assert keeping(examples, usual, usual.names[usual.new[3]]).new == usual.new
+
+# Seven plots are moved into a line, so the last takes all seven sensors. The rest have too many layouts.
+plots = read_rows(examples / "plots.csv")
+line = [[name, 0, -1000 * (at + 1)] for at, (name, _, _) in enumerate(plots[-7:])]
+write_rows("plots.csv", [["plot", "east", "north"], *plots[:-7], *line])
+shutil.copy(examples / "readings.csv", "readings.csv")
+usual = Trial(here, 7, 1000)
+assert usual.counts(range(43, 50), usual.fitting).missed > usual.counts(usual.old, usual.fitting).missed
+check_refused(
+    usual, line[-1][0], f"there were too many layouts to try them all, and the best that was found with it {misses_more}"
+)
+
+# In a small vineyard, Python can try every layout. Each plot gets the cheapest, or the true reason why not.
+subprocess.run([sys.executable, examples / "make_vineyard.py", "7", "2", "24", "3"], check=True)
+write_rows("plots.csv", [["plot", "east", "north"], *read_rows("plots.csv")[:-1], ["B7", 900, 900]])
+outcomes = set()
+for count, radio_range in [(1, 500), (2, 100), (3, 200), (4, 60)]:
+    usual = Trial(here, count, radio_range)
+    max_missed = usual.counts(usual.old, usual.fitting).missed if usual.reaches_house(usual.old) else math.inf
+    valid = list(filter(usual.reaches_house, itertools.combinations(usual.model.plots, count)))
+    for site, name in enumerate(usual.names):
+        missed = [usual.counts(sites, usual.fitting).missed for sites in valid if site in sites]
+        if site not in usual.fewest_hops(usual.model.plots):
+            reason = "at this range, it can't be joined to the house"
+        elif not missed:
+            reason = f"at this range, joining it to the house takes more than {count} sensors"
+        elif min(missed) > max_missed:
+            reason = f"every layout with it {misses_more}"
+        else:
+            reason = None
+        check_refused(usual, name, reason) if reason else keeping(here, usual, name).check_cheapest()
+        outcomes.add(reason and reason[:20])
+
+assert len(outcomes) == 4, outcomes
