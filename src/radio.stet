@@ -99,24 +99,32 @@ pub spec fn Radio.is_route(self, sites: [Site], site: Site, route: [Site]) -> Bo
 pub fn Radio.connected(self, sites: [Site]) -> List<Site> {
   claim result.all_distinct(site => site) and every site in result { sites.has(site) }
   claim @is_chain(result) and @has_neighbors(sites, result, result.size)
+  claim @is_nearest_first(sites, result)
 
   var found = List<Site>()
   for site in sites {
     if @hears_house(site) and not found.has(site) { found.push(site) }
   }
 
+  proof first_hops_are_nearest(self, sites, found)
   var next: Size = 0
   while next < found.size {
+    invariant @is_nearest_first(sites, found) and @is_within_a_hop(sites, found, next)
     decreases sites.size - next
 
     proof pigeonhole(found, site => site, sites)
     relay = found[next]
     for site in sites {
       invariant @has_neighbors(sites, found, next)
+      invariant @is_nearest_first(sites, found) and @is_within_a_hop(sites, found, next)
 
-      if @hears(site, relay) and not found.has(site) { found.push(site) }
+      if @hears(site, relay) and not found.has(site) {
+        proof newest_is_farthest(self, sites, found, next, site)
+        found.push(site)
+      }
     }
 
+    proof next_is_within_a_hop(self, sites, found, next)
     next += 1
   }
 
@@ -134,7 +142,7 @@ pub fn Radio.accepts(self, sites: [Site], count: Size) -> Bool {
 // Returns the `count` plots that are the fewest hops from the house, or none if there's no valid
 // layout at all.
 pub fn Radio.nearest_layout(self, count: Size) -> List<Site>? {
-  claim if result is some(sites) { @is_valid(sites, count) }
+  claim if result is some(sites) { @is_valid(sites, count) and @is_chain(sites) }
   claim if result is none {
     every sites: List<Site> { not @is_valid(sites, count) }
   }
@@ -160,16 +168,50 @@ pub fn Radio.nearest_layout(self, count: Size) -> List<Site>? {
 // Returns `site` and the relays on its shortest path, filled up with the plots that are the fewest
 // hops from the house, or none if no valid layout includes it.
 pub fn Radio.nearest_layout_with(self, site: Site, count: Size) -> List<Site>? {
+  claim if result is some(sites) { @is_valid(sites, count) and sites.has(site) }
+  claim if result is none {
+    every sites: List<Site> { not (@is_valid(sites, count) and sites.has(site)) }
+  }
+
+  claim terminates
+
+  plots = @plots()
+  proof paths_are_short(self, plots, site, count)
   nearest = try @nearest_layout(count)
-  route = try @route(@plots(), site)
+  route = try @route(plots, site)
   if route.size > count { return none }
-  filled_up(route.reversed(), nearest)
+  line = route.reversed()
+  prove @is_chain(line)
+  sites = filled_up(line, nearest)
+  proof chain_is_valid(self, sites)
+  sites
 }
 
 // Adds the first of `others` that `sites` lacks, until it has as many.
 pub fn filled_up(take sites: List<Site>, others: [Site]) -> List<Site> {
-  for site in others {
+  claim (old sites).is_prefix_of(result)
+  claim every radio: Radio {
+    if radio.is_chain(old sites) and radio.is_chain(others) { radio.is_chain(result) }
+  }
+
+  claim if (old sites).all_distinct(site => site) { result.all_distinct(site => site) }
+  claim if (old sites).size <= others.size and others.all_distinct(site => site) {
+    result.size == others.size
+  }
+
+  for at, site in others {
+    invariant (old sites).is_prefix_of(sites)
+    invariant sites.size <= max((old sites).size, others.size)
+    invariant sites.size >= others.size or every earlier in 0..at { sites.has(others[earlier]) }
+    invariant every radio: Radio {
+      if radio.is_chain(old sites) and radio.is_chain(others) { radio.is_chain(sites) }
+    }
+
     if sites.size < others.size { sites.push_unique(site) }
+  }
+
+  proof if sites.size < others.size and others.all_distinct(site => site) {
+    pigeonhole(others, site => site, sites)
   }
 
   sites
@@ -211,6 +253,12 @@ pub fn Radio.plots(self) -> List<Site> {
 pub fn Radio.route(self, sites: [Site], site: Site) -> List<Site>? {
   claim if result is some(route) { @is_route(sites, site, route) }
   claim (result is not none) == @has_path(sites, site)
+  claim if result is some(route) {
+    route.all_distinct(relay => relay) and every hops: Int {
+      if @reaches_in(sites, site, hops) { route.size <= hops }
+    }
+  }
+
   claim terminates
 
   nearest_first = @connected(sites)
@@ -221,10 +269,21 @@ pub fn Radio.route(self, sites: [Site], site: Site) -> List<Site>? {
   while not @hears_house(here) {
     invariant nearest_first.has(here)
     invariant route.size > 0 and route[0] == site and route[route.size - 1] == here
+    invariant route.all_distinct(relay => relay)
+    invariant every relay in route {
+      (nearest_first.find(relay) else 0) >= (nearest_first.find(here) else 0)
+    }
+
+    invariant every hops: Int {
+      if @reaches_in(sites, site, hops) { @reaches_in(sites, here, hops + 1 - route.size) }
+    }
+
     decreases nearest_first.find(here) else 0
 
+    spec before = here
     here = nearest_first.first_where(relay => @hears(here, relay))
       else panic("a connected site hears the house or a relay")
+    proof first_relay_is_nearest(self, sites, nearest_first, before, here)
     route.push(here)
   }
 

@@ -1,4 +1,4 @@
-// Why `connected` finds exactly the sites that have a path to the house.
+// Why `connected` finds exactly the sites that have a path to the house, with the nearest first.
 part of radio
 
 // Each site hears the house, or a site that's earlier in the list.
@@ -172,5 +172,182 @@ pub proof fn stays_within(radio: Radio, layout: [Site], sites: [Site]) {
 pub proof fn sites_are_plots(radio: Radio, sites: [Site]) {
   claim if radio.is_valid(sites, sites.size) {
     every site in sites { site < radio.places.size }
+  }
+}
+
+// No site needs fewer hops than one before it.
+pub spec fn Radio.is_nearest_first(self, sites: [Site], found: [Site]) -> Bool {
+  opaque
+
+  every j in 0..found.size, i in 0..j, hops: Int {
+    if @reaches_in(sites, found[j], hops) { @reaches_in(sites, found[i], hops) }
+  }
+}
+
+// No site needs over one hop more than the one at `next`.
+spec fn Radio.is_within_a_hop(self, sites: [Site], found: [Site], next: Int) -> Bool {
+  opaque
+
+  if 0 <= next < found.size {
+    every i in 0..found.size, hops: Int {
+      if @reaches_in(sites, found[next], hops - 1) { @reaches_in(sites, found[i], hops) }
+    }
+  } else {
+    true
+  }
+}
+
+proof fn first_hops_are_nearest(radio: Radio, sites: [Site], found: [Site]) {
+  require every site in found { sites.has(site) and radio.is_hop_to_house(site) }
+  claim radio.is_nearest_first(sites, found) and radio.is_within_a_hop(sites, found, 0)
+}
+
+proof fn next_is_within_a_hop(radio: Radio, sites: [Site], found: [Site], next: Size) {
+  require radio.is_nearest_first(sites, found), radio.is_within_a_hop(sites, found, next)
+  claim radio.is_within_a_hop(sites, found, next + 1)
+}
+
+// The site at `next` is as near as any whose neighbors are still to be looked for.
+proof fn next_is_nearest(
+  radio: Radio,
+  sites: [Site],
+  found: [Site],
+  next: Size,
+  site: Site,
+  hops: Int,
+) {
+  require next < found.size, radio.has_neighbors(sites, found, next)
+  require radio.is_nearest_first(sites, found), not found.has(site)
+  claim if radio.reaches_in(sites, site, hops) { radio.reaches_in(sites, found[next], hops - 1) }
+  decreases max(hops, 0)
+
+  if hops > 0 {
+    prove every relay in sites {
+      if not found.has(relay) and radio.reaches_in(sites, relay, hops - 1) {
+        radio.reaches_in(sites, found[next], hops - 1)
+      }
+    } by {
+      next_is_nearest(radio, sites, found, next, relay, hops - 1)
+      reaches_in_more(radio, sites, sites, found[next], hops - 2, hops - 1)
+    }
+  }
+}
+
+proof fn newest_is_farthest(radio: Radio, sites: [Site], found: [Site], next: Size, site: Site) {
+  require next < found.size, radio.has_neighbors(sites, found, next), sites.has(found[next])
+  require radio.is_nearest_first(sites, found), radio.is_within_a_hop(sites, found, next)
+  require sites.has(site), not found.has(site), radio.is_hop(site, found[next])
+  claim radio.is_nearest_first(sites, found + [site])
+  claim radio.is_within_a_hop(sites, found + [site], next)
+
+  prove every hops: Int {
+    if radio.reaches_in(sites, site, hops) { radio.reaches_in(sites, found[next], hops - 1) }
+  } by {
+    next_is_nearest(radio, sites, found, next, site, hops)
+  }
+}
+
+proof fn first_relay_is_nearest(
+  radio: Radio,
+  sites: [Site],
+  found: [Site],
+  site: Site,
+  relay: Site,
+) {
+  require radio.is_nearest_first(sites, found), radio.has_neighbors(sites, found, found.size)
+  require not radio.is_hop_to_house(site)
+  require found.first_where(each => radio.is_hop(site, each)) == relay
+  claim every hops: Int {
+    if radio.reaches_in(sites, site, hops) { radio.reaches_in(sites, relay, hops - 1) }
+  }
+
+  prove every other in sites, hops: Int {
+    if radio.reaches_in(sites, other, hops) { found.has(other) }
+  } by {
+    reached_is_found(radio, sites, found, sites, other, hops)
+  }
+}
+
+// A path isn't lost by allowing more sites or more hops.
+proof fn reaches_in_more(
+  radio: Radio,
+  layout: [Site],
+  sites: [Site],
+  site: Site,
+  hops: Int,
+  more_hops: Int,
+) {
+  require hops <= more_hops, every each in layout { sites.has(each) }
+  claim if radio.reaches_in(layout, site, hops) { radio.reaches_in(sites, site, more_hops) }
+  decreases max(hops, 0)
+
+  if hops > 0 {
+    prove every relay in layout {
+      if radio.reaches_in(layout, relay, hops - 1) { radio.reaches_in(sites, relay, more_hops - 1) }
+    } by {
+      reaches_in_more(radio, layout, sites, relay, hops - 1, more_hops - 1)
+    }
+  }
+}
+
+// A site of a valid layout needs no more hops than the layout has sites.
+pub proof fn paths_are_short(radio: Radio, plots: [Site], site: Site, count: Size) {
+  require plots.size == radio.places.size, every at, plot in plots { plot == at }
+  claim every layout: List<Site> {
+    if radio.is_valid(layout, count) and layout.has(site) { radio.reaches_in(plots, site, count) }
+  }
+
+  prove every layout: List<Site> {
+    if radio.is_valid(layout, count) and layout.has(site) { radio.reaches_in(plots, site, count) }
+  } by {
+    sites_are_plots(radio, layout)
+    prove every each in layout { plots[each] == each and plots.has(each) }
+    prove every hops: Int {
+      if radio.reaches_in(layout, site, hops) { radio.reaches_in(layout, site, count) }
+    } by {
+      reaches_in_size(radio, layout, site, hops)
+    }
+
+    reaches_in_more(radio, layout, plots, site, count, count)
+  }
+}
+
+proof fn reaches_in_size(radio: Radio, layout: [Site], site: Site, hops: Int) {
+  claim if radio.reaches_in(layout, site, hops) { radio.reaches_in(layout, site, layout.size) }
+  decreases max(hops, 0)
+
+  if hops <= layout.size {
+    reaches_in_more(radio, layout, layout, site, hops, layout.size)
+  } else {
+    each_hop_takes_a_site(radio, layout, site, hops)
+    reaches_in_size(radio, layout, site, hops - 1)
+  }
+}
+
+// If a site needs just `hops` hops, then at least that many sites need no more.
+proof fn each_hop_takes_a_site(radio: Radio, layout: [Site], site: Site, hops: Int) {
+  claim if radio.reaches_in(layout, site, hops) and not radio.reaches_in(layout, site, hops - 1) {
+    hops <= layout.count(each => radio.reaches_in(layout, each, hops))
+  }
+
+  decreases max(hops, 0)
+
+  if radio.reaches_in(layout, site, hops) and not radio.reaches_in(layout, site, hops - 1) {
+    prove every each in layout {
+      if radio.reaches_in(layout, each, hops - 1) { radio.reaches_in(layout, each, hops) }
+    } by {
+      reaches_in_more(radio, layout, layout, each, hops - 1, hops)
+    }
+
+    spec nearer = layout.count(each => radio.reaches_in(layout, each, hops - 1))
+    prove nearer < layout.count(each => radio.reaches_in(layout, each, hops))
+    prove every relay in layout {
+      if radio.reaches_in(layout, relay, hops - 1)
+          and not radio.reaches_in(layout, relay, hops - 2) {
+        hops - 1 <= nearer
+      }
+    } by {
+      each_hop_takes_a_site(radio, layout, relay, hops - 1)
+    }
   }
 }
