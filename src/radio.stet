@@ -75,6 +75,11 @@ pub spec fn Radio.is_valid(self, sites: [Site], count: Int) -> Bool {
     and every site in sites { @has_path(sites, site) }
 }
 
+// `site` would have a radio path if every plot had a sensor.
+pub spec fn Radio.can_join(self, site: Site) -> Bool {
+  any sites: List<Site> { @has_path(sites, site) }
+}
+
 // There's a valid layout of each size up to `count`, and none that's larger.
 pub spec fn Radio.is_most_sites(self, count: Int) -> Bool {
   (every size in 0..=count {
@@ -215,6 +220,14 @@ pub fn filled_up(take sites: List<Site>, others: [Site]) -> List<Site> {
   }
 
   sites
+}
+
+pub fn Radio.joins(self, site: Site) -> Bool {
+  claim result == @can_join(site)
+
+  plots = @plots()
+  proof path_stays_with_all(self, plots, site)
+  @route(plots, site) is not none
 }
 
 // Returns how many plots can be joined to the house.

@@ -181,7 +181,14 @@ pub fn good_layout(
   nearest = try radio.nearest_layout(count)
   first = if radio.accepts(old_sites, count) { old_sites } else { nearest }
   goal = Goal(radio, board, count, old_sites, miss_cost, none)
-  best_exchanged(radio, goal, first, starts(radio, [], nearest))
+  best = best_exchanged(radio, goal, first, starts(radio, [], nearest))
+
+  // This says which facts to use, which keeps the search for a proof short.
+  prove every at in 0..count, plot in 0..radio.places.size {
+    goal.is_no_gain(radio, best, at, plot)
+  }
+
+  best
 }
 
 // Returns the best layout with `kept` that exchanges find, or none if no valid one has that plot.
@@ -194,16 +201,56 @@ pub fn good_layout_with(
   old_sites: [Site],
   miss_cost: MissCost,
 ) -> List<Site>? {
+  spec count = usual.size
+  proved require radio.is_valid(usual, count)
+  claim if result is some(sites) { radio.is_valid(sites, count) and sites.has(kept) }
+  claim if result is none {
+    every sites: List<Site> { not (radio.is_valid(sites, count) and sites.has(kept)) }
+  }
+
+  claim if usual.has(kept) { result is some(sites) and sites == usual }
+
+  // The claims of `good_layout` hold of any other result too, among the layouts with the plot.
+  claim if result is some(sites) and not usual.has(kept) {
+    if radio.is_valid(old_sites, count) and old_sites.has(kept) {
+      board.missed(sites) <= board.missed(old_sites)
+        and cost(board, sites, miss_cost) <= cost(board, old_sites, miss_cost)
+    }
+  }
+
+  claim if result is some(sites) and not usual.has(kept) {
+    every at in 0..count, plot in 0..radio.places.size {
+      other = sites.with_item_at(at, plot)
+      if not sites.has(plot) and radio.is_valid(other, count) and other.has(kept) {
+        cost(board, sites, miss_cost) <= cost(board, other, miss_cost)
+          or (radio.is_valid(old_sites, count) and board.missed(other) > board.missed(old_sites))
+      }
+    }
+  }
+
+  claim terminates
+
   if usual.has(kept) { return copy usual }
   nearest = try radio.nearest_layout_with(kept, usual.size)
   line = try radio.route(nearest, kept)
   goal = Goal(radio, board, usual.size, old_sites, miss_cost, kept)
   swaps = [swapped_in(kept, radio, goal, usual), swapped_in(kept, radio, goal, old_sites)]
-  best_exchanged(radio, goal, nearest, swaps + starts(radio, line, nearest))
+  others = swaps + starts(radio, line, nearest)
+  best = best_exchanged(radio, goal, nearest, others)
+  prove if radio.is_valid(old_sites, count) { goal.standing(best) <= goal.standing(others[1]) }
+  prove every at in 0..count, plot in 0..radio.places.size {
+    goal.is_no_gain(radio, best, at, plot)
+  }
+
+  best
 }
 
 // Returns the best valid layout that has `kept` in place of one of `sites`, or else `sites`.
 fn swapped_in(kept: Site, radio: Radio, goal: Goal, sites: [Site]) -> List<Site> {
+  claim if radio.is_valid(sites, sites.size) {
+    radio.is_valid(result, sites.size) and goal.standing(result) <= goal.standing(sites)
+  }
+
   var best = copy sites
   for at in 0..sites.size {
     var trial = copy sites
@@ -219,8 +266,22 @@ fn swapped_in(kept: Site, radio: Radio, goal: Goal, sites: [Site]) -> List<Site>
 
 // Makes exchanges from `first` and from each valid one of `others`. The earliest wins a tie.
 fn best_exchanged(radio: Radio, goal: Goal, first: [Site], others: [List<Site>]) -> List<Site> {
+  claim if radio.is_valid(first, first.size) { radio.is_valid(result, first.size) }
+  claim goal.standing(result) <= goal.standing(first)
+  claim every start in others {
+    if radio.is_valid(start, first.size) { goal.standing(result) <= goal.standing(start) }
+  }
+
+  claim goal.is_settled(radio, result, result.size)
+  claim terminates
+
   var best = exchange(radio, goal, first)
-  for start in others {
+  for at, start in others {
+    invariant goal.standing(best) <= goal.standing(first)
+    invariant every tried in others[..at] {
+      if radio.is_valid(tried, first.size) { goal.standing(best) <= goal.standing(tried) }
+    }
+
     if not radio.accepts(start, first.size) { continue }
     found = exchange(radio, goal, start)
     if goal.penalty(found) < goal.penalty(best) { best = found }

@@ -75,8 +75,17 @@ spec fn true_cost(request: Request, answers: Answers, nights: [Night], sites: [S
   counts.missed * request.miss_cost + counts.false_alarms
 }
 
-// The new sites cost no more than valid old ones. Any allowed exchange that would lower their cost
-// would also miss more frosts than valid old ones do.
+// The layout is valid, and has the plot that's kept, if any.
+spec fn is_candidate(sites: [Site], request: Request) -> Bool {
+  request.radio.is_valid(sites, request.count) and match request.keep {
+    :nothing => true
+    :site(site) => sites.has(site)
+    :set_aside => false
+  }
+}
+
+// The new sites cost no more than old ones that are a candidate. Any exchange to a candidate that
+// would lower their cost would also miss more frosts than valid old ones do.
 spec fn is_good_choice(
   request: Request,
   answers: Answers,
@@ -87,10 +96,10 @@ spec fn is_good_choice(
   (radio, line) = (request.radio, request.frost_line)
   is_old_valid = radio.is_valid(old_sites, request.count)
   cost = true_cost(request, answers, nights, new_sites)
-  (if is_old_valid { cost <= true_cost(request, answers, nights, old_sites) })
+  (if is_candidate(old_sites, request) { cost <= true_cost(request, answers, nights, old_sites) })
     and every at in 0..new_sites.size, plot in 0..radio.places.size {
       other = new_sites.with_item_at(at, plot)
-      if not new_sites.has(plot) and radio.is_valid(other, request.count) {
+      if not new_sites.has(plot) and is_candidate(other, request) {
         cost <= true_cost(request, answers, nights, other)
           or (is_old_valid
             and answers.counts(other, nights, line).missed
@@ -99,7 +108,7 @@ spec fn is_good_choice(
     }
 }
 
-// Every other valid layout costs more, or costs the same with no less error, or else misses more
+// Every other candidate costs more, or costs the same with no less error, or else misses more
 // frosts than valid old sites do.
 spec fn is_cheapest(
   request: Request,
@@ -113,10 +122,41 @@ spec fn is_cheapest(
     (true_cost(request, answers, nights, new_sites), answers.counts(new_sites, nights, line).error)
   every other: List<Site> {
     counts = answers.counts(other, nights, line)
-    if radio.is_valid(other, request.count) {
+    if is_candidate(other, request) {
       chosen <= (true_cost(request, answers, nights, other), counts.error)
         or (radio.is_valid(old_sites, request.count)
           and counts.missed > answers.counts(old_sites, nights, line).missed)
+    }
+  }
+}
+
+// A plot was to be kept, there's a layout without it, and this is what stands in the way. Missed
+// frosts are never the reason if the old layout is invalid, or would do as the new one.
+spec fn is_obstacle(obstacle: Obstacle, request: Request, old_sites: [Site]) -> Bool {
+  (radio, keep) = (request.radio, request.keep)
+  has_candidate = any sites: List<Site> { is_candidate(sites, request) }
+  is_old_a_limit = radio.is_valid(old_sites, request.count) and not is_candidate(old_sites, request)
+  are_too_many = valid_count(radio, request.count) > 20_000_000
+  (any sites: List<Site> { radio.is_valid(sites, request.count) }) and match obstacle {
+    :set_aside => keep is :set_aside
+    :out_of_range => keep is :site(site) and not radio.can_join(site) and not has_candidate
+    :too_few_sensors => keep is :site(site) and radio.can_join(site) and not has_candidate
+    :all_miss_more => has_candidate and is_old_a_limit and not are_too_many
+    :tried_miss_more => has_candidate and is_old_a_limit and are_too_many
+  }
+}
+
+// The old sites are valid, and every candidate misses more frosts than they do.
+spec fn do_all_miss_more(
+  request: Request,
+  answers: Answers,
+  nights: [Night],
+  old_sites: [Site],
+) -> Bool {
+  line = request.frost_line
+  request.radio.is_valid(old_sites, request.count) and every other: List<Site> {
+    if is_candidate(other, request) {
+      answers.counts(other, nights, line).missed > answers.counts(old_sites, nights, line).missed
     }
   }
 }
@@ -150,6 +190,8 @@ pub fn compare(request: Request, nights: [Night]) -> Comparison {
     request.radio.is_valid(result.new_layout.sites, request.count)
   }
 
+  claim if succeeds { is_candidate(result.new_layout.sites, request) }
+
   claim if succeeds and request.radio.is_valid(result.old_layout.sites, request.count) {
     result.new_layout.fitting.missed <= result.old_layout.fitting.missed
   }
@@ -165,6 +207,18 @@ pub fn compare(request: Request, nights: [Night]) -> Comparison {
 
   claim if fails Refusal.too_few_in_range(_) or fails Refusal.too_few_plots(_) {
     every sites: List<Site> { not request.radio.is_valid(sites, request.count) }
+  }
+
+  claim if fails Refusal.cannot_keep(obstacle) {
+    any Model.coldest_sites(_, _) returned sites { is_obstacle(obstacle, request, sites) }
+  }
+
+  claim every answers: Answers {
+    if fails Refusal.cannot_keep(:all_miss_more) and python_said(answers, kept) {
+      any Model.coldest_sites(_, _) returned sites {
+        do_all_miss_more(request, answers, kept, sites)
+      }
+    }
   }
 
   // Python is only blamed if it failed, or if one of its answers has the wrong shape.
@@ -190,6 +244,7 @@ pub fn compare(request: Request, nights: [Night]) -> Comparison {
     or fails Refusal.no_held_back_nights
     or fails Refusal.too_few_plots(_)
     or fails Refusal.too_few_in_range(_)
+    or fails Refusal.cannot_keep(_)
     or fails glue.LibraryError
     or fails WrongAnswer
 
@@ -241,7 +296,8 @@ pub fn compare(request: Request, nights: [Night]) -> Comparison {
   }
 
   // The choice weighs a miss as the request says. By that cost, it's no worse than a valid old
-  // layout, and no single exchange improves it without missing more frosts than that layout does.
+  // layout with any kept plot, and no single exchange of another site improves it without missing
+  // more frosts than a valid old layout does.
   claim every answers: Answers {
     if succeeds and python_said(answers, kept) {
       is_good_choice(request, answers, kept, result.old_layout.sites, result.new_layout.sites)
@@ -307,9 +363,18 @@ fn choose(request: Request, model: Model, rankings: [List<Site>], fitting: [Nigh
     }
   }
 
-  radio = request.radio
+  claim every answers: Answers {
+    if fails Refusal.cannot_keep(:all_miss_more)
+        and answers.rankings == rankings
+        and python_said(answers, fitting) {
+      any Model.coldest_sites(_, _) returned sites {
+        do_all_miss_more(request, answers, fitting, sites)
+      }
+    }
+  }
+
   old_sites = model.coldest_sites(request.count)
-  are_real_plots = old_sites.all(site => site < radio.places.size)
+  are_real_plots = old_sites.all(site => site < request.radio.places.size)
   if not are_real_plots
       or old_sites.size != request.count
       or Set.of(old_sites).size != old_sites.size {
@@ -317,53 +382,100 @@ fn choose(request: Request, model: Model, rankings: [List<Site>], fitting: [Nigh
   }
 
   board = Scoreboard.measure(model, rankings, fitting, request.frost_line)
-  var new_sites = search.good_layout(radio, board, request.count, old_sites, request.miss_cost)
+  (new_sites, has_too_many_layouts) = find_sites(request, board, old_sites)
+  Choice { old_sites, new_sites, board, has_too_many_layouts }
+}
+
+// Returns the new sites, and whether there were too many layouts to try them all.
+fn find_sites(request: Request, board: Scoreboard, old_sites: [Site]) -> (List<Site>, Bool) {
+  spec line = request.frost_line
+  spec is_old_valid = request.radio.is_valid(old_sites, request.count)
+  spec are_too_many = valid_count(request.radio, request.count) > 20_000_000
+  proved require board.has_no_ties()
+  proved require every pairings in board.pairings { pairings.size == request.radio.places.size }
+  claim if succeeds { is_candidate(result.0, request) and result.1 == are_too_many }
+  claim if succeeds and is_old_valid { board.missed(result.0) <= board.missed(old_sites) }
+  claim every answers: Answers, nights: List<Night> {
+    if succeeds and board.is_true(answers, nights, line) {
+      is_good_choice(request, answers, nights, old_sites, result.0)
+        and (are_too_many or is_cheapest(request, answers, nights, old_sites, result.0))
+    }
+  }
+
+  claim succeeds or fails Refusal.too_few_in_range(_) or fails Refusal.cannot_keep(_)
+  claim if fails Refusal.too_few_in_range(count) {
+    count < request.count and request.radio.is_most_sites(count)
+  }
+
+  claim if fails Refusal.cannot_keep(obstacle) { is_obstacle(obstacle, request, old_sites) }
+  claim every answers: Answers, nights: List<Night> {
+    if fails Refusal.cannot_keep(:all_miss_more) and board.is_true(answers, nights, line) {
+      do_all_miss_more(request, answers, nights, old_sites)
+    }
+  }
+
+  (radio, kept) = (request.radio, request.keep.kept_site())
+  var sites = search.good_layout(radio, board, request.count, old_sites, request.miss_cost)
     else fail Refusal.too_few_in_range(radio.most_sites())
   if request.keep is :set_aside { fail Refusal.cannot_keep(:set_aside) }
-  kept = request.keep.kept_site()
   if kept is some(site) {
-    if radio.route(radio.plots(), site) is none { fail Refusal.cannot_keep(:out_of_range) }
-    new_sites = search.good_layout_with(site, radio, board, new_sites, old_sites, request.miss_cost)
-      else fail Refusal.cannot_keep(:too_few_sensors)
+    sites = search.good_layout_with(site, radio, board, sites, old_sites, request.miss_cost)
+      else fail Refusal.cannot_keep(
+        if radio.joins(site) { :too_few_sensors } else { :out_of_range }
+      )
   }
 
   has_too_many_layouts = layouts.are_more_than(max_layouts, radio, request.count)
   if not has_too_many_layouts {
-    new_sites = search.cheapest_layout(radio, board, new_sites, old_sites, request.miss_cost, kept)
+    sites = search.cheapest_layout(radio, board, sites, old_sites, request.miss_cost, kept)
+  }
+
+  prove every other: List<Site> {
+    is_candidate(other, request)
+      == (radio.is_valid(other, request.count) and search.includes(other, kept))
+  }
+
+  prove every answers: Answers, nights: List<Night>, other: List<Site> {
+    if board.is_true(answers, nights, line) and radio.is_valid(other, request.count) {
+      board.counts(other) == answers.counts(other, nights, line)
+    }
+  } by {
+    sites_are_plots(radio, other)
+    scoring.recount_agrees(board, answers, nights, line, other)
   }
 
   // Only a kept plot can force this, and it's no reason to miss more frosts than before.
   if radio.accepts(old_sites, request.count)
-      and board.score(new_sites).missed > board.score(old_sites).missed {
+      and board.score(sites).missed > board.score(old_sites).missed {
     fail Refusal.cannot_keep(if has_too_many_layouts { :tried_miss_more } else { :all_miss_more })
   }
 
-  prove every answers: Answers, other: List<Site> {
-    if board.is_true(answers, fitting, request.frost_line)
-        and radio.is_valid(other, request.count) {
-      board.counts(other) == answers.counts(other, fitting, request.frost_line)
-    }
-  } by {
-    sites_are_plots(radio, other)
-    scoring.recount_agrees(board, answers, fitting, request.frost_line, other)
-  }
-
-  prove every answers: Answers {
-    if board.is_true(answers, fitting, request.frost_line) and not has_too_many_layouts {
-      is_cheapest(request, answers, fitting, old_sites, new_sites)
+  prove every answers: Answers, nights: List<Night> {
+    if board.is_true(answers, nights, line) and not has_too_many_layouts {
+      is_cheapest(request, answers, nights, old_sites, sites)
     }
   }
 
-  prove every answers: Answers {
-    if board.is_true(answers, fitting, request.frost_line) {
-      is_good_choice(request, answers, fitting, old_sites, new_sites)
+  prove every at in 0..request.count, plot in 0..radio.places.size {
+    other = sites.with_item_at(at, plot)
+    if not sites.has(plot) and is_candidate(other, request) {
+      search.cost(board, sites, request.miss_cost) <= search.cost(board, other, request.miss_cost)
+        or (is_old_valid and board.missed(other) > board.missed(old_sites))
     }
   } by {
-    prove board.counts(new_sites) == answers.counts(new_sites, fitting, request.frost_line)
     cases has_too_many_layouts
   }
 
-  Choice { old_sites, new_sites, board, has_too_many_layouts }
+  prove every answers: Answers, nights: List<Night> {
+    if board.is_true(answers, nights, line) {
+      is_good_choice(request, answers, nights, old_sites, sites)
+    }
+  } by {
+    prove board.counts(sites) == answers.counts(sites, nights, line)
+    cases has_too_many_layouts
+  }
+
+  (sites, has_too_many_layouts)
 }
 
 fn describe(sites: [Site], fitting: Scoreboard, held_back: Scoreboard) -> Layout {

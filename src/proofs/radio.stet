@@ -277,7 +277,11 @@ proof fn reaches_in_more(
   hops: Int,
   more_hops: Int,
 ) {
-  require hops <= more_hops, every each in layout { sites.has(each) }
+  require hops <= more_hops
+  require every each in layout {
+    if each < radio.places.size { sites.has(each) }
+  }
+
   claim if radio.reaches_in(layout, site, hops) { radio.reaches_in(sites, site, more_hops) }
   decreases max(hops, 0)
 
@@ -287,6 +291,21 @@ proof fn reaches_in_more(
     } by {
       reaches_in_more(radio, layout, sites, relay, hops - 1, more_hops - 1)
     }
+  }
+}
+
+proof fn path_stays_with_all(radio: Radio, plots: [Site], site: Site) {
+  require plots.size == radio.places.size, every at, plot in plots { plot == at }
+  claim if radio.can_join(site) { radio.has_path(plots, site) }
+
+  prove every each: Site {
+    if each < radio.places.size { plots[each] == each and plots.has(each) }
+  }
+
+  prove every layout: List<Site>, hops: Int {
+    if radio.reaches_in(layout, site, hops) { radio.reaches_in(plots, site, hops) }
+  } by {
+    reaches_in_more(radio, layout, plots, site, hops, hops)
   }
 }
 
