@@ -44,12 +44,23 @@ claim before study.compare(request, nights) {
         and request.frost_line == options.frost
         and request.miss_cost == options.miss_cost
         and request.hold_every == options.hold_every
+        and (request.keep is :nothing) == options.keep.is_empty()
     })
     and any spring: gaps.Spring {
       is_from_files(spring)
         and request.radio.places == spring.plots.map(plot => plot.place)
         and nights == spring.nights
     }
+}
+
+// The plot that's kept is the one that `find_kept` found, for those options, files and spring.
+claim before study.compare(request, _) {
+  any find_kept(asked, plots, spring) returned keep {
+    keep == request.keep
+      and is_from_files(spring)
+      and (any cli.read<Options>(_, _, _, _, _) returned options { options.keep == asked.keep })
+      and any survey.read_plots(_) returned parsed { parsed == plots }
+  }
 }
 
 // Python can't be shown a night in any other way.
@@ -59,6 +70,17 @@ claim never uses Predictor except [study.compare]
 claim before report.text(request, spring, comparison) {
   is_from_files(spring) and any study.compare(asked, nights) returned made {
     asked == request and nights == spring.nights and made == comparison
+  }
+}
+
+// No report is printed unless one of its new sites has the name that `--keep` gave.
+claim before report.text(_, spring, comparison) {
+  any cli.read<Options>(_, _, _, _, _) returned options {
+    every name in options.keep {
+      any site in comparison.new_layout.sites {
+        spring.plots.get(site) is some(plot) and is_named(plot, name.text())
+      }
+    }
   }
 }
 
@@ -112,8 +134,32 @@ fn read_file<T: Owned>(file: cli.File, parse: fn(Str) -> T fails BadInput) -> T 
   }
 }
 
+spec fn is_named(plot: Plot, name: Str) -> Bool {
+  plot.name == name or report.printed_name(plot.name) == name
+}
+
 // Says what has become of the plot that `--keep` names.
 fn find_kept(options: Options, plots: [Plot], spring: gaps.Spring) -> Keep {
+  claim if succeeds { (result is :nothing) == options.keep.is_empty() }
+  claim every given in options.keep {
+    fails == not any plot in plots { is_named(plot, given.text()) }
+  }
+
+  // It's the named plot, and one with exactly that name if there is one.
+  claim every given in options.keep {
+    if succeeds {
+      any plot in plots {
+        is_named(plot, given.text())
+          and (plot.name == given.text() or every other in plots { other.name != given.text() })
+          and if result is :site(site) {
+            spring.plots.get(site) == plot
+          } else {
+            not spring.plots.has(plot)
+          }
+      }
+    }
+  }
+
   name = options.keep.first()?.text() else return :nothing
   at = plots.find_where(plot => plot.name == name)
     else plots.find_where(plot => report.printed_name(plot.name) == name)

@@ -70,6 +70,12 @@ pub fn text(request: Request, spring: Spring, comparison: Comparison) -> Text {
 }
 
 fn new_heading(request: Request, plots: [Plot]) -> Text {
+  claim if request.keep is :site(site) {
+    result == "New layout, keeping " + printed_name(plots[site].name) + "\n"
+  } else {
+    result == "New layout\n"
+  }
+
   site = request.keep.kept_site() else return "New layout\n"
   "New layout, keeping {printed_name(plots[site].name)}\n"
 }
