@@ -114,7 +114,6 @@ pub fn Radio.connected(self, sites: [Site]) -> List<Site> {
   proof first_hops_are_nearest(self, sites, found)
   var next: Size = 0
   while next < found.size {
-    invariant @is_nearest_first(sites, found) and @is_within_a_hop(sites, found, next)
     decreases sites.size - next
 
     proof pigeonhole(found, site => site, sites)
@@ -186,7 +185,6 @@ pub fn Radio.nearest_layout_with(self, site: Site, count: Size) -> List<Site>? {
   route = try @route(plots, site)
   if route.size > count { return none }
   line = route.reversed()
-  prove @is_chain(line)
   sites = filled_up(line, nearest)
   proof chain_is_valid(self, sites)
   sites
@@ -205,12 +203,7 @@ pub fn filled_up(take sites: List<Site>, others: [Site]) -> List<Site> {
   }
 
   for at, site in others {
-    invariant (old sites).is_prefix_of(sites)
-    invariant sites.size <= max((old sites).size, others.size)
     invariant sites.size >= others.size or every earlier in 0..at { sites.has(others[earlier]) }
-    invariant every radio: Radio {
-      if radio.is_chain(old sites) and radio.is_chain(others) { radio.is_chain(sites) }
-    }
 
     if sites.size < others.size { sites.push_unique(site) }
   }

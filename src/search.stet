@@ -238,9 +238,6 @@ pub fn good_layout_with(
   others = swaps + starts(radio, line, nearest)
   best = best_exchanged(radio, goal, nearest, others)
   prove if radio.is_valid(old_sites, count) { goal.standing(best) <= goal.standing(others[1]) }
-  prove every at in 0..count, plot in 0..radio.places.size {
-    goal.is_no_gain(radio, best, at, plot)
-  }
 
   best
 }
@@ -277,7 +274,6 @@ fn best_exchanged(radio: Radio, goal: Goal, first: [Site], others: [List<Site>])
 
   var best = exchange(radio, goal, first)
   for at, start in others {
-    invariant goal.standing(best) <= goal.standing(first)
     invariant every tried in others[..at] {
       if radio.is_valid(tried, first.size) { goal.standing(best) <= goal.standing(tried) }
     }

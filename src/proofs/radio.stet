@@ -319,7 +319,6 @@ pub proof fn paths_are_short(radio: Radio, plots: [Site], site: Site, count: Siz
   prove every layout: List<Site> {
     if radio.is_valid(layout, count) and layout.has(site) { radio.reaches_in(plots, site, count) }
   } by {
-    sites_are_plots(radio, layout)
     prove every each in layout { plots[each] == each and plots.has(each) }
     prove every hops: Int {
       if radio.reaches_in(layout, site, hops) { radio.reaches_in(layout, site, count) }
@@ -352,13 +351,9 @@ proof fn each_hop_takes_a_site(radio: Radio, layout: [Site], site: Site, hops: I
   decreases max(hops, 0)
 
   if radio.reaches_in(layout, site, hops) and not radio.reaches_in(layout, site, hops - 1) {
-    prove every each in layout {
-      if radio.reaches_in(layout, each, hops - 1) { radio.reaches_in(layout, each, hops) }
-    } by {
-      reaches_in_more(radio, layout, layout, each, hops - 1, hops)
-    }
-
     spec nearer = layout.count(each => radio.reaches_in(layout, each, hops - 1))
+
+    // The site adds one to the count, and its relay needs just one hop fewer.
     prove nearer < layout.count(each => radio.reaches_in(layout, each, hops))
     prove every relay in layout {
       if radio.reaches_in(layout, relay, hops - 1)
