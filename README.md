@@ -53,10 +53,22 @@ A reading in a night that's used, fitting or held back, is doubtful if it's more
 | `--miss-cost N` | How many false alarms are as bad as one missed frost | 5 |
 | `--hold-every N` | Hold back the days of the month that are multiples of N | 4 |
 | `--fill-gaps` | Use nights that have blanks, as described below. It takes no value | off |
+| `--keep PLOT` | Make this plot one of the new layout's sites, as described below | none |
 
 A layout is valid if it has the requested number of different plots, each with a radio path. If at most 20,000,000 layouts are valid, which covers any six of fifty plots, the program tries them all. If more are, it exchanges one site at a time for as long as that helps, and the report says that a cheaper layout may exist.
 
-It exits with 1 if there's no layout or there are too few nights, 2 for a bad file or option, and 3 if Python fails or the output is lost. Six of fifty plots took at most four seconds, and 48 took under one. With 200 plots and a year of nights, 6 sensors took 35 seconds, nearly all of it in Python. Trying close to 20,000,000 layouts of 145 sensors added 40 seconds, which is the most that was seen.
+It exits with 1 if there's no layout, there are too few nights or a plot can't be kept, 2 for a bad file or option, and 3 if Python fails or the output is lost. Six of fifty plots took at most four seconds, and 48 took under one. With 200 plots and a year of nights, 6 sensors took 35 seconds, nearly all of it in Python. Trying close to 20,000,000 layouts of 145 sensors added 40 seconds, which is the most that was seen.
+
+## Keeping a plot
+`--keep "Long Row"` puts one of the new layout's `--sensors` in that plot, and the heading becomes "New layout, keeping Long Row". It speaks for plots and relays like any other site. The other sites are chosen by the same cost and ties, among the layouts that include it, so the new layout can cost more than the old one. The old layout and its scores don't change. Whether there are too many layouts to try still goes by all the valid ones, with the plot or without.
+
+Give one name, exactly as the report prints it, capitals included. A name that isn't in the plots file exits with 2, and so does a second `--keep`.
+
+There's no report, and the program exits with 1 and says why, if:
+- `--fill-gaps` set the plot aside.
+- It can't be joined to the house at this range, or that takes more sensors than you asked for.
+- The old layout is valid, and every layout with the plot misses more frosts on the fitting nights. **Keeping a plot never lifts the promise to miss no more than a valid old layout.**
+- There are too many layouts to try, and the best that the exchanges found breaks that promise. One that keeps it may still exist.
 
 ## A spring with gaps
 With `--fill-gaps`, a blank no longer costs the whole night. **A plot with too few readings is set aside, and gets no frost warning from either layout.** The rules apply in this order.
@@ -91,8 +103,16 @@ Every reading that's used is from -90 to 60 °C, so a logger's -99.9 can't pass 
 - The old layout is the one that the old module chose.
 - Each layout's table has a row for each of its sites, and no others. The path in that row goes from the site to the house through that layout's own sites, with every hop in range. It says "none" only if there's no such path.
 
+**A kept plot**
+- A report is only printed if one of its new sites has the name that `--keep` gave, and that layout's heading names the plot. The name is refused just if no plot in the file has it.
+- The old layout is still the old module's choice, and its scores are still the recount's, neither of which involves the option.
+- If the program finds that the plot is set aside, is out of range or needs more sensors, that's so, and no valid layout has it. If it finds that every layout with the plot misses more frosts than a valid old one, they all do.
+- The only other reason is that the exchanges found none that misses few enough. That's only given if there are too many layouts, and the old one is valid and lacks the plot.
+
 **The choice**
-- The comparison is made once, with all five options as they were read, and the report is made from it.
+
+With `--keep`, the layouts that the new one is compared with for cost, the old one among them, are just those that have the kept plot. The promise on missed frosts holds either way.
+- The comparison is made once, with all the options as they were read, and the report is made from it.
 - The choice is made once, from the fitting nights alone, and Python isn't given a held-back night until it has been made.
 - If every old site has a radio path, the new layout misses no more frosts on the fitting nights than the old one, and its cost is no higher. The cost is the false alarms plus `--miss-cost` for each miss.
 - If at most 20,000,000 layouts are valid, none of them costs less on the fitting nights than the new one, or costs the same with less error, unless it misses more frosts than a valid old layout does. If more are valid, the report says that there were too many.
@@ -109,7 +129,7 @@ Every reading that's used is from -90 to 60 °C, so a logger's -99.9 can't pass 
 **Refusals**
 - If the program finds that there are too few plots, or too few in range, then no such layout exists. The number that it finds is the number of plots, or the most that can be joined to the house.
 - It refuses for lack of fitting or held-back nights only if there are none of that kind, and never compares without one of each.
-- The comparison fails in no other way, unless Python fails or one of its answers has the wrong shape.
+- The comparison fails in no other way, unless a plot can't be kept, or Python fails or one of its answers has the wrong shape.
 
 ## What's checked as it runs
 - Python's answers have to cover every plot and night, each prediction has to be a number, and its layout has to be the right number of different plots. Otherwise the program exits with 3, as it does for an exception or any `sys.exit` in the old module. If Python's process is killed outright, or ends itself by `os._exit`, the program crashes with 101.
@@ -121,9 +141,10 @@ Every reading that's used is from -90 to 60 °C, so a logger's -99.9 can't pass 
 - That the report and the refusals name the nights left out and the plots set aside, and the counts of estimates.
 - The rest of the report: its positions and printed numbers, the mean error's division, the warnings, the wording and order of the notes, the wording of refusals, the lining up of columns, and that a path has the fewest hops.
 - The exit for lost output.
-- The Python, and src/predictor.py's conversions, which test/odd_answers.py tries on wrong answers, and test/giving_up.py on exits. test/vineyards.py runs the built program with several values of every option. With the old module alone, it rechecks the printed sites, paths, plots served, frosts, misses, false alarms and mean errors, and tries every layout of a small vineyard. test/gaps.py does the same for springs with gaps, against a plain model of the rules above.
-- The speed. test/speed.py times fifty plots, and 40,000 nights with gaps. slow/year.py times 200 plots with a year of nights, with gaps and without.
+- The Python, and src/predictor.py's conversions, which test/odd_answers.py tries on wrong answers, and test/giving_up.py on exits. test/vineyards.py runs the built program with several values of every option. With the old module alone, it rechecks the printed sites, paths, plots served, frosts, misses, false alarms and mean errors, and tries every layout of a small vineyard. test/gaps.py does the same for springs with gaps, against a plain model of the rules above. test/keep.py keeps each plot of a small vineyard in turn, and checks the layout or the reason for refusing.
+- The speed. test/speed.py times fifty plots, and 40,000 nights with gaps. slow/year.py times 200 plots with a year of nights, with gaps and without. Both also time `--keep`.
 - That the report has no other notes on doubtful readings or too many layouts than those above.
-- When there are too many layouts, that a tie in cost goes to the smaller mean error, and that the exchanges build a line of relays to a distant cold spot.
+- When there are too many layouts, that a tie in cost goes to the smaller mean error, and that the exchanges build a line of relays to a distant cold spot. With `--keep`, that the exchanges' usual layout stands if it has the plot, and that otherwise swapping the plot by hand into that layout or the old one does no better.
+- That `--keep` can't be given twice, and that a run that's refused without it gets the same refusal with it.
 
 When there are too many layouts, the new one can be far from the best, as when two cold spots each need their own line of relays. The new layout can always miss more frosts than the old one on the held-back nights, and then the report says so.
