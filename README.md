@@ -89,37 +89,41 @@ Blanks filled with estimates: 6 on fitting nights, 0 on held-back nights.
 Filling takes next to no time: 200 plots and a year with 40% blanks took no longer than with none. But setting plots aside can bring the valid layouts down to 20,000,000, and then they're all tried, as they would be in a vineyard of just the remaining plots. Seven of fifty plots took 0.6 seconds, and three seconds with eleven set aside.
 
 ## What's proved
-Every reading that's used is from -90 to 60 °C, so a logger's -99.9 can't pass for a frost. The other proofs start from the plots, nights and options once they've been read. They cover every run that doesn't crash, and treat Python's answers as given. With `--fill-gaps`, the layouts, the choice, the scores, the doubts and the refusals are about the plots that remain.
+The proofs cover every run that doesn't crash, and take Python's answers as given. They start once the files and options have been read. Most end before the answer is put into words, so **the numbers as they're printed, and a refusal's line and exit code, are only tested.** With `--fill-gaps`, the rules from "The layouts" on are about the plots that remain.
+
+**Readings**
+- Every reading that's used is from -90 to 60 °C. That a logger's -99.9 is refused, and not read as some other frost, is only tested.
 
 **Gaps**
-- Without `--fill-gaps`, the comparison gets every plot and just the complete nights, as they were read. With it, the comparison gets just the nights and the plots of rules 1 and 2, and each blank has the estimate of rule 3. The two plots always have a night to take the mean over.
+- Without `--fill-gaps`, every plot is used, and just the complete nights, as they were read.
+- With it, the nights, the plots and the estimates are just those of rules 1 to 3 in "A spring with gaps". An estimate's two plots always share a night to take the mean over.
 - No reading is replaced, and just the blanks are marked as estimates.
 - Nothing on a held-back night affects which plots are set aside, which fitting nights are used, or their estimates.
-- If there are no blanks, the comparison and the report are given the same plots, nights and counts with the option as without it.
+- If there are no blanks, the report is made from the same plots, nights and counts with `--fill-gaps` as without it.
 
 **The layouts**
-- The new layout has exactly the requested number of different plots, and each has a radio path to the house through chosen sites. The exchanges try the radio check on each layout before they accept it, and that check is proved exact.
+- The new layout has exactly the requested number of different plots, and each has a radio path to the house through chosen sites.
 - A hop is allowed exactly when its straight line is no longer than the range.
 - The old layout is the one that the old module chose.
 - Each layout's table has a row for each of its sites, and no others. The path in that row goes from the site to the house through that layout's own sites, with every hop in range. It says "none" only if there's no such path.
 
 **A kept plot**
-- A report is only printed if one of its new sites has the name that `--keep` gave, and that layout's heading names the plot. The name is refused just if no plot in the file has it.
-- The old layout is still the old module's choice, and its scores are still the recount's, neither of which involves the option.
-- If the program finds that the plot is set aside, is out of range or needs more sensors, that's so, and no valid layout has it. If it finds that every layout with the plot misses more frosts than a valid old one, they all do.
-- The only other reason is that the exchanges found none that misses few enough. That's only given if there are too many layouts, and the old one is valid and lacks the plot.
+- Any new layout that's printed includes the plot that `--keep` names, and its heading names that plot. A name is refused as unknown exactly when no plot has it, either as it's in the file or as it's printed. How a name is printed is only tested.
+- The option changes neither the old layout nor its scores.
+- If the plot is refused because it's set aside, is out of range or needs more sensors, that reason is true. If it's refused because every layout with it misses more frosts than a valid old one, they all do.
+- The only other refusal is that the exchanges found no layout that misses few enough. It's only given if there are too many layouts to try, and the old one is valid and lacks the plot. **A layout that would do may still exist,** and REVIEWS.md has such a case.
 
 **The choice**
 
-With `--keep`, the layouts that the new one is compared with for cost, the old one among them, are just those that have the kept plot. The promise on missed frosts holds either way.
-- The comparison is made once, with all the options as they were read, and the report is made from it.
+A layout's cost is its false alarms plus `--miss-cost` for each miss, on the fitting nights. A layout is *allowed* if it's valid, includes any kept plot, and misses no more frosts on those nights than a valid old layout does.
+- The layouts are chosen and scored with the options that you gave, and the report is made from that result.
 - The choice is made once, from the fitting nights alone, and Python isn't given a held-back night until it has been made.
-- If every old site has a radio path, the new layout misses no more frosts on the fitting nights than the old one, and its cost is no higher. The cost is the false alarms plus `--miss-cost` for each miss.
-- If at most 20,000,000 layouts are valid, none of them costs less on the fitting nights than the new one, or costs the same with less error, unless it misses more frosts than a valid old layout does. If more are valid, the report says that there were too many.
-- The search ends. However many layouts are valid, moving any one sensor to an empty plot would then break a radio path, fail to lower the cost, or miss more frosts than a valid old layout does.
+- If every old site has a radio path, the new layout misses no more frosts on the fitting nights than the old one, with `--keep` or without. It costs no more either, unless you keep a plot that the old layout lacks.
+- If at most 20,000,000 layouts are valid, no allowed one costs less than the new one, or costs the same with less error. If more are valid, the report says that there were too many.
+- The search always ends, and moving any one sensor wouldn't give an allowed layout that costs less.
 
 **The scores**
-- For both layouts, on the fitting and on the held-back nights, the frosts, misses, false alarms and total error are those of a recount from the real readings alone, at the requested frost line. So are the plots served. In the recount, each plot takes Python's prediction from the first chosen site in Python's ranking for it. The comparison's counts of real readings are true too.
+- For both layouts, on the fitting and on the held-back nights, the frosts, misses, false alarms and total error are those of a recount from the real readings alone, at the requested frost line. So are the plots served. In the recount, each plot takes Python's prediction from the first chosen site in Python's ranking for it. The number of real readings, which the mean error is divided by, is true too.
 - Python is never asked the same thing twice, so the held-back nights test the very predictor and rankings that the choice was made with.
 
 **Doubtful readings**
@@ -129,7 +133,7 @@ With `--keep`, the layouts that the new one is compared with for cost, the old o
 **Refusals**
 - If the program finds that there are too few plots, or too few in range, then no such layout exists. The number that it finds is the number of plots, or the most that can be joined to the house.
 - It refuses for lack of fitting or held-back nights only if there are none of that kind, and never compares without one of each.
-- The comparison fails in no other way, unless a plot can't be kept, or Python fails or one of its answers has the wrong shape.
+- Choosing and scoring the layouts fails in no other way, unless a plot can't be kept, or Python fails or one of its answers has the wrong shape.
 
 ## What's checked as it runs
 - Python's answers have to cover every plot and night, each prediction has to be a number, and its layout has to be the right number of different plots. Otherwise the program exits with 3, as it does for an exception or any `sys.exit` in the old module. If Python's process is killed outright, or ends itself by `os._exit`, the program crashes with 101.
@@ -140,7 +144,7 @@ With `--keep`, the layouts that the new one is compared with for cost, the old o
 - Reading the files and options, and each plot's count of blanks.
 - That the report and the refusals name the nights left out and the plots set aside, and the counts of estimates.
 - The rest of the report: its positions and printed numbers, the mean error's division, the warnings, the wording and order of the notes, the wording of refusals, the lining up of columns, and that a path has the fewest hops.
-- The exit for lost output.
+- The exit codes, including the one for lost output.
 - The Python, and src/predictor.py's conversions, which test/odd_answers.py tries on wrong answers, and test/giving_up.py on exits. test/vineyards.py runs the built program with several values of every option. With the old module alone, it rechecks the printed sites, paths, plots served, frosts, misses, false alarms and mean errors, and tries every layout of a small vineyard. test/gaps.py does the same for springs with gaps, against a plain model of the rules above. test/keep.py keeps each plot of a small vineyard in turn, and checks the layout or the reason for refusing.
 - The speed. test/speed.py times fifty plots, and 40,000 nights with gaps. slow/year.py times 200 plots with a year of nights, with gaps and without. Both also time `--keep`.
 - That the report has no other notes on doubtful readings or too many layouts than those above.
