@@ -533,3 +533,7 @@ test "a plot is kept by the name in its file, or as the tables print it" with sc
     }
   })
 }
+
+test "a new site that spoke from estimates is named, with its count of them" with scenarios {
+  expect_report("late_thermometer", "--range 140 --sensors 2 --fill-gaps")
+}
