@@ -229,7 +229,7 @@ fn Spring.lows(self, day: Int) -> List<Int?> {
 }
 
 // The rows and the columns are written backward, since the notes mustn't follow their order.
-fn Spring.run(self, more_days: [Int]) -> CommandResult {
+fn Spring.run(self, more_days: [Int], options: Str = "--sensors 1") -> CommandResult {
   names = @names()
   var rows: List<Text> = ["date," + names.reversed().join(",")]
   for day in reverse 1..=5 {
@@ -240,7 +240,7 @@ fn Spring.run(self, more_days: [Int]) -> CommandResult {
   for day in more_days { rows.push("2026-04-{day}" + ",1".repeat(names.size)) }
   write_file("plots", "plot,east,north\n" + names.map(name => "{name},0,10\n").join(""))
   write_file("lows", rows.join("\n"))
-  run_command("plots lows --range 100 --sensors 1")
+  run_command("plots lows --range 100 {options}")
 }
 
 // This finds the median by dropping the warmest and the coldest, until one or two are left.
@@ -300,13 +300,17 @@ test "a refusal for lack of a complete night names the dead thermometer" with sc
 // Pond's thermometer dies on this day, which may be after the spring.
 type Day = Int where 1 <= it <= 6
 
+fn Spring.worn(self, dead_from: Day) -> Spring {
+  var worn = copy self
+  for day in dead_from..=5 { worn.nights[day - 1][1] = blank }
+  worn
+}
+
 test "each plot's blanks are counted, in the report or in a refusal for lack of nights" (
   spring: Spring,
   dead_from: Day,
 ) with scenarios {
-  var worn = copy spring
-  for day in dead_from..=5 { worn.nights[day - 1][1] = blank }
-
+  worn = spring.worn(dead_from)
   var counts = List<Text>()
   for plot, name in worn.names() {
     count = [1, 2, 3, 4, 5].count(day => worn.lows(day)[plot] is none)
@@ -536,4 +540,49 @@ test "a plot is kept by the name in its file, or as the tables print it" with sc
 
 test "a new site that spoke from estimates is named, with its count of them" with scenarios {
   expect_report("late_thermometer", "--range 140 --sensors 2 --fill-gaps")
+}
+
+fn Spring.usable_days(self) -> List<Int> {
+  [1, 2, 3, 4, 5].filter(day => 2 * @lows(day).count(low => low is not none) > @names().size)
+}
+
+// The plots that --fill-gaps doesn't set aside, if April 11 is a complete night too.
+fn Spring.remaining(self) -> List<Int> {
+  fitting = @usable_days().filter(day => day != 4)
+  List
+    .filled_by(@names().size, plot => plot)
+    .filter(plot => 2 * (fitting.count(day => @lows(day)[plot] is not none) + 1) > fitting.size + 1)
+}
+
+// Those of the first five nights that --fill-gaps uses.
+fn Spring.filled_days(self) -> List<Int> {
+  @usable_days().filter(day => @remaining().any(plot => @lows(day)[plot] is not none))
+}
+
+test "every new site that spoke from an estimate is pointed out, and no other" (
+  spring: Spring,
+  dead_from: Day,
+) with scenarios {
+  worn = spring.worn(dead_from)
+  days = worn.filled_days()
+  count = min(each(1, 3), worn.remaining().size)
+  with_tool(() => {
+    output = worn.run([11, 12], "--sensors {count} --fill-gaps").stdout
+    new_table = output.split_text("\n\n").list()[2]
+    var counts = List<Text>()
+    for plot, name in worn.names() {
+      estimates = days.count(day => worn.lows(day)[plot] is none)
+      if new_table.contains(name) and estimates > 0 {
+        counts.push("{name} ({estimates} of {days.size + 2} nights)")
+      }
+    }
+
+    expect output.count("New sites") == if counts.is_empty() { 0 } else { 1 }
+    if not counts.is_empty() {
+      expect output.contains(
+        "on held-back nights.\n\nNew sites that spoke from estimates, which may flatter the scores: "
+          + "{counts.join(", ")}.\n"
+      )
+    }
+  })
 }
