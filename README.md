@@ -78,13 +78,17 @@ With `--fill-gaps`, a blank no longer costs the whole night. **A plot with too f
 3. Each remaining blank gets an estimate from the nearest remaining plot that has a real reading that night, or the first in the plots file if several are as near. The estimate is that reading plus the mean difference between the two plots, over the usable fitting nights on which both have real readings. It's rounded to two places, with halves going to even, and kept from -90 to 60 °C.
 4. The old module is given the estimates, and a site with a blank speaks for its plots from its estimate. But only real readings count towards frosts, misses, false alarms and mean error. Only the remaining plots' real readings make a night's median, or can be doubtful.
 
-The report still counts every blank in the file. Then it names any plots that were set aside, as a refusal with exit code 1 does too, and counts any estimates:
+The report still counts every blank in the file. Then it names any plots that were set aside, as a refusal with exit code 1 does too, and counts any estimates. Last, it names each new site that has any, with its count over all the nights that were used:
 
 ```text
 Set aside for too few readings, and covered by neither layout: Top, Pond.
 
 Blanks filled with estimates: 6 on fitting nights, 0 on held-back nights.
+
+New sites that spoke from estimates, which may flatter the scores: Gate (2 of 16 nights).
 ```
+
+**Such a site may do worse than reported.** On its blank nights it spoke from a neighbour's thermometer, which won't be there, and that may be why it won a sensor.
 
 Filling takes next to no time: 200 plots and a year with 40% blanks took no longer than with none. But setting plots aside can bring the valid layouts down to 20,000,000, and then they're all tried, as they would be in a vineyard of just the remaining plots. Seven of fifty plots took 0.6 seconds, and three seconds with eleven set aside.
 

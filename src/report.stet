@@ -63,6 +63,7 @@ pub fn text(request: Request, spring: Spring, comparison: Comparison) -> Text {
   if blanks_note(spring.blanks) is some(note) { parts.push(note + "\n") }
   if set_aside_note(spring.set_aside) is some(note) { parts.push(note + "\n") }
   if estimates_note(comparison, plots.size) is some(note) { parts.push(note + "\n") }
+  if flattery_note(spring, new_layout.sites) is some(note) { parts.push(note + "\n") }
   parts.extend(doubt_notes(plots, spring.nights))
   if comparison.has_too_many_layouts { parts.push(too_many_layouts) }
   proof joined_has_each(parts)
@@ -199,6 +200,20 @@ fn estimates_note(comparison: Comparison, plot_count: Size) -> Text? {
   held_back = comparison.held_back_nights * plot_count - comparison.held_back_readings
   if fitting + held_back == 0 { return none }
   "Blanks filled with estimates: {fitting} on fitting nights, {held_back} on held-back nights."
+}
+
+// An estimate comes from a neighbour's thermometer, which won't be there to help the sensor.
+fn flattery_note(spring: Spring, sites: [Site]) -> Text? {
+  var counts = List<Text>()
+  for site, plot in spring.plots {
+    estimates = spring.nights.count(night => night.reading(site) is none)
+    if sites.has(site) and estimates > 0 {
+      counts.push("{plot.name} ({estimates} of {spring.nights.size} nights)")
+    }
+  }
+
+  if counts.is_empty() { return none }
+  "New sites that spoke from estimates, which may flatter the scores: {counts.join(", ")}."
 }
 
 fn doubt_notes(plots: [Plot], nights: [Night]) -> List<Text> {

@@ -158,11 +158,14 @@ class Trial:
         blanks = {name: sum(not row[at + 1] for row in self.rows) for at, name in enumerate(self.columns)}
         set_aside = [name for name in self.columns if name not in self.names]
         estimates = [sum(night.readings.count(None) for night in nights) for nights in (self.fitting, self.held_back)]
+        unread = {self.names[site]: sum(night.readings[site] is None for night in self.nights) for site in self.new}
+        flattered = [f"{name} ({count} of {len(used)} nights)" for name, count in unread.items() if count]
         notes = [
             (left_out, f"Left out for a missing reading: {', '.join(left_out)}."),
             (True, f"Blank readings by plot: {', '.join(f'{name} ({count})' for name, count in blanks.items() if count)}."),
             (set_aside, f"Set aside for too few readings, and covered by neither layout: {', '.join(set_aside)}."),
             (any(estimates), "Blanks filled with estimates: {} on fitting nights, {} on held-back nights.".format(*estimates)),
+            (flattered, f"New sites that spoke from estimates, which may flatter the scores: {', '.join(flattered)}."),
         ]
         expected = "".join(f"\n\n{note}" for is_due, note in notes if is_due) + "\n"
         assert "\n\n".join(self.report).endswith(expected), (self.report, expected)

@@ -25,6 +25,8 @@ Blank readings by plot: Top (1), Gate (3).
 
 Blanks filled with estimates: 1 on fitting nights, 1 on held-back nights.
 
+New sites that spoke from estimates, which may flatter the scores: Gate (2 of 9 nights).
+
 Doubtful readings for Slope, used as given: 2026-04-03.
 
 Doubtful readings for Gate, used as given: 2026-04-10.

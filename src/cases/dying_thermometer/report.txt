@@ -28,3 +28,5 @@ Blank readings by plot: Top (1), Slope (1), Hollow (1), Gate (1), Pond (4), Far 
 Set aside for too few readings, and covered by neither layout: Pond.
 
 Blanks filled with estimates: 3 on fitting nights, 1 on held-back nights.
+
+New sites that spoke from estimates, which may flatter the scores: Far (3 of 11 nights).

@@ -26,3 +26,5 @@ Blank readings by plot: Pond (11), Mill (2).
 Set aside for too few readings, and covered by neither layout: Pond.
 
 Blanks filled with estimates: 1 on fitting nights, 1 on held-back nights.
+
+New sites that spoke from estimates, which may flatter the scores: Mill (2 of 14 nights).

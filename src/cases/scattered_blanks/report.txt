@@ -22,3 +22,5 @@ New layout                6       1             0     0.33 °C
 Blank readings by plot: Top (3), Slope (2), Hollow (2), Gate (1), Pond (1).
 
 Blanks filled with estimates: 6 on fitting nights, 3 on held-back nights.
+
+New sites that spoke from estimates, which may flatter the scores: Pond (1 of 12 nights).

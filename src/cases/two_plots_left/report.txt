@@ -24,3 +24,5 @@ Blank readings by plot: Top (1), Slope (2), Hollow (4), Gate (4), Pond (5).
 Set aside for too few readings, and covered by neither layout: Hollow, Gate, Pond.
 
 Blanks filled with estimates: 0 on fitting nights, 1 on held-back nights.
+
+New sites that spoke from estimates, which may flatter the scores: Slope (1 of 8 nights).
