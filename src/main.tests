@@ -586,3 +586,9 @@ test "every new site that spoke from an estimate is pointed out, and no other" (
     }
   })
 }
+
+test "the frosts on the nights left out are counted, except in plots that are set aside"
+    with scenarios {
+  expect_report("weak_battery", "--range 140 --sensors 2 --frost -0.5")
+  expect_report("cold_blank_night", "--range 140 --sensors 2 --fill-gaps")
+}
