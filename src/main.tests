@@ -592,3 +592,37 @@ test "the frosts on the nights left out are counted, except in plots that are se
   expect_report("weak_battery", "--range 140 --sensors 2 --frost -0.5")
   expect_report("cold_blank_night", "--range 140 --sensors 2 --fill-gaps")
 }
+
+test "every frost that's read in a remaining plot is either scored or counted as left out" (
+  spring: Spring,
+  dead_from: Day,
+  fills_gaps: Bool,
+) with scenarios {
+  worn = spring.worn(dead_from)
+  plots_left = if fills_gaps {
+    worn.remaining()
+  } else {
+    [0, 1, 2, 3].first_items(worn.names().size)
+  }
+
+  frosts = [1, 2, 3, 4, 5].sum(
+    day => plots_left.count(plot => worn.lows(day)[plot] is some(low) and low <= -1)
+  )
+  (option, advice) = if fills_gaps {
+    ("--fill-gaps", "")
+  } else {
+    ("", " With --fill-gaps, more nights may be used.")
+  }
+
+  with_tool(() => {
+    output = worn.run([11, 12], "--sensors 1 --frost -0.01 {option}").stdout
+    scores = output.lines().filter(line => line.starts_with("New layout  "))
+    scored = scores.sum(row => row.words().get(2)?.to_int() else panic("it's the frosts"))
+    expect scores.size == 2 and output.count("Frosts on") == if scored == frosts { 0 } else { 1 }
+    if scored != frosts {
+      expect output.contains(
+        ".\n\nFrosts on the nights left out: {frosts - scored} of {frosts}.{advice}\n\nBlank readings"
+      )
+    }
+  })
+}
