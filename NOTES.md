@@ -18,6 +18,7 @@
 12. With `--keep`, any new layout that I'm given includes that plot.
 13. `--keep` changes nothing about the old layout or its scores.
 14. I'm told of every new site that spoke from an estimate, and no other.
+15. Every frost that was read in a plot that isn't set aside is either scored or counted as left out.
 
 ## Other rules
 - legacy/frost_model.py is the old module, and its predictor stays as it is.
@@ -25,7 +26,7 @@
 - An old layout is valid only if every site has a radio path. One that isn't is still printed and scored, with a warning, and the new one may miss more frosts than it does.
 - Frosts, misses and false alarms are counted for each plot on each night, so one cold night can be many frosts.
 - Between layouts that cost the same, the one with the smaller mean error on the fitting nights wins. If that ties too, the layout that the exchanges found is kept. The same input always gives the same layout.
-- The notes on nights left out, blanks, set-aside plots, estimates, new sites with estimates, doubtful readings and too many layouts come last, in that order.
+- The notes on nights left out, their frosts, blanks, set-aside plots, estimates, new sites with estimates, doubtful readings and too many layouts come last, in that order.
 - The radio reaches exactly as far as the range, in a straight line on the map. Hills don't block it.
 - The radio path that's printed for a site is one with the fewest hops through its own layout's sites.
 - Readings, predictions and positions are rounded to two decimal places. `--range` and `--frost` are refused if they have more.

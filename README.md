@@ -43,6 +43,12 @@ New layout               204      17            24     0.28 °C
 
 The first file has the columns `plot`, `east` and `north`, in metres from the house. The second has a row for each night, with a `date` column (2026-04-30) and a column of lows in °C named for each plot. A night with a blank reading is left out, unless you give `--fill-gaps`. The report gives those dates and counts each plot's blanks, and a refusal for lack of a complete night has the counts too.
 
+A thermometer that fails in the cold can take most of the frosts out of a spring. So if the nights left out have any, a note says how many, out of those and the ones in both score tables. It counts the real readings of every plot that isn't set aside, and with `--fill-gaps` it has no second sentence.
+
+```text
+Frosts on the nights left out: 758 of 763. With --fill-gaps, more nights may be used.
+```
+
 A reading in a night that's used, fitting or held back, is doubtful if it's more than 10 °C from the median of that night's readings. It's still used, and a note gives its plot and date so that you can check it. Smaller errors go unnoticed, and can move a sensor too.
 
 | Option | Meaning | Default |

@@ -1,15 +1,16 @@
 // Decides what becomes of the nights and the plots that lack some readings.
 import ./estimates { Estimator, has_reading, is_filled, shared_count, units_of }
 import ./study { DayInterval, is_held_back }
-import ./vineyard { LoggedNight, Night, NightDate, Plot, Site }
+import ./vineyard { LoggedNight, Night, Plot, Site }
 
 part proofs/gaps
 
-// The plots and the nights that the study is given, and what the report says about the rest.
+// The plots and the nights that the study is given, and what the report says about the rest. The
+// nights that are left out have lows for the same plots as the others.
 pub data Spring {
   plots: List<Plot>,
   nights: List<Night>,
-  left_out: List<NightDate>,
+  left_out: List<LoggedNight>,
   set_aside: List<Plot> = [],
   blanks: List<Blanks>,
 }
@@ -49,6 +50,15 @@ spec fn are_filled(
     and every at, night in nights { is_filled(filled[at], night, plots, kept, fitting) }
 }
 
+// The same nights, with just the kept plots' cells.
+spec fn are_narrowed(narrowed: [LoggedNight], nights: [LoggedNight], kept: [Site]) -> Bool {
+  narrowed.size == nights.size and every at, night in narrowed {
+    night.date == nights[at].date and night.lows.size == kept.size and every column, plot in kept {
+      nights[at].lows.get(plot) is some(low) and low == night.lows[column]
+    }
+  }
+}
+
 spec fn is_as_read(night: Night, logged: LoggedNight) -> Bool {
   night.date == logged.date
     and night.estimated.is_empty()
@@ -65,7 +75,7 @@ pub fn leave_out(plots: [Plot], logged: [LoggedNight]) -> Spring {
   proved require every night in logged { night.lows.size == plots.size }
   claim result.plots == plots and every night in result.nights { night.lows.size == plots.size }
   claim result.set_aside.is_empty() and result.blanks == count_blanks(plots, logged)
-  claim result.left_out == logged.filter(night => night.lows.has(none)).map(night => night.date)
+  claim result.left_out == logged.filter(night => night.lows.has(none))
   claim are_as_read(result.nights, logged.filter(night => not night.lows.has(none)))
 
   complete = logged.filter(night => is_complete(night))
@@ -75,7 +85,7 @@ pub fn leave_out(plots: [Plot], logged: [LoggedNight]) -> Spring {
       date: night.date,
       lows: night.lows.filter_map(low => low),
     }),
-    left_out: logged.filter(night => not is_complete(night)).map(night => night.date),
+    left_out: logged.filter(night => not is_complete(night)),
     blanks: count_blanks(plots, logged),
   }
 }
@@ -98,7 +108,7 @@ pub fn fill(plots: [Plot], logged: [LoggedNight], hold_every: DayInterval) -> Sp
   }
 
   claim if not basis.is_empty() {
-    result.left_out == logged.filter(night => not used(night, remaining)).map(night => night.date)
+    are_narrowed(result.left_out, logged.filter(night => not used(night, remaining)), remaining)
   }
 
   claim if not basis.is_empty() {
@@ -128,7 +138,9 @@ pub fn fill(plots: [Plot], logged: [LoggedNight], hold_every: DayInterval) -> Sp
   Spring {
     plots: kept.map(plot => plots[plot]),
     nights: logged.filter(night => is_used(night, kept)).map(night => estimator.fill(night)),
-    left_out: logged.filter(night => not is_used(night, kept)).map(night => night.date),
+    left_out: logged
+      .filter(night => not is_used(night, kept))
+      .map(night => LoggedNight { date: night.date, lows: kept.map(plot => night.lows[plot]) }),
     set_aside: all.filter(plot => not has_enough_readings(fitting, plot)).map(plot => plots[plot]),
     blanks: count_blanks(plots, logged),
   }

@@ -13,7 +13,7 @@ test "a night with a blank reading is left out" {
 
   spring = leave_out([dell, ridge], logged)
   expect spring.nights == [april(2, [1, 2])]
-  expect "{spring.left_out}" == "[2026-04-01, 2026-04-03]"
+  expect spring.left_out == [logged[0], logged[2]]
   expect spring.blanks == [Blanks { name: "Dell", count: 2 }, Blanks { name: "Ridge", count: 1 }]
 }
 
@@ -40,7 +40,8 @@ test "a night needs readings from more than half of the plots" {
     Night { ..april(2, [2, 3, 4, 5]), estimated: [0] },
     april(5, [1, 2, 3, 4]),
   ]
-  expect "{spring.left_out}" == "[2026-04-03, 2026-04-04]"
+  expect spring.left_out
+    == [logged_in_april(3, [none, none, 5, 6]), logged_in_april(4, [none, none, 0, 0])]
 }
 
 test "a plot needs readings on more than half of the usable fitting nights" {
@@ -54,7 +55,7 @@ test "a plot needs readings on more than half of the usable fitting nights" {
 
 test "a night on which only set-aside plots have readings is left out" {
   spring = filled([[1, 2, none], [1, none, 3], [1, 2, none], [none, 2, 3], [1, none, 3]])
-  expect spring.plots == row_of(1) and "{spring.left_out}" == "[2026-04-04]"
+  expect spring.plots == row_of(1) and spring.left_out == [logged_in_april(4, [none])]
 }
 
 test "with no usable fitting night, no plot is set aside and there's nothing to fit" {

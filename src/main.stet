@@ -67,14 +67,14 @@ claim before study.compare(request, _) {
 claim never uses Predictor except [study.compare]
 
 // What's printed is the report of that comparison.
-claim before report.text(request, spring, comparison) {
+claim before report.text(request, spring, comparison, _) {
   is_from_files(spring) and any study.compare(asked, nights) returned made {
     asked == request and nights == spring.nights and made == comparison
   }
 }
 
 // No report is printed unless one of its new sites has the name that `--keep` gave.
-claim before report.text(_, spring, comparison) {
+claim before report.text(_, spring, comparison, _) {
   any cli.read<Options>(_, _, _, _, _) returned options {
     every name in options.keep {
       any site in comparison.new_layout.sites {
@@ -85,7 +85,7 @@ claim before report.text(_, spring, comparison) {
 }
 
 claim before io.write_stdout(output) {
-  any report.text(_, _, _) returned text { output == text.bytes }
+  any report.text(_, _, _, _) returned text { output == text.bytes }
 }
 
 // Chooses the thermometer sites that best reveal a vineyard's frosts.
@@ -238,7 +238,7 @@ fn run(options: Options) {
     }
   }
 
-  io.write_stdout(report.text(request, spring, result)) catch e {
+  io.write_stdout(report.text(request, spring, result, options.fill_gaps)) catch e {
     fail Failure { kind: :broken, message: "the output is incomplete: {e.unquoted()}" }
   }
 }

@@ -132,6 +132,7 @@ test "nights with a gap are named, and change nothing else" with scenarios {
     expect run_command("plots lows --range 100 --sensors 2").stdout
       == before
         + "\nLeft out for a missing reading: 2026-03-31, 2026-04-08.\n"
+        + "\nFrosts on the nights left out: 6 of 14. With --fill-gaps, more nights may be used.\n"
         + "\nBlank readings by plot: Dell (1), Crest (1).\n"
   })
 }

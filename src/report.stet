@@ -5,14 +5,14 @@ import ./gaps { Blanks, Spring }
 import ./radio { Radio }
 import ./scoring { Score }
 import ./study { Comparison, Layout, Request }
-import ./vineyard { Night, NightDate, Plot, Site }
+import ./vineyard { Celsius, LoggedNight, Night, NightDate, Plot, Site }
 
 part proofs/report
 
 const too_many_layouts =
   "There were too many layouts to try them all, so a cheaper one may exist.\n"
 
-pub fn text(request: Request, spring: Spring, comparison: Comparison) -> Text {
+pub fn text(request: Request, spring: Spring, comparison: Comparison, fills_gaps: Bool) -> Text {
   // Each layout's table is printed under its own heading.
   claim any layout_table(radio, named, layout) returned table {
     radio == request.radio
@@ -59,7 +59,12 @@ pub fn text(request: Request, spring: Spring, comparison: Comparison) -> Text {
     ),
   ]
 
-  parts.extend(warnings(request, comparison, spring.left_out))
+  parts.extend(warnings(request, comparison))
+  if left_out_note(spring.left_out) is some(note) { parts.push(note + "\n") }
+  if lost_frosts_note(spring.left_out, request.frost_line, new_layout, fills_gaps) is some(note) {
+    parts.push(note + "\n")
+  }
+
   if blanks_note(spring.blanks) is some(note) { parts.push(note + "\n") }
   if set_aside_note(spring.set_aside) is some(note) { parts.push(note + "\n") }
   if estimates_note(comparison, plots.size) is some(note) { parts.push(note + "\n") }
@@ -156,7 +161,7 @@ fn score_row(name: Str, score: Score, reading_count: Size) -> List<Text> {
 }
 
 // What the reader should know before trusting the tables.
-fn warnings(request: Request, comparison: Comparison, left_out: [NightDate]) -> List<Text> {
+fn warnings(request: Request, comparison: Comparison) -> List<Text> {
   (old_layout, new_layout) = (comparison.old_layout, comparison.new_layout)
   var notes = List<Text>()
   if not request.radio.accepts(old_layout.sites, request.count) {
@@ -175,11 +180,25 @@ fn warnings(request: Request, comparison: Comparison, left_out: [NightDate]) -> 
     notes.push("On the held-back nights, the new layout missed more frosts than the old one.\n")
   }
 
-  if not left_out.is_empty() {
-    notes.push("Left out for a missing reading: {left_out.map(date => "{date}").join(", ")}.\n")
-  }
-
   notes
+}
+
+fn left_out_note(left_out: [LoggedNight]) -> Text? {
+  if left_out.is_empty() { return none }
+  "Left out for a missing reading: {left_out.map(night => "{night.date}").join(", ")}."
+}
+
+// Both layouts are scored on the same frosts, so either will do.
+fn lost_frosts_note(
+  left_out: [LoggedNight],
+  frost_line: Celsius,
+  layout: Layout,
+  fills_gaps: Bool,
+) -> Text? {
+  lost = left_out.sum(night => night.lows.count(cell => cell is some(low) and low <= frost_line))
+  if lost == 0 { return none }
+  advice = if fills_gaps { "" } else { " With --fill-gaps, more nights may be used." }
+  "Frosts on the nights left out: {lost} of {lost + layout.fitting.frosts + layout.held_back.frosts}.{advice}"
 }
 
 // Returns none if no plot has a blank.

@@ -70,7 +70,7 @@ test "each warning is given exactly when it's true" {
     has_too_many_layouts: false,
   }
 
-  notes = warnings(request, comparison, []).join("")
+  notes = warnings(request, comparison).join("")
   expect notes.contains("can't reach the house") == (old_site == 1)
   expect notes.contains("No fitting night had a frost") == (fitting_frosts == 0)
   expect notes.contains("No held-back night had a frost") == (held_back_frosts == 0)

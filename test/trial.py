@@ -155,6 +155,11 @@ class Trial:
         """The report counts the plots that remain, and ends with just the notes that the gaps call for."""
         used = [night.date for night in self.nights]
         left_out = [row[0] for row in self.rows if row[0] not in used]
+        frosts = {
+            date: sum(float(cell) <= self.frost for name, cell in zip(self.columns, lows) if cell and name in self.names)
+            for date, *lows in self.rows
+        }
+        lost = sum(frosts[date] for date in left_out)
         blanks = {name: sum(not row[at + 1] for row in self.rows) for at, name in enumerate(self.columns)}
         set_aside = [name for name in self.columns if name not in self.names]
         estimates = [sum(night.readings.count(None) for night in nights) for nights in (self.fitting, self.held_back)]
@@ -162,6 +167,7 @@ class Trial:
         flattered = [f"{name} ({count} of {len(used)} nights)" for name, count in unread.items() if count]
         notes = [
             (left_out, f"Left out for a missing reading: {', '.join(left_out)}."),
+            (lost, f"Frosts on the nights left out: {lost} of {sum(frosts.values())}."),
             (True, f"Blank readings by plot: {', '.join(f'{name} ({count})' for name, count in blanks.items() if count)}."),
             (set_aside, f"Set aside for too few readings, and covered by neither layout: {', '.join(set_aside)}."),
             (any(estimates), "Blanks filled with estimates: {} on fitting nights, {} on held-back nights.".format(*estimates)),

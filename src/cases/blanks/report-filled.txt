@@ -21,6 +21,8 @@ New layout                2       0             2     1.28 °C
 
 Left out for a missing reading: 2026-04-05.
 
+Frosts on the nights left out: 1 of 12.
+
 Blank readings by plot: Top (1), Gate (3).
 
 Blanks filled with estimates: 1 on fitting nights, 1 on held-back nights.

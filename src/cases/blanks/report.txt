@@ -21,6 +21,8 @@ New layout                1       0             0     0.11 °C
 
 Left out for a missing reading: 2026-04-03, 2026-04-05, 2026-04-08.
 
+Frosts on the nights left out: 3 of 12. With --fill-gaps, more nights may be used.
+
 Blank readings by plot: Top (1), Gate (3).
 
 Doubtful readings for Gate, used as given: 2026-04-10.
