@@ -627,3 +627,9 @@ test "every frost that's read in a remaining plot is either scored or counted as
     }
   })
 }
+
+// Of the 31,920,088 valid layouts, 1,470,678 have A1.
+test "only the layouts with the kept plot count toward the limit" with scenarios {
+  set_time_limit(120s)
+  expect_report("far_corner", "--range 90 --sensors 10 --keep A1")
+}
