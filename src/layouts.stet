@@ -50,8 +50,14 @@ pub spec fn plot_sets(plot_count: Size) -> List<List<Site>> {
   plot_sets(last) + plot_sets(last).map(sites => sites + [last])
 }
 
-pub spec fn valid_count(radio: Radio, count: Size) -> Int {
-  plot_sets(radio.places.size).count(sites => radio.is_valid(sites, count))
+pub spec fn includes(sites: [Site], kept: Site?) -> Bool {
+  if kept is some(site) { sites.has(site) } else { true }
+}
+
+// How many layouts are valid, and have the plot that's kept, if any.
+pub spec fn valid_count(radio: Radio, count: Size, kept: Site?) -> Int {
+  plot_sets(radio.places.size)
+    .count(sites => radio.is_valid(sites, count) and includes(sites, kept))
 }
 
 pub spec fn Layouts.count_ahead(self) -> Int {
@@ -60,13 +66,13 @@ pub spec fn Layouts.count_ahead(self) -> Int {
 
 // Returns whether more than `limit` layouts of `count` sites are valid.
 pub fn are_more_than(limit: Size, radio: Radio, count: Size) -> Bool {
-  claim result == (valid_count(radio, count) > limit)
+  claim result == (valid_count(radio, count, none) > limit)
   claim terminates
 
   var layouts = Layouts.first(radio, count) else return false
   for passed in 0..limit {
     invariant layouts.sites.size == count and layouts.count == count
-    invariant valid_count(radio, count) == passed + 1 + layouts.count_ahead()
+    invariant valid_count(radio, count, none) == passed + 1 + layouts.count_ahead()
 
     if not layouts.advance() { return false }
   }
@@ -87,7 +93,7 @@ pub fn Layouts.first(radio: Radio, count: Size) -> Layouts? {
       == (result is some(layouts) and (layouts.is_current(layout) or layouts.is_ahead(layout)))
   }
 
-  claim valid_count(radio, count)
+  claim valid_count(radio, count, none)
     == if result is some(layouts) { 1 + layouts.count_ahead() } else { 0 }
   claim terminates
 

@@ -1,5 +1,5 @@
 // Finds a good layout by exchanging one site at a time, and the cheapest by trying them all.
-import ./layouts { Layouts, current_is_full }
+import ./layouts { Layouts, current_is_full, includes }
 import ./radio { Radio, filled_up, sites_are_plots }
 import ./rescoring { Rescorer }
 import ./scoring { Score, Scoreboard }
@@ -32,10 +32,6 @@ Penalty is Ordered
 
 pub spec fn cost(board: Scoreboard, sites: [Site], miss_cost: Int) -> Int {
   board.missed(sites) * miss_cost + board.false_alarms(sites)
-}
-
-pub spec fn includes(sites: [Site], kept: Site?) -> Bool {
-  if kept is some(site) { sites.has(site) } else { true }
 }
 
 // The parts of a layout's penalty that the claims are about.

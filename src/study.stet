@@ -1,6 +1,6 @@
 // Chooses both layouts from the fitting nights, and only then tests them on the rest.
 import glue
-import ./layouts { valid_count }
+import ./layouts { includes, valid_count }
 import ./predictor { Model }
 import ./radio { Radio, sites_are_plots }
 import ./recount { Answers, python_said, reading_count }
@@ -84,6 +84,10 @@ spec fn is_candidate(sites: [Site], request: Request) -> Bool {
   }
 }
 
+spec fn has_too_many_candidates(request: Request) -> Bool {
+  valid_count(request.radio, request.count, request.keep.kept_site()) > 20_000_000
+}
+
 // The new sites cost no more than old ones that are a candidate. Any exchange to a candidate that
 // would lower their cost would also miss more frosts than valid old ones do.
 spec fn is_good_choice(
@@ -136,7 +140,7 @@ spec fn is_obstacle(obstacle: Obstacle, request: Request, old_sites: [Site]) -> 
   (radio, keep) = (request.radio, request.keep)
   has_candidate = any sites: List<Site> { is_candidate(sites, request) }
   is_old_a_limit = radio.is_valid(old_sites, request.count) and not is_candidate(old_sites, request)
-  are_too_many = valid_count(radio, request.count) > 20_000_000
+  are_too_many = has_too_many_candidates(request)
   (any sites: List<Site> { radio.is_valid(sites, request.count) }) and match obstacle {
     :set_aside => keep is :set_aside
     :out_of_range => keep is :site(site) and not radio.can_join(site) and not has_candidate
@@ -305,14 +309,12 @@ pub fn compare(request: Request, nights: [Night]) -> Comparison {
   }
 
   claim if succeeds {
-    result.has_too_many_layouts == (valid_count(request.radio, request.count) > 20_000_000)
+    result.has_too_many_layouts == has_too_many_candidates(request)
   }
 
-  // If at most twenty million layouts are valid, none that could have been given is cheaper.
+  // If at most twenty million layouts are candidates, none that could have been given is cheaper.
   claim every answers: Answers {
-    if succeeds
-        and python_said(answers, kept)
-        and valid_count(request.radio, request.count) <= 20_000_000 {
+    if succeeds and python_said(answers, kept) and not has_too_many_candidates(request) {
       is_cheapest(request, answers, kept, result.old_layout.sites, result.new_layout.sites)
     }
   }
@@ -390,7 +392,7 @@ fn choose(request: Request, model: Model, rankings: [List<Site>], fitting: [Nigh
 fn find_sites(request: Request, board: Scoreboard, old_sites: [Site]) -> (List<Site>, Bool) {
   spec line = request.frost_line
   spec is_old_valid = request.radio.is_valid(old_sites, request.count)
-  spec are_too_many = valid_count(request.radio, request.count) > 20_000_000
+  spec are_too_many = has_too_many_candidates(request)
   proved require board.has_no_ties()
   proved require every pairings in board.pairings { pairings.size == request.radio.places.size }
   claim if succeeds { is_candidate(result.0, request) and result.1 == are_too_many }
@@ -431,8 +433,7 @@ fn find_sites(request: Request, board: Scoreboard, old_sites: [Site]) -> (List<S
   }
 
   prove every other: List<Site> {
-    is_candidate(other, request)
-      == (radio.is_valid(other, request.count) and search.includes(other, kept))
+    is_candidate(other, request) == (radio.is_valid(other, request.count) and includes(other, kept))
   }
 
   prove every answers: Answers, nights: List<Night>, other: List<Site> {
