@@ -1,7 +1,7 @@
 # Notes
 
 ## Open questions
-- Should `--keep` be allowed to cost frosts? It clashes with rule 4 when the old layout is valid and every layout with the kept plot misses more. The ticket doesn't lift that rule, so today the run is refused, and says why. With too many layouts to try them all, it's also refused if the exchanges find none that meets rule 4. That line says that there were too many, and not that there's none (rule 5).
+None.
 
 ## Rules that must always hold
 1. I get exactly as many sites as I asked for, and no plot twice.
@@ -19,6 +19,7 @@
 13. `--keep` changes nothing about the old layout or its scores.
 14. I'm told of every new site that spoke from an estimate, and no other.
 15. Every frost that was read in a plot that isn't set aside is either scored or counted as left out.
+16. With `--keep`, I'm only told of too many layouts if over 20,000,000 valid ones include my plot.
 
 ## Other rules
 - legacy/frost_model.py is the old module, and its predictor stays as it is.

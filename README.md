@@ -66,7 +66,7 @@ A layout is valid if it has the requested number of different plots, each with a
 It exits with 1 if there's no layout, there are too few nights or a plot can't be kept, 2 for a bad file or option, and 3 if Python fails or the output is lost. Six of fifty plots took at most four seconds, and 48 took under one. With 200 plots and a year of nights, 6 sensors took 35 seconds, nearly all of it in Python. Trying close to 20,000,000 layouts of 145 sensors added 40 seconds, which is the most that was seen.
 
 ## Keeping a plot
-`--keep "Long Row"` puts one of the new layout's `--sensors` in that plot, and the heading becomes "New layout, keeping Long Row". It speaks for plots and relays like any other site. The other sites are chosen by the same cost and ties, among the layouts that include it, so the new layout can cost more than the old one. The old layout and its scores don't change. Whether there are too many layouts to try still goes by all the valid ones, with the plot or without. If the usual exchanges don't choose the plot, they're made a second time, which only shows with many sensors: 30 of 200 plots took a minute, and half that without the option.
+`--keep "Long Row"` puts one of the new layout's `--sensors` in that plot, and the heading becomes "New layout, keeping Long Row". It speaks for plots and relays like any other site. The other sites are chosen by the same cost and ties, among the layouts that include it, so the new layout can cost more than the old one. The old layout and its scores don't change. Only the valid layouts that include the plot count toward the limit of 20,000,000. If the usual exchanges don't choose the plot, they're made a second time, which only shows with many sensors: 30 of 200 plots took a minute, and half that without the option.
 
 Give one name, exactly as the report prints it, capitals included. A name that isn't in the plots file exits with 2, and so does a second `--keep`.
 
@@ -74,7 +74,7 @@ There's no report, and the program exits with 1 and says why, if:
 - `--fill-gaps` set the plot aside.
 - It can't be joined to the house at this range, or that takes more sensors than you asked for.
 - The old layout is valid, and every layout with the plot misses more frosts on the fitting nights. **Keeping a plot never lifts the promise to miss no more than a valid old layout.**
-- There are too many layouts to try, and the best that the exchanges found breaks that promise. One that keeps it may still exist.
+- There are too many layouts with the plot to try, and the best that the exchanges found breaks that promise. One that keeps it may still exist.
 
 ## A spring with gaps
 With `--fill-gaps`, a blank no longer costs the whole night. **A plot with too few readings is set aside, and gets no frost warning from either layout.** The rules apply in this order.

@@ -6,8 +6,8 @@ import ./vineyard { Site }
 pub type Earshot {
   pub readonly radio: ProofOnly<Radio>,
   pub readonly plots: List<Site>,
-  is_heard: List<Bool>,
-  neighbors: List<List<Site>>,
+  pub readonly is_heard: List<Bool>,
+  pub readonly neighbors: List<List<Site>>,
   most_sites: Size,
 }
   claim @plots.all_distinct(site => site) and @radio.is_chain(@plots)

@@ -1,7 +1,9 @@
 // Goes through the valid layouts, each once, without building any that's cut off from the house.
 //
 // A layout grows outward from the house. Each plot that comes in earshot is either chosen or passed
-// over. The next layout starts in the same way, but passes over the last site that it can.
+// over. The next layout starts in the same way, but passes over the last site that it can. If a
+// plot is kept, the line to it is chosen before anything else, so no layout without it is built.
+import ./bearings { Bearings }
 import ./earshot { Earshot }
 import ./radio { Radio }
 import ./vineyard { Site }
@@ -19,7 +21,8 @@ pub type Layouts {
   picks: List<Pick> = [],
   decided: List<Site> = [],  // These plots have been chosen or passed over, in this order.
   waiting: Waiting,  // These are the rest of the plots in earshot.
-  kept: Size = 0,  // This many sites were chosen before the last plot that was passed over.
+  settled: Size = 0,  // This many sites were chosen before the last plot that was passed over.
+  bearings: Bearings?,  // This is none unless a plot is kept.
 }
   claim @is_sound()
 
@@ -64,15 +67,15 @@ pub spec fn Layouts.count_ahead(self) -> Int {
   plot_sets(@earshot.radio.places.size).count(sites => @is_ahead(sites))
 }
 
-// Returns whether more than `limit` layouts of `count` sites are valid.
-pub fn are_more_than(limit: Size, radio: Radio, count: Size) -> Bool {
-  claim result == (valid_count(radio, count, none) > limit)
+// Returns whether more than `limit` layouts of `count` sites are valid, and have any kept plot.
+pub fn are_more_than(limit: Size, radio: Radio, count: Size, kept: Site? = none) -> Bool {
+  claim result == (valid_count(radio, count, kept) > limit)
   claim terminates
 
-  var layouts = Layouts.first(radio, count) else return false
+  var layouts = Layouts.first(radio, count, kept) else return false
   for passed in 0..limit {
     invariant layouts.sites.size == count and layouts.count == count
-    invariant valid_count(radio, count, none) == passed + 1 + layouts.count_ahead()
+    invariant valid_count(radio, count, kept) == passed + 1 + layouts.count_ahead()
 
     if not layouts.advance() { return false }
   }
@@ -80,8 +83,8 @@ pub fn are_more_than(limit: Size, radio: Radio, count: Size) -> Bool {
   true
 }
 
-// Returns none if there's no valid layout of `count` sites.
-pub fn Layouts.first(radio: Radio, count: Size) -> Layouts? {
+// Returns none if there's no valid layout of `count` sites, with any kept plot.
+pub fn Layouts.first(radio: Radio, count: Size, kept: Site? = none) -> Layouts? {
   claim if result is some(layouts) {
     layouts.earshot.radio == radio
       and layouts.count == count
@@ -93,14 +96,16 @@ pub fn Layouts.first(radio: Radio, count: Size) -> Layouts? {
       == (result is some(layouts) and (layouts.is_current(layout) or layouts.is_ahead(layout)))
   }
 
-  claim valid_count(radio, count, none)
+  claim valid_count(radio, count, kept)
     == if result is some(layouts) { 1 + layouts.count_ahead() } else { 0 }
   claim terminates
 
   earshot = Earshot.of_house(radio)
   var waiting = Waiting.empty(radio)
   waiting.add_all(earshot.plots)
-  var layouts = Layouts { count, earshot, waiting }
+  bearings = kept.map(site => Bearings(site, count, earshot))
+  var layouts = Layouts { count, earshot, waiting, bearings }
+  if not layouts.reach_kept() { return none }
   layouts.fill()
   proof sites_are_valid(layouts)
   prove every layout: List<Site> {
@@ -134,7 +139,7 @@ pub fn Layouts.advance(edit self) -> Bool {
   loop {
     invariant @sites.size == @count or @waiting.is_empty()
     invariant every layout: List<Site> { (old self).is_ahead(layout) == @is_ahead(layout) }
-    decreases if @sites.size == @count { @count + 1 } else { @kept }
+    decreases if @sites.size == @count { @count + 1 } else { @settled }
 
     open = @open_sites()
     if open == 0 {
@@ -144,6 +149,7 @@ pub fn Layouts.advance(edit self) -> Bool {
 
     spec before = self
     @pass_over(open - 1)
+    if not @reach_kept() { continue }
     @fill()
     prove every layout: List<Site> {
       before.is_ahead(layout) == (@is_current(layout) or @is_ahead(layout))
@@ -162,12 +168,21 @@ pub fn Layouts.advance(edit self) -> Bool {
 // nothing could replace any of the sites since the last plot that was passed over. Without this,
 // choosing 48 of 50 plots would try nearly every set of them.
 fn Layouts.open_sites(self) -> Size {
-  if @waiting.first() is none { @kept } else { @sites.size }
+  if @waiting.first() is none { @settled } else { @sites.size }
+}
+
+// Chooses a line to the kept plot, if that's still lacking. Returns false if there's no way to.
+fn Layouts.reach_kept(edit self) -> Bool {
+  bearings = @bearings else return true
+  if @sites.has(bearings.kept) { return true }
+  line = bearings.line(@earshot, @waiting, @count - @sites.size) else return false
+  for site in line { @choose(site) }
+  true
 }
 
 // Chooses the plots that are waiting, until the layout is full or there are no more.
 fn Layouts.fill(edit self) {
-  claim @earshot.radio == old @earshot.radio and @count == old @count and @kept == old @kept
+  claim @earshot.radio == old @earshot.radio and @count == old @count and @settled == old @settled
   claim @sites.size == @count or @waiting.is_empty()
   claim every layout: List<Site> {
     is_pending(layout, @decided, @decided.size, @sites)
@@ -186,7 +201,7 @@ fn Layouts.fill(edit self) {
 
 fn Layouts.choose(edit self, site: Site) {
   proved require @sites.size < @count and @waiting.has(site)
-  claim @earshot.radio == old @earshot.radio and @count == old @count and @kept == old @kept
+  claim @earshot.radio == old @earshot.radio and @count == old @count and @settled == old @settled
   claim @sites.size == old @sites.size + 1
   claim every layout: List<Site> {
     is_pending(layout, @decided, @decided.size, @sites)
@@ -202,21 +217,21 @@ fn Layouts.choose(edit self, site: Site) {
   @waiting.add_all(@earshot.plots[heard_before..])
 }
 
-// Keeps the first `kept` sites, and passes over the one after them.
-fn Layouts.pass_over(edit self, kept: Size) {
-  proved require kept < @sites.size
-  claim @earshot.radio == old @earshot.radio and @count == old @count and @kept == kept
+// Keeps the first `settled` sites, and passes over the one after them.
+fn Layouts.pass_over(edit self, settled: Size) {
+  proved require settled < @sites.size
+  claim @earshot.radio == old @earshot.radio and @count == old @count and @settled == settled
   claim every layout: List<Site> {
     is_pending(layout, @decided, @decided.size, @sites)
-      == is_pending(layout, old @decided, (old @picks)[kept].at + 1, (old @sites)[..kept])
+      == is_pending(layout, old @decided, (old @picks)[settled].at + 1, (old @sites)[..settled])
   }
 
-  pick = @picks[kept]
+  pick = @picks[settled]
   @waiting.add_all(@decided[pick.at + 1..])
   @waiting.remove_all(@earshot.plots[pick.heard_before..])
   @earshot.truncate(pick.heard_before)
   @decided.truncate(pick.at + 1)
-  @sites.truncate(kept)
-  @picks.truncate(kept)
-  @kept = kept
+  @sites.truncate(settled)
+  @picks.truncate(settled)
+  @settled = settled
 }

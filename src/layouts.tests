@@ -1,8 +1,8 @@
 import ./samples { GridPoint, plain_has_paths, radio_on_line }
-import ./vineyard { Metres, Offset }
+import ./vineyard { Metres, Offset, Place }
 
-fn all_layouts(radio: Radio, count: Size) -> List<List<Site>> {
-  var layouts = Layouts.first(radio, count) else return []
+fn all_layouts(radio: Radio, count: Size, kept: Site? = none) -> List<List<Site>> {
+  var layouts = Layouts.first(radio, count, kept) else return []
   var found: List<List<Site>> = [layouts.sites.sorted()]
   while layouts.advance() { found.push(layouts.sites.sorted()) }
   found.sorted()
@@ -22,6 +22,10 @@ test "each valid layout comes once, and no other" (points: [GridPoint; 7]) {
     .filter(sites => not plain_has_paths(points, range, sites).has(false))
   for count in 0..=8 {
     expect all_layouts(radio, count) == valid.filter(sites => sites.size == count).sorted()
+    for kept in radio.plots() {
+      expect all_layouts(radio, count, kept)
+        == valid.filter(sites => sites.size == count and sites.has(kept)).sorted()
+    }
   }
 }
 
@@ -35,4 +39,33 @@ test "only valid layouts count toward a limit, and the limit itself is allowed" 
   radio = radio_on_line([200, 100, -100, -200, 900], 100)
   expect are_more_than(2, radio, 2) and not are_more_than(3, radio, 2)
   expect are_more_than(0, radio, 4) and not are_more_than(0, radio, 5)
+}
+
+test "with a kept plot, only the layouts that have it count" {
+  radio = radio_on_line([200, 100, -100, -200, 900], 100)
+  expect are_more_than(1, radio, 2, 1) and not are_more_than(2, radio, 2, 1)
+  expect not are_more_than(0, radio, 1, 0) and not are_more_than(0, radio, 4, 4)
+}
+
+// Forty plots hear the house, and the kept one is at the end of a line of ten.
+test "a few layouts with a kept plot are found quickly among a great many without it" {
+  easts = List.filled_by(50, at => Offset(Metres(if at < 40 { -at } else { 100 * (at - 39) })))
+  radio = radio_on_line(easts, 100)
+  expect all_layouts(radio, 12, 49).size == 780 and all_layouts(radio, 48, 49).size == 780
+}
+
+// Layouts on a grid have ways around, dead ends and ties, which seven scattered plots seldom do.
+test "on a grid with holes, the layouts with a kept plot are those of all that have it" (
+  holes: [u8; 3],
+  kept_choice: u8,
+) {
+  places = List
+    .filled_by(16, at => at)
+    .filter(at => not holes.any(hole => Int(hole) % 16 == at))
+    .map(at => Place { east: Metres(10 * (at % 4) + 10), north: Metres(10 * (at / 4)) })
+  radio = Radio { places, range: each(10, 15) }
+  kept: Site = Int(kept_choice) % places.size
+  count = each(4, 7, 9, 12)
+  expect all_layouts(radio, count, kept)
+    == all_layouts(radio, count).filter(sites => sites.has(kept))
 }

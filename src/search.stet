@@ -77,7 +77,8 @@ fn Goal.penalty_for(self, sites: [Site], score: Score) -> Penalty {
   }
 }
 
-// Tries every valid layout of as many sites as `start` has. If none is better, it returns `start`.
+// Tries every valid layout that has as many sites as `start`, and any kept plot. If none is better,
+// it returns `start`.
 pub fn cheapest_layout(
   radio: Radio,
   board: Scoreboard,
@@ -114,7 +115,7 @@ pub fn cheapest_layout(
   goal = Goal(radio, board, start.size, old_sites, miss_cost, kept)
   var best = copy start, least = goal.penalty(start)
   var rescorer = Rescorer(board, radio.places.size, start.size)
-  var layouts = Layouts.first(radio, start.size) else panic("`start` is a valid layout")
+  var layouts = Layouts.first(radio, start.size, kept) else panic("`start` is a valid layout")
   loop {
     invariant layouts.earshot.radio == radio and layouts.count == count and rescorer.board == board
     invariant radio.is_valid(layouts.sites, count) and radio.is_valid(best, count)

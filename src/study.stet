@@ -8,7 +8,7 @@ import ./scoring { Score, Scoreboard, WrongAnswer }
 import ./search { MissCost }
 import ./vineyard { Celsius, Night, NightDate, Site }
 
-// With more valid layouts than this, the choice is left to exchanges.
+// If more valid layouts than this have any kept plot, the choice is left to exchanges.
 const max_layouts = 20_000_000
 
 pub type SensorCount = Int where it >= 1
@@ -427,7 +427,7 @@ fn find_sites(request: Request, board: Scoreboard, old_sites: [Site]) -> (List<S
       )
   }
 
-  has_too_many_layouts = layouts.are_more_than(max_layouts, radio, request.count)
+  has_too_many_layouts = layouts.are_more_than(max_layouts, radio, request.count, kept)
   if not has_too_many_layouts {
     sites = search.cheapest_layout(radio, board, sites, old_sites, request.miss_cost, kept)
   }

@@ -14,7 +14,7 @@ pub type Waiting { order: List<Site>, pub readonly positions: List<Size>, member
     if @members.has(at) { @order.get(at) is some(site) and @positions.get(site) == at }
   }
 
-pub spec fn Waiting.has(self, site: Site) -> Bool {
+pub fn Waiting.has(self, site: Site) -> Bool {
   @positions.get(site) is some(at) and @members.has(at)
 }
 

@@ -41,15 +41,24 @@ unchosen = next(name for site, name in enumerate(usual.names) if site not in usu
 keeping(examples, usual, unchosen).check_exchanges()
 assert keeping(examples, usual, usual.names[usual.new[3]]).new == usual.new
 
-# Seven plots are moved into a line, so the last takes all seven sensors. The rest have too many layouts.
+# Seven plots are moved into a line, so the last takes all seven sensors. Only the rest have too many layouts.
 plots = read_rows(examples / "plots.csv")
 line = [[name, 0, -1000 * (at + 1)] for at, (name, _, _) in enumerate(plots[-7:])]
 write_rows("plots.csv", [["plot", "east", "north"], *plots[:-7], *line])
 shutil.copy(examples / "readings.csv", "readings.csv")
 usual = Trial(here, 7, 1000)
 assert usual.counts(range(43, 50), usual.fitting).missed > usual.counts(usual.old, usual.fitting).missed
+assert "too many layouts" in usual.report[-1], usual.report
+check_refused(usual, line[-1][0], f"every layout with it {misses_more}")
+
+# A line of twenty plots never freezes. It leaves ten sensors, and too many layouts, for the thirty that do.
+line = [[name, 0, -1000 * (at + 1)] for at, (name, _, _) in enumerate(plots[30:])]
+write_rows("plots.csv", [["plot", "east", "north"], *plots[:30], *line])
+write_rows("readings.csv", [["date", *usual.names], *(row[:31] + [9] * 20 for row in usual.rows)])
 check_refused(
-    usual, line[-1][0], f"there were too many layouts to try them all, and the best that was found with it {misses_more}"
+    Trial(here, 30, 1000),
+    line[-1][0],
+    f"there were too many layouts to try them all, and the best that was found with it {misses_more}",
 )
 
 # In a small vineyard, Python can try every layout. Each plot gets the cheapest, or the true reason why not.

@@ -32,9 +32,14 @@ for count in [6, 48]:
 
 assert run(examples, 7, 1000)
 
-# Keeping a plot leaves far fewer layouts, but whether there are too many goes by them all.
+# Only the layouts with a kept plot count. These are 13,983,816 for 7 sensors, and 85,900,584 for 8.
 assert not run(examples, 6, 1000, "--keep", "E1") and not run(examples, 48, 1000, "--keep", "E1")
-assert run(examples, 7, 1000, "--keep", "E1")
+assert not run(examples, 7, 1000, "--keep", "E1", max_seconds=60)
+assert run(examples, 8, 1000, "--keep", "E1")
+
+# The ticket's vineyard, and a far corner that few of a great many layouts get to.
+assert not run(examples.parent / "src/cases/far_corner", 10, 90, "--keep", "A1")
+assert not run(examples, 18, 60, "--keep", "E10", max_seconds=60)
 
 # A block of 30 plots and two long lines. Counting these took minutes when the lines came last.
 subprocess.run([sys.executable, examples / "make_vineyard.py", "20", "10", "4", "2"], check=True)

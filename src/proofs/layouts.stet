@@ -12,7 +12,7 @@ spec fn hears_exactly(radio: Radio, heard: [Site], size: Int, sites: [Site], cho
 spec fn Layouts.is_sound(self) -> Bool {
   heard = @earshot.plots
   @picks.size == @sites.size
-    and @kept <= @sites.size <= @count
+    and @settled <= @sites.size <= @count
     and @decided.all_distinct(site => site)
     and (every site in @decided { heard.has(site) })
     and (every site: Site {
@@ -29,7 +29,7 @@ spec fn Layouts.is_sound(self) -> Bool {
     and (every j in 0..@picks.size, i in 0..j {
       @picks[i].at < @picks[j].at and @picks[i].heard_before <= @picks[j].heard_before
     })
-    and (every i in @kept..@picks.size { @picks[i].at == @decided.size - @picks.size + i })
+    and (every i in @settled..@picks.size { @picks[i].at == @decided.size - @picks.size + i })
 }
 
 // If `layout` has a plot that was passed over, it also lacks a site that was chosen before that.
@@ -82,13 +82,16 @@ proof fn only_current_fits(layouts: Layouts, layout: [Site]) {
   }
 }
 
-// The sites after the first `kept` were chosen one after another, with no plot passed over since.
+// The sites after the first `settled` were chosen one after another, with no plot passed over
+// since.
 proof fn latest_are_chosen(layouts: Layouts) {
-  claim every at in layouts.decided.size - layouts.sites.size + layouts.kept..layouts.decided.size {
+  claim every at in layouts.decided.size - layouts.sites.size + layouts.settled
+      ..layouts.decided.size {
     0 <= at and layouts.sites.has(layouts.decided[at])
   }
 
-  prove every at in layouts.decided.size - layouts.sites.size + layouts.kept..layouts.decided.size {
+  prove every at in layouts.decided.size - layouts.sites.size + layouts.settled
+      ..layouts.decided.size {
     0 <= at and layouts.sites.has(layouts.decided[at])
   } by {
     prove layouts.picks[at - layouts.decided.size + layouts.sites.size].at == at
@@ -107,30 +110,30 @@ proof fn nothing_is_left(layouts: Layouts, layout: [Site]) {
 }
 
 // Which of the plots up to one of the picks are among the sites before it.
-proof fn chosen_before(layouts: Layouts, kept: Int) {
-  require 0 <= kept < layouts.sites.size
+proof fn chosen_before(layouts: Layouts, settled: Int) {
+  require 0 <= settled < layouts.sites.size
 
   spec decided = layouts.decided
-  spec end = layouts.picks[kept].at
+  spec end = layouts.picks[settled].at
   claim every at in 0..end {
-    layouts.sites[..kept].has(decided[at]) == layouts.sites.has(decided[at])
+    layouts.sites[..settled].has(decided[at]) == layouts.sites.has(decided[at])
   }
 
-  claim layouts.sites.has(decided[end]) and not layouts.sites[..kept].has(decided[end])
+  claim layouts.sites.has(decided[end]) and not layouts.sites[..settled].has(decided[end])
 }
 
 proof fn skips_only_current(layouts: Layouts, layout: [Site]) {
   require layouts.sites.size == layouts.count or layouts.waiting.is_empty()
   require layouts.open_sites() > 0
 
-  spec kept = layouts.open_sites() - 1
+  spec settled = layouts.open_sites() - 1
   spec decided = layouts.decided
-  spec end = layouts.picks[kept].at
+  spec end = layouts.picks[settled].at
   spec is_valid = layouts.earshot.radio.is_valid(layout, layouts.count)
   claim layouts.is_ahead(layout)
-    == (is_valid and is_pending(layout, decided, end + 1, layouts.sites[..kept]))
+    == (is_valid and is_pending(layout, decided, end + 1, layouts.sites[..settled]))
 
-  chosen_before(layouts, kept)
+  chosen_before(layouts, settled)
   spec sites = layouts.sites
 
   // A layout that has every site up to the one that's passed over drops out, and can only be the
@@ -140,7 +143,10 @@ proof fn skips_only_current(layouts: Layouts, layout: [Site]) {
   } {
     if layouts.is_ahead(layout) {
       latest_are_chosen(layouts)
-      prove every i in 0..kept + 1 { layout.has(sites[i]) } by { prove layouts.picks[i].at <= end }
+      prove every i in 0..settled + 1 { layout.has(sites[i]) } by {
+        prove layouts.picks[i].at <= end
+      }
+
       prove every at in 0..layouts.decided.size {
         if layout.has(decided[at]) { sites.has(decided[at]) }
       }
