@@ -1,10 +1,11 @@
 #!/usr/bin/env python3
-"""Times the built program on 200 plots with a year of nights, which takes about seven minutes.
+"""Times the built program on 200 plots with a year of nights, which takes about twelve minutes.
 
 Usage: slow/year.py PROGRAM
 
 A run may take twice as long as it would with exchanges alone. Nearly all of that time is Python's,
 so a run with one sensor stands in for it. A run with gaps may take twice as long as one without.
+Trying the layouts with a kept plot may add two minutes.
 """
 import csv
 import subprocess
@@ -47,3 +48,12 @@ with tempfile.TemporaryDirectory() as folder:
     heading, *rows = csv.reader(readings.read_text().splitlines())
     readings.write_text("".join(",".join(row) + "\n" for row in [heading, *with_gaps(rows, 0.4)]))
     assert timed(folder, 6, 150, "--fill-gaps") < 2 * whole
+
+    # There are 19,131,876 ways to a line of 154 relays, which ends at the kept plot.
+    subprocess.run([sys.executable, make_vineyard, "20", "10", "365", "2"], check=True, cwd=folder)
+    plots = Path(folder) / "plots.csv"
+    heading, *rows = plots.read_text().splitlines()
+    easts = [60 * (at + 1) for at, width in enumerate([4] + [3] * 14 + [1] * 154) for _ in range(width)]
+    moved = [f"{row.split(',')[0]},{east},0" for row, east in zip(rows, easts, strict=True)]
+    plots.write_text("\n".join([heading, *moved]))
+    assert timed(folder, 169, 60, "--keep", "J20") < timed(folder, 169, 60) + 120

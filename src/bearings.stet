@@ -5,12 +5,14 @@ import ./waiting { Waiting }
 
 // For layouts of `count` sites. `needs` says how many sensors it takes to get from each plot to the
 // kept one, counting both, or is just over `count` if that's too few. `rings` has the plots that
-// need each number. A layout has `spare` sensors besides its shortest way from the house.
+// need each number, and `nearer` each plot's neighbors that need one fewer, in order. A layout has
+// `spare` sensors besides its shortest way from the house.
 pub type Bearings {
   pub readonly kept: Site,
   pub readonly count: Size,
   needs: List<Size>,
   rings: List<List<Site>>,
+  nearer: List<List<Site>>,
   spare: Int,
 }
 
@@ -22,6 +24,11 @@ pub fn Bearings.new(kept: Site, count: Size, earshot: Earshot) -> Bearings {
     count,
     needs,
     rings: List.filled_by(count + 1, need => plots.filter(plot => needs[plot] == need)),
+    nearer: plots.map(
+      plot => plots.filter(
+        other => needs[other] + 1 == needs[plot] and earshot.neighbors[plot].has(other)
+      )
+    ),
     spare: count - (earshot.plots.map(plot => needs[plot]).min() else count + 1),
   }
 }
@@ -81,4 +88,37 @@ fn traced(last: Site, relays: [Site?]) -> List<Site> {
   for _ in relays { line.push(relays[line[line.size - 1]] else break) }
   line.reverse()
   line
+}
+
+// Returns a plot that's waiting, if it would take all the `room` to get from there to the kept one,
+// and no plot in earshot is nearer. Only beelines go on from it, on which every hop gets nearer.
+pub fn Bearings.beeline_start(self, earshot: Earshot, waiting: Waiting, room: Size) -> Site? {
+  for need in @least_need(room)..room {
+    if @rings[need].any(plot => earshot.is_heard[plot]) { return none }
+  }
+
+  @rings[room].first_where(plot => waiting.has(plot))
+}
+
+// Adds the first beeline from the last of `sites`.
+pub fn Bearings.add_beeline(self, edit sites: List<Site>) {
+  var last = sites[sites.size - 1]
+  for _ in sites.size..@count {
+    last = @nearer[last][0]
+    sites.push(last)
+  }
+}
+
+// Changes the beeline after the first `fixed` sites to the next one, or returns false if there's
+// none.
+pub fn Bearings.next_beeline(self, edit sites: List<Site>, fixed: Size) -> Bool {
+  for at in reverse fixed..sites.size {
+    other = @nearer[sites[at - 1]].first_where(plot => plot > sites[at]) else continue
+    sites.truncate(at)
+    sites.push(other)
+    @add_beeline(edit sites)
+    return true
+  }
+
+  false
 }

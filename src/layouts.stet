@@ -3,6 +3,10 @@
 // A layout grows outward from the house. Each plot that comes in earshot is either chosen or passed
 // over. The next layout starts in the same way, but passes over the last site that it can. If a
 // plot is kept, the line to it is chosen before anything else, so no layout without it is built.
+//
+// When that takes every sensor that's left, the beelines to it are gone through without choosing
+// their plots. Millions of them can end in the same long line of relays, which would take minutes
+// to choose each time.
 import ./bearings { Bearings }
 import ./earshot { Earshot }
 import ./radio { Radio }
@@ -17,14 +21,19 @@ data Pick { at: Size, heard_before: Size }
 pub type Layouts {
   pub readonly count: Size,
   pub readonly earshot: Earshot,
-  pub readonly sites: List<Site> = [],
+  sites: List<Site> = [],
   picks: List<Pick> = [],
   decided: List<Site> = [],  // These plots have been chosen or passed over, in this order.
   waiting: Waiting,  // These are the rest of the plots in earshot.
   settled: Size = 0,  // This many sites were chosen before the last plot that was passed over.
   bearings: Bearings?,  // This is none unless a plot is kept.
+  with_beeline: List<Site> = [],  // These are `sites` and then a beeline, if one is being tried.
 }
   claim @is_sound()
+
+pub fn Layouts.current(self) -> [Site] {
+  if @with_beeline.is_empty() { @sites } else { @with_beeline }
+}
 
 // Whether `layout` is valid, and has the sites that are chosen now, in any order.
 pub spec fn Layouts.is_current(self, layout: [Site]) -> Bool {
@@ -105,8 +114,7 @@ pub fn Layouts.first(radio: Radio, count: Size, kept: Site? = none) -> Layouts? 
   waiting.add_all(earshot.plots)
   bearings = kept.map(site => Bearings(site, count, earshot))
   var layouts = Layouts { count, earshot, waiting, bearings }
-  if not layouts.reach_kept() { return none }
-  layouts.fill()
+  is_found = layouts.complete()
   proof sites_are_valid(layouts)
   prove every layout: List<Site> {
     if layouts.open_sites() == 0 { not layouts.is_ahead(layout) }
@@ -121,7 +129,7 @@ pub fn Layouts.first(radio: Radio, count: Size, kept: Site? = none) -> Layouts? 
   }
 
   proof current_counts_once(layouts, sites => radio.is_valid(sites, count))
-  if layouts.sites.size == count { layouts } else { none }
+  if is_found { layouts } else { none }
 }
 
 // Moves on to the next layout, or returns false if there's none.
@@ -136,6 +144,11 @@ pub fn Layouts.advance(edit self) -> Bool {
   claim (old self).count_ahead() == if result { 1 + @count_ahead() } else { 0 }
   claim terminates
 
+  if not @with_beeline.is_empty() and @bearings is some(bearings) {
+    if bearings.next_beeline(edit @with_beeline, @sites.size) { return true }
+    @with_beeline.clear()
+  }
+
   loop {
     invariant @sites.size == @count or @waiting.is_empty()
     invariant every layout: List<Site> { (old self).is_ahead(layout) == @is_ahead(layout) }
@@ -149,8 +162,7 @@ pub fn Layouts.advance(edit self) -> Bool {
 
     spec before = self
     @pass_over(open - 1)
-    if not @reach_kept() { continue }
-    @fill()
+    is_found = @complete()
     prove every layout: List<Site> {
       before.is_ahead(layout) == (@is_current(layout) or @is_ahead(layout))
     } by {
@@ -159,7 +171,7 @@ pub fn Layouts.advance(edit self) -> Bool {
 
     proof sites_are_valid(self)
     proof current_counts_once(self, sites => (old self).is_ahead(sites))
-    if @sites.size == @count { return true }
+    if is_found { return true }
     prove every layout: List<Site> { not @is_current(layout) } by { current_is_full(self, layout) }
   }
 }
@@ -171,12 +183,30 @@ fn Layouts.open_sites(self) -> Size {
   if @waiting.first() is none { @settled } else { @sites.size }
 }
 
-// Chooses a line to the kept plot, if that's still lacking. Returns false if there's no way to.
-fn Layouts.reach_kept(edit self) -> Bool {
-  bearings = @bearings else return true
-  if @sites.has(bearings.kept) { return true }
-  line = bearings.line(@earshot, @waiting, @count - @sites.size) else return false
-  for site in line { @choose(site) }
+// Makes the first layout that fits what has been decided, or returns false if there's none.
+fn Layouts.complete(edit self) -> Bool {
+  if @bearings is some(bearings) and not @sites.has(bearings.kept) {
+    if @take_beeline() { return true }
+    line = @line_to_kept() else return false
+    for site in line {
+      @choose(site)
+      if @take_beeline() { return true }
+    }
+  }
+
+  @fill()
+  @sites.size == @count
+}
+
+fn Layouts.line_to_kept(self) -> List<Site>? {
+  (try @bearings).line(@earshot, @waiting, @count - @sites.size)
+}
+
+fn Layouts.take_beeline(edit self) -> Bool {
+  start = @bearings?.beeline_start(@earshot, @waiting, @count - @sites.size) else return false
+  @choose(start)
+  @with_beeline.extend(@sites)
+  if @bearings is some(bearings) { bearings.add_beeline(edit @with_beeline) }
   true
 }
 

@@ -3,8 +3,8 @@ import ./vineyard { Metres, Offset, Place }
 
 fn all_layouts(radio: Radio, count: Size, kept: Site? = none) -> List<List<Site>> {
   var layouts = Layouts.first(radio, count, kept) else return []
-  var found: List<List<Site>> = [layouts.sites.sorted()]
-  while layouts.advance() { found.push(layouts.sites.sorted()) }
+  var found: List<List<Site>> = [layouts.current().sorted()]
+  while layouts.advance() { found.push(layouts.current().sorted()) }
   found.sorted()
 }
 
@@ -68,4 +68,13 @@ test "on a grid with holes, the layouts with a kept plot are those of all that h
   count = each(4, 7, 9, 12)
   expect all_layouts(radio, count, kept)
     == all_layouts(radio, count).filter(sites => sites.has(kept))
+}
+
+// Each of the first three hops can go by either of two plots, and a spare sensor can take the
+// other.
+test "each way to a kept plot that takes every sensor comes once" {
+  radio = radio_on_line([100, 100, 200, 200, 300, 300, 400, 500], 100)
+  ways = all_layouts(radio, 5, 7)
+  expect ways.size == 8 and ways[0] == [0, 2, 4, 6, 7] and ways[7] == [1, 3, 5, 6, 7]
+  expect all_layouts(radio, 6, 7).size == 12
 }

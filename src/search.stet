@@ -118,7 +118,7 @@ pub fn cheapest_layout(
   var layouts = Layouts.first(radio, start.size, kept) else panic("`start` is a valid layout")
   loop {
     invariant layouts.earshot.radio == radio and layouts.count == count and rescorer.board == board
-    invariant radio.is_valid(layouts.sites, count) and radio.is_valid(best, count)
+    invariant radio.is_valid(layouts.current(), count) and radio.is_valid(best, count)
     invariant least.rating() == goal.rating(best)
     invariant every other: List<Site> {
       if radio.is_valid(other, count) {
@@ -130,14 +130,14 @@ pub fn cheapest_layout(
 
     decreases layouts.count_ahead()
 
-    penalty = goal.penalty_for(layouts.sites, rescorer.score(layouts.sites))
-    if penalty < least { (best, least) = (layouts.sites, penalty) }
+    penalty = goal.penalty_for(layouts.current(), rescorer.score(layouts.current()))
+    if penalty < least { (best, least) = (layouts.current(), penalty) }
     prove every other: List<Site> {
       if layouts.is_current(other) { goal.rating(best) <= goal.rating(other) }
     } by {
       current_is_full(layouts, other)
       sites_are_plots(radio, other)
-      scoring.order_is_ignored(board, layouts.sites, other)
+      scoring.order_is_ignored(board, layouts.current(), other)
     }
 
     if not layouts.advance() { return best }
