@@ -633,3 +633,9 @@ test "only the layouts with the kept plot count toward the limit" with scenarios
   set_time_limit(120s)
   expect_report("far_corner", "--range 90 --sensors 10 --keep A1")
 }
+
+test "missing more fitting frosts than an old layout that's out of reach is explained"
+    with scenarios {
+  expect_report("short_range", "--range 55 --sensors 2")
+  expect_report("short_range_tie", "--range 55 --sensors 2")
+}
