@@ -46,16 +46,21 @@ test "each warning is given exactly when it's true" {
   (fitting_frosts, held_back_frosts) = (each(0, 1), each(0, 2))
   (old_missed, new_missed) = (each(0..=held_back_frosts), each(0..=held_back_frosts))
   old_site: Site = each(0, 1)
+
+  // The study only lets the new layout miss more of these if the old one is out of reach.
+  old_fitting_missed = each(0..=fitting_frosts)
+  new_fitting_missed = each(0..=if old_site == 1 { fitting_frosts } else { old_fitting_missed })
   new_layout = Layout {
     sites: [0],
     plots_served: [5],
-    fitting: Score { frosts: fitting_frosts },
+    fitting: Score { frosts: fitting_frosts, missed: new_fitting_missed },
     held_back: Score { frosts: held_back_frosts, missed: new_missed },
   }
 
   old_layout = Layout {
     ..new_layout,
     sites: [old_site],
+    fitting: Score { frosts: fitting_frosts, missed: old_fitting_missed },
     held_back: Score { frosts: held_back_frosts, missed: old_missed },
   }
 
@@ -74,5 +79,9 @@ test "each warning is given exactly when it's true" {
   expect notes.contains("can't reach the house") == (old_site == 1)
   expect notes.contains("No fitting night had a frost") == (fitting_frosts == 0)
   expect notes.contains("No held-back night had a frost") == (held_back_frosts == 0)
-  expect notes.contains("missed more frosts") == (new_missed > old_missed)
+  expect notes.contains("held-back nights, the new layout missed more") == (new_missed > old_missed)
+  expect notes.contains("as if they could.\nOn the fitting nights, the new layout missed more")
+    == (new_fitting_missed > old_fitting_missed)
+  expect notes.count("missed more frosts")
+    == Int(new_missed > old_missed) + Int(new_fitting_missed > old_fitting_missed)
 }
