@@ -24,7 +24,7 @@ None.
 ## Other rules
 - legacy/frost_model.py is the old module, and its predictor stays as it is.
 - A miss costs five false alarms, unless `--miss-cost` says otherwise.
-- An old layout is valid only if every site has a radio path. One that isn't is still printed and scored, with a warning, and the new one may miss more frosts than it does.
+- An old layout is valid only if every site has a radio path. One that isn't is still printed and scored, with a warning, and the new one may miss more frosts than it does. If that happens on the fitting nights, a note right after the warning says why, and that a longer range may help.
 - Frosts, misses and false alarms are counted for each plot on each night, so one cold night can be many frosts.
 - Between layouts that cost the same, the one with the smaller mean error on the fitting nights wins. If that ties too, the layout that the exchanges found is kept. The same input always gives the same layout.
 - The notes on nights left out, their frosts, blanks, set-aside plots, estimates, new sites with estimates, doubtful readings and too many layouts come last, in that order.

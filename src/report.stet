@@ -168,6 +168,14 @@ fn warnings(request: Request, comparison: Comparison) -> List<Text> {
     notes.push("Some old sites can't reach the house. The old layout is scored as if they could.\n")
   }
 
+  // The study allows this only if the old layout is invalid.
+  if new_layout.fitting.missed > old_layout.fitting.missed {
+    notes.push(
+      "On the fitting nights, the new layout missed more frosts than the old one, which is out of "
+        + "radio reach. A longer range may help.\n"
+    )
+  }
+
   if new_layout.fitting.frosts == 0 {
     notes.push("No fitting night had a frost, so the choice couldn't learn where frosts fall.\n")
   }

@@ -118,8 +118,9 @@ class Trial:
 
         is_old_valid = self.reaches_house(self.old)
         assert is_old_valid == all(not note.startswith("Some old sites") for note in report[5:]), report
-        if is_old_valid:
-            assert self.counts(self.new, self.fitting).missed <= self.counts(self.old, self.fitting).missed, report
+        misses_more = self.counts(self.new, self.fitting).missed > self.counts(self.old, self.fitting).missed
+        assert not (is_old_valid and misses_more), report
+        assert misses_more == any(note.startswith("On the fitting nights") for note in report[6:7]), report
 
         # With the held-back nights' plots in reverse order, only the last table may change.
         altered = [[row[0], *reversed(row[1:])] if self.is_held_back(row) else row for row in self.rows]

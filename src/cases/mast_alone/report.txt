@@ -18,3 +18,5 @@ Old layout               10       6             2     0.88 °C
 New layout               10       1             3     0.67 °C
 
 Some old sites can't reach the house. The old layout is scored as if they could.
+
+On the fitting nights, the new layout missed more frosts than the old one, which is out of radio reach. A longer range may help.
