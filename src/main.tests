@@ -639,3 +639,21 @@ test "missing more fitting frosts than an old layout that's out of reach is expl
   expect_report("short_range", "--range 55 --sensors 2")
   expect_report("short_range_tie", "--range 55 --sensors 2")
 }
+
+test "a plot can't be named house, but it can be named House" with scenarios {
+  with_tool(() => {
+    for (name, file) in [("plots", "plots.csv"), ("lows", "readings.csv")] {
+      write_file(name, case_file("plot_named_house/{file}"))
+      write_file("{name}-capital", case_file("plot_named_house/{file}").replace("house", "House"))
+    }
+
+    expect run_command("plots lows --range 70 --sensors 3")
+      == failure(2, `plots: line 3: a plot can't be named "house"`)
+    expect run_command("plots-capital lows-capital --range 70 --sensors 3").stdout
+      .contains(" > House > house\n")
+  })
+}
+
+test "a line break in a name splits no note" with scenarios {
+  expect_report("line_breaks", "--range 140 --sensors 2 --fill-gaps")
+}
