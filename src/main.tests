@@ -657,3 +657,45 @@ test "a plot can't be named house, but it can be named House" with scenarios {
 test "a line break in a name splits no note" with scenarios {
   expect_report("line_breaks", "--range 140 --sensors 2 --fill-gaps")
 }
+
+// Each of these can be in a name, and is printed like this in a table.
+table NamePart | written: Str | printed: Str {
+  word         | "house"      | "house"
+  letter       | "é"          | "é"
+  line_feed    | "\n"         | "\u{fffd}"
+  tab          | "\t"         | "\u{fffd}"
+  escape       | "\u{1b}"     | "\u{fffd}"
+  override     | "\u{202e}"   | "\u{fffd}"
+  mark         | "\u{200e}"   | ""
+}
+
+// In this spring, the two plots that are renamed are in every note that has a name.
+fn run_with_name(name: Str) -> CommandResult {
+  for (to, from) in [("plots", "plots.csv"), ("lows", "readings.csv")] {
+    text = case_file("line_breaks/{from}")
+    write_file(to, text.replace("Long\nRow", name).replace("Old\nMill", "{name} Mill"))
+  }
+
+  run_command("plots lows --range 140 --sensors 2 --fill-gaps --keep '{name}'")
+}
+
+test "a report has a name only as the tables print it, which is never as the house" (
+  parts: List<NamePart>,
+) with scenarios {
+  written = "house{parts.map(each_part => each_part.written).join("")}\u{200e}"
+  printed = "house{parts.map(each_part => each_part.printed).join("")}"
+  with_tool(() => {
+    result = run_with_name(written)
+    expect result.exit_code == if printed == "house" { 2 } else { 0 }
+    expect result.stdout == run_with_name(printed).stdout
+  })
+}
+
+test "a refusal stays on one line, whatever the names in its notes" with scenarios {
+  expect_refusal(
+    "line_breaks",
+    "--range 140 --sensors 6 --fill-gaps",
+    "can't place 6 sensors in 5 plots. "
+      + `Set aside for too few readings, and covered by neither layout: Old\x0aMill.`,
+  )
+}
