@@ -32,7 +32,8 @@ None.
 - The radio path that's printed for a site is one with the fewest hops through its own layout's sites.
 - Readings, predictions and positions are rounded to two decimal places. `--range` and `--frost` are refused if they have more.
 - A temperature outside -90 to 60 °C is refused, so that a logger's -999 or -99.9 can't pass for a frost. So is a plot more than 10,000 km east, west, north or south of the house.
-- The readings need a column for every plot and no others, and no date twice or in the year 0000. Rows and columns may be in any order. No plot may be named "date".
+- The readings need a column for every plot and no others, and no date twice or in the year 0000. Rows and columns may be in any order. No plot may be named "date" or "house", nor anything that prints as "house". "House" is allowed.
+- The report's notes print a name as its tables do, with a mark in place of a line break or other control character. A refusal escapes those instead.
 - There has to be at least one complete fitting night, and one complete held-back night. With `--fill-gaps` they only have to be usable, with a reading from a plot that isn't set aside, and the refusals say "usable night".
 - A refusal is one line. The note on set-aside plots ends it, after any counts of blanks, and its numbers of plots leave those out.
 - A set-aside plot's column is still read, so a bad temperature in it is refused.

@@ -13,7 +13,7 @@ import ./scoring { WrongAnswer }
 import ./search { MissCost }
 import ./study { DayInterval, Keep, Obstacle, Refusal, Request, SensorCount }
 import ./survey { BadInput }
-import ./vineyard { Celsius, LoggedNight, Plot }
+import ./vineyard { Celsius, LoggedNight, Plot, as_printed }
 
 // The spring was made from the two files as they were read, and filled just if that was asked for.
 spec fn is_from_files(spring: gaps.Spring) -> Bool {
@@ -135,7 +135,7 @@ fn read_file<T: Owned>(file: cli.File, parse: fn(Str) -> T fails BadInput) -> T 
 }
 
 spec fn is_named(plot: Plot, name: Str) -> Bool {
-  plot.name == name or report.printed_name(plot.name) == name
+  plot.name == name or as_printed(plot.name) == name
 }
 
 // Says what has become of the plot that `--keep` names.
@@ -162,7 +162,7 @@ fn find_kept(options: Options, plots: [Plot], spring: gaps.Spring) -> Keep {
 
   name = options.keep.first()?.text() else return :nothing
   at = plots.find_where(plot => plot.name == name)
-    else plots.find_where(plot => report.printed_name(plot.name) == name)
+    else plots.find_where(plot => as_printed(plot.name) == name)
     else fail Failure { kind: :bad_input, message: "--keep: there's no plot named \"{name}\"" }
   if spring.plots.find(plots[at]) is some(site) { :site(site) } else { :set_aside }
 }

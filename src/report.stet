@@ -5,7 +5,7 @@ import ./gaps { Blanks, Spring }
 import ./radio { Radio }
 import ./scoring { Score }
 import ./study { Comparison, Layout, Request }
-import ./vineyard { Celsius, LoggedNight, Night, NightDate, Plot, Site }
+import ./vineyard { Celsius, LoggedNight, Night, NightDate, Plot, Site, as_printed }
 
 part proofs/report
 
@@ -34,7 +34,7 @@ pub fn text(request: Request, spring: Spring, comparison: Comparison, fills_gaps
   claim any doubt_notes(named, nights) returned notes {
     named == spring.plots
       and nights == spring.nights
-      and every note in notes { result.contains(note) }
+      and every note in notes { result.contains(note_line(note)) }
   }
 
   plots = spring.plots
@@ -60,16 +60,8 @@ pub fn text(request: Request, spring: Spring, comparison: Comparison, fills_gaps
   ]
 
   parts.extend(warnings(request, comparison))
-  if left_out_note(spring.left_out) is some(note) { parts.push(note + "\n") }
-  if lost_frosts_note(spring.left_out, request.frost_line, new_layout, fills_gaps) is some(note) {
-    parts.push(note + "\n")
-  }
-
-  if blanks_note(spring.blanks) is some(note) { parts.push(note + "\n") }
-  if set_aside_note(spring.set_aside) is some(note) { parts.push(note + "\n") }
-  if estimates_note(comparison, plots.size) is some(note) { parts.push(note + "\n") }
-  if flattery_note(spring, new_layout.sites) is some(note) { parts.push(note + "\n") }
-  parts.extend(doubt_notes(plots, spring.nights))
+  notes = gap_notes(request, spring, comparison, fills_gaps) + doubt_notes(plots, spring.nights)
+  parts.extend(notes.map(note => note_line(note)))
   if comparison.has_too_many_layouts { parts.push(too_many_layouts) }
   proof joined_has_each(parts)
   parts.join("\n")
@@ -77,17 +69,14 @@ pub fn text(request: Request, spring: Spring, comparison: Comparison, fills_gaps
 
 fn new_heading(request: Request, plots: [Plot]) -> Text {
   claim if request.keep is :site(site) {
-    result == "New layout, keeping " + printed_name(plots[site].name) + "\n"
+    result == "New layout, keeping " + as_printed(plots[site].name) + "\n"
   } else {
     result == "New layout\n"
   }
 
   site = request.keep.kept_site() else return "New layout\n"
-  "New layout, keeping {printed_name(plots[site].name)}\n"
+  "New layout, keeping {as_printed(plots[site].name)}\n"
 }
-
-// A table replaces a name's control characters, and leaves out its invisible direction marks.
-pub fn printed_name(name: Str) -> Text { unicode.format_table([[name]], []).trim_suffix("\n") }
 
 fn layout_table(radio: Radio, plots: [Plot], layout: Layout) -> Text {
   // Below the headings there's a row for each chosen plot, and for no other.
@@ -191,6 +180,27 @@ fn warnings(request: Request, comparison: Comparison) -> List<Text> {
   notes
 }
 
+// A note may have plots' names in it, so it's printed as the tables' cells are.
+fn note_line(note: Str) -> Text { as_printed(note) + "\n" }
+
+fn gap_notes(
+  request: Request,
+  spring: Spring,
+  comparison: Comparison,
+  fills_gaps: Bool,
+) -> List<Text> {
+  notes: List<Text?> = [
+    left_out_note(spring.left_out),
+    lost_frosts_note(spring.left_out, request.frost_line, comparison.new_layout, fills_gaps),
+    blanks_note(spring.blanks),
+    set_aside_note(spring.set_aside),
+    estimates_note(comparison, spring.plots.size),
+    flattery_note(spring, comparison.new_layout.sites),
+  ]
+
+  notes.filter_map(note => note)
+}
+
 fn left_out_note(left_out: [LoggedNight]) -> Text? {
   if left_out.is_empty() { return none }
   "Left out for a missing reading: {left_out.map(night => "{night.date}").join(", ")}."
@@ -263,5 +273,5 @@ fn doubt_notes(plots: [Plot], nights: [Night]) -> List<Text> {
 }
 
 fn doubt_note(name: Str, dates: [NightDate]) -> Text {
-  "Doubtful readings for {name}, used as given: {dates.map(date => "{date}").join(", ")}.\n"
+  "Doubtful readings for {name}, used as given: {dates.map(date => "{date}").join(", ")}."
 }

@@ -1,7 +1,9 @@
 // Reads the two CSV files from the spring with the borrowed thermometers.
 import csv
 import time
-import ./vineyard { Celsius, Degrees, LoggedNight, Metres, NightDate, Offset, Place, Plot }
+import ./vineyard {
+  Celsius, Degrees, LoggedNight, Metres, NightDate, Offset, Place, Plot, as_printed,
+}
 
 pub type Problem =
   | not_csv(csv.ErrorKind)
@@ -42,7 +44,10 @@ pub fn read_plots(text: Str) -> List<Plot> {
   north_at = column(rows, "north")
   while next_row(edit rows) {
     name = rows.row[name_at].trim()
-    if name.is_empty() or name == date_column { fail problem_at(rows, :bad_name(name)) }
+
+    // Every radio path ends with "house", which no plot may pass for.
+    is_reserved = name == date_column or as_printed(name) == "house"
+    if name.is_empty() or is_reserved { fail problem_at(rows, :bad_name(name)) }
     if plots.any(plot => plot.name == name) { fail problem_at(rows, :repeated_plot(name)) }
     place = Place { east: read_offset(rows, east_at), north: read_offset(rows, north_at) }
     plots.push(Plot { name, place })

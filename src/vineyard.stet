@@ -1,5 +1,6 @@
 // The things that the rest of the program talks about: plots, and the nights that were recorded.
 import time
+import unicode
 import ./recount { is_read, real_lows }
 
 // A plot's position in the list of plots. Any plot can be a sensor's site.
@@ -51,3 +52,7 @@ pub data Place { east: Offset, north: Offset }
 pub const house = Place { east: 0, north: 0 }
 
 pub data Plot { name: Text, place: Place }
+
+// Returns the text as a table would print it. That replaces control characters, and leaves out
+// invisible direction marks.
+pub fn as_printed(text: Str) -> Text { unicode.format_table([[text]], []).trim_suffix("\n") }
