@@ -1,13 +1,18 @@
 // How a growing layout can still get to the plot that it has to include.
 import ./earshot { Earshot }
+import ./radio { Radio, sites_are_plots }
+import ./sweep { Sweep, is_line }
 import ./vineyard { Site }
 import ./waiting { Waiting }
+
+part proofs/bearings
 
 // For layouts of `count` sites. `needs` says how many sensors it takes to get from each plot to the
 // kept one, counting both, or is just over `count` if that's too few. `rings` has the plots that
 // need each number, and `nearer` each plot's neighbors that need one fewer, in order. A layout has
 // `spare` sensors besides its shortest way from the house.
 pub type Bearings {
+  pub readonly radio: ProofOnly<Radio>,
   pub readonly kept: Site,
   pub readonly count: Size,
   needs: List<Size>,
@@ -15,11 +20,45 @@ pub type Bearings {
   nearer: List<List<Site>>,
   spare: Int,
 }
+  claim @needs.size == @nearer.size == @radio.places.size and @rings.size == @count + 1
+  claim are_needs(@needs, @kept, @count)
+  claim every a: Site, b: Site {
+    if @radio.is_hop(b, a) { @needs[a] <= @needs[b] + 1 }
+  }
+  claim every need, ring in @rings {
+    every plot: Site {
+      ring.has(plot) == (plot < @needs.size and @needs[plot] == need)
+    }
+  }
+  claim every plot, others in @nearer {
+    (every j in 0..others.size, i in 0..j { others[i] < others[j] }) and every other: Site {
+      others.has(other) == (@radio.is_hop(other, plot) and @needs[other] + 1 == @needs[plot])
+    }
+  }
+  claim every plot: Site {
+    if @radio.is_hop_to_house(plot) { @needs[plot] + @spare >= @count }
+  }
 
 pub fn Bearings.new(kept: Site, count: Size, earshot: Earshot) -> Bearings {
+  proved require every plot: Site {
+    earshot.plots.has(plot) == earshot.radio.is_hop_to_house(plot)
+  }
+
+  claim result.radio == earshot.radio and result.kept == kept and result.count == count
+
   needs = measure_needs(kept, count, earshot.neighbors)
   plots = List.filled_by(needs.size, plot => Site(plot))
+  prove every plot: Site { plots.has(plot) == (plot < needs.size) }
+  prove every a: Site, b: Site {
+    if earshot.radio.is_hop(b, a) { earshot.neighbors[a].has(b) and needs[b] <= needs[a] + 1 }
+  }
+
+  prove every a: Site, b: Site { earshot.radio.is_hop(a, b) == earshot.radio.is_hop(b, a) } by {
+    radio.hops_go_both_ways(earshot.radio, a, b)
+  }
+
   Bearings {
+    radio: earshot.radio,
     kept,
     count,
     needs,
@@ -34,66 +73,125 @@ pub fn Bearings.new(kept: Site, count: Size, earshot: Earshot) -> Bearings {
 }
 
 fn measure_needs(kept: Site, count: Size, neighbors: [List<Site>]) -> List<Size> {
+  claim result.size == neighbors.size and are_needs(result, kept, count)
+  claim every plot, others in neighbors {
+    every other in others {
+      if other < result.size { result[other] <= result[plot] + 1 }
+    }
+  }
+
   var needs = List.filled(neighbors.size, Size(count + 1))
   needs[kept] = 1
   for need in 1..count {
+    invariant needs.size == neighbors.size and are_needs(needs, kept, count)
+    invariant every each in 0..needs.size {
+      needs[each] >= need or has_spread(needs, neighbors, each)
+    }
+
     for plot, others in neighbors {
+      invariant needs.size == neighbors.size and are_needs(needs, kept, count)
+      invariant every each in 0..needs.size {
+        needs[each] + Int(each >= plot) > need or has_spread(needs, neighbors, each)
+      }
+
       if needs[plot] != need { continue }
-      for other in others { needs[other] = min(needs[other], need + 1) }
+      spec before = needs
+      for at, other in others {
+        invariant needs.size == before.size and every each in 0..needs.size {
+          needs[each]
+            == if others[..at].has(each) { min(before[each], need + 1) } else { before[each] }
+        }
+
+        needs[other] = min(needs[other], need + 1)
+      }
     }
   }
 
   needs
 }
 
-// Each sensor gets at most one hop nearer. So while `room` are left, no plot in earshot needs fewer
-// than this.
-fn Bearings.least_need(self, room: Size) -> Size { max(room - @spare, 0) }
-
-// Returns a shortest line of at most `room` plots from one that's waiting to the kept one. The
-// others are out of earshot so far, so none has been passed over.
-pub fn Bearings.line(self, earshot: Earshot, waiting: Waiting, room: Size) -> List<Site>? {
-  var reached = List<Site>()
-  for need in @least_need(room)..room + 1 {
-    for plot in @rings[need] {
-      if waiting.has(plot) { reached.push(plot) }
-    }
+// Each sensor gets at most one hop nearer, so no plot in earshot of `sites` needs fewer than this.
+fn Bearings.least_need(self, sites: [Site]) -> Size {
+  claim every plot: Site {
+    if @radio.is_chain(sites) and is_in_earshot(@radio, sites, plot) { @needs[plot] >= result }
   }
 
-  if reached.is_empty() { return none }
+  proof if @radio.is_chain(sites) { each_site_gains_a_hop(self, sites, sites.size) }
+  max(@count - sites.size - @spare, 0)
+}
 
-  // Once a plot has been reached, its need is raised so that it isn't reached again.
-  var needs = copy @needs, relays = List<Site?>.filled(@needs.size, none), next = List<Site>()
-  for plot in reached { needs[plot] = room + 1 }
+// Returns a shortest line of plots from one that's waiting to the kept one, if there's room for it
+// after `sites`.
+pub fn Bearings.line(self, earshot: Earshot, waiting: Waiting, sites: [Site]) -> List<Site>? {
+  proved require @is_growing(earshot, waiting, sites) and not sites.has(@kept)
+  claim if result is some(line) {
+    is_line(earshot, waiting, line) and line.has(@kept) and sites.size + line.size <= @count
+  }
+
+  claim if result is none { @is_blocked(earshot, waiting, sites) }
+  claim terminates
+
+  room: Size = @count - sites.size
+  var reached = @waiting_within(waiting, @least_need(sites), room)
+  if reached.is_empty() {
+    proof no_way_on(self, earshot, waiting, sites, @needs)
+    return none
+  }
+
+  var sweep = Sweep(earshot, waiting, room, @needs, reached)
   for left in reverse 0..room {
-    if reached.has(@kept) { return traced(@kept, relays) }
-    for relay in reached {
-      for plot in earshot.neighbors[relay] {
-        if needs[plot] <= left and not earshot.is_heard[plot] {
-          (needs[plot], relays[plot]) = (left + 1, relay)
-          next.push(plot)
-        }
+    invariant sweep.earshot == earshot and sweep.waiting == waiting and sweep.room == room
+    invariant every plot in reached { sweep.has_reached(plot) and sweep.needs[plot] == left + 1 }
+    invariant every plot, need in sweep.needs {
+      need > 0 and if waiting.has(plot) { need > room }
+    }
+
+    invariant reached.has(@kept) or sweep.needs[@kept] == 1
+    invariant every a: Site, b: Site {
+      if @radio.is_hop(b, a) and not earshot.plots.has(b) and not reached.has(a) {
+        sweep.needs[a] <= sweep.needs[b] + 1
       }
     }
 
-    swap(edit reached, edit next)
-    next.clear()
+    if reached.has(@kept) { return sweep.line_to(@kept) }
+    reached = sweep.spread(earshot, reached, left)
   }
 
+  proof no_way_on(self, earshot, waiting, sites, sweep.needs)
   none
 }
 
-fn traced(last: Site, relays: [Site?]) -> List<Site> {
-  var line: List<Site> = [last]
-  for _ in relays { line.push(relays[line[line.size - 1]] else break) }
-  line.reverse()
-  line
+// Returns the plots that are waiting, and need from `least` to `most` sensors.
+fn Bearings.waiting_within(self, waiting: Waiting, least: Size, most: Size) -> List<Site> {
+  proved require most <= @count
+  claim every plot: Site {
+    result.has(plot) == (waiting.has(plot) and plot < @needs.size and least <= @needs[plot] <= most)
+  }
+
+  var plots = List<Site>()
+  for need in least..most + 1 {
+    invariant every plot: Site {
+      plots.has(plot) == (waiting.has(plot) and plot < @needs.size and least <= @needs[plot] < need)
+    }
+
+    plots.append(@rings[need].filter(plot => waiting.has(plot)))
+  }
+
+  plots
 }
 
-// Returns a plot that's waiting, if it would take all the `room` to get from there to the kept one,
-// and no plot in earshot is nearer. Only beelines go on from it, on which every hop gets nearer.
-pub fn Bearings.beeline_start(self, earshot: Earshot, waiting: Waiting, room: Size) -> Site? {
-  for need in @least_need(room)..room {
+// Returns a plot that's waiting, if it would take every sensor after `sites` to get from there to
+// the kept one, and no plot in earshot is nearer. Only beelines go on from it, on which every hop
+// gets nearer.
+pub fn Bearings.beeline_start(self, earshot: Earshot, waiting: Waiting, sites: [Site]) -> Site? {
+  proved require @is_growing(earshot, waiting, sites)
+  claim if result is some(start) { waiting.has(start) and @is_tight(sites + [start]) }
+
+  room: Size = @count - sites.size
+  least = @least_need(sites)
+  for need in least..room {
+    invariant every plot in earshot.plots { @needs[plot] >= need }
+
     if @rings[need].any(plot => earshot.is_heard[plot]) { return none }
   }
 
@@ -102,9 +200,23 @@ pub fn Bearings.beeline_start(self, earshot: Earshot, waiting: Waiting, room: Si
 
 // Adds the first beeline from the last of `sites`.
 pub fn Bearings.add_beeline(self, edit sites: List<Site>) {
+  proved require @is_tight(sites)
+  claim (old sites).is_prefix_of(sites) and @has_beeline(sites, old sites.size)
+  claim every layout: List<Site> {
+    if @goes_on_from(layout, old sites) { @is_due(layout, sites, old sites.size) }
+  }
+
+  spec fixed = sites.size
   var last = sites[sites.size - 1]
-  for _ in sites.size..@count {
+  for size in sites.size..@count {
+    invariant sites.size == size and sites[size - 1] == last and (old sites).is_prefix_of(sites)
+    invariant @is_tight(sites) and @descends(sites, fixed)
+    invariant every layout: List<Site> {
+      if @goes_on_from(layout, old sites) { @is_due(layout, sites, fixed) }
+    }
+
     last = @nearer[last][0]
+    proof first_is_due(self, sites, fixed, last)
     sites.push(last)
   }
 }
@@ -112,11 +224,31 @@ pub fn Bearings.add_beeline(self, edit sites: List<Site>) {
 // Changes the beeline after the first `fixed` sites to the next one, or returns false if there's
 // none.
 pub fn Bearings.next_beeline(self, edit sites: List<Site>, fixed: Size) -> Bool {
+  proved require @has_beeline(sites, fixed)
+  claim @has_beeline(sites, fixed) and sites[..fixed] == (old sites)[..fixed]
+  claim every layout: List<Site> {
+    if @goes_on_from(layout, sites[..fixed]) {
+      @is_later(layout, old sites, fixed) == (result and @is_due(layout, sites, fixed))
+    }
+  }
+
   for at in reverse fixed..sites.size {
+    invariant sites == old sites and @are_last(sites, at)
+
     other = @nearer[sites[at - 1]].first_where(plot => plot > sites[at]) else continue
+    proof stays_tight(self, sites, fixed, at)
+    proof nearer_is_tight(self, sites[..at], other)
     sites.truncate(at)
     sites.push(other)
     @add_beeline(edit sites)
+    prove every layout: List<Site> {
+      if @goes_on_from(layout, sites[..fixed]) {
+        @is_later(layout, old sites, fixed) == @is_due(layout, sites, fixed)
+      }
+    } by {
+      next_is_due(self, old sites, sites, fixed, at, layout)
+    }
+
     return true
   }
 

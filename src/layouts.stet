@@ -7,9 +7,10 @@
 // When that takes every sensor that's left, the beelines to it are gone through without choosing
 // their plots. Millions of them can end in the same long line of relays, which would take minutes
 // to choose each time.
-import ./bearings { Bearings }
+import ./bearings { Bearings, beeline_is_sound, has_all, is_in_earshot }
 import ./earshot { Earshot }
 import ./radio { Radio }
+import ./sweep { is_line }
 import ./vineyard { Site }
 import ./waiting { Waiting }
 
@@ -29,22 +30,32 @@ pub type Layouts {
   bearings: Bearings?,  // This is none unless a plot is kept.
   with_beeline: List<Site> = [],  // These are `sites` and then a beeline, if one is being tried.
 }
-  claim @is_sound()
+  claim @is_sound() and @has_true_bearings()
 
 pub fn Layouts.current(self) -> [Site] {
   if @with_beeline.is_empty() { @sites } else { @with_beeline }
 }
 
-// Whether `layout` is valid, and has the sites that are chosen now, in any order.
-pub spec fn Layouts.is_current(self, layout: [Site]) -> Bool {
-  @earshot.radio.is_valid(layout, @count) and every site in layout { @sites.has(site) }
+pub spec fn Layouts.kept(self) -> Site? { @bearings?.kept }
+
+// Whether `layout` is valid, and has any kept plot.
+pub spec fn Layouts.is_wanted(self, layout: [Site]) -> Bool {
+  @earshot.radio.is_valid(layout, @count) and includes(layout, @kept())
 }
 
-// Whether `layout` is valid, and is still to come.
+// Whether `layout` is wanted, and has the current sites, in any order.
+pub spec fn Layouts.is_current(self, layout: [Site]) -> Bool {
+  @is_wanted(layout) and has_all(@current(), layout)
+}
+
+// Whether `layout` is wanted, and is still to come.
 pub spec fn Layouts.is_ahead(self, layout: [Site]) -> Bool {
-  @earshot.radio.is_valid(layout, @count)
-    and not @is_current(layout)
-    and is_pending(layout, @decided, @decided.size, @sites)
+  @is_wanted(layout)
+    and if @fits(layout) {
+      @bearings is some(bearings) and bearings.is_later(layout, @with_beeline, @sites.size)
+    } else {
+      is_pending(layout, @decided, @decided.size, @sites)
+    }
 }
 
 // Each set of the first `plot_count` plots, once.
@@ -83,7 +94,7 @@ pub fn are_more_than(limit: Size, radio: Radio, count: Size, kept: Site? = none)
 
   var layouts = Layouts.first(radio, count, kept) else return false
   for passed in 0..limit {
-    invariant layouts.sites.size == count and layouts.count == count
+    invariant layouts.is_wanted(layouts.current())
     invariant valid_count(radio, count, kept) == passed + 1 + layouts.count_ahead()
 
     if not layouts.advance() { return false }
@@ -97,11 +108,12 @@ pub fn Layouts.first(radio: Radio, count: Size, kept: Site? = none) -> Layouts? 
   claim if result is some(layouts) {
     layouts.earshot.radio == radio
       and layouts.count == count
-      and radio.is_valid(layouts.sites, count)
+      and layouts.kept() == kept
+      and layouts.is_wanted(layouts.current())
   }
 
   claim every layout: List<Site> {
-    radio.is_valid(layout, count)
+    (radio.is_valid(layout, count) and includes(layout, kept))
       == (result is some(layouts) and (layouts.is_current(layout) or layouts.is_ahead(layout)))
   }
 
@@ -115,28 +127,25 @@ pub fn Layouts.first(radio: Radio, count: Size, kept: Site? = none) -> Layouts? 
   bearings = kept.map(site => Bearings(site, count, earshot))
   var layouts = Layouts { count, earshot, waiting, bearings }
   is_found = layouts.complete()
-  proof sites_are_valid(layouts)
-  prove every layout: List<Site> {
-    if layouts.open_sites() == 0 { not layouts.is_ahead(layout) }
-  } by {
-    nothing_is_left(layouts, layout)
+  if not is_found {
+    prove every layout: List<Site> { not layouts.is_ahead(layout) } by {
+      nothing_is_left(layouts, layout)
+    }
+
+    return none
   }
 
-  prove every layout: List<Site> {
-    if layouts.is_current(layout) { layouts.sites.size == count }
-  } by {
-    current_is_full(layouts, layout)
-  }
-
-  proof current_counts_once(layouts, sites => radio.is_valid(sites, count))
-  if is_found { layouts } else { none }
+  proof current_counts_once(
+    layouts,
+    sites => radio.is_valid(sites, count) and includes(sites, kept),
+  )
+  layouts
 }
 
 // Moves on to the next layout, or returns false if there's none.
 pub fn Layouts.advance(edit self) -> Bool {
-  proved require @sites.size == @count
-  claim @earshot.radio == old @earshot.radio and @count == old @count
-  claim if result { @earshot.radio.is_valid(@sites, @count) }
+  claim @has_same_aim(old self)
+  claim if result { @is_wanted(@current()) }
   claim every layout: List<Site> {
     (old self).is_ahead(layout) == (result and (@is_current(layout) or @is_ahead(layout)))
   }
@@ -144,15 +153,47 @@ pub fn Layouts.advance(edit self) -> Bool {
   claim (old self).count_ahead() == if result { 1 + @count_ahead() } else { 0 }
   claim terminates
 
-  if not @with_beeline.is_empty() and @bearings is some(bearings) {
-    if bearings.next_beeline(edit @with_beeline, @sites.size) { return true }
-    @with_beeline.clear()
+  is_found = @next_beeline() or @backtrack()
+  proof if is_found {
+    current_counts_once(self, sites => (old self).is_ahead(sites))
   }
 
+  is_found
+}
+
+fn Layouts.next_beeline(edit self) -> Bool {
+  claim @has_same_aim(old self)
+  claim if result { @is_wanted(@current()) } else { @with_beeline.is_empty() }
+  claim every layout: List<Site> {
+    (old self).is_ahead(layout) == ((result and @is_current(layout)) or @is_ahead(layout))
+  }
+
+  if @with_beeline.is_empty() { return false }
+  bearings = @bearings else panic("a beeline leads to a kept plot")
+  if not bearings.next_beeline(edit @with_beeline, @sites.size) {
+    @with_beeline.clear()
+    return false
+  }
+
+  proof beeline_is_current(self)
+  true
+}
+
+// Passes over the last site that it can, and goes on from there.
+fn Layouts.backtrack(edit self) -> Bool {
+  proved require @with_beeline.is_empty()
+  claim @has_same_aim(old self)
+  claim if result { @is_wanted(@current()) }
+  claim every layout: List<Site> {
+    (old self).is_ahead(layout) == (result and (@is_current(layout) or @is_ahead(layout)))
+  }
+
+  claim terminates
+
   loop {
-    invariant @sites.size == @count or @waiting.is_empty()
+    invariant @with_beeline.is_empty() and @has_same_aim(old self)
     invariant every layout: List<Site> { (old self).is_ahead(layout) == @is_ahead(layout) }
-    decreases if @sites.size == @count { @count + 1 } else { @settled }
+    decreases @open_sites()
 
     open = @open_sites()
     if open == 0 {
@@ -162,17 +203,11 @@ pub fn Layouts.advance(edit self) -> Bool {
 
     spec before = self
     @pass_over(open - 1)
-    is_found = @complete()
-    prove every layout: List<Site> {
-      before.is_ahead(layout) == (@is_current(layout) or @is_ahead(layout))
-    } by {
-      skips_only_current(before, layout)
+    prove every layout: List<Site> { before.is_ahead(layout) == @is_due(layout) } by {
+      skips_only_fitting(before, layout)
     }
 
-    proof sites_are_valid(self)
-    proof current_counts_once(self, sites => (old self).is_ahead(sites))
-    if is_found { return true }
-    prove every layout: List<Site> { not @is_current(layout) } by { current_is_full(self, layout) }
+    if @complete() { return true }
   }
 }
 
@@ -185,34 +220,97 @@ fn Layouts.open_sites(self) -> Size {
 
 // Makes the first layout that fits what has been decided, or returns false if there's none.
 fn Layouts.complete(edit self) -> Bool {
+  proved require @with_beeline.is_empty() and @settled == @sites.size
+  claim @has_same_aim(old self)
+  claim if result {
+    @is_wanted(@current())
+  } else {
+    @with_beeline.is_empty() and @open_sites() == old @settled
+  }
+
+  claim every layout: List<Site> {
+    (old self).is_due(layout) == ((result and @is_current(layout)) or @is_ahead(layout))
+  }
+
+  claim terminates
+
   if @bearings is some(bearings) and not @sites.has(bearings.kept) {
     if @take_beeline() { return true }
     line = @line_to_kept() else return false
-    for site in line {
+    for at, site in line {
+      invariant @with_beeline.is_empty() and @has_same_aim(old self) and @settled == old @settled
+      invariant @sites == old @sites + line[..at] and @decided == old @decided + line[..at]
+      invariant at == line.size or @waiting.has(line[at])
+      invariant every layout: List<Site> { (old self).is_due(layout) == @is_due(layout) }
+
       @choose(site)
+      prove if at + 1 < line.size { @waiting.has(line[at + 1]) } by {
+        prove not (old @earshot).plots.has(line[at + 1]) and not (old @decided).has(line[at + 1])
+        prove not @decided.has(line[at + 1])
+        sites_are_growing(self)
+        prove @sites.has(site) and @earshot.radio.is_hop(line[at + 1], site)
+        prove is_in_earshot(@earshot.radio, @sites, line[at + 1])
+      }
+
       if @take_beeline() { return true }
     }
   }
 
+  prove includes(@sites, @kept())
   @fill()
+  proof filled_is_current(self)
   @sites.size == @count
 }
 
 fn Layouts.line_to_kept(self) -> List<Site>? {
-  (try @bearings).line(@earshot, @waiting, @count - @sites.size)
+  proved require @kept() is some(kept) and not @sites.has(kept)
+  claim if result is some(line) {
+    is_line(@earshot, @waiting, line)
+      and includes(line, @kept())
+      and @sites.size + line.size <= @count
+  }
+
+  claim every layout: List<Site> {
+    if result is none and @is_wanted(layout) { not @fits(layout) }
+  }
+
+  proof sites_are_growing(self)
+  (try @bearings).line(@earshot, @waiting, @sites)
 }
 
+// Chooses the start of a beeline and tries the first from there, if nothing else would do.
 fn Layouts.take_beeline(edit self) -> Bool {
-  start = @bearings?.beeline_start(@earshot, @waiting, @count - @sites.size) else return false
+  proved require @with_beeline.is_empty()
+  claim if result {
+    @has_same_aim(old self) and @is_wanted(@current())
+  } else {
+    identical(self, old self)
+  }
+
+  claim every layout: List<Site> {
+    if result {
+      (old self).is_due(layout) == (@is_current(layout) or @is_ahead(layout))
+    }
+  }
+
+  proof sites_are_growing(self)
+  start = @bearings?.beeline_start(@earshot, @waiting, @sites) else return false
   @choose(start)
+  prove every plot in @decided {
+    is_in_earshot(@earshot.radio, @sites[..@sites.size - 1], plot)
+  }
+
   @with_beeline.extend(@sites)
   if @bearings is some(bearings) { bearings.add_beeline(edit @with_beeline) }
+  proof beeline_is_current(self)
   true
 }
 
 // Chooses the plots that are waiting, until the layout is full or there are no more.
 fn Layouts.fill(edit self) {
-  claim @earshot.radio == old @earshot.radio and @count == old @count and @settled == old @settled
+  proved require @with_beeline.is_empty()
+  claim @has_same_aim(old self) and @with_beeline.is_empty() and @settled == old @settled
+  claim (old @sites).is_prefix_of(@sites)
   claim @sites.size == @count or @waiting.is_empty()
   claim every layout: List<Site> {
     is_pending(layout, @decided, @decided.size, @sites)
@@ -230,9 +328,9 @@ fn Layouts.fill(edit self) {
 }
 
 fn Layouts.choose(edit self, site: Site) {
-  proved require @sites.size < @count and @waiting.has(site)
-  claim @earshot.radio == old @earshot.radio and @count == old @count and @settled == old @settled
-  claim @sites.size == old @sites.size + 1
+  proved require @sites.size < @count and @waiting.has(site) and @with_beeline.is_empty()
+  claim @has_same_aim(old self) and @with_beeline.is_empty() and @settled == old @settled
+  claim @sites == old @sites + [site] and @decided == old @decided + [site]
   claim every layout: List<Site> {
     is_pending(layout, @decided, @decided.size, @sites)
       == is_pending(layout, old @decided, old @decided.size, old @sites)
@@ -249,8 +347,8 @@ fn Layouts.choose(edit self, site: Site) {
 
 // Keeps the first `settled` sites, and passes over the one after them.
 fn Layouts.pass_over(edit self, settled: Size) {
-  proved require settled < @sites.size
-  claim @earshot.radio == old @earshot.radio and @count == old @count and @settled == settled
+  proved require settled < @sites.size and @with_beeline.is_empty()
+  claim @has_same_aim(old self) and @with_beeline.is_empty() and @settled == @sites.size == settled
   claim every layout: List<Site> {
     is_pending(layout, @decided, @decided.size, @sites)
       == is_pending(layout, old @decided, (old @picks)[settled].at + 1, (old @sites)[..settled])

@@ -88,7 +88,10 @@ pub fn cheapest_layout(
   kept: Site? = none,
 ) -> List<Site> {
   spec count = start.size
-  proved require count > 0 and radio.is_valid(start, count) and board.has_no_ties()
+  proved require count > 0
+    and radio.is_valid(start, count)
+    and includes(start, kept)
+    and board.has_no_ties()
   proved require every pairings in board.pairings { pairings.size == radio.places.size }
   claim radio.is_valid(result, count)
 
@@ -118,10 +121,11 @@ pub fn cheapest_layout(
   var layouts = Layouts.first(radio, start.size, kept) else panic("`start` is a valid layout")
   loop {
     invariant layouts.earshot.radio == radio and layouts.count == count and rescorer.board == board
+    invariant layouts.kept() == kept
     invariant radio.is_valid(layouts.current(), count) and radio.is_valid(best, count)
     invariant least.rating() == goal.rating(best)
     invariant every other: List<Site> {
-      if radio.is_valid(other, count) {
+      if radio.is_valid(other, count) and includes(other, kept) {
         layouts.is_current(other)
           or layouts.is_ahead(other)
           or goal.rating(best) <= goal.rating(other)

@@ -32,6 +32,34 @@ spec fn Layouts.is_sound(self) -> Bool {
     and (every i in @settled..@picks.size { @picks[i].at == @decided.size - @picks.size + i })
 }
 
+// The bearings are for these layouts, and any beeline leads on from `sites` to plots that are new.
+spec fn Layouts.has_true_bearings(self) -> Bool {
+  bearings = @bearings else return @with_beeline.is_empty()
+  bearings.radio == @earshot.radio
+    and bearings.count == @count
+    and if not @with_beeline.is_empty() {
+      @sites.is_prefix_of(@with_beeline)
+        and bearings.has_beeline(@with_beeline, @sites.size)
+        and every plot in @decided {
+          is_in_earshot(bearings.radio, @sites[..@sites.size - 1], plot)
+        }
+    }
+}
+
+pub spec fn Layouts.has_same_aim(self, other: Layouts) -> Bool {
+  @earshot.radio == other.earshot.radio and @count == other.count and @kept() == other.kept()
+}
+
+// `layout` has each plot that was chosen, and none that was passed over.
+spec fn Layouts.fits(self, layout: [Site]) -> Bool {
+  every at in 0..@decided.size { layout.has(@decided[at]) == @sites.has(@decided[at]) }
+}
+
+// `layout` is wanted, and either fits or comes after those that do.
+spec fn Layouts.is_due(self, layout: [Site]) -> Bool {
+  @is_wanted(layout) and is_pending(layout, @decided, @decided.size, @sites)
+}
+
 // If `layout` has a plot that was passed over, it also lacks a site that was chosen before that.
 spec fn is_pending(layout: [Site], decided: [Site], end: Int, sites: [Site]) -> Bool {
   every at in 0..min(end, decided.size) {
@@ -50,35 +78,115 @@ proof fn sites_are_valid(layouts: Layouts) {
   radio.chain_is_valid(layouts.earshot.radio, layouts.sites)
 }
 
-pub proof fn current_is_full(layouts: Layouts, layout: [Site]) {
-  claim if layouts.is_current(layout) {
-    layouts.sites.size == layouts.count and every site in layouts.sites { layout.has(site) }
+proof fn sites_are_growing(layouts: Layouts) {
+  claim if layouts.bearings is some(bearings) {
+    bearings.is_growing(layouts.earshot, layouts.waiting, layouts.sites)
   }
 
-  if layouts.is_current(layout) { pigeonhole(layout, site => site, layouts.sites) }
+  claim every layout: List<Site> {
+    if layouts.fits(layout) { has_all(layout, layouts.sites) }
+  }
+
+  sites_are_valid(layouts)
 }
 
-// A layout that has none of the plots that were passed over is the current one, unless that's full
-// and the layout lacks one of its sites.
-proof fn only_current_fits(layouts: Layouts, layout: [Site]) {
+pub proof fn current_is_full(layouts: Layouts, layout: [Site]) {
+  claim if layouts.is_current(layout) {
+    layouts.current().size == layouts.count and has_all(layout, layouts.current())
+  }
+
+  if layouts.is_current(layout) { pigeonhole(layout, site => site, layouts.current()) }
+}
+
+// The current layout fits, and so does any other that has all its sites.
+proof fn current_fits(layouts: Layouts, layout: [Site]) {
+  require layouts.current().all_distinct(site => site), layouts.is_wanted(layout)
+  claim if layouts.is_current(layout) { layouts.fits(layout) and not layouts.is_ahead(layout) }
+  claim if layouts.current().size == layouts.count and has_all(layout, layouts.current()) {
+    layouts.is_current(layout)
+  }
+
+  spec current = layouts.current()
+  current_is_full(layouts, layout)
+  if layouts.bearings is some(bearings) and not layouts.with_beeline.is_empty() {
+    beeline_is_sound(bearings, layouts.with_beeline, layouts.sites.size)
+    prove every plot in layouts.decided { current.has(plot) == layouts.sites.has(plot) }
+  }
+
+  if current.size == layouts.count and has_all(layout, current) {
+    prove every site in layout { current.has(site) } by {
+      if not current.has(site) { pigeonhole(current + [site], each => each, layout) }
+    }
+  }
+}
+
+proof fn beeline_is_current(layouts: Layouts) {
+  require not layouts.with_beeline.is_empty()
+  claim layouts.is_wanted(layouts.with_beeline)
+  claim every layout: List<Site> {
+    layouts.is_current(layout)
+      == (layouts.is_wanted(layout)
+        and layouts.fits(layout)
+        and has_all(layout, layouts.with_beeline))
+  }
+
+  claim every layout: List<Site> {
+    if layouts.fits(layout) { has_all(layout, layouts.sites) }
+  }
+
+  sites_are_growing(layouts)
+  if layouts.bearings is some(bearings) {
+    beeline_is_sound(bearings, layouts.with_beeline, layouts.sites.size)
+    radio.chain_is_valid(bearings.radio, layouts.with_beeline)
+  }
+
+  prove every layout: List<Site> {
+    layouts.is_current(layout)
+      == (layouts.is_wanted(layout)
+        and layouts.fits(layout)
+        and has_all(layout, layouts.with_beeline))
+  } by {
+    current_is_full(layouts, layout)
+    if layouts.is_wanted(layout) { current_fits(layouts, layout) }
+  }
+}
+
+// If no plot is waiting, a layout that has none that was passed over has only the chosen sites.
+proof fn only_sites_are_left(layouts: Layouts, layout: [Site]) {
   spec decided = layouts.decided
 
-  require layouts.earshot.radio.is_valid(layout, layouts.count)
+  require layouts.earshot.radio.is_valid(layout, layouts.count), layouts.waiting.is_empty()
   require every at in 0..layouts.decided.size {
     if layout.has(decided[at]) { layouts.sites.has(decided[at]) }
   }
 
-  require layouts.waiting.is_empty()
-    or (layouts.sites.size == layouts.count and every site in layouts.sites { layout.has(site) })
+  claim has_all(layouts.sites, layout) and has_all(layout, layouts.sites)
+  claim layouts.sites.size == layouts.count
 
-  claim layouts.is_current(layout)
+  radio.stays_within(layouts.earshot.radio, layout, layouts.sites)
+  pigeonhole(layout, site => site, layouts.sites)
+}
 
-  if layouts.waiting.is_empty() {
-    radio.stays_within(layouts.earshot.radio, layout, layouts.sites)
-  } else {
-    prove every site in layout { layouts.sites.has(site) } by {
-      if not layouts.sites.has(site) { pigeonhole(layouts.sites + [site], each => each, layout) }
+proof fn filled_is_current(layouts: Layouts) {
+  spec is_full = layouts.sites.size == layouts.count
+
+  require layouts.with_beeline.is_empty(), includes(layouts.sites, layouts.kept())
+  require is_full or layouts.waiting.is_empty()
+
+  claim if is_full { layouts.is_wanted(layouts.sites) }
+  claim every layout: List<Site> {
+    layouts.is_due(layout) == ((is_full and layouts.is_current(layout)) or layouts.is_ahead(layout))
+  }
+
+  sites_are_valid(layouts)
+  sites_are_growing(layouts)
+  prove every layout: List<Site> {
+    if layouts.is_wanted(layout) {
+      layouts.fits(layout) == (is_full and layouts.is_current(layout))
     }
+  } by {
+    current_fits(layouts, layout)
+    if layouts.fits(layout) and not is_full { only_sites_are_left(layouts, layout) }
   }
 }
 
@@ -99,13 +207,12 @@ proof fn latest_are_chosen(layouts: Layouts) {
 }
 
 proof fn nothing_is_left(layouts: Layouts, layout: [Site]) {
-  require layouts.sites.size == layouts.count or layouts.waiting.is_empty()
+  require layouts.with_beeline.is_empty()
   claim if layouts.open_sites() == 0 { not layouts.is_ahead(layout) }
 
-  if layouts.open_sites() == 0 and layouts.is_ahead(layout) {
+  if layouts.open_sites() == 0 and layouts.is_ahead(layout) and layouts.waiting.is_empty() {
     latest_are_chosen(layouts)
-
-    only_current_fits(layouts, layout)
+    only_sites_are_left(layouts, layout)
   }
 }
 
@@ -122,22 +229,21 @@ proof fn chosen_before(layouts: Layouts, settled: Int) {
   claim layouts.sites.has(decided[end]) and not layouts.sites[..settled].has(decided[end])
 }
 
-proof fn skips_only_current(layouts: Layouts, layout: [Site]) {
-  require layouts.sites.size == layouts.count or layouts.waiting.is_empty()
-  require layouts.open_sites() > 0
+proof fn skips_only_fitting(layouts: Layouts, layout: [Site]) {
+  require layouts.with_beeline.is_empty(), layouts.open_sites() > 0
 
   spec settled = layouts.open_sites() - 1
   spec decided = layouts.decided
   spec end = layouts.picks[settled].at
-  spec is_valid = layouts.earshot.radio.is_valid(layout, layouts.count)
   claim layouts.is_ahead(layout)
-    == (is_valid and is_pending(layout, decided, end + 1, layouts.sites[..settled]))
+    == (layouts.is_wanted(layout)
+      and is_pending(layout, decided, end + 1, layouts.sites[..settled]))
 
   chosen_before(layouts, settled)
   spec sites = layouts.sites
 
-  // A layout that has every site up to the one that's passed over drops out, and can only be the
-  // current one. Any other is pending just if it was before.
+  // A layout that has every site up to the one that's passed over drops out, and can only be one
+  // that fits. Any other is pending just if it was before.
   if every at in 0..end + 1 {
     if sites.has(decided[at]) { layout.has(decided[at]) }
   } {
@@ -151,10 +257,8 @@ proof fn skips_only_current(layouts: Layouts, layout: [Site]) {
         if layout.has(decided[at]) { sites.has(decided[at]) }
       }
 
-      only_current_fits(layouts, layout)
+      if layouts.waiting.is_empty() { only_sites_are_left(layouts, layout) }
     }
-  } else {
-    current_is_full(layouts, layout)
   }
 }
 
@@ -189,21 +293,28 @@ proof fn one_set_agrees(plot_count: Size, sites: [Site]) {
 
 proof fn current_if_agrees(layouts: Layouts, set: [Site]) {
   spec plot_count = layouts.earshot.radio.places.size
+  spec current = layouts.current()
 
+  require layouts.is_wanted(current)
   require set.size <= plot_count,
     set.all_distinct(site => site),
     every site in set { site < plot_count }
 
-  claim layouts.is_current(set)
-    == (layouts.sites.size == layouts.count and agree_on(plot_count, set, layouts.sites))
+  claim layouts.is_current(set) == agree_on(plot_count, set, current)
+  claim not (layouts.is_current(set) and layouts.is_ahead(set))
 
   current_is_full(layouts, set)
   sites_are_valid(layouts)
-  if layouts.sites.size == layouts.count and agree_on(plot_count, set, layouts.sites) {
-    prove every site in layouts.sites { site < plot_count and set.has(site) }
-    pigeonhole(set, site => site, layouts.sites)
-    pigeonhole(layouts.sites, site => site, set)
-    radio.chain_has_paths(layouts.earshot.radio, set, layouts.sites)
+  if layouts.is_wanted(set) { current_fits(layouts, set) }
+  if layouts.bearings is some(bearings) and not layouts.with_beeline.is_empty() {
+    beeline_is_sound(bearings, layouts.with_beeline, layouts.sites.size)
+  }
+
+  if agree_on(plot_count, set, current) {
+    prove every site in current { site < plot_count and set.has(site) }
+    pigeonhole(set, site => site, current)
+    pigeonhole(current, site => site, set)
+    radio.chain_has_paths(layouts.earshot.radio, set, current)
   }
 }
 
@@ -212,22 +323,22 @@ proof fn current_counts_once(layouts: Layouts, is_due: fn([Site]) -> Bool) {
   spec plot_count = layouts.earshot.radio.places.size
   spec sets = plot_sets(plot_count)
 
+  require layouts.is_wanted(layouts.current())
   require every set in sets {
     is_due(set) == (layouts.is_current(set) or layouts.is_ahead(set))
   }
 
-  claim sets.count(set => is_due(set))
-    == Int(layouts.sites.size == layouts.count) + layouts.count_ahead()
+  claim sets.count(set => is_due(set)) == 1 + layouts.count_ahead()
 
   prove every set in sets {
-    layouts.is_current(set)
-      == (layouts.sites.size == layouts.count and agree_on(plot_count, set, layouts.sites))
+    layouts.is_current(set) == agree_on(plot_count, set, layouts.current())
+      and not (layouts.is_current(set) and layouts.is_ahead(set))
   } by {
     current_if_agrees(layouts, set)
   }
 
-  one_set_agrees(plot_count, layouts.sites)
-  prove sets.count(set => layouts.is_current(set)) == Int(layouts.sites.size == layouts.count)
+  one_set_agrees(plot_count, layouts.current())
+  prove sets.count(set => layouts.is_current(set)) == 1
   counts_add_up(sets, is_due, set => layouts.is_current(set), set => layouts.is_ahead(set))
 }
 

@@ -365,3 +365,7 @@ proof fn each_hop_takes_a_site(radio: Radio, layout: [Site], site: Site, hops: I
     }
   }
 }
+
+pub proof fn hops_go_both_ways(radio: Radio, a: Site, b: Site) {
+  claim radio.is_hop(a, b) == radio.is_hop(b, a)
+}
