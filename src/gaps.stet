@@ -15,7 +15,7 @@ pub data Spring {
   blanks: List<Blanks>,
 }
 
-// How many of a plot's cells in the readings file are blank.
+// How many of a plot's cells are blank.
 pub data Blanks { name: Text, count: Size }
 
 // The rules for filling gaps, which only claims use.

@@ -3,6 +3,7 @@ import unicode
 import ./doubt { doubtful_dates }
 import ./gaps { Blanks, Spring }
 import ./radio { Radio }
+import ./recount { is_read }
 import ./scoring { Score }
 import ./study { Comparison, Layout, Request }
 import ./vineyard { Celsius, LoggedNight, Night, NightDate, Plot, Site, as_printed }
@@ -35,6 +36,13 @@ pub fn text(request: Request, spring: Spring, comparison: Comparison, fills_gaps
     named == spring.plots
       and nights == spring.nights
       and every note in notes { result.contains(note_line(note)) }
+  }
+
+  // So is the note that's made from the new sites that spoke from estimates.
+  claim any flattery_note(named, night_count) returned made {
+    are_flattered(named, spring, comparison.new_layout.sites)
+      and night_count == spring.nights.size
+      and if made is some(note) { result.contains(note_line(note)) }
   }
 
   plots = spring.plots
@@ -195,7 +203,7 @@ fn gap_notes(
     blanks_note(spring.blanks),
     set_aside_note(spring.set_aside),
     estimates_note(comparison, spring.plots.size),
-    flattery_note(spring, comparison.new_layout.sites),
+    flattery_note(flattered_sites(spring, comparison.new_layout.sites), spring.nights.size),
   ]
 
   notes.filter_map(note => note)
@@ -239,17 +247,38 @@ fn estimates_note(comparison: Comparison, plot_count: Size) -> Text? {
   "Blanks filled with estimates: {fitting} on fitting nights, {held_back} on held-back nights."
 }
 
+// `named` has just those of `sites` that have an estimate, with the number of nights that they do.
+spec fn are_flattered(named: [Blanks], spring: Spring, sites: [Site]) -> Bool {
+  flattered = range_list(0, spring.plots.size)
+    .filter(site => sites.has(site) and estimate_count(spring.nights, site) > 0)
+  named.size == flattered.size and every at, site in flattered {
+    named[at].name == spring.plots.get(site)?.name
+      and named[at].count == estimate_count(spring.nights, site)
+  }
+}
+
+spec fn estimate_count(nights: [Night], site: Int) -> Int {
+  nights.count(night => not is_read(night, site))
+}
+
 // An estimate comes from a neighbour's thermometer, which won't be there to help the sensor.
-fn flattery_note(spring: Spring, sites: [Site]) -> Text? {
-  var counts = List<Text>()
+fn flattered_sites(spring: Spring, sites: [Site]) -> List<Blanks> {
+  claim are_flattered(result, spring, sites)
+
+  var flattered = List<Blanks>()
   for site, plot in spring.plots {
-    estimates = spring.nights.count(night => night.reading(site) is none)
-    if sites.has(site) and estimates > 0 {
-      counts.push("{plot.name} ({estimates} of {spring.nights.size} nights)")
-    }
+    count = spring.nights.count(night => night.estimated.has(site))
+    if sites.has(site) and count > 0 { flattered.push(Blanks { name: plot.name, count }) }
   }
 
-  if counts.is_empty() { return none }
+  flattered
+}
+
+fn flattery_note(sites: [Blanks], night_count: Size) -> Text? {
+  claim (result is none) == sites.is_empty()
+
+  if sites.is_empty() { return none }
+  counts = sites.map(site => "{site.name} ({site.count} of {night_count} nights)")
   "New sites that spoke from estimates, which may flatter the scores: {counts.join(", ")}."
 }
 
