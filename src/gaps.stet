@@ -1,7 +1,8 @@
 // Decides what becomes of the nights and the plots that lack some readings.
 import ./estimates { Estimator, has_reading, is_filled, shared_count, units_of }
+import ./recount { frost_count, plot_frosts }
 import ./study { DayInterval, is_held_back }
-import ./vineyard { LoggedNight, Night, Plot, Site }
+import ./vineyard { Celsius, LoggedNight, Night, Plot, Site }
 
 part proofs/gaps
 
@@ -68,6 +69,29 @@ spec fn is_as_read(night: Night, logged: LoggedNight) -> Bool {
 
 spec fn are_as_read(nights: [Night], logged: [LoggedNight]) -> Bool {
   nights.size == logged.size and every at, night in nights { is_as_read(night, logged[at]) }
+}
+
+spec fn logged_frosts(nights: [LoggedNight], plot: Int, frost_line: Celsius) -> Int {
+  nights.count(night => has_reading(night, plot) and units_of(night, plot) <= frost_line.units)
+}
+
+pub spec fn Spring.lost_frost_count(self, frost_line: Celsius) -> Int {
+  range_list(0, @plots.size).sum(plot => logged_frosts(@left_out, plot, frost_line))
+}
+
+// Each frost that was read in one of the `kept` plots is in a night that's used or left out.
+spec fn loses_no_frost(spring: Spring, logged: [LoggedNight], kept: [Site]) -> Bool {
+  every line: Celsius {
+    kept.sum(plot => logged_frosts(logged, plot, line))
+      == frost_count(spring.nights, spring.plots.size, line) + spring.lost_frost_count(line)
+  }
+}
+
+pub fn Spring.frosts_left_out(self, frost_line: Celsius) -> Int {
+  claim result == @lost_frost_count(frost_line)
+
+  all_sites(@plots)
+    .sum(plot => @left_out.count(night => night.lows[plot] is some(low) and low <= frost_line))
 }
 
 // Leaves out each night that has a blank.
@@ -182,6 +206,33 @@ pub proof fn held_back_nights_are_ignored(
     filled_fitting(first.nights, a, hold_every, plots, kept, fitting)
     filled_fitting(second.nights, b, hold_every, plots, kept, fitting)
     filled_once(from_a, from_b, shared.filter(night => used(night, kept)), plots, kept, fitting)
+  }
+}
+
+pub proof fn every_frost_is_counted(plots: [Plot], logged: [LoggedNight], hold_every: DayInterval) {
+  require every night in logged { night.lows.size == plots.size }
+  require fill(plots, logged, hold_every) returns _, leave_out(plots, logged) returns _
+
+  spec fitting = fitting_nights(logged, hold_every)
+  spec all = all_sites(plots)
+  spec remaining = all.filter(plot => remains(plot, fitting))
+  claim loses_no_frost(leave_out(plots, logged), logged, all)
+  claim loses_no_frost(
+    fill(plots, logged, hold_every),
+    logged,
+    if fitting.is_empty() { all } else { remaining },
+  )
+
+  spec plain = leave_out(plots, logged)
+  prove are_narrowed(plain.left_out, logged.filter(night => night.lows.has(none)), all)
+  frosts_are_split(plain, logged, all, night => not night.lows.has(none))
+  if not fitting.is_empty() {
+    frosts_are_split(
+      fill(plots, logged, hold_every),
+      logged,
+      remaining,
+      night => used(night, remaining),
+    )
   }
 }
 

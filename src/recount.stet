@@ -54,6 +54,17 @@ pub spec fn real_lows(night: Night) -> [Celsius] {
 
 pub spec fn reading_count(nights: [Night]) -> Int { nights.sum(night => real_lows(night).size) }
 
+// How many of the plot's real readings are at or below the frost line.
+pub spec fn plot_frosts(nights: [Night], plot: Int, frost_line: Celsius) -> Int {
+  nights.count(
+    night => is_read(night, plot) and (night.lows.get(plot)?.units else 0) <= frost_line.units
+  )
+}
+
+pub spec fn frost_count(nights: [Night], plot_count: Int, frost_line: Celsius) -> Int {
+  range_list(0, plot_count).sum(plot => plot_frosts(nights, plot, frost_line))
+}
+
 pub spec fn low_on(nights: [Night], at: Int, plot: Int) -> Int {
   night = nights.get(at) else return 0
   night.lows.get(plot)?.units else 0
@@ -120,5 +131,23 @@ pub spec fn Answers.counts(self, sites: [Site], nights: [Night], frost_line: Cel
     missed: plots.sum(plot => @plot_under(sites, plot, nights, frost_line).missed),
     false_alarms: plots.sum(plot => @plot_under(sites, plot, nights, frost_line).false_alarms),
     error: plots.sum(plot => @plot_under(sites, plot, nights, frost_line).error),
+  }
+}
+
+// Splitting the nights in two loses no frost.
+pub proof fn frosts_add_up(
+  nights: [Night],
+  is_second: fn(Night) -> Bool,
+  plot_count: Int,
+  frost_line: Celsius,
+) {
+  spec first = nights.filter(night => not is_second(night))
+  spec second = nights.filter(night => is_second(night))
+  claim frost_count(nights, plot_count, frost_line)
+    == frost_count(first, plot_count, frost_line) + frost_count(second, plot_count, frost_line)
+
+  prove every plot in 0..plot_count {
+    plot_frosts(nights, plot, frost_line)
+      == plot_frosts(first, plot, frost_line) + plot_frosts(second, plot, frost_line)
   }
 }

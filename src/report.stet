@@ -6,7 +6,7 @@ import ./radio { Radio }
 import ./recount { is_read }
 import ./scoring { Score }
 import ./study { Comparison, Layout, Request }
-import ./vineyard { Celsius, LoggedNight, Night, NightDate, Plot, Site, as_printed }
+import ./vineyard { LoggedNight, Night, NightDate, Plot, Site, as_printed }
 
 part proofs/report
 
@@ -42,6 +42,13 @@ pub fn text(request: Request, spring: Spring, comparison: Comparison, fills_gaps
   claim any flattery_note(named, night_count) returned made {
     are_flattered(named, spring, comparison.new_layout.sites)
       and night_count == spring.nights.size
+      and if made is some(note) { result.contains(note_line(note)) }
+  }
+
+  // And the one that's made from the frosts that were left out, and those that were scored.
+  claim any lost_frosts_note(lost, scored, _) returned made {
+    lost == spring.lost_frost_count(request.frost_line)
+      and scored == comparison.new_layout.fitting.frosts + comparison.new_layout.held_back.frosts
       and if made is some(note) { result.contains(note_line(note)) }
   }
 
@@ -197,13 +204,15 @@ fn gap_notes(
   comparison: Comparison,
   fills_gaps: Bool,
 ) -> List<Text> {
+  layout = comparison.new_layout
+  scored_frosts = layout.fitting.frosts + layout.held_back.frosts
   notes: List<Text?> = [
     left_out_note(spring.left_out),
-    lost_frosts_note(spring.left_out, request.frost_line, comparison.new_layout, fills_gaps),
+    lost_frosts_note(spring.frosts_left_out(request.frost_line), scored_frosts, fills_gaps),
     blanks_note(spring.blanks),
     set_aside_note(spring.set_aside),
     estimates_note(comparison, spring.plots.size),
-    flattery_note(flattered_sites(spring, comparison.new_layout.sites), spring.nights.size),
+    flattery_note(flattered_sites(spring, layout.sites), spring.nights.size),
   ]
 
   notes.filter_map(note => note)
@@ -214,17 +223,12 @@ fn left_out_note(left_out: [LoggedNight]) -> Text? {
   "Left out for a missing reading: {left_out.map(night => "{night.date}").join(", ")}."
 }
 
-// Both layouts are scored on the same frosts, so either will do.
-fn lost_frosts_note(
-  left_out: [LoggedNight],
-  frost_line: Celsius,
-  layout: Layout,
-  fills_gaps: Bool,
-) -> Text? {
-  lost = left_out.sum(night => night.lows.count(cell => cell is some(low) and low <= frost_line))
+fn lost_frosts_note(lost: Int, scored: Int, fills_gaps: Bool) -> Text? {
+  claim (result is none) == (lost == 0)
+
   if lost == 0 { return none }
   advice = if fills_gaps { "" } else { " With --fill-gaps, more nights may be used." }
-  "Frosts on the nights left out: {lost} of {lost + layout.fitting.frosts + layout.held_back.frosts}.{advice}"
+  "Frosts on the nights left out: {lost} of {lost + scored}.{advice}"
 }
 
 // Returns none if no plot has a blank.

@@ -1,7 +1,9 @@
 // Counts the frosts that a layout would have missed, and the false alarms that it would have
 // raised.
 import ./predictor { Model }
-import ./recount { Answers, Counts, is_read_on, low_on, plot_counts, python_said, units_at }
+import ./recount {
+  Answers, Counts, is_read_on, low_on, plot_counts, plot_frosts, frost_count, python_said, units_at,
+}
 import ./vineyard { Celsius, Degrees, Night, Site }
 
 part proofs/scoring
@@ -52,6 +54,7 @@ fn tally(outcomes: [Outcome], frost_line: Celsius) -> Score {
 
 fn score_plot(nights: [Night], plot: Site, predicted: [Degrees], frost_line: Celsius) -> Score {
   claim result.counts() == plot_counts(nights, plot, predicted, frost_line)
+  claim result.frosts == plot_frosts(nights, plot, frost_line)
 
   outcomes = List.filled_by(nights.size, at => Outcome {
     low: nights[at].reading(plot),
@@ -110,6 +113,15 @@ pub spec fn Scoreboard.is_true(
     }
 }
 
+// Whichever site speaks for a plot, all of the plot's frosts are scored.
+pub spec fn Scoreboard.has_every_frost(self, nights: [Night], frost_line: Celsius) -> Bool {
+  every plot, pairings in @pairings {
+    every pairing in pairings {
+      pairing.score.frosts == plot_frosts(nights, plot, frost_line)
+    }
+  }
+}
+
 // No plot ranks two sites the same, so the order of a layout's sites can't change its score.
 pub spec fn Scoreboard.has_no_ties(self) -> Bool {
   every pairings in @pairings { pairings.all_distinct(pairing => pairing.rank) }
@@ -137,6 +149,10 @@ pub fn Scoreboard.measure(
     result.has_no_ties() and every pairings in result.pairings { pairings.size == rankings.size }
   }
 
+  claim if succeeds {
+    result.pairings.size == rankings.size and result.has_every_frost(nights, frost_line)
+  }
+
   if nights.any(night => night.lows.size != rankings.size) { fail WrongAnswer {} }
 
   var pairings = List.filled(rankings.size, List<Pairing>())
@@ -152,6 +168,7 @@ pub fn Scoreboard.measure(
         every site, pairing in row { rankings[each].get(pairing.rank) == Size(site) }
       }
 
+      invariant Scoreboard { pairings }.has_every_frost(nights, frost_line)
       invariant every answers: Answers {
         if answers.rankings == rankings and python_said(answers, nights) {
           every each, row in pairings { records(row, each, answers, nights, frost_line) }
@@ -210,6 +227,12 @@ pub fn Scoreboard.score(self, sites: [Site]) -> Score {
   claim every answers: Answers, nights: List<Night>, frost_line: Celsius {
     if @is_true(answers, nights, frost_line) {
       result.counts() == answers.counts(sites, nights, frost_line)
+    }
+  }
+
+  claim every nights: List<Night>, frost_line: Celsius {
+    if @has_every_frost(nights, frost_line) {
+      result.frosts == frost_count(nights, @pairings.size, frost_line)
     }
   }
 

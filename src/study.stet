@@ -3,7 +3,7 @@ import glue
 import ./layouts { includes, valid_count }
 import ./predictor { Model }
 import ./radio { Radio, sites_are_plots }
-import ./recount { Answers, python_said, reading_count }
+import ./recount { Answers, frost_count, python_said, reading_count }
 import ./scoring { Score, Scoreboard, WrongAnswer }
 import ./search { MissCost }
 import ./vineyard { Celsius, Night, NightDate, Site }
@@ -262,6 +262,12 @@ pub fn compare(request: Request, nights: [Night]) -> Comparison {
       and result.held_back_readings == reading_count(held)
   }
 
+  // Every frost in the nights is in one of the two scores.
+  claim if succeeds {
+    result.new_layout.fitting.frosts + result.new_layout.held_back.frosts
+      == frost_count(nights, request.radio.places.size, request.frost_line)
+  }
+
   // There's one model, and it's never asked the same thing twice. So its answers can't disagree,
   // and some Answers always meets the `python_said` that the claims below begin with.
   claim Model.fit.calls.size <= 1
@@ -331,6 +337,12 @@ pub fn compare(request: Request, nights: [Night]) -> Comparison {
   rankings = model.rankings()
   choice = choose(request, model, rankings, fitting)
   test_board = Scoreboard.measure(model, rankings, held_back, request.frost_line)
+  proof recount.frosts_add_up(
+    nights,
+    night => night.date.day % request.hold_every == 0,
+    plot_count,
+    line,
+  )
   Comparison {
     fitting_nights: fitting.size,
     held_back_nights: held_back.size,

@@ -104,3 +104,42 @@ proof fn complete_is_as_read(
 
   filter_none(range_list(0, kept.size), at => not has_reading(night, kept.get(at) else 0))
 }
+
+// The night's real readings are those that the log has for the `kept` plots.
+spec fn has_same_readings(night: Night, logged: LoggedNight, kept: [Site]) -> Bool {
+  night.lows.size == kept.size and every at, plot in kept {
+    recount.is_read(night, at) == has_reading(logged, plot)
+      and if has_reading(logged, plot) { night.lows[at].units == units_of(logged, plot) }
+  }
+}
+
+proof fn frosts_are_split(
+  spring: Spring,
+  logged: [LoggedNight],
+  kept: [Site],
+  is_used_night: fn(LoggedNight) -> Bool,
+) {
+  spec taken = logged.filter(night => is_used_night(night))
+  spec left = logged.filter(night => not is_used_night(night))
+
+  require spring.plots.size == kept.size, are_narrowed(spring.left_out, left, kept)
+  require spring.nights.size == taken.size
+  require every at, night in taken { has_same_readings(spring.nights[at], night, kept) }
+
+  claim loses_no_frost(spring, logged, kept)
+
+  prove every line: Celsius {
+    kept.sum(plot => logged_frosts(logged, plot, line))
+      == frost_count(spring.nights, spring.plots.size, line) + spring.lost_frost_count(line)
+  } by {
+    prove every at, plot in kept {
+      logged_frosts(logged, plot, line)
+        == plot_frosts(spring.nights, at, line) + logged_frosts(spring.left_out, at, line)
+    } by {
+      prove logged_frosts(logged, plot, line)
+        == logged_frosts(taken, plot, line) + logged_frosts(left, plot, line)
+      prove logged_frosts(taken, plot, line) == plot_frosts(spring.nights, at, line)
+      prove logged_frosts(left, plot, line) == logged_frosts(spring.left_out, at, line)
+    }
+  }
+}
