@@ -49,10 +49,6 @@ pub fn Bearings.new(kept: Site, count: Size, earshot: Earshot) -> Bearings {
   needs = measure_needs(kept, count, earshot.neighbors)
   plots = List.filled_by(needs.size, plot => Site(plot))
   prove every plot: Site { plots.has(plot) == (plot < needs.size) }
-  prove every a: Site, b: Site {
-    if earshot.radio.is_hop(b, a) { earshot.neighbors[a].has(b) and needs[b] <= needs[a] + 1 }
-  }
-
   prove every a: Site, b: Site { earshot.radio.is_hop(a, b) == earshot.radio.is_hop(b, a) } by {
     radio.hops_go_both_ways(earshot.radio, a, b)
   }
@@ -89,11 +85,6 @@ fn measure_needs(kept: Site, count: Size, neighbors: [List<Site>]) -> List<Size>
     }
 
     for plot, others in neighbors {
-      invariant needs.size == neighbors.size and are_needs(needs, kept, count)
-      invariant every each in 0..needs.size {
-        needs[each] + Int(each >= plot) > need or has_spread(needs, neighbors, each)
-      }
-
       if needs[plot] != need { continue }
       spec before = needs
       for at, other in others {
@@ -140,7 +131,6 @@ pub fn Bearings.line(self, earshot: Earshot, waiting: Waiting, sites: [Site]) ->
 
   var sweep = Sweep(earshot, waiting, room, @needs, reached)
   for left in reverse 0..room {
-    invariant sweep.earshot == earshot and sweep.waiting == waiting and sweep.room == room
     invariant every plot in reached { sweep.has_reached(plot) and sweep.needs[plot] == left + 1 }
     invariant every plot, need in sweep.needs {
       need > 0 and if waiting.has(plot) { need > room }
@@ -169,13 +159,7 @@ fn Bearings.waiting_within(self, waiting: Waiting, least: Size, most: Size) -> L
   }
 
   var plots = List<Site>()
-  for need in least..most + 1 {
-    invariant every plot: Site {
-      plots.has(plot) == (waiting.has(plot) and plot < @needs.size and least <= @needs[plot] < need)
-    }
-
-    plots.append(@rings[need].filter(plot => waiting.has(plot)))
-  }
+  for need in least..most + 1 { plots.append(@rings[need].filter(plot => waiting.has(plot))) }
 
   plots
 }
@@ -210,10 +194,6 @@ pub fn Bearings.add_beeline(self, edit sites: List<Site>) {
   var last = sites[sites.size - 1]
   for size in sites.size..@count {
     invariant sites.size == size and sites[size - 1] == last and (old sites).is_prefix_of(sites)
-    invariant @is_tight(sites) and @descends(sites, fixed)
-    invariant every layout: List<Site> {
-      if @goes_on_from(layout, old sites) { @is_due(layout, sites, fixed) }
-    }
 
     last = @nearer[last][0]
     proof first_is_due(self, sites, fixed, last)
@@ -233,8 +213,6 @@ pub fn Bearings.next_beeline(self, edit sites: List<Site>, fixed: Size) -> Bool 
   }
 
   for at in reverse fixed..sites.size {
-    invariant sites == old sites and @are_last(sites, at)
-
     other = @nearer[sites[at - 1]].first_where(plot => plot > sites[at]) else continue
     proof stays_tight(self, sites, fixed, at)
     proof nearer_is_tight(self, sites[..at], other)

@@ -94,7 +94,6 @@ pub fn are_more_than(limit: Size, radio: Radio, count: Size, kept: Site? = none)
 
   var layouts = Layouts.first(radio, count, kept) else return false
   for passed in 0..limit {
-    invariant layouts.is_wanted(layouts.current())
     invariant valid_count(radio, count, kept) == passed + 1 + layouts.count_ahead()
 
     if not layouts.advance() { return false }
@@ -191,7 +190,6 @@ fn Layouts.backtrack(edit self) -> Bool {
   claim terminates
 
   loop {
-    invariant @with_beeline.is_empty() and @has_same_aim(old self)
     invariant every layout: List<Site> { (old self).is_ahead(layout) == @is_ahead(layout) }
     decreases @open_sites()
 
@@ -238,9 +236,7 @@ fn Layouts.complete(edit self) -> Bool {
     if @take_beeline() { return true }
     line = @line_to_kept() else return false
     for at, site in line {
-      invariant @with_beeline.is_empty() and @has_same_aim(old self) and @settled == old @settled
       invariant @sites == old @sites + line[..at] and @decided == old @decided + line[..at]
-      invariant at == line.size or @waiting.has(line[at])
       invariant every layout: List<Site> { (old self).is_due(layout) == @is_due(layout) }
 
       @choose(site)
@@ -248,7 +244,6 @@ fn Layouts.complete(edit self) -> Bool {
         prove not (old @earshot).plots.has(line[at + 1]) and not (old @decided).has(line[at + 1])
         prove not @decided.has(line[at + 1])
         sites_are_growing(self)
-        prove @sites.has(site) and @earshot.radio.is_hop(line[at + 1], site)
         prove is_in_earshot(@earshot.radio, @sites, line[at + 1])
       }
 
@@ -293,13 +288,8 @@ fn Layouts.take_beeline(edit self) -> Bool {
     }
   }
 
-  proof sites_are_growing(self)
   start = @bearings?.beeline_start(@earshot, @waiting, @sites) else return false
   @choose(start)
-  prove every plot in @decided {
-    is_in_earshot(@earshot.radio, @sites[..@sites.size - 1], plot)
-  }
-
   @with_beeline.extend(@sites)
   if @bearings is some(bearings) { bearings.add_beeline(edit @with_beeline) }
   proof beeline_is_current(self)

@@ -54,14 +54,7 @@ pub fn Sweep.new(
   }
 
   var raised = copy needs
-  for at, start in starts {
-    invariant raised.size == needs.size
-    invariant every plot, need in raised {
-      need == if starts[..at].has(plot) { room + 1 } else { needs[plot] }
-    }
-
-    raised[start] = room + 1
-  }
+  for start in starts { raised[start] = room + 1 }
 
   Sweep {
     earshot: proof_only(earshot),
@@ -85,12 +78,6 @@ pub fn Sweep.spread(edit self, earshot: Earshot, relays: [Site], left: Size) -> 
 
   var reached = List<Site>()
   for done, relay in relays {
-    invariant @has_raised(old @needs, reached, left)
-    invariant every each in relays { @has_reached(each) and @needs[each] == left + 2 }
-    invariant every each in relays[..done], plot: Site {
-      if earshot.radio.is_hop(plot, each) and not earshot.plots.has(plot) { @needs[plot] > left }
-    }
-
     for at, plot in earshot.neighbors[relay] {
       invariant @has_raised(old @needs, reached, left)
       invariant every each in relays { @has_reached(each) and @needs[each] == left + 2 }

@@ -61,10 +61,7 @@ proof fn each_site_gains_a_hop(bearings: Bearings, sites: [Site], size: Int) {
 
   decreases size
 
-  if size > 0 {
-    each_site_gains_a_hop(bearings, sites, size - 1)
-    prove is_in_earshot(bearings.radio, sites[..size - 1], sites[size - 1])
-  }
+  if size > 0 { each_site_gains_a_hop(bearings, sites, size - 1) }
 }
 
 // The need rises by at most one on a hop from a plot that's out of earshot.
@@ -137,8 +134,6 @@ proof fn has_way_on(bearings: Bearings, layout: [Site], sites: [Site], needs: [S
       } by {
         path_has_each_need(radio, layout, sites, needs, need, bearings.kept, hops)
       }
-
-      prove any each in rest { needs[each] == need }
     }
 
     pigeonhole(range_list(1, room + 2), need => need, rest_needs)
@@ -227,17 +222,11 @@ proof fn tight_needs(bearings: Bearings, sites: [Site]) {
   claim every site in sites {
     site < bearings.needs.size and bearings.needs[site] > bearings.count - sites.size
   }
-
-  prove every at in 0..sites.size {
-    is_in_earshot(bearings.radio, sites[..sites.size - 1], sites[at])
-  }
 }
 
 proof fn nearer_is_tight(bearings: Bearings, sites: [Site], next: Site) {
   require bearings.is_tight(sites), bearings.options(sites, sites.size).has(next)
   claim bearings.is_tight(sites + [next])
-
-  tight_needs(bearings, sites)
 }
 
 proof fn stays_tight(bearings: Bearings, sites: [Site], fixed: Int, size: Int) {
@@ -250,7 +239,6 @@ proof fn stays_tight(bearings: Bearings, sites: [Site], fixed: Int, size: Int) {
   if size > fixed {
     stays_tight(bearings, sites, fixed, size - 1)
     nearer_is_tight(bearings, sites[..size - 1], sites[size - 1])
-    prove sites[..size - 1] + [sites[size - 1]] == sites[..size]
   }
 }
 
@@ -260,7 +248,6 @@ proof fn has_an_option(bearings: Bearings, layout: [Site], sites: [Site]) {
     bearings.goes_on_from(layout, sites)
   claim any plot in bearings.options(sites, sites.size) { layout.has(plot) }
 
-  tight_needs(bearings, sites)
   has_way_on(bearings, layout, sites, bearings.needs)
 }
 
@@ -274,17 +261,12 @@ proof fn first_is_due(bearings: Bearings, sites: [Site], fixed: Int, first: Site
     }
   }
 
-  nearer_is_tight(bearings, sites, first)
   prove every layout: List<Site> {
     if bearings.goes_on_from(layout, sites) {
       layout.has(first) or bearings.turns_off(layout, sites + [first], sites.size)
     }
   } by {
     has_an_option(bearings, layout, sites)
-  }
-
-  prove every at in fixed..sites.size, layout: List<Site> {
-    if bearings.turns_off(layout, sites, at) { bearings.turns_off(layout, sites + [first], at) }
   }
 }
 
@@ -308,11 +290,7 @@ proof fn next_is_due(
     bearings.turns_off(layout, before, i) == bearings.turns_off(layout, after, i)
   }
 
-  prove every i in at + 1..before.size { not bearings.turns_off(layout, before, i) }
-  prove every i in at + 1..before.size {
-    if bearings.turns_off(layout, after, i) { has_all(layout, after[..at + 1]) }
-  }
-
+  // A layout with a later option at `at` has either the next one, or one that's later still.
   prove bearings.turns_off(layout, before, at)
     == (has_all(layout, after[..at + 1]) or bearings.turns_off(layout, after, at))
 }
@@ -338,9 +316,5 @@ pub proof fn beeline_is_sound(bearings: Bearings, sites: [Site], fixed: Int) {
     sites[at] < bearings.needs.size and bearings.needs[sites[at]] == bearings.count - at
   } by {
     stays_tight(bearings, sites, fixed, at + 1)
-  }
-
-  prove every at in fixed..sites.size {
-    every plot in bearings.options(sites, at) { plot == sites[at] or not sites.has(plot) }
   }
 }

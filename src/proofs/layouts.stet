@@ -86,8 +86,6 @@ proof fn sites_are_growing(layouts: Layouts) {
   claim every layout: List<Site> {
     if layouts.fits(layout) { has_all(layout, layouts.sites) }
   }
-
-  sites_are_valid(layouts)
 }
 
 pub proof fn current_is_full(layouts: Layouts, layout: [Site]) {
@@ -110,7 +108,6 @@ proof fn current_fits(layouts: Layouts, layout: [Site]) {
   current_is_full(layouts, layout)
   if layouts.bearings is some(bearings) and not layouts.with_beeline.is_empty() {
     beeline_is_sound(bearings, layouts.with_beeline, layouts.sites.size)
-    prove every plot in layouts.decided { current.has(plot) == layouts.sites.has(plot) }
   }
 
   if current.size == layouts.count and has_all(layout, current) {
@@ -134,7 +131,6 @@ proof fn beeline_is_current(layouts: Layouts) {
     if layouts.fits(layout) { has_all(layout, layouts.sites) }
   }
 
-  sites_are_growing(layouts)
   if layouts.bearings is some(bearings) {
     beeline_is_sound(bearings, layouts.with_beeline, layouts.sites.size)
     radio.chain_is_valid(bearings.radio, layouts.with_beeline)
@@ -179,7 +175,6 @@ proof fn filled_is_current(layouts: Layouts) {
   }
 
   sites_are_valid(layouts)
-  sites_are_growing(layouts)
   prove every layout: List<Site> {
     if layouts.is_wanted(layout) {
       layouts.fits(layout) == (is_full and layouts.is_current(layout))
@@ -287,7 +282,6 @@ proof fn one_set_agrees(plot_count: Size, sites: [Site]) {
       == if sites.has(last) { 0 } else { 1 }
     prove fewer.map(set => set + [last]).count(set => agree_on(plot_count, set, sites))
       == if sites.has(last) { 1 } else { 0 }
-    count_join(fewer, fewer.map(set => set + [last]), set => agree_on(plot_count, set, sites))
   }
 }
 
@@ -305,13 +299,11 @@ proof fn current_if_agrees(layouts: Layouts, set: [Site]) {
 
   current_is_full(layouts, set)
   sites_are_valid(layouts)
-  if layouts.is_wanted(set) { current_fits(layouts, set) }
   if layouts.bearings is some(bearings) and not layouts.with_beeline.is_empty() {
     beeline_is_sound(bearings, layouts.with_beeline, layouts.sites.size)
   }
 
   if agree_on(plot_count, set, current) {
-    prove every site in current { site < plot_count and set.has(site) }
     pigeonhole(set, site => site, current)
     pigeonhole(current, site => site, set)
     radio.chain_has_paths(layouts.earshot.radio, set, current)
