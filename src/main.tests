@@ -699,3 +699,16 @@ test "a refusal stays on one line, whatever the names in its notes" with scenari
       + `Set aside for too few readings, and covered by neither layout: Old\x0aMill.`,
   )
 }
+
+// P9 has two paths of three hops, and P7 would have been chosen anyway.
+test "keeping a plot doesn't change how ties are settled, if all the layouts can be tried"
+    with scenarios {
+  with_tool(() => {
+    write_file("plots", case_file("tied_paths/plots.csv"))
+    write_file("lows", case_file("tied_paths/readings.csv"))
+    command = "plots lows --range 130 --sensors 9 --fill-gaps"
+    output = run_command("{command} --keep P7").stdout
+    expect output.contains("P9 > P6 > P5 > house")
+    expect output.replace(", keeping P7", "") == run_command(command).stdout
+  })
+}

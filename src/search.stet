@@ -77,8 +77,8 @@ fn Goal.penalty_for(self, sites: [Site], score: Score) -> Penalty {
   }
 }
 
-// Tries every valid layout that has as many sites as `start`, and any kept plot. If none is better,
-// it returns `start`.
+// Tries every valid layout of as many sites as `start` has, or just those with the kept plot if it
+// `skips_others`. If none is better, it returns `start`.
 pub fn cheapest_layout(
   radio: Radio,
   board: Scoreboard,
@@ -86,6 +86,7 @@ pub fn cheapest_layout(
   old_sites: [Site],
   miss_cost: MissCost,
   kept: Site? = none,
+  skips_others: Bool = false,
 ) -> List<Site> {
   spec count = start.size
   proved require count > 0
@@ -118,14 +119,15 @@ pub fn cheapest_layout(
   goal = Goal(radio, board, start.size, old_sites, miss_cost, kept)
   var best = copy start, least = goal.penalty(start)
   var rescorer = Rescorer(board, radio.places.size, start.size)
-  var layouts = Layouts.first(radio, start.size, kept) else panic("`start` is a valid layout")
+  needed = if skips_others { kept } else { none }
+  var layouts = Layouts.first(radio, start.size, needed) else panic("`start` is a valid layout")
   loop {
     invariant layouts.earshot.radio == radio and layouts.count == count and rescorer.board == board
-    invariant layouts.kept() == kept
+    invariant layouts.kept() == needed
     invariant radio.is_valid(layouts.current(), count) and radio.is_valid(best, count)
     invariant least.rating() == goal.rating(best)
     invariant every other: List<Site> {
-      if radio.is_valid(other, count) and includes(other, kept) {
+      if radio.is_valid(other, count) and includes(other, needed) {
         layouts.is_current(other)
           or layouts.is_ahead(other)
           or goal.rating(best) <= goal.rating(other)

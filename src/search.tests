@@ -158,7 +158,8 @@ test "with a kept plot, the cheapest layout is the best of those that have it" (
   old_missed = world.plain_result(old_sites).0
   allowed =
     with_kept.filter(sites => not valid.has(old_sites) or world.plain_result(sites).0 <= old_missed)
-  sites = cheapest_layout(radio, world.board(), start, old_sites, 2, kept).sorted()
+  sites =
+    cheapest_layout(radio, world.board(), start, old_sites, 2, kept, each(false, true)).sorted()
   expect with_kept.has(sites)
   least = allowed.map(other => world.plain_result(other).1).min() else return
   expect allowed.has(sites) and world.plain_result(sites).1 == least

@@ -439,9 +439,15 @@ fn find_sites(request: Request, board: Scoreboard, old_sites: [Site]) -> (List<S
       )
   }
 
-  has_too_many_layouts = layouts.are_more_than(max_layouts, radio, request.count, kept)
+  // The order of the search settles ties, between layouts and between a site's paths. Skipping the
+  // layouts without a kept plot changes that order, so it's only done if they're too many.
+  must_skip = layouts.are_more_than(max_layouts, radio, request.count)
+  has_too_many_layouts =
+    must_skip and (kept is none or layouts.are_more_than(max_layouts, radio, request.count, kept))
+  prove has_too_many_layouts == are_too_many
   if not has_too_many_layouts {
-    sites = search.cheapest_layout(radio, board, sites, old_sites, request.miss_cost, kept)
+    sites =
+      search.cheapest_layout(radio, board, sites, old_sites, request.miss_cost, kept, must_skip)
   }
 
   prove every other: List<Site> {
