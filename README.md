@@ -41,7 +41,7 @@ Old layout               204      61            45     0.54 °C
 New layout               204      17            24     0.28 °C
 ```
 
-The first file has the columns `plot`, `east` and `north`, in metres from the house. The second has a row for each night, with a `date` column (2026-04-30) and a column of lows in °C named for each plot. A night with a blank reading is left out, unless you give `--fill-gaps`. The report gives those dates and counts each plot's blanks, and a refusal for lack of a complete night has the counts too.
+The first file has the columns `plot`, `east` and `north`, in metres from the house. No plot may be named "date" or "house". The second has a row for each night, with a `date` column (2026-04-30) and a column of lows in °C named for each plot. A night with a blank reading is left out, unless you give `--fill-gaps`. The report gives those dates and counts each plot's blanks, and a refusal for lack of a complete night has the counts too.
 
 A thermometer that fails in the cold can take most of the frosts out of a spring. So if the nights left out have any, a note says how many, out of those and the ones in both score tables. It counts the real readings of every plot that isn't set aside, and with `--fill-gaps` it has no second sentence.
 
@@ -49,7 +49,7 @@ A thermometer that fails in the cold can take most of the frosts out of a spring
 Frosts on the nights left out: 758 of 763. With --fill-gaps, more nights may be used.
 ```
 
-A reading in a night that's used, fitting or held back, is doubtful if it's more than 10 °C from the median of that night's readings. It's still used, and a note gives its plot and date so that you can check it. Smaller errors go unnoticed, and can move a sensor too.
+A reading in a night that's used, fitting or held back, is doubtful if it's more than 10 °C from the median of that night's readings. It's still used, and a note gives its plot and date so that you can check it. Smaller errors go unnoticed, and can move a sensor too. **A stuck thermometer, or a whole night that's wrong, gets no note of its own,** since a reading is only compared with the rest of its night. Either can move a sensor.
 
 | Option | Meaning | Default |
 |-|-|-|
@@ -63,10 +63,12 @@ A reading in a night that's used, fitting or held back, is doubtful if it's more
 
 A layout is valid if it has the requested number of different plots, each with a radio path. If at most 20,000,000 layouts are valid, which covers any six of fifty plots, the program tries them all. If more are, it exchanges one site at a time for as long as that helps, and the report says that a cheaper layout may exist.
 
-It exits with 1 if there's no layout, there are too few nights or a plot can't be kept, 2 for a bad file or option, and 3 if Python fails or the output is lost. Six of fifty plots took at most four seconds, and 48 took under one. With 200 plots and a year of nights, 6 sensors took 35 seconds, nearly all of it in Python. Trying close to 20,000,000 layouts of 145 sensors added 40 seconds, which is the most that was seen.
+The new layout can only miss more frosts on the fitting nights than the old one if that's out of radio reach. A note then says so, and that a longer range may help.
+
+It exits with 1 if there's no layout, there are too few nights or a plot can't be kept, 2 for a bad file or option, and 3 if Python fails or the output is lost. Six of fifty plots took at most four seconds, and 48 took under one. With 200 plots and a year of nights, 6 sensors took 35 seconds, nearly all of it in Python. Trying close to 20,000,000 layouts of 145 sensors added 40 seconds, which is the most that was seen without `--keep`.
 
 ## Keeping a plot
-`--keep "Long Row"` puts one of the new layout's `--sensors` in that plot, and the heading becomes "New layout, keeping Long Row". It speaks for plots and relays like any other site. The other sites are chosen by the same cost and ties, among the layouts that include it, so the new layout can cost more than the old one. The old layout and its scores don't change. Only the valid layouts that include the plot count toward the limit of 20,000,000. If the usual exchanges don't choose the plot, they're made a second time, which only shows with many sensors: 30 of 200 plots took a minute, and half that without the option.
+`--keep "Long Row"` puts one of the new layout's `--sensors` in that plot, and the heading becomes "New layout, keeping Long Row". It speaks for plots and relays like any other site. The other sites are chosen by the same cost and ties, among the layouts that include it, so the new layout can cost more than the old one. The old layout and its scores don't change. Only the valid layouts that include the plot count toward the limit of 20,000,000. Trying them took under ten seconds with fifty plots. With 200, the most that it added was 96 seconds, for 19 million layouts of 169 sensors. If the usual exchanges don't choose the plot, they're made a second time, which only shows with many sensors: 30 of 200 plots took a minute, and half that without the option.
 
 Give one name, exactly as the report prints it, capitals included. A name that isn't in the plots file exits with 2, and so does a second `--keep`.
 
@@ -108,6 +110,8 @@ The proofs cover every run that doesn't crash, and take Python's answers as give
 - Without `--fill-gaps`, every plot is used, and just the complete nights, as they were read.
 - With it, the nights, the plots and the estimates are just those of rules 1 to 3 in "A spring with gaps". An estimate's two plots always share a night to take the mean over.
 - No reading is replaced, and just the blanks are marked as estimates.
+- Every frost that was read in a plot that isn't set aside is either in the new layout's two scores or counted as left out. If any is left out, the report has a note that's made from those counts.
+- If a new site has an estimate on a night that's used, the report has a note. It's made from just those sites' names and counts of estimates, and the number of nights.
 - Nothing on a held-back night affects which plots are set aside, which fitting nights are used, or their estimates.
 - If there are no blanks, the report is made from the same plots, nights and counts with `--fill-gaps` as without it.
 
@@ -121,7 +125,7 @@ The proofs cover every run that doesn't crash, and take Python's answers as give
 - Any new layout that's printed includes the plot that `--keep` names, and its heading names that plot. A name is refused as unknown exactly when no plot has it, either as it's in the file or as it's printed. How a name is printed is only tested.
 - The option changes neither the old layout nor its scores.
 - If the plot is refused because it's set aside, is out of range or needs more sensors, that reason is true. If it's refused because every layout with it misses more frosts than a valid old one, they all do.
-- The only other refusal is that the exchanges found no layout that misses few enough. It's only given if there are too many layouts to try, and the old one is valid and lacks the plot. **A layout that would do may still exist,** and REVIEWS.md has such a case.
+- The only other refusal is that the exchanges found no layout that misses few enough. It's only given if over 20,000,000 valid layouts have the plot, and the old one is valid and lacks it. **A layout that would do may still exist.**
 
 **The choice**
 
@@ -129,7 +133,7 @@ A layout's cost is its false alarms plus `--miss-cost` for each miss, on the fit
 - The layouts are chosen and scored with the options that you gave, and the report is made from that result.
 - The choice is made once, from the fitting nights alone, and Python isn't given a held-back night until it has been made.
 - If every old site has a radio path, the new layout misses no more frosts on the fitting nights than the old one, with `--keep` or without. It costs no more either, unless you keep a plot that the old layout lacks.
-- If at most 20,000,000 layouts are valid, no allowed one costs less than the new one, or costs the same with less error. If more are valid, the report says that there were too many.
+- If at most 20,000,000 layouts are valid and include any kept plot, no allowed one costs less than the new one, or costs the same with less error, and they aren't taken to be too many. If more do, the report says that there were too many.
 - The search always ends, and moving any one sensor wouldn't give an allowed layout that costs less.
 
 **The scores**
@@ -151,13 +155,13 @@ A layout's cost is its false alarms plus `--miss-cost` for each miss, on the fit
 - Indexes and sums that aren't proved safe are guarded. It isn't proved that the program never crashes.
 
 ## What's only tested
-- Reading the files and options, and each plot's count of blanks.
-- That the report and the refusals name the nights left out and the plots set aside, and the counts of estimates.
-- The rest of the report: its positions and printed numbers, the mean error's division, the warnings, the wording and order of the notes, the wording of refusals, the lining up of columns, and that a path has the fewest hops.
+- Reading the files and options, which includes refusing the name "house", and each plot's count of blanks.
+- That the report and the refusals name the nights left out and the plots set aside, and the count of all the estimates.
+- The rest of the report: its positions and printed numbers, the mean error's division, the warnings, the wording and order of the notes, how they print a name, the wording of refusals, the lining up of columns, and that a path has the fewest hops.
 - The exit codes, including the one for lost output.
 - The Python, and src/predictor.py's conversions, which test/odd_answers.py tries on wrong answers, and test/giving_up.py on exits. test/vineyards.py runs the built program with several values of every option. With the old module alone, it rechecks the printed sites, paths, plots served, frosts, misses, false alarms and mean errors, and tries every layout of a small vineyard. test/gaps.py does the same for springs with gaps, against a plain model of the rules above. test/keep.py keeps each plot of a small vineyard in turn, and checks the layout or the reason for refusing.
-- The speed. test/speed.py times fifty plots, and 40,000 nights with gaps. slow/year.py times 200 plots with a year of nights, with gaps and without. Both also time `--keep`.
-- That the report has no other notes on doubtful readings or too many layouts than those above.
+- The speed. test/speed.py times fifty plots, and 40,000 nights with gaps. slow/year.py times 200 plots with a year of nights, with gaps and without. Both also time `--keep`, the second with 19 million ways to the kept plot.
+- That the report has no other notes on frosts left out, sites with estimates, doubtful readings or too many layouts than those above.
 - When there are too many layouts, that a tie in cost goes to the smaller mean error, and that the exchanges build a line of relays to a distant cold spot. With `--keep`, that the exchanges' usual layout stands if it has the plot, and that otherwise swapping the plot by hand into that layout or the old one does no better.
 - That `--keep` can't be given twice, and that a run that's refused without it gets the same refusal with it.
 

@@ -61,3 +61,6 @@ hollows = [(r.choice([-1, 1]) * r.randint(150, 270), r.randint(-120, 120)) for _
 **7. With cold spots far from the house, the new layout often misses more than the old one.** NOTES.md allows this when the old layout is invalid. With seed 13 and `--range 90`, the new layout misses 14 frosts on the fitting nights, and the old one misses 5. It happened with 12 of the seeds from 0 to 49. The report warns that old sites can't reach the house, but not that the promise on misses is off for that reason, or that a longer range would help: at 130 m, the new layout misses 6. Should it say so?
 
 **8. With too many layouts, the new one can cost many times the best.** README.md and the report both allow this. With seed 39 and `--range 60 --sensors 15`, the new layout has 3 misses and 1 false alarm, which cost 16. But A9, B1, B2, B3, B4, B5, B6, B9, C2, C3, C6, C7, C8, C9 and C10 all reach the house, and cost 2, with no miss. On the held-back nights they miss 1 frost, and the new layout misses 4. A cheaper layout was found in 40 of the 314 runs, and this was the widest gap in cost. It can't happen with six of fifty plots. Is a longer search worth its time for more sensors?
+
+## Since these reviews
+The owner has settled all eight gaps. Gaps 1, 5, 6 and 7 are mended, README.md gives 2 and 3 as limits, and 4 and 8 stay as they are.
