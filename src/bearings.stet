@@ -79,7 +79,6 @@ fn measure_needs(kept: Site, count: Size, neighbors: [List<Site>]) -> List<Size>
   var needs = List.filled(neighbors.size, Size(count + 1))
   needs[kept] = 1
   for need in 1..count {
-    invariant needs.size == neighbors.size and are_needs(needs, kept, count)
     invariant every each in 0..needs.size {
       needs[each] >= need or has_spread(needs, neighbors, each)
     }

@@ -298,7 +298,6 @@ proof fn current_if_agrees(layouts: Layouts, set: [Site]) {
   claim not (layouts.is_current(set) and layouts.is_ahead(set))
 
   current_is_full(layouts, set)
-  sites_are_valid(layouts)
   if layouts.bearings is some(bearings) and not layouts.with_beeline.is_empty() {
     beeline_is_sound(bearings, layouts.with_beeline, layouts.sites.size)
   }
