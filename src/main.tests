@@ -25,8 +25,49 @@ fn with_tool(scene: fn()) {
   scenarios.run(main, autostart: false, files: [("plots", plots), ("lows", readings)], scene)
 }
 
+// Each folder in cases/ is a vineyard from the owner, with the reports that it should get.
+const case_files = embed "cases/"
+
+fn case_file(path: Str) -> Text {
+  file = case_files.first_where(file => file.0 == path) else panic("cases/ has that file")
+  file.1.utf8_lossy()
+}
+
+// The files "plots" and "lows" start as that vineyard's.
+fn with_case(vineyard: Str, scene: fn()) {
+  with_tool(() => {
+    write_case(vineyard)
+    scene()
+  })
+}
+
+fn write_case(vineyard: Str) {
+  write_file("plots", case_file("{vineyard}/plots.csv"))
+  write_file("lows", case_file("{vineyard}/readings.csv"))
+}
+
+fn replace_in_files(from: Str, to: Str) {
+  for path in ["plots", "lows"] {
+    text = scenarios.read_file(path) else panic("the test has both files")
+    write_file(path, text.replace(from, to))
+  }
+}
+
 fn failure(exit_code: u8, message: Str) -> CommandResult {
   CommandResult { exit_code, stderr: "frost-sensors: {message}\n" }
+}
+
+fn expect_report(vineyard: Str, options: Str, report: Str = "report.txt") {
+  with_case(vineyard, () => {
+    expect run_command("plots lows {options}")
+      == CommandResult { stdout: case_file("{vineyard}/{report}") }
+  })
+}
+
+fn expect_refusal(vineyard: Str, options: Str, message: Str) {
+  with_case(vineyard, () => {
+    expect run_command("plots lows {options}") == failure(1, message)
+  })
 }
 
 // The old layout's numbers follow from the fitted line Ridge = 2 - (Dell + 0.75) / 12.75.
@@ -191,23 +232,6 @@ test "a bad file or option exits with 2" with scenarios {
   })
 }
 
-// Each folder in cases/ is a vineyard from the owner, with the reports that it should get.
-const case_files = embed "cases/"
-
-fn case_file(path: Str) -> Text {
-  file = case_files.first_where(file => file.0 == path) else panic("cases/ has that file")
-  file.1.utf8_lossy()
-}
-
-fn expect_report(vineyard: Str, options: Str, report: Str = "report.txt") {
-  with_tool(() => {
-    write_file("plots", case_file("{vineyard}/plots.csv"))
-    write_file("lows", case_file("{vineyard}/readings.csv"))
-    expect run_command("plots lows {options}")
-      == CommandResult { stdout: case_file("{vineyard}/{report}") }
-  })
-}
-
 test "a reading that's far from the rest of its night is used, and pointed out" with scenarios {
   expect_report("false_readings", "--range 90 --sensors 2")
 }
@@ -279,8 +303,7 @@ test "the plots whose blanks lost nights are named" with scenarios {
 }
 
 test "a refusal for lack of a complete night names the dead thermometer" with scenarios {
-  with_tool(() => {
-    write_file("plots", case_file("blanks/plots.csv"))
+  with_case("blanks", () => {
     write_file(
       "lows",
       """
@@ -348,14 +371,6 @@ test "38 of 40 plots are few enough layouts to try them all" with scenarios {
 test "8 of 40 plots are too many layouts, and the report says so" with scenarios {
   set_time_limit(120s)
   expect_report("forty_plots", "--range 200 --sensors 8", "report-8.txt")
-}
-
-fn expect_refusal(vineyard: Str, options: Str, message: Str) {
-  with_tool(() => {
-    write_file("plots", case_file("{vineyard}/plots.csv"))
-    write_file("lows", case_file("{vineyard}/readings.csv"))
-    expect run_command("plots lows {options}") == failure(1, message)
-  })
 }
 
 test "a spring with hardly a complete night is used, but only with --fill-gaps" with scenarios {
@@ -474,9 +489,7 @@ test "a kept plot may cost more than a valid old layout, but may not miss more f
       + "old layout",
   )
 
-  with_tool(() => {
-    write_file("plots", case_file("mast/plots.csv"))
-    write_file("lows", case_file("mast/readings.csv"))
+  with_case("mast", () => {
     output = run_command("plots lows --range 100 --sensors 2 --keep 'Long Row'").stdout
     expect output.contains("Top > Long Row > house")
     expect output.contains("Old layout              24       3             0")
@@ -485,9 +498,7 @@ test "a kept plot may cost more than a valid old layout, but may not miss more f
 }
 
 test "a refusal that's due without --keep stays as it is" with scenarios {
-  with_tool(() => {
-    write_file("plots", case_file("dead_relay/plots.csv"))
-    write_file("lows", case_file("dead_relay/readings.csv"))
+  with_case("dead_relay", () => {
     for options in ["--sensors 4", "--sensors 6", "--sensors 2 --hold-every 9"] {
       command = "plots lows --range 45 --fill-gaps {options}"
       usual = run_command(command)
@@ -500,9 +511,7 @@ test "a refusal that's due without --keep stays as it is" with scenarios {
 }
 
 test "--keep takes one exact name, once" with scenarios {
-  with_tool(() => {
-    write_file("plots", case_file("mast/plots.csv"))
-    write_file("lows", case_file("mast/readings.csv"))
+  with_case("mast", () => {
     command = "plots lows --range 100 --sensors 3"
     for name in ["mill", "Long", " Mill", "Gate,Mill", "date", "house", "", "-x"] {
       expect run_command("{command} --keep '{name}'")
@@ -529,8 +538,7 @@ test "a plot is kept by the name in its file, or as the tables print it" with sc
   )
 
   with_tool(() => {
-    write_file("plots", plots.replace("Ridge", "\"{name}\""))
-    write_file("lows", readings.replace("Ridge", "\"{name}\""))
+    replace_in_files("Ridge", "\"{name}\"")
     for given in [name, printed] {
       output = run_command("plots lows --range 100 --sensors 2 --keep '{given}'").stdout
       expect output.contains("New layout, keeping {printed}\nSite ")
@@ -641,16 +649,12 @@ test "missing more fitting frosts than an old layout that's out of reach is expl
 }
 
 test "a plot can't be named house, but it can be named House" with scenarios {
-  with_tool(() => {
-    for (name, file) in [("plots", "plots.csv"), ("lows", "readings.csv")] {
-      write_file(name, case_file("plot_named_house/{file}"))
-      write_file("{name}-capital", case_file("plot_named_house/{file}").replace("house", "House"))
-    }
-
+  with_case("plot_named_house", () => {
     expect run_command("plots lows --range 70 --sensors 3")
       == failure(2, `plots: line 3: a plot can't be named "house"`)
-    expect run_command("plots-capital lows-capital --range 70 --sensors 3").stdout
-      .contains(" > House > house\n")
+
+    replace_in_files("house", "House")
+    expect run_command("plots lows --range 70 --sensors 3").stdout.contains(" > House > house\n")
   })
 }
 
@@ -671,11 +675,9 @@ table NamePart | written: Str | printed: Str {
 
 // In this spring, the two plots that are renamed are in every note that has a name.
 fn run_with_name(name: Str) -> CommandResult {
-  for (to, from) in [("plots", "plots.csv"), ("lows", "readings.csv")] {
-    text = case_file("line_breaks/{from}")
-    write_file(to, text.replace("Long\nRow", name).replace("Old\nMill", "{name} Mill"))
-  }
-
+  write_case("line_breaks")
+  replace_in_files("Long\nRow", name)
+  replace_in_files("Old\nMill", "{name} Mill")
   run_command("plots lows --range 140 --sensors 2 --fill-gaps --keep '{name}'")
 }
 
@@ -703,9 +705,7 @@ test "a refusal stays on one line, whatever the names in its notes" with scenari
 // P9 has two paths of three hops, and P7 would have been chosen anyway.
 test "keeping a plot doesn't change how ties are settled, if all the layouts can be tried"
     with scenarios {
-  with_tool(() => {
-    write_file("plots", case_file("tied_paths/plots.csv"))
-    write_file("lows", case_file("tied_paths/readings.csv"))
+  with_case("tied_paths", () => {
     command = "plots lows --range 130 --sensors 9 --fill-gaps"
     output = run_command("{command} --keep P7").stdout
     expect output.contains("P9 > P6 > P5 > house")
