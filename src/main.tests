@@ -476,6 +476,18 @@ test "a plot that can't be joined to the house isn't kept" with scenarios {
     "--range 90 --sensors 3 --keep Top",
     "can't keep Top: at this range, it can't be joined to the house",
   )
+
+  expect_refusal(
+    "far_plots",
+    "--range 100 --sensors 3 --keep 'Long Row'",
+    "can't keep Long Row: at this range, joining it to the house takes more than 3 sensors",
+  )
+
+  expect_refusal(
+    "far_plots",
+    "--range 80 --sensors 3 --keep Top",
+    "can't keep Top: at this range, it can't be joined to the house",
+  )
 }
 
 // The old layout misses 3 frosts. Long Row misses as many with Top, which is 92 m from it, and 4 or
@@ -710,5 +722,38 @@ test "keeping a plot doesn't change how ties are settled, if all the layouts can
     output = run_command("{command} --keep P7").stdout
     expect output.contains("P9 > P6 > P5 > house")
     expect output.replace(", keeping P7", "") == run_command(command).stdout
+  })
+}
+
+test "other nights can be held back, and a miss made dearer" with scenarios {
+  expect_report("dear_misses", "--range 100 --sensors 3 --hold-every 3 --miss-cost 20")
+}
+
+test "with no frost at all, the mean error decides, and two warnings say so" with scenarios {
+  expect_report("no_frost", "--range 100 --sensors 3 --frost -12")
+}
+
+test "the warnings and the notes come in their order" with scenarios {
+  expect_report("many_notes", "--range 80 --sensors 2 --fill-gaps")
+}
+
+test "files can have their rows and columns in any order, and more decimal places" with scenarios {
+  expect_report("shuffled", "--range 100 --sensors 3")
+}
+
+test "a plot isn't kept if it and its relay miss more frosts than the old layout" with scenarios {
+  expect_refusal(
+    "warm_mill",
+    "--range 100 --sensors 2 --keep Mill",
+    "can't keep Mill: every layout with it misses more frosts on the fitting nights than the old "
+      + "layout",
+  )
+}
+
+test "a logger's code for no reading is refused, even with --fill-gaps" with scenarios {
+  with_case("far_plots", () => {
+    replace_in_files("0.4,0,2.3", "0.4,-99.9,2.3")
+    expect run_command("plots lows --range 100 --sensors 3 --fill-gaps")
+      == failure(2, `lows: line 4: "-99.9" for Pond isn't a temperature from -90 to 60`)
   })
 }
