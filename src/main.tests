@@ -1,5 +1,6 @@
 // These tests run the real main, and the real Python, on a simulated machine.
 import server/scenarios { CommandResult, run_command, write_file }
+import ./drawn_log { DrawnLows, DyingDay }
 
 const plots = """
   plot,east,north
@@ -236,63 +237,18 @@ test "a reading that's far from the rest of its night is used, and pointed out" 
   expect_report("false_readings", "--range 90 --sensors 2")
 }
 
-// A reading in hundredths of a degree, or a blank. These put many readings at 10 °C from their
-// night's median, or half a hundredth to either side of that.
-const sample_lows: List<Int?> = [0, 1, -1, 1000, 1001, -1000, -1001, 2001, -9000, 6000, none]
-type SampleLow = Int where 0 <= it <= blank
-const blank = 10
-
-// The nights from April 1 on, of which the fourth is held back.
-data Spring { nights: [[SampleLow; 4]; 5], has_crest: Bool }
-
-fn Spring.names(self) -> List<Text> {
-  if @has_crest { ["Dell", "Pond", "Ridge", "Crest"] } else { ["Dell", "Pond", "Ridge"] }
-}
-
-fn Spring.lows(self, day: Int) -> List<Int?> {
-  @nights[day - 1][..@names().size].map(low => sample_lows[low])
-}
-
-// The rows and the columns are written backward, since the notes mustn't follow their order.
-fn Spring.run(self, more_days: [Int], options: Str = "--sensors 1") -> CommandResult {
-  names = @names()
-  var rows: List<Text> = ["date," + names.reversed().join(",")]
-  for day in reverse 1..=5 {
-    cells = @lows(day).map(low => if low is some(units) { "{Celsius.units(units)}" } else { "" })
-    rows.push("2026-04-0{day}," + cells.reversed().join(","))
-  }
-
-  for day in more_days { rows.push("2026-04-{day}" + ",1".repeat(names.size)) }
-  write_file("plots", "plot,east,north\n" + names.map(name => "{name},0,10\n").join(""))
-  write_file("lows", rows.join("\n"))
-  run_command("plots lows --range 100 {options}")
-}
-
-// This finds the median by dropping the warmest and the coldest, until one or two are left.
-fn plain_is_doubtful(low: Int, night: [Int]) -> Bool {
-  middle = night.sorted()
-  if middle.size > 2 { return plain_is_doubtful(low, middle[1..middle.size - 1]) }
-  (F64(low) - F64(middle.sum()) / F64(middle.size)).abs() > 1000.0
-}
-
-test "every doubtful reading that's used is pointed out, and no other" (spring: Spring)
+test "every doubtful reading that's used is pointed out, and no other" (drawn: DrawnLows)
     with scenarios {
+  logbook = drawn.logbook().with_complete_nights()
   var expected = List<Text>()
-  for plot, name in spring.names() {
-    var dates = List<Text>()
-    for day in 1..=5 {
-      lows = spring.lows(day).filter_map(low => low)
-      if lows.size == spring.names().size and plain_is_doubtful(lows[plot], lows) {
-        dates.push("2026-04-0{day}")
-      }
-    }
-
+  for plot, name in logbook.names {
+    dates = logbook.complete_rows().filter(row => row.is_doubtful(plot)).map(row => row.date())
     if dates.is_empty() { continue }
     expected.push("\nDoubtful readings for {name}, used as given: {dates.join(", ")}.\n")
   }
 
   with_tool(() => {
-    output = spring.run([11, 12]).stdout
+    output = logbook.run().stdout
     expect output.contains("New layout") and output.ends_with(expected.join(""))
     expect output.count("Doubtful") == expected.size
   })
@@ -321,30 +277,22 @@ test "a refusal for lack of a complete night names the dead thermometer" with sc
   })
 }
 
-// Pond's thermometer dies on this day, which may be after the spring.
-type Day = Int where 1 <= it <= 6
-
-fn Spring.worn(self, dead_from: Day) -> Spring {
-  var worn = copy self
-  for day in dead_from..=5 { worn.nights[day - 1][1] = blank }
-  worn
-}
-
 test "each plot's blanks are counted, in the report or in a refusal for lack of nights" (
-  spring: Spring,
-  dead_from: Day,
+  drawn: DrawnLows,
+  dead_from: DyingDay,
 ) with scenarios {
-  worn = spring.worn(dead_from)
+  logbook = drawn.logbook(dead_from)
   var counts = List<Text>()
-  for plot, name in worn.names() {
-    count = [1, 2, 3, 4, 5].count(day => worn.lows(day)[plot] is none)
+  for plot, name in logbook.names {
+    count = logbook.rows.count(row => row.lows[plot] is none)
     if count > 0 { counts.push("{name} ({count})") }
   }
 
   with_tool(() => {
-    result = worn.run([])
-    complete = [1, 2, 3, 4, 5].filter(day => not worn.lows(day).has(none))
-    is_refused = not complete.has(4) or complete.size == 1
+    result = logbook.run()
+    complete = logbook.complete_rows()
+    is_refused =
+      complete.all(row => row.is_held_back()) or not complete.any(row => row.is_held_back())
     expect result.exit_code == if is_refused { 1 } else { 0 }
     expect (if is_refused { result.stdout } else { result.stderr }) == ""
 
@@ -563,38 +511,21 @@ test "a new site that spoke from estimates is named, with its count of them" wit
   expect_report("late_thermometer", "--range 140 --sensors 2 --fill-gaps")
 }
 
-fn Spring.usable_days(self) -> List<Int> {
-  [1, 2, 3, 4, 5].filter(day => 2 * @lows(day).count(low => low is not none) > @names().size)
-}
-
-// The plots that --fill-gaps doesn't set aside, if April 11 is a complete night too.
-fn Spring.remaining(self) -> List<Int> {
-  fitting = @usable_days().filter(day => day != 4)
-  List
-    .filled_by(@names().size, plot => plot)
-    .filter(plot => 2 * (fitting.count(day => @lows(day)[plot] is not none) + 1) > fitting.size + 1)
-}
-
-// Those of the first five nights that --fill-gaps uses.
-fn Spring.filled_days(self) -> List<Int> {
-  @usable_days().filter(day => @remaining().any(plot => @lows(day)[plot] is not none))
-}
-
 test "every new site that spoke from an estimate is pointed out, and no other" (
-  spring: Spring,
-  dead_from: Day,
+  drawn: DrawnLows,
+  dead_from: DyingDay,
 ) with scenarios {
-  worn = spring.worn(dead_from)
-  days = worn.filled_days()
-  count = min(each(1, 3), worn.remaining().size)
+  logbook = drawn.logbook(dead_from).with_complete_nights()
+  rows = logbook.filled_rows()
+  count = min(each(1, 3), logbook.remaining().size)
   with_tool(() => {
-    output = worn.run([11, 12], "--sensors {count} --fill-gaps").stdout
+    output = logbook.run("--sensors {count} --fill-gaps").stdout
     new_table = output.split_text("\n\n").list()[2]
     var counts = List<Text>()
-    for plot, name in worn.names() {
-      estimates = days.count(day => worn.lows(day)[plot] is none)
+    for plot, name in logbook.names {
+      estimates = rows.count(row => row.lows[plot] is none)
       if new_table.contains(name) and estimates > 0 {
-        counts.push("{name} ({estimates} of {days.size + 2} nights)")
+        counts.push("{name} ({estimates} of {rows.size} nights)")
       }
     }
 
@@ -615,20 +546,14 @@ test "the frosts on the nights left out are counted, except in plots that are se
 }
 
 test "every frost that's read in a remaining plot is either scored or counted as left out" (
-  spring: Spring,
-  dead_from: Day,
+  drawn: DrawnLows,
+  dead_from: DyingDay,
   fills_gaps: Bool,
 ) with scenarios {
-  worn = spring.worn(dead_from)
-  plots_left = if fills_gaps {
-    worn.remaining()
-  } else {
-    [0, 1, 2, 3].first_items(worn.names().size)
-  }
-
-  frosts = [1, 2, 3, 4, 5].sum(
-    day => plots_left.count(plot => worn.lows(day)[plot] is some(low) and low <= -1)
-  )
+  logbook = drawn.logbook(dead_from).with_complete_nights()
+  remaining = if fills_gaps { logbook.remaining() } else { logbook.plots() }
+  frosts =
+    logbook.rows.sum(row => remaining.count(plot => row.lows[plot] is some(low) and low <= -1))
   (option, advice) = if fills_gaps {
     ("--fill-gaps", "")
   } else {
@@ -636,7 +561,7 @@ test "every frost that's read in a remaining plot is either scored or counted as
   }
 
   with_tool(() => {
-    output = worn.run([11, 12], "--sensors 1 --frost -0.01 {option}").stdout
+    output = logbook.run("--sensors 1 --frost -0.01 {option}").stdout
     scores = output.lines().filter(line => line.starts_with("New layout  "))
     scored = scores.sum(row => row.words().get(2)?.to_int() else panic("it's the frosts"))
     expect scores.size == 2 and output.count("Frosts on") == if scored == frosts { 0 } else { 1 }
