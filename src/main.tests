@@ -1,4 +1,5 @@
-// These tests run the real main, and the real Python, on a simulated machine.
+// These tests run the real main, and the real Python, on a simulated machine. The helpers come
+// first, and then the tests by subject.
 import server/scenarios { CommandResult, run_command, write_file }
 import ./drawn_log { DrawnLows, DyingDay }
 
@@ -71,6 +72,27 @@ fn expect_refusal(vineyard: Str, options: Str, message: Str) {
   })
 }
 
+// Each of these can be in a name, and is printed like this in a table.
+table NamePart | written: Str | printed: Str {
+  word         | "house"      | "house"
+  letter       | "é"          | "é"
+  line_feed    | "\n"         | "\u{fffd}"
+  tab          | "\t"         | "\u{fffd}"
+  escape       | "\u{1b}"     | "\u{fffd}"
+  override     | "\u{202e}"   | "\u{fffd}"
+  mark         | "\u{200e}"   | ""
+}
+
+// In this spring, the two plots that are renamed are in every note that has a name.
+fn run_with_name(name: Str) -> CommandResult {
+  write_case("line_breaks")
+  replace_in_files("Long\nRow", name)
+  replace_in_files("Old\nMill", "{name} Mill")
+  run_command("plots lows --range 140 --sensors 2 --fill-gaps --keep '{name}'")
+}
+
+// --- Choosing and printing the layouts ---
+
 // The old layout's numbers follow from the fitted line Ridge = 2 - (Dell + 0.75) / 12.75.
 test "both layouts are printed, and tested on the night held back" with scenarios {
   expected = """
@@ -101,33 +123,6 @@ test "both layouts are printed, and tested on the night held back" with scenario
   })
 }
 
-test "an old site that can't reach the house is pointed out" with scenarios {
-  with_tool(() => {
-    write_file("plots", plots.replace("190.5", "900"))
-    output = run_command("plots lows --range 100 --sensors 2").stdout
-    expect output.contains("Pond     0    900             1  none\n")
-    expect output.ends_with("The old layout is scored as if they could.\n")
-  })
-}
-
-test "nights without frost are pointed out" with scenarios {
-  with_tool(() => {
-    output = run_command("plots lows --range 100 --sensors 2 --frost -3.5").stdout
-    expect output.contains("No fitting night had a frost")
-    expect output.contains("No held-back night had a frost")
-  })
-}
-
-test "a new layout that does worse on the held-back nights is still the one printed"
-    with scenarios {
-  with_tool(() => {
-    write_file("lows", readings.replace("2,3,-3,-2", "1,-1,5,5"))
-    output = run_command("plots lows --range 100 --sensors 2").stdout
-    expect output.contains("Ridge > Dell > house")
-    expect output.ends_with("the new layout missed more frosts than the old one.\n")
-  })
-}
-
 // Alone, Dell's sensor misses nothing and raises 3 false alarms. Pond's misses 1 and raises 1.
 test "the cost of a miss decides which site is chosen" with scenarios {
   with_tool(() => {
@@ -151,6 +146,72 @@ test "the cost of a miss decides which site is chosen" with scenarios {
   })
 }
 
+test "other nights can be held back, and a miss made dearer" with scenarios {
+  expect_report("dear_misses", "--range 100 --sensors 3 --hold-every 3 --miss-cost 20")
+}
+
+test "the cheapest layout that misses no more frosts than the old one is chosen" with scenarios {
+  expect_report("six_plots", "--range 90 --sensors 2 --miss-cost 1")
+}
+
+test "two hollows each get a line of relays, if that's cheapest" with scenarios {
+  expect_report("two_hollows", "--range 90")
+}
+
+test "38 of 40 plots are few enough layouts to try them all" with scenarios {
+  expect_report("forty_plots", "--range 200 --sensors 38", "report-38.txt")
+}
+
+test "8 of 40 plots are too many layouts, and the report says so" with scenarios {
+  set_time_limit(120s)
+  expect_report("forty_plots", "--range 200 --sensors 8", "report-8.txt")
+}
+
+// --- Warnings ---
+
+test "an old site that can't reach the house is pointed out" with scenarios {
+  with_tool(() => {
+    write_file("plots", plots.replace("190.5", "900"))
+    output = run_command("plots lows --range 100 --sensors 2").stdout
+    expect output.contains("Pond     0    900             1  none\n")
+    expect output.ends_with("The old layout is scored as if they could.\n")
+  })
+}
+
+test "missing more fitting frosts than an old layout that's out of reach is explained"
+    with scenarios {
+  expect_report("short_range", "--range 55 --sensors 2")
+  expect_report("short_range_tie", "--range 55 --sensors 2")
+}
+
+test "nights without frost are pointed out" with scenarios {
+  with_tool(() => {
+    output = run_command("plots lows --range 100 --sensors 2 --frost -3.5").stdout
+    expect output.contains("No fitting night had a frost")
+    expect output.contains("No held-back night had a frost")
+  })
+}
+
+test "with no frost at all, the mean error decides, and two warnings say so" with scenarios {
+  expect_report("no_frost", "--range 100 --sensors 3 --frost -12")
+}
+
+test "a new layout that does worse on the held-back nights is still the one printed"
+    with scenarios {
+  with_tool(() => {
+    write_file("lows", readings.replace("2,3,-3,-2", "1,-1,5,5"))
+    output = run_command("plots lows --range 100 --sensors 2").stdout
+    expect output.contains("Ridge > Dell > house")
+    expect output.ends_with("the new layout missed more frosts than the old one.\n")
+  })
+}
+
+test "the warnings and the notes come in their order" with scenarios {
+  expect_report("many_notes", "--range 80 --sensors 2 --fill-gaps")
+}
+
+// --- Files, options and failures ---
+
 test "the defaults are the ones that README.md gives" with scenarios {
   with_tool(() => {
     help = run_command("--help").stdout.lines()
@@ -167,15 +228,41 @@ test "the defaults are the ones that README.md gives" with scenarios {
   })
 }
 
-test "nights with a gap are named, and change nothing else" with scenarios {
+test "files can have their rows and columns in any order, and more decimal places" with scenarios {
+  expect_report("shuffled", "--range 100 --sensors 3")
+}
+
+test "a bad file or option exits with 2" with scenarios {
   with_tool(() => {
-    before = run_command("plots lows --range 100 --sensors 2").stdout
-    write_file("lows", readings + "2026-04-08,,-9,-9,-9\n2026-03-31,-9,-9,-9,\n")
-    expect run_command("plots lows --range 100 --sensors 2").stdout
-      == before
-        + "\nLeft out for a missing reading: 2026-03-31, 2026-04-08.\n"
-        + "\nFrosts on the nights left out: 6 of 14. With --fill-gaps, more nights may be used.\n"
-        + "\nBlank readings by plot: Dell (1), Crest (1).\n"
+    expect run_command("plots gone --range 100") == failure(2, "gone: no such file or folder")
+    expect run_command("lows plots --range 100")
+      == failure(2, `lows: line 1: there's no column named "plot"`)
+
+    for options in ["", "--range 0", "--range 100 --sensors 0", "--range 100 --hold-every 1"] {
+      result = run_command("plots lows {options}")
+      expect result.exit_code == 2 and result.stdout == ""
+    }
+
+    for option in ["--miss-cost 0", "--miss-cost 1000001", "--frost -100.01", "--hold-every 32"] {
+      result = run_command("plots lows --range 100 --sensors 2 {option}")
+      expect result.exit_code == 2 and result.stdout == ""
+    }
+  })
+}
+
+test "a night from a logger whose clock was never set is refused" with scenarios {
+  with_tool(() => {
+    write_file("lows", readings.replace("2026-04-01", "0000-01-01"))
+    expect run_command("plots lows --range 100 --sensors 2")
+      == failure(2, `lows: line 2: "0000-01-01" isn't a date such as 2026-04-30`)
+  })
+}
+
+test "a logger's code for no reading is refused, even with --fill-gaps" with scenarios {
+  with_case("far_plots", () => {
+    replace_in_files("0.4,0,2.3", "0.4,-99.9,2.3")
+    expect run_command("plots lows --range 100 --sensors 3 --fill-gaps")
+      == failure(2, `lows: line 4: "-99.9" for Pond isn't a temperature from -90 to 60`)
   })
 }
 
@@ -207,31 +294,7 @@ test "a failure or a wrong answer in Python exits with 3, and prints no report" 
   })
 }
 
-test "a night from a logger whose clock was never set is refused" with scenarios {
-  with_tool(() => {
-    write_file("lows", readings.replace("2026-04-01", "0000-01-01"))
-    expect run_command("plots lows --range 100 --sensors 2")
-      == failure(2, `lows: line 2: "0000-01-01" isn't a date such as 2026-04-30`)
-  })
-}
-
-test "a bad file or option exits with 2" with scenarios {
-  with_tool(() => {
-    expect run_command("plots gone --range 100") == failure(2, "gone: no such file or folder")
-    expect run_command("lows plots --range 100")
-      == failure(2, `lows: line 1: there's no column named "plot"`)
-
-    for options in ["", "--range 0", "--range 100 --sensors 0", "--range 100 --hold-every 1"] {
-      result = run_command("plots lows {options}")
-      expect result.exit_code == 2 and result.stdout == ""
-    }
-
-    for option in ["--miss-cost 0", "--miss-cost 1000001", "--frost -100.01", "--hold-every 32"] {
-      result = run_command("plots lows --range 100 --sensors 2 {option}")
-      expect result.exit_code == 2 and result.stdout == ""
-    }
-  })
-}
+// --- Doubtful readings ---
 
 test "a reading that's far from the rest of its night is used, and pointed out" with scenarios {
   expect_report("false_readings", "--range 90 --sensors 2")
@@ -251,6 +314,24 @@ test "every doubtful reading that's used is pointed out, and no other" (drawn: D
     output = logbook.run().stdout
     expect output.contains("New layout") and output.ends_with(expected.join(""))
     expect output.count("Doubtful") == expected.size
+  })
+}
+
+test "doubtful readings are found on filled nights, and never among the estimates" with scenarios {
+  expect_report("blanks", "--range 90 --sensors 2 --fill-gaps", "report-filled.txt")
+}
+
+// --- Blanks, and the nights that they leave out ---
+
+test "nights with a gap are named, and change nothing else" with scenarios {
+  with_tool(() => {
+    before = run_command("plots lows --range 100 --sensors 2").stdout
+    write_file("lows", readings + "2026-04-08,,-9,-9,-9\n2026-03-31,-9,-9,-9,\n")
+    expect run_command("plots lows --range 100 --sensors 2").stdout
+      == before
+        + "\nLeft out for a missing reading: 2026-03-31, 2026-04-08.\n"
+        + "\nFrosts on the nights left out: 6 of 14. With --fill-gaps, more nights may be used.\n"
+        + "\nBlank readings by plot: Dell (1), Crest (1).\n"
   })
 }
 
@@ -304,22 +385,41 @@ test "each plot's blanks are counted, in the report or in a refusal for lack of 
   })
 }
 
-test "two hollows each get a line of relays, if that's cheapest" with scenarios {
-  expect_report("two_hollows", "--range 90")
+test "the frosts on the nights left out are counted, except in plots that are set aside"
+    with scenarios {
+  expect_report("weak_battery", "--range 140 --sensors 2 --frost -0.5")
+  expect_report("cold_blank_night", "--range 140 --sensors 2 --fill-gaps")
 }
 
-test "the cheapest layout that misses no more frosts than the old one is chosen" with scenarios {
-  expect_report("six_plots", "--range 90 --sensors 2 --miss-cost 1")
+test "every frost that's read in a remaining plot is either scored or counted as left out" (
+  drawn: DrawnLows,
+  dead_from: DyingDay,
+  fills_gaps: Bool,
+) with scenarios {
+  logbook = drawn.logbook(dead_from).with_complete_nights()
+  remaining = if fills_gaps { logbook.remaining() } else { logbook.plots() }
+  frosts =
+    logbook.rows.sum(row => remaining.count(plot => row.lows[plot] is some(low) and low <= -1))
+  (option, advice) = if fills_gaps {
+    ("--fill-gaps", "")
+  } else {
+    ("", " With --fill-gaps, more nights may be used.")
+  }
+
+  with_tool(() => {
+    output = logbook.run("--sensors 1 --frost -0.01 {option}").stdout
+    scores = output.lines().filter(line => line.starts_with("New layout  "))
+    scored = scores.sum(row => row.words().get(2)?.to_int() else panic("it's the frosts"))
+    expect scores.size == 2 and output.count("Frosts on") == if scored == frosts { 0 } else { 1 }
+    if scored != frosts {
+      expect output.contains(
+        ".\n\nFrosts on the nights left out: {frosts - scored} of {frosts}.{advice}\n\nBlank readings"
+      )
+    }
+  })
 }
 
-test "38 of 40 plots are few enough layouts to try them all" with scenarios {
-  expect_report("forty_plots", "--range 200 --sensors 38", "report-38.txt")
-}
-
-test "8 of 40 plots are too many layouts, and the report says so" with scenarios {
-  set_time_limit(120s)
-  expect_report("forty_plots", "--range 200 --sensors 8", "report-8.txt")
-}
+// --- Filling gaps ---
 
 test "a spring with hardly a complete night is used, but only with --fill-gaps" with scenarios {
   expect_report("scattered_blanks", "--range 90 --sensors 2 --fill-gaps")
@@ -331,6 +431,10 @@ test "a spring with hardly a complete night is used, but only with --fill-gaps" 
   )
 }
 
+test "with no blanks, --fill-gaps leaves the report as it was" with scenarios {
+  expect_report("six_plots", "--range 90 --sensors 2 --miss-cost 1 --fill-gaps")
+}
+
 test "a plot with too few readings is set aside, and named" with scenarios {
   expect_report("dying_thermometer", "--range 60 --sensors 3 --fill-gaps")
 }
@@ -339,12 +443,36 @@ test "most plots can be set aside, along with a night that only they read" with 
   expect_report("two_plots_left", "--range 90 --sensors 1 --fill-gaps")
 }
 
-test "doubtful readings are found on filled nights, and never among the estimates" with scenarios {
-  expect_report("blanks", "--range 90 --sensors 2 --fill-gaps", "report-filled.txt")
+test "a new site that spoke from estimates is named, with its count of them" with scenarios {
+  expect_report("late_thermometer", "--range 140 --sensors 2 --fill-gaps")
 }
 
-test "with no blanks, --fill-gaps leaves the report as it was" with scenarios {
-  expect_report("six_plots", "--range 90 --sensors 2 --miss-cost 1 --fill-gaps")
+test "every new site that spoke from an estimate is pointed out, and no other" (
+  drawn: DrawnLows,
+  dead_from: DyingDay,
+) with scenarios {
+  logbook = drawn.logbook(dead_from).with_complete_nights()
+  rows = logbook.filled_rows()
+  count = min(each(1, 3), logbook.remaining().size)
+  with_tool(() => {
+    output = logbook.run("--sensors {count} --fill-gaps").stdout
+    new_table = output.split_text("\n\n").list()[2]
+    var counts = List<Text>()
+    for plot, name in logbook.names {
+      estimates = rows.count(row => row.lows[plot] is none)
+      if new_table.contains(name) and estimates > 0 {
+        counts.push("{name} ({estimates} of {rows.size} nights)")
+      }
+    }
+
+    expect output.count("New sites") == if counts.is_empty() { 0 } else { 1 }
+    if not counts.is_empty() {
+      expect output.contains(
+        "on held-back nights.\n\nNew sites that spoke from estimates, which may flatter the scores: "
+          + "{counts.join(", ")}.\n"
+      )
+    }
+  })
 }
 
 test "a refusal for lack of a usable night says so" with scenarios {
@@ -391,6 +519,8 @@ test "a long refusal still ends with every plot that was set aside" with scenari
   })
 }
 
+// --- Keeping a plot ---
+
 test "the kept plot is a site and is in the heading, even if it would have been chosen anyway"
     with scenarios {
   expect_report("mast", "--range 100 --sensors 3 --keep 'Long Row'", "report-long-row.txt")
@@ -435,6 +565,15 @@ test "a plot that can't be joined to the house isn't kept" with scenarios {
     "far_plots",
     "--range 80 --sensors 3 --keep Top",
     "can't keep Top: at this range, it can't be joined to the house",
+  )
+}
+
+test "a plot isn't kept if it and its relay miss more frosts than the old layout" with scenarios {
+  expect_refusal(
+    "warm_mill",
+    "--range 100 --sensors 2 --keep Mill",
+    "can't keep Mill: every layout with it misses more frosts on the fitting nights than the old "
+      + "layout",
   )
 }
 
@@ -489,6 +628,35 @@ test "--keep takes one exact name, once" with scenarios {
   })
 }
 
+// Of the 31,920,088 valid layouts, 1,470,678 have A1.
+test "only the layouts with the kept plot count toward the limit" with scenarios {
+  set_time_limit(120s)
+  expect_report("far_corner", "--range 90 --sensors 10 --keep A1")
+}
+
+// P9 has two paths of three hops, and P7 would have been chosen anyway.
+test "keeping a plot doesn't change how ties are settled, if all the layouts can be tried"
+    with scenarios {
+  with_case("tied_paths", () => {
+    command = "plots lows --range 130 --sensors 9 --fill-gaps"
+    output = run_command("{command} --keep P7").stdout
+    expect output.contains("P9 > P6 > P5 > house")
+    expect output.replace(", keeping P7", "") == run_command(command).stdout
+  })
+}
+
+// --- Odd names ---
+
+test "a plot can't be named house, but it can be named House" with scenarios {
+  with_case("plot_named_house", () => {
+    expect run_command("plots lows --range 70 --sensors 3")
+      == failure(2, `plots: line 3: a plot can't be named "house"`)
+
+    replace_in_files("house", "House")
+    expect run_command("plots lows --range 70 --sensors 3").stdout.contains(" > House > house\n")
+  })
+}
+
 test "a plot is kept by the name in its file, or as the tables print it" with scenarios {
   (name, printed) = each(
     ("-north, upper", "-north, upper"),
@@ -507,127 +675,8 @@ test "a plot is kept by the name in its file, or as the tables print it" with sc
   })
 }
 
-test "a new site that spoke from estimates is named, with its count of them" with scenarios {
-  expect_report("late_thermometer", "--range 140 --sensors 2 --fill-gaps")
-}
-
-test "every new site that spoke from an estimate is pointed out, and no other" (
-  drawn: DrawnLows,
-  dead_from: DyingDay,
-) with scenarios {
-  logbook = drawn.logbook(dead_from).with_complete_nights()
-  rows = logbook.filled_rows()
-  count = min(each(1, 3), logbook.remaining().size)
-  with_tool(() => {
-    output = logbook.run("--sensors {count} --fill-gaps").stdout
-    new_table = output.split_text("\n\n").list()[2]
-    var counts = List<Text>()
-    for plot, name in logbook.names {
-      estimates = rows.count(row => row.lows[plot] is none)
-      if new_table.contains(name) and estimates > 0 {
-        counts.push("{name} ({estimates} of {rows.size} nights)")
-      }
-    }
-
-    expect output.count("New sites") == if counts.is_empty() { 0 } else { 1 }
-    if not counts.is_empty() {
-      expect output.contains(
-        "on held-back nights.\n\nNew sites that spoke from estimates, which may flatter the scores: "
-          + "{counts.join(", ")}.\n"
-      )
-    }
-  })
-}
-
-test "the frosts on the nights left out are counted, except in plots that are set aside"
-    with scenarios {
-  expect_report("weak_battery", "--range 140 --sensors 2 --frost -0.5")
-  expect_report("cold_blank_night", "--range 140 --sensors 2 --fill-gaps")
-}
-
-test "every frost that's read in a remaining plot is either scored or counted as left out" (
-  drawn: DrawnLows,
-  dead_from: DyingDay,
-  fills_gaps: Bool,
-) with scenarios {
-  logbook = drawn.logbook(dead_from).with_complete_nights()
-  remaining = if fills_gaps { logbook.remaining() } else { logbook.plots() }
-  frosts =
-    logbook.rows.sum(row => remaining.count(plot => row.lows[plot] is some(low) and low <= -1))
-  (option, advice) = if fills_gaps {
-    ("--fill-gaps", "")
-  } else {
-    ("", " With --fill-gaps, more nights may be used.")
-  }
-
-  with_tool(() => {
-    output = logbook.run("--sensors 1 --frost -0.01 {option}").stdout
-    scores = output.lines().filter(line => line.starts_with("New layout  "))
-    scored = scores.sum(row => row.words().get(2)?.to_int() else panic("it's the frosts"))
-    expect scores.size == 2 and output.count("Frosts on") == if scored == frosts { 0 } else { 1 }
-    if scored != frosts {
-      expect output.contains(
-        ".\n\nFrosts on the nights left out: {frosts - scored} of {frosts}.{advice}\n\nBlank readings"
-      )
-    }
-  })
-}
-
-// Of the 31,920,088 valid layouts, 1,470,678 have A1.
-test "only the layouts with the kept plot count toward the limit" with scenarios {
-  set_time_limit(120s)
-  expect_report("far_corner", "--range 90 --sensors 10 --keep A1")
-}
-
-test "missing more fitting frosts than an old layout that's out of reach is explained"
-    with scenarios {
-  expect_report("short_range", "--range 55 --sensors 2")
-  expect_report("short_range_tie", "--range 55 --sensors 2")
-}
-
-test "a plot can't be named house, but it can be named House" with scenarios {
-  with_case("plot_named_house", () => {
-    expect run_command("plots lows --range 70 --sensors 3")
-      == failure(2, `plots: line 3: a plot can't be named "house"`)
-
-    replace_in_files("house", "House")
-    expect run_command("plots lows --range 70 --sensors 3").stdout.contains(" > House > house\n")
-  })
-}
-
 test "a line break in a name splits no note" with scenarios {
   expect_report("line_breaks", "--range 140 --sensors 2 --fill-gaps")
-}
-
-// Each of these can be in a name, and is printed like this in a table.
-table NamePart | written: Str | printed: Str {
-  word         | "house"      | "house"
-  letter       | "é"          | "é"
-  line_feed    | "\n"         | "\u{fffd}"
-  tab          | "\t"         | "\u{fffd}"
-  escape       | "\u{1b}"     | "\u{fffd}"
-  override     | "\u{202e}"   | "\u{fffd}"
-  mark         | "\u{200e}"   | ""
-}
-
-// In this spring, the two plots that are renamed are in every note that has a name.
-fn run_with_name(name: Str) -> CommandResult {
-  write_case("line_breaks")
-  replace_in_files("Long\nRow", name)
-  replace_in_files("Old\nMill", "{name} Mill")
-  run_command("plots lows --range 140 --sensors 2 --fill-gaps --keep '{name}'")
-}
-
-test "a report has a name only as the tables print it, which is never as the house" (
-  parts: List<NamePart>,
-) with scenarios {
-  written = "house{parts.map(each_part => each_part.written).join("")}\u{200e}"
-  printed = "house{parts.map(each_part => each_part.printed).join("")}"
-  with_tool(() => {
-    result = run_with_name(written)
-    expect result.exit_code == if printed == "house" { 2 } else { 0 }
-    expect result.stdout == run_with_name(printed).stdout
-  })
 }
 
 test "a refusal stays on one line, whatever the names in its notes" with scenarios {
@@ -639,46 +688,14 @@ test "a refusal stays on one line, whatever the names in its notes" with scenari
   )
 }
 
-// P9 has two paths of three hops, and P7 would have been chosen anyway.
-test "keeping a plot doesn't change how ties are settled, if all the layouts can be tried"
-    with scenarios {
-  with_case("tied_paths", () => {
-    command = "plots lows --range 130 --sensors 9 --fill-gaps"
-    output = run_command("{command} --keep P7").stdout
-    expect output.contains("P9 > P6 > P5 > house")
-    expect output.replace(", keeping P7", "") == run_command(command).stdout
-  })
-}
-
-test "other nights can be held back, and a miss made dearer" with scenarios {
-  expect_report("dear_misses", "--range 100 --sensors 3 --hold-every 3 --miss-cost 20")
-}
-
-test "with no frost at all, the mean error decides, and two warnings say so" with scenarios {
-  expect_report("no_frost", "--range 100 --sensors 3 --frost -12")
-}
-
-test "the warnings and the notes come in their order" with scenarios {
-  expect_report("many_notes", "--range 80 --sensors 2 --fill-gaps")
-}
-
-test "files can have their rows and columns in any order, and more decimal places" with scenarios {
-  expect_report("shuffled", "--range 100 --sensors 3")
-}
-
-test "a plot isn't kept if it and its relay miss more frosts than the old layout" with scenarios {
-  expect_refusal(
-    "warm_mill",
-    "--range 100 --sensors 2 --keep Mill",
-    "can't keep Mill: every layout with it misses more frosts on the fitting nights than the old "
-      + "layout",
-  )
-}
-
-test "a logger's code for no reading is refused, even with --fill-gaps" with scenarios {
-  with_case("far_plots", () => {
-    replace_in_files("0.4,0,2.3", "0.4,-99.9,2.3")
-    expect run_command("plots lows --range 100 --sensors 3 --fill-gaps")
-      == failure(2, `lows: line 4: "-99.9" for Pond isn't a temperature from -90 to 60`)
+test "a report has a name only as the tables print it, which is never as the house" (
+  parts: List<NamePart>,
+) with scenarios {
+  written = "house{parts.map(each_part => each_part.written).join("")}\u{200e}"
+  printed = "house{parts.map(each_part => each_part.printed).join("")}"
+  with_tool(() => {
+    result = run_with_name(written)
+    expect result.exit_code == if printed == "house" { 2 } else { 0 }
+    expect result.stdout == run_with_name(printed).stdout
   })
 }
