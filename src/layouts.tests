@@ -1,4 +1,4 @@
-import ./samples { GridPoint, plain_has_paths, radio_on_line }
+import ./samples { GridPoint, plain_valid_layouts, radio_on_grid, radio_on_line }
 import ./vineyard { Metres, Offset, Place }
 
 fn all_layouts(radio: Radio, count: Size, kept: Site? = none) -> List<List<Site>> {
@@ -16,15 +16,12 @@ test "a site comes with its relays" {
 
 test "each valid layout comes once, and no other" (points: [GridPoint; 7]) {
   range = each(2, 3, 9)
-  radio = Radio { places: points.map(point => point.place()), range: Metres(range) }
-  valid = List
-    .filled_by(128, bits => radio.plots().filter(site => (bits >> site) % 2 == 1))
-    .filter(sites => not plain_has_paths(points, range, sites).has(false))
+  radio = radio_on_grid(points, range)
   for count in 0..=8 {
-    expect all_layouts(radio, count) == valid.filter(sites => sites.size == count).sorted()
+    valid = plain_valid_layouts(points, range, count).sorted()
+    expect all_layouts(radio, count) == valid
     for kept in radio.plots() {
-      expect all_layouts(radio, count, kept)
-        == valid.filter(sites => sites.size == count and sites.has(kept)).sorted()
+      expect all_layouts(radio, count, kept) == valid.filter(sites => sites.has(kept))
     }
   }
 }

@@ -1,4 +1,4 @@
-import ./samples { GridPoint, plain_has_paths, radio_on_line }
+import ./samples { GridPoint, plain_has_paths, plain_valid_layouts, radio_on_grid, radio_on_line }
 import ./vineyard { Offset }
 
 test "the edge of the range is in range" {
@@ -53,7 +53,7 @@ test "a route takes the fewest hops" {
 test "paths agree with a plain model" (plots: List<(GridPoint, Bool)>) {
   range = each(1, 2, 3)
   points = plots.map(plot => plot.0)
-  radio = Radio { places: points.map(point => point.place()), range: Metres(range) }
+  radio = radio_on_grid(points, range)
   var sites = List<Site>()
   for site, plot in plots {
     if plot.1 { sites.push(site) }
@@ -87,13 +87,11 @@ test "a layout with a given site has its relays, and then the nearest plots" {
 
 test "there's a layout with a given site just if a valid one has it" (points: [GridPoint; 6]) {
   range = each(2, 3)
-  radio = Radio { places: points.map(point => point.place()), range: Metres(range) }
-  valid = List
-    .filled_by(64, bits => radio.plots().filter(site => (bits >> site) % 2 == 1))
-    .filter(sites => not plain_has_paths(points, range, sites).has(false))
-  for site in radio.plots() {
-    for count in 1..=7 {
-      with_site = valid.filter(sites => sites.size == count and sites.has(site))
+  radio = radio_on_grid(points, range)
+  for count in 1..=7 {
+    valid = plain_valid_layouts(points, range, count)
+    for site in radio.plots() {
+      with_site = valid.filter(sites => sites.has(site))
       found = radio.nearest_layout_with(site, count)
       expect if found is some(sites) { with_site.has(sites.sorted()) } else { with_site.is_empty() }
     }

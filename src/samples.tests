@@ -21,7 +21,23 @@ pub fn radio_on_line(easts: [Offset], range: Range) -> Radio {
 pub type Step = Int where -3 <= it <= 3
 pub data GridPoint { east: Step, north: Step }
 
-pub fn GridPoint.place(self) -> Place { Place { east: Metres(@east), north: Metres(@north) } }
+pub fn radio_on_grid(points: [GridPoint], range: Int) -> Radio {
+  places = points.map(point => Place { east: Metres(point.east), north: Metres(point.north) })
+  Radio { places, range: Metres(range) }
+}
+
+// Every set of `count` plots, each in rising order.
+pub fn plain_layouts(plot_count: Size, count: Size) -> List<List<Site>> {
+  plots = List.filled_by(plot_count, plot => Site(plot))
+  List
+    .filled_by(1 << plot_count, bits => plots.filter(site => (bits >> site) % 2 == 1))
+    .filter(sites => sites.size == count)
+}
+
+pub fn plain_valid_layouts(points: [GridPoint], range: Int, count: Size) -> List<List<Site>> {
+  plain_layouts(points.size, count)
+    .filter(sites => not plain_has_paths(points, range, sites).has(false))
+}
 
 // Whether each site can reach the house, worked out slowly and with none of the program's code.
 pub fn plain_has_paths(points: [GridPoint], range: Int, sites: [Site]) -> List<Bool> {

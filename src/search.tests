@@ -1,6 +1,5 @@
-import ./samples { GridPoint, plain_has_paths, radio_on_line }
+import ./samples { GridPoint, plain_layouts, plain_valid_layouts, radio_on_grid, radio_on_line }
 import ./scoring { Pairing, Score }
-import ./vineyard { Metres }
 
 // A board for a single plot, which prefers the sites in this order. Each has its missed frosts and
 // its false alarms.
@@ -12,6 +11,67 @@ fn board_of(results: [(Int, Int)]) -> Scoreboard {
 
   Scoreboard { pairings: [pairings] }
 }
+
+type Small = Int where 0 <= it <= 3
+type Count = Int where 1 <= it <= 4
+data Cell { rank: u8, missed: Small, false_alarms: Small }
+
+// Five plots, with their places, and how each fares with each site's sensor. `old_choice` picks the
+// old layout from all the sets of `count` plots.
+data World { points: [GridPoint; 5], cells: [[Cell; 5]; 5], count: Count, old_choice: u8 }
+
+// Adding the site keeps the ranks different, as the old module's are.
+fn World.rank(self, plot: Int, site: Int) -> Size { Size(@cells[plot][site].rank) * 5 + site }
+
+fn World.board(self) -> Scoreboard {
+  pairings = List.filled_by(5, plot => List.filled_by(5, site => {
+    cell = @cells[plot][site]
+    score = Score { missed: cell.missed, false_alarms: cell.false_alarms }
+    Pairing { rank: @rank(plot, site), score }
+  }))
+
+  Scoreboard { pairings }
+}
+
+// Returns the missed frosts, and the cost with a miss as bad as two false alarms.
+fn World.plain_result(self, sites: [Site]) -> (Int, Int) {
+  var missed = 0, false_alarms = 0
+  for plot in 0..5 {
+    cell = @cells[plot][sites.sorted_by(site => @rank(plot, site))[0]]
+    missed += cell.missed
+    false_alarms += cell.false_alarms
+  }
+
+  (missed, 2 * missed + false_alarms)
+}
+
+// A world at one radio range, with what the plain model makes of it.
+data Scene { world: World, radio: Radio, old_sites: List<Site>, valid: List<List<Site>> }
+
+fn World.at_each_range(self) -> Scene {
+  range = each(2, 3, 9)
+  Scene {
+    world: self,
+    radio: radio_on_grid(@points, range),
+    old_sites: pick(plain_layouts(5, @count), @old_choice),
+    valid: plain_valid_layouts(@points, range, @count),
+  }
+}
+
+fn pick(layouts: [List<Site>], choice: u8) -> List<Site> { layouts[Int(choice) % layouts.size] }
+
+fn Scene.cost(self, sites: [Site]) -> Int { @world.plain_result(sites).1 }
+
+// Whether the sites miss more frosts than a valid old layout does.
+fn Scene.misses_more(self, sites: [Site]) -> Bool {
+  @valid.has(@old_sites) and @world.plain_result(sites).0 > @world.plain_result(@old_sites).0
+}
+
+fn Scene.is_as_good_as_old(self, sites: [Site]) -> Bool {
+  not @misses_more(sites) and @cost(sites) <= @cost(@old_sites)
+}
+
+fn is_one_exchange(from: [Site], to: [Site]) -> Bool { to.count(site => not from.has(site)) == 1 }
 
 test "the cost of a miss decides between misses and false alarms" {
   radio = radio_on_line([10, 20, 30], 100)
@@ -43,93 +103,32 @@ test "a line of relays is built to a distant site, if there are sensors enough" 
   expect good_layout(radio, board, 2, [3, 4], 5) == [3, 4]
 }
 
-type Small = Int where 0 <= it <= 3
-type Count = Int where 1 <= it <= 4
-data Cell { rank: u8, missed: Small, false_alarms: Small }
-
-// Five plots, with their places, and how each fares with each site's sensor.
-data World { points: [GridPoint; 5], cells: [[Cell; 5]; 5] }
-
-// Adding the site keeps the ranks different, as the old module's are.
-fn World.rank(self, plot: Int, site: Int) -> Size { Size(@cells[plot][site].rank) * 5 + site }
-
-fn World.board(self) -> Scoreboard {
-  pairings = List.filled_by(5, plot => List.filled_by(5, site => {
-    cell = @cells[plot][site]
-    score = Score { missed: cell.missed, false_alarms: cell.false_alarms }
-    Pairing { rank: @rank(plot, site), score }
-  }))
-
-  Scoreboard { pairings }
-}
-
-// Returns the missed frosts, and the cost with a miss as bad as two false alarms.
-fn World.plain_result(self, sites: [Site]) -> (Int, Int) {
-  var missed = 0, false_alarms = 0
-  for plot in 0..5 {
-    cell = @cells[plot][sites.sorted_by(site => @rank(plot, site))[0]]
-    missed += cell.missed
-    false_alarms += cell.false_alarms
-  }
-
-  (missed, 2 * missed + false_alarms)
-}
-
-fn every_layout(count: Count) -> List<List<Site>> {
-  plots: List<Site> = [0, 1, 2, 3, 4]
-  List
-    .filled_by(32, bits => plots.filter(site => (bits >> site) % 2 == 1))
-    .filter(sites => sites.size == count)
-}
-
-test "in a small world, the layout is valid and no single exchange improves it" (
-  world: World,
-  count: Count,
-  old_choice: u8,
-) {
-  range = each(2, 3, 9)
-  radio = Radio { places: world.points.map(point => point.place()), range: Metres(range) }
-  layouts = every_layout(count)
-  valid = layouts.filter(sites => not plain_has_paths(world.points, range, sites).has(false))
-  old_sites = layouts[Int(old_choice) % layouts.size]
-
-  result = good_layout(radio, world.board(), count, old_sites, 2)
-  expect (result is none) == valid.is_empty()
+test "in a small world, the layout is valid and no single exchange improves it" (world: World) {
+  scene = world.at_each_range()
+  result = good_layout(scene.radio, world.board(), world.count, scene.old_sites, 2)
+  expect (result is none) == scene.valid.is_empty()
   sites = result else return
-  expect valid.has(sites.sorted())
+  expect scene.valid.has(sites.sorted())
+  if scene.valid.has(scene.old_sites) { expect scene.is_as_good_as_old(sites) }
 
-  (missed, cost) = world.plain_result(sites)
-  (old_missed, old_cost) = world.plain_result(old_sites)
-  is_old_valid = valid.has(old_sites)
-  if is_old_valid { expect missed <= old_missed and cost <= old_cost }
-
-  for other in valid.filter(layout => layout.count(site => not sites.has(site)) == 1) {
-    (other_missed, other_cost) = world.plain_result(other)
-    expect other_cost >= cost or (is_old_valid and other_missed > old_missed)
+  for other in scene.valid.filter(layout => is_one_exchange(sites, layout)) {
+    expect scene.cost(other) >= scene.cost(sites) or scene.misses_more(other)
   }
 }
 
 test "the cheapest layout is no dearer than any other that's allowed" (
   world: World,
-  count: Count,
-  old_choice: u8,
   start_choice: u8,
 ) {
-  range = each(2, 3, 9)
-  radio = Radio { places: world.points.map(point => point.place()), range: Metres(range) }
-  layouts = every_layout(count)
-  valid = layouts.filter(sites => not plain_has_paths(world.points, range, sites).has(false))
-  if valid.is_empty() { return }
-  old_sites = layouts[Int(old_choice) % layouts.size]
-  start = valid[Int(start_choice) % valid.size]
+  scene = world.at_each_range()
+  if scene.valid.is_empty() { return }
+  start = pick(scene.valid, start_choice)
 
-  old_missed = world.plain_result(old_sites).0
-  allowed =
-    valid.filter(sites => not valid.has(old_sites) or world.plain_result(sites).0 <= old_missed)
-  least = allowed.map(sites => world.plain_result(sites).1).min()
-  sites = cheapest_layout(radio, world.board(), start, old_sites, 2)
-  expect allowed.has(sites.sorted()) and world.plain_result(sites).1 == least
-  if allowed.has(start) and world.plain_result(start).1 == least { expect sites == start }
+  allowed = scene.valid.filter(sites => not scene.misses_more(sites))
+  least = allowed.map(sites => scene.cost(sites)).min()
+  sites = cheapest_layout(scene.radio, world.board(), start, scene.old_sites, 2)
+  expect allowed.has(sites.sorted()) and scene.cost(sites) == least
+  if allowed.has(start) and scene.cost(start) == least { expect sites == start }
 }
 
 test "of the cheapest layouts, the one that predicts most closely wins" {
@@ -142,60 +141,47 @@ test "of the cheapest layouts, the one that predicts most closely wins" {
 
 test "with a kept plot, the cheapest layout is the best of those that have it" (
   world: World,
-  count: Count,
-  old_choice: u8,
   start_choice: u8,
 ) {
-  (range, kept) = (each(2, 3, 9), Site(each(0..5)))
-  radio = Radio { places: world.points.map(point => point.place()), range: Metres(range) }
-  layouts = every_layout(count)
-  valid = layouts.filter(sites => not plain_has_paths(world.points, range, sites).has(false))
-  with_kept = valid.filter(sites => sites.has(kept))
+  (scene, kept) = (world.at_each_range(), Site(each(0..5)))
+  with_kept = scene.valid.filter(sites => sites.has(kept))
   if with_kept.is_empty() { return }
-  old_sites = layouts[Int(old_choice) % layouts.size]
-  start = with_kept[Int(start_choice) % with_kept.size]
+  start = pick(with_kept, start_choice)
 
-  old_missed = world.plain_result(old_sites).0
-  allowed =
-    with_kept.filter(sites => not valid.has(old_sites) or world.plain_result(sites).0 <= old_missed)
-  sites =
-    cheapest_layout(radio, world.board(), start, old_sites, 2, kept, each(false, true)).sorted()
+  allowed = with_kept.filter(sites => not scene.misses_more(sites))
+  sites = cheapest_layout(
+    scene.radio,
+    world.board(),
+    start,
+    scene.old_sites,
+    2,
+    kept,
+    each(false, true),
+  ).sorted()
   expect with_kept.has(sites)
-  least = allowed.map(other => world.plain_result(other).1).min() else return
-  expect allowed.has(sites) and world.plain_result(sites).1 == least
+  least = allowed.map(other => scene.cost(other)).min() else return
+  expect allowed.has(sites) and scene.cost(sites) == least
 }
 
 test "with a kept plot, the layout has it, and neither an exchange nor a swap by hand is better" (
   world: World,
-  count: Count,
-  old_choice: u8,
 ) {
-  (range, kept) = (each(2, 3, 9), Site(each(0..5)))
-  radio = Radio { places: world.points.map(point => point.place()), range: Metres(range) }
-  layouts = every_layout(count)
-  valid = layouts.filter(sites => not plain_has_paths(world.points, range, sites).has(false))
-  with_kept = valid.filter(sites => sites.has(kept))
-  old_sites = layouts[Int(old_choice) % layouts.size]
-  usual = good_layout(radio, world.board(), count, old_sites, 2) else return
+  (scene, kept) = (world.at_each_range(), Site(each(0..5)))
+  with_kept = scene.valid.filter(sites => sites.has(kept))
+  usual = good_layout(scene.radio, world.board(), world.count, scene.old_sites, 2) else return
 
-  result = good_layout_with(kept, radio, world.board(), usual, old_sites, 2)
+  result = good_layout_with(kept, scene.radio, world.board(), usual, scene.old_sites, 2)
   expect (result is none) == with_kept.is_empty()
   sites = result else return
   expect with_kept.has(sites.sorted())
   if usual.has(kept) { expect sites == usual }
+  if with_kept.has(scene.old_sites) { expect scene.is_as_good_as_old(sites) }
 
-  (missed, cost) = world.plain_result(sites)
-  (old_missed, old_cost) = world.plain_result(old_sites)
-  if with_kept.has(old_sites) { expect missed <= old_missed and cost <= old_cost }
-
-  is_allowed = not valid.has(old_sites) or missed <= old_missed
-  for other in with_kept {
-    is_exchange = other.count(site => not sites.has(site)) == 1
-    is_swap = [usual, old_sites].any(from => other.all(site => site == kept or from.has(site)))
-    if not is_exchange and (usual.has(kept) or not is_swap) { continue }
-    (other_missed, other_cost) = world.plain_result(other)
-    if not valid.has(old_sites) or other_missed <= old_missed {
-      expect is_allowed and other_cost >= cost
+  for other in with_kept.filter(layout => not scene.misses_more(layout)) {
+    is_swap =
+      [usual, scene.old_sites].any(from => other.all(site => site == kept or from.has(site)))
+    if is_one_exchange(sites, other) or (is_swap and not usual.has(kept)) {
+      expect not scene.misses_more(sites) and scene.cost(other) >= scene.cost(sites)
     }
   }
 }
