@@ -2,37 +2,20 @@
 """Gives src/predictor.py an old module whose answers are wrong.
 
 It has to raise an exception, which the program reports with exit code 3. A value that got past it
-would crash the program. The .tests files can't try this, since their fakes give only Stet's values.
+would crash the program.
 """
 import math
 import sys
-from collections import namedtuple
-from pathlib import Path
-from types import SimpleNamespace
 from unittest.mock import patch
 
-project = Path(__file__).resolve().parent.parent
 sys.dont_write_bytecode = True
-sys.path[:0] = [str(project / "src"), str(project / "legacy")]
-Night = namedtuple("Night", "lows")
-sys.modules["stet"] = SimpleNamespace(Night=Night)
-from predictor import Model
-
-nights = [Night([1, 2]), Night([3, 5])]
-model = Model.fit(nights)
-
-# Each of the old module's methods, and the call that passes its answer on.
-calls = {
-    "coldest_sites": lambda: model.coldest_sites(2),
-    "ranked_sensors": model.rankings,
-    "predict_from": lambda: model.predict(0, nights),
-}
+from python_side import Model, Night, calls, model
 
 
 def is_refused(method, answer):
     with patch.object(model.fitted, method, return_value=answer):
         try:
-            calls[method]()
+            calls[method].make()
         except Exception:
             return True
     return False
@@ -47,16 +30,17 @@ not_numbers = [None, "1", [1], 1j, math.nan, math.inf, -math.inf]
 huge = [sign * 10**power for sign in (1, -1) for power in (10, 17, 19, 300)]
 not_sites = not_numbers + huge + [-1, 2, 0.5, 1.0]
 not_predictions = not_numbers + huge + [float(number) for number in huge]
+wrong_values = {"coldest_sites": not_sites, "ranked_sensors": not_sites, "predict_from": not_predictions}
 
 passed_on = [
     (method, answer)
-    for method, values in [("coldest_sites", not_sites), ("ranked_sensors", not_sites), ("predict_from", not_predictions)]
+    for method, values in wrong_values.items()
     for answer in [None, 1, *([value, 1] for value in values), *([0, value] for value in values)]
     if not is_refused(method, answer)
 ]
 assert not passed_on, (len(passed_on), passed_on)
 
 # Right answers get through, even from the steepest line that the readings allow.
-assert not any(is_refused(method, [1, 0]) for method in calls)
+assert not any(is_refused(method, [1, 0]) for method in wrong_values)
 steep = Model.fit([Night([-90, -90]), Night([-89.99, 60])])
 assert steep.predict(0, [Night([60, 0])])[1] == [2_249_910]
