@@ -2,16 +2,13 @@
 """Runs the built program with --keep on whole vineyards."""
 import itertools
 import math
-import os
 import shutil
-import subprocess
 import sys
-from pathlib import Path
 
 sys.dont_write_bytecode = True
-from trial import Trial, project, read_rows, write_rows
+from program import examples, here, make_small_vineyard, read_rows, run, write_plots, write_readings
+from trial import Trial
 
-examples, here = project / "examples", Path.cwd()
 misses_more = "misses more frosts on the fitting nights than the old layout"
 
 
@@ -27,9 +24,7 @@ def keeping(folder, usual, name):
 
 
 def check_refused(usual, name, reason):
-    command = [os.environ["PROGRAM"], "plots.csv", "readings.csv", "--keep", name]
-    command += ["--sensors", str(usual.count), "--range", str(usual.range)]
-    result = subprocess.run(command, capture_output=True, encoding="utf-8")
+    result = run(usual.folder, usual.count, usual.range, keep=name)
     assert (result.returncode, result.stdout) == (1, ""), result
     assert result.stderr == f"frost-sensors: can't keep {name}: {reason}\n", result
 
@@ -44,7 +39,7 @@ assert keeping(examples, usual, usual.names[usual.new[3]]).new == usual.new
 # Seven plots are moved into a line, so the last takes all seven sensors. Only the rest have too many layouts.
 plots = read_rows(examples / "plots.csv")
 line = [[name, 0, -1000 * (at + 1)] for at, (name, _, _) in enumerate(plots[-7:])]
-write_rows("plots.csv", [["plot", "east", "north"], *plots[:-7], *line])
+write_plots([*plots[:-7], *line])
 shutil.copy(examples / "readings.csv", "readings.csv")
 usual = Trial(here, 7, 1000)
 assert usual.counts(range(43, 50), usual.fitting).missed > usual.counts(usual.old, usual.fitting).missed
@@ -53,8 +48,8 @@ check_refused(usual, line[-1][0], f"every layout with it {misses_more}")
 
 # A line of twenty plots never freezes. It leaves ten sensors, and too many layouts, for the thirty that do.
 line = [[name, 0, -1000 * (at + 1)] for at, (name, _, _) in enumerate(plots[30:])]
-write_rows("plots.csv", [["plot", "east", "north"], *plots[:30], *line])
-write_rows("readings.csv", [["date", *usual.names], *(row[:31] + [9] * 20 for row in usual.rows)])
+write_plots([*plots[:30], *line])
+write_readings(row[:31] + [9] * 20 for row in usual.rows)
 check_refused(
     Trial(here, 30, 1000),
     line[-1][0],
@@ -62,8 +57,8 @@ check_refused(
 )
 
 # In a small vineyard, Python can try every layout. Each plot gets the cheapest, or the true reason why not.
-subprocess.run([sys.executable, examples / "make_vineyard.py", "7", "2", "24", "3"], check=True)
-write_rows("plots.csv", [["plot", "east", "north"], *read_rows("plots.csv")[:-1], ["B7", 900, 900]])
+make_small_vineyard()
+write_plots([*read_rows("plots.csv")[:-1], ["B7", 900, 900]])
 outcomes = set()
 for count, radio_range in [(1, 500), (2, 100), (3, 200), (4, 60)]:
     usual = Trial(here, count, radio_range)

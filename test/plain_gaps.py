@@ -1,4 +1,4 @@
-"""What --fill-gaps does to the files, worked out slowly from the ticket's words, and springs to try it on."""
+"""What --fill-gaps does to the files, worked out slowly from README.md's rules, and springs to try it on."""
 import random
 from collections import namedtuple
 from fractions import Fraction

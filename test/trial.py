@@ -3,35 +3,23 @@
 The program scores layouts from a table of sensor and plot pairs. This asks the old module's own
 `predict` about each night instead, as the vineyard will once the sensors are in place.
 """
-import csv
 import itertools
 import math
-import os
 import re
-import subprocess
 import sys
 from collections import namedtuple
 from decimal import ROUND_HALF_EVEN, Decimal
-from pathlib import Path
 
-project = Path(__file__).resolve().parent.parent
-sys.path.insert(0, str(project / "legacy"))
 import plain_gaps
+import program
+from program import project, read_rows, write_rows
+
+sys.path.insert(0, str(project / "legacy"))
 from frost_model import FrostModel
 
 Counts = namedtuple("Counts", "frosts missed false_alarms mean_error")
 defaults = {"frost": 0, "miss_cost": 5, "hold_every": 4}
 house = (0, 0)
-
-
-def read_rows(path):
-    with open(path, newline="") as file:
-        return list(csv.reader(file))[1:]
-
-
-def write_rows(path, rows):
-    with open(path, "w", newline="") as file:
-        csv.writer(file).writerows(rows)
 
 
 def cells(paragraph, heading_lines):
@@ -46,11 +34,11 @@ class Trial:
     """One run of the program, and what it should have printed. `options` go on its command line."""
 
     def __init__(self, folder, count, radio_range, **options):
-        self.plots_path, self.count, self.range, self.options = folder / "plots.csv", count, radio_range, options
+        self.folder, self.count, self.range, self.options = folder, count, radio_range, options
         settings = defaults | options
         self.frost, self.miss_cost, self.hold_every = settings["frost"], settings["miss_cost"], settings["hold_every"]
 
-        all_plots, self.rows = read_rows(self.plots_path), read_rows(folder / "readings.csv")
+        all_plots, self.rows = read_rows(folder / "plots.csv"), read_rows(folder / "readings.csv")
         self.columns = [row[0] for row in all_plots]
         self.plots, self.nights = plain_gaps.fill(all_plots, self.rows, self.hold_every)
         self.names = [row[0] for row in self.plots]
@@ -64,11 +52,7 @@ class Trial:
 
     def run(self, readings):
         """Returns the report's paragraphs."""
-        command = [os.environ["PROGRAM"], self.plots_path, readings]
-        for name, value in {"sensors": self.count, "range": self.range, **self.options}.items():
-            flag = "--" + name.replace("_", "-")
-            command += [flag] if value is True else [flag, str(value)]
-        return subprocess.run(command, check=True, stdout=subprocess.PIPE, encoding="utf-8").stdout.split("\n\n")
+        return program.report(self.folder, self.count, self.range, readings=readings, **self.options).split("\n\n")
 
     def is_held_back(self, row):
         return plain_gaps.is_held_back(row[0], self.hold_every)

@@ -1,14 +1,11 @@
 #!/usr/bin/env python3
 """Runs the built program on whole vineyards, with several values of every option but --fill-gaps and --keep."""
-import os
-import subprocess
 import sys
-from pathlib import Path
 
 sys.dont_write_bytecode = True
-from trial import Trial, project, write_rows
+from program import examples, here, make_small_vineyard, make_vineyard, run, write_rows
+from trial import Trial
 
-examples = project / "examples"
 usual = Trial(examples, 6, 150).check()
 old_missed, new_missed = (usual.counts(sites, usual.held_back).missed for sites in (usual.old, usual.new))
 assert new_missed < old_missed / 2, (old_missed, new_missed)
@@ -19,8 +16,7 @@ assert usual.run("reordered.csv") == usual.report
 
 # A report that can't be written is a failure.
 with open("/dev/full", "w") as full:
-    command = [os.environ["PROGRAM"], usual.plots_path, examples / "readings.csv", "--range", "150"]
-    lost = subprocess.run(command, stdout=full, stderr=subprocess.PIPE, encoding="utf-8")
+    lost = run(examples, 6, 150, stdout=full)
 assert lost.returncode == 3, lost
 assert lost.stderr == "frost-sensors: the output is incomplete: standard output: the disk is full\n", lost
 
@@ -38,10 +34,10 @@ Trial(examples, 3, 150, frost=-1.5, miss_cost=2, hold_every=2).check().check_exc
 Trial(examples, 6, 120, frost=2.25, hold_every=31).check()
 
 # A vineyard that's small enough for Python to try every layout.
-subprocess.run([sys.executable, project / "examples/make_vineyard.py", "7", "2", "24", "3"], check=True)
+make_small_vineyard()
 for count, radio_range, miss_cost in [(3, 1000, 1), (4, 125, 5), (7, 60, 5), (12, 60, 2)]:
-    Trial(Path.cwd(), count, radio_range, miss_cost=miss_cost).check().check_cheapest()
+    Trial(here, count, radio_range, miss_cost=miss_cost).check().check_cheapest()
 
 # Four times as many plots as the vineyard has, and twice as many sensors.
-subprocess.run([sys.executable, project / "examples/make_vineyard.py", "20", "10", "76", "2"], check=True)
-Trial(Path.cwd(), 12, 200).check()
+make_vineyard(columns=20, rows=10, nights=76)
+Trial(here, 12, 200).check()
