@@ -1,7 +1,6 @@
 #!/usr/bin/env python3
 """Runs the built program with --keep on whole vineyards."""
 import itertools
-import math
 import shutil
 import sys
 
@@ -12,14 +11,16 @@ from trial import Trial
 misses_more = "misses more frosts on the fitting nights than the old layout"
 
 
-def keeping(folder, usual, name):
+def keeping(usual, name, *, has_too_many_layouts):
     """Runs `usual` again with a kept plot, which may change nothing about the old layout."""
-    trial = Trial(folder, usual.count, usual.range, keep=name, **usual.options).check()
+    trial = Trial(usual.folder, usual.count, usual.range, keep=name, **usual.options).check()
     assert trial.report[2].startswith(f"New layout, keeping {name}\n"), trial.report
     assert trial.report[:2] == usual.report[:2], trial.report
     for table in [3, 4]:
         assert trial.report[table].splitlines()[:2] == usual.report[table].splitlines()[:2], trial.report
-    assert ("too many layouts" in trial.report[-1]) == ("too many layouts" in usual.report[-1]), trial.report
+
+    # Only the layouts with the plot count, so keeping it can remove this note, and never add it.
+    assert trial.has_too_many_layouts() == has_too_many_layouts, trial.report
     return trial
 
 
@@ -31,10 +32,10 @@ def check_refused(usual, name, reason):
 
 # With too many layouts, no exchange helps, and a plot that was chosen anyway changes no site.
 usual = Trial(examples, 8, 1000)
-assert "too many layouts" in usual.report[-1], usual.report
+assert usual.has_too_many_layouts(), usual.report
 unchosen = next(name for site, name in enumerate(usual.names) if site not in usual.new)
-keeping(examples, usual, unchosen).check_exchanges()
-assert keeping(examples, usual, usual.names[usual.new[3]]).new == usual.new
+keeping(usual, unchosen, has_too_many_layouts=True).check_exchanges()
+assert keeping(usual, usual.names[usual.new[3]], has_too_many_layouts=True).new == usual.new
 
 # Seven plots are moved into a line, so the last takes all seven sensors. Only the rest have too many layouts.
 plots = read_rows(examples / "plots.csv")
@@ -43,7 +44,7 @@ write_plots([*plots[:-7], *line])
 shutil.copy(examples / "readings.csv", "readings.csv")
 usual = Trial(here, 7, 1000)
 assert usual.counts(range(43, 50), usual.fitting).missed > usual.counts(usual.old, usual.fitting).missed
-assert "too many layouts" in usual.report[-1], usual.report
+assert usual.has_too_many_layouts(), usual.report
 check_refused(usual, line[-1][0], f"every layout with it {misses_more}")
 
 # A line of twenty plots never freezes. It leaves ten sensors, and too many layouts, for the thirty that do.
@@ -62,19 +63,21 @@ write_plots([*read_rows("plots.csv")[:-1], ["B7", 900, 900]])
 outcomes = set()
 for count, radio_range in [(1, 500), (2, 100), (3, 200), (4, 60)]:
     usual = Trial(here, count, radio_range)
-    max_missed = usual.counts(usual.old, usual.fitting).missed if usual.reaches_house(usual.old) else math.inf
+    assert not usual.has_too_many_layouts(), usual.report
     valid = list(filter(usual.reaches_house, itertools.combinations(usual.model.plots, count)))
     for site, name in enumerate(usual.names):
         missed = [usual.counts(sites, usual.fitting).missed for sites in valid if site in sites]
         if site not in usual.fewest_hops(usual.model.plots):
-            reason = "at this range, it can't be joined to the house"
+            outcomes.add("out of range")
+            check_refused(usual, name, "at this range, it can't be joined to the house")
         elif not missed:
-            reason = f"at this range, joining it to the house takes more than {count} sensors"
-        elif min(missed) > max_missed:
-            reason = f"every layout with it {misses_more}"
+            outcomes.add("too few sensors")
+            check_refused(usual, name, f"at this range, joining it to the house takes more than {count} sensors")
+        elif min(missed) > usual.max_missed():
+            outcomes.add("all miss more")
+            check_refused(usual, name, f"every layout with it {misses_more}")
         else:
-            reason = None
-        check_refused(usual, name, reason) if reason else keeping(here, usual, name).check_cheapest()
-        outcomes.add(reason and reason[:20])
+            outcomes.add("kept")
+            keeping(usual, name, has_too_many_layouts=False).check_cheapest()
 
-assert len(outcomes) == 4, outcomes
+assert outcomes == {"out of range", "too few sensors", "all miss more", "kept"}, outcomes

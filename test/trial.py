@@ -88,6 +88,16 @@ class Trial:
     def has_kept(self, sites):
         return "keep" not in self.options or self.names.index(self.options["keep"]) in sites
 
+    def max_missed(self):
+        """A new layout may miss as many frosts on the fitting nights as a valid old one."""
+        return self.counts(self.old, self.fitting).missed if self.reaches_house(self.old) else math.inf
+
+    def cost(self, counts):
+        return counts.missed * self.miss_cost + counts.false_alarms
+
+    def has_too_many_layouts(self):
+        return "too many layouts" in self.report[-1]
+
     def check(self):
         report = self.report
         assert report[0].endswith(f"range of {self.range} m.\nA frost is a plot's night at {self.frost} °C or below."), report
@@ -165,27 +175,23 @@ class Trial:
 
     def check_exchanges(self):
         """No allowed exchange lowers the cost, with a miss weighed as the command line says."""
-
-        def cost(counts):
-            return counts.missed * self.miss_cost + counts.false_alarms
-
         chosen = self.counts(self.new, self.fitting)
-        max_missed = self.counts(self.old, self.fitting).missed if self.reaches_house(self.old) else math.inf
+        max_missed = self.max_missed()
         for site in self.new:
             for plot in set(self.model.plots) - set(self.new):
                 other = [plot if each == site else each for each in self.new]
                 if self.reaches_house(other) and self.has_kept(other):
                     counts = self.counts(other, self.fitting)
-                    assert cost(counts) >= cost(chosen) or counts.missed > max_missed, (other, self.report)
+                    assert self.cost(counts) >= self.cost(chosen) or counts.missed > max_missed, (other, self.report)
         return self
 
     def check_cheapest(self):
         """No allowed layout costs less, or costs the same with a smaller mean error."""
 
         def rating(counts):
-            return counts.missed * self.miss_cost + counts.false_alarms, counts.mean_error
+            return self.cost(counts), counts.mean_error
 
-        max_missed = self.counts(self.old, self.fitting).missed if self.reaches_house(self.old) else math.inf
+        max_missed = self.max_missed()
         layouts = filter(self.reaches_house, filter(self.has_kept, itertools.combinations(self.model.plots, self.count)))
         allowed = [counts for sites in layouts if (counts := self.counts(sites, self.fitting)).missed <= max_missed]
         assert rating(self.counts(self.new, self.fitting)) == min(map(rating, allowed)), self.report
