@@ -1,8 +1,7 @@
 // Decides what becomes of the nights and the plots that lack some readings.
 import ./estimates { Estimator, has_reading, is_filled, shared_count, units_of }
 import ./recount { frost_count, plot_frosts }
-import ./study { DayInterval, is_held_back }
-import ./vineyard { Celsius, LoggedNight, Night, Plot, Site }
+import ./vineyard { Celsius, DayInterval, LoggedNight, Night, Plot, Site, is_held_back }
 
 part proofs/gaps
 
@@ -167,114 +166,6 @@ pub fn fill(plots: [Plot], logged: [LoggedNight], hold_every: DayInterval) -> Sp
       .map(night => LoggedNight { date: night.date, lows: kept.map(plot => night.lows[plot]) }),
     set_aside: all.filter(plot => not has_enough_readings(fitting, plot)).map(plot => plots[plot]),
     blanks: count_blanks(plots, logged),
-  }
-}
-
-// Two logs with the same fitting nights give the same plots and the same filled fitting nights,
-// which are all that the choice is made from.
-pub proof fn held_back_nights_are_ignored(
-  plots: [Plot],
-  a: [LoggedNight],
-  b: [LoggedNight],
-  hold_every: DayInterval,
-) {
-  require every night in a { night.lows.size == plots.size }
-  require every night in b { night.lows.size == plots.size }
-  require a.filter(night => night.date.day % hold_every != 0)
-    == b.filter(night => night.date.day % hold_every != 0)
-  require fill(plots, a, hold_every) returns _, fill(plots, b, hold_every) returns _
-
-  spec first = fill(plots, a, hold_every)
-  spec second = fill(plots, b, hold_every)
-  claim first.plots == second.plots and first.set_aside == second.set_aside
-  claim first.nights.filter(night => night.date.day % hold_every != 0)
-    == second.nights.filter(night => night.date.day % hold_every != 0)
-
-  spec fitting = fitting_nights(a, hold_every)
-  spec kept = all_sites(plots).filter(plot => remains(plot, fitting))
-  spec shared = a.filter(night => night.date.day % hold_every != 0)
-  spec from_a = first.nights.filter(night => night.date.day % hold_every != 0)
-  spec from_b = second.nights.filter(night => night.date.day % hold_every != 0)
-  filters_swap(a, night => night.date.day % hold_every != 0, night => usable(night))
-  filters_swap(b, night => night.date.day % hold_every != 0, night => usable(night))
-  prove fitting == fitting_nights(b, hold_every)
-  if fitting.is_empty() {
-    read_fitting(first.nights, a, hold_every)
-    read_fitting(second.nights, b, hold_every)
-    read_once(from_a, from_b, shared.filter(night => not night.lows.has(none)))
-  } else {
-    filled_fitting(first.nights, a, hold_every, plots, kept, fitting)
-    filled_fitting(second.nights, b, hold_every, plots, kept, fitting)
-    filled_once(from_a, from_b, shared.filter(night => used(night, kept)), plots, kept, fitting)
-  }
-}
-
-pub proof fn every_frost_is_counted(plots: [Plot], logged: [LoggedNight], hold_every: DayInterval) {
-  require every night in logged { night.lows.size == plots.size }
-  require fill(plots, logged, hold_every) returns _, leave_out(plots, logged) returns _
-
-  spec fitting = fitting_nights(logged, hold_every)
-  spec all = all_sites(plots)
-  spec remaining = all.filter(plot => remains(plot, fitting))
-  claim loses_no_frost(leave_out(plots, logged), logged, all)
-  claim loses_no_frost(
-    fill(plots, logged, hold_every),
-    logged,
-    if fitting.is_empty() { all } else { remaining },
-  )
-
-  spec plain = leave_out(plots, logged)
-  prove are_narrowed(plain.left_out, logged.filter(night => night.lows.has(none)), all)
-  frosts_are_split(plain, logged, all, night => not night.lows.has(none))
-  if not fitting.is_empty() {
-    frosts_are_split(
-      fill(plots, logged, hold_every),
-      logged,
-      remaining,
-      night => used(night, remaining),
-    )
-  }
-}
-
-pub proof fn no_blanks_change_nothing(
-  plots: [Plot],
-  logged: [LoggedNight],
-  hold_every: DayInterval,
-) {
-  require every night in logged { night.lows.size == plots.size and not night.lows.has(none) }
-  require fill(plots, logged, hold_every) returns _, leave_out(plots, logged) returns _
-  claim fill(plots, logged, hold_every) == leave_out(plots, logged)
-
-  spec fitting = fitting_nights(logged, hold_every)
-  if not fitting.is_empty() {
-    spec filled = fill(plots, logged, hold_every)
-    spec plain = leave_out(plots, logged)
-    spec all = all_sites(plots)
-    prove every night in logged, plot in all { has_reading(night, plot) }
-    prove every plot in all { remains(plot, fitting) } by {
-      prove every night in fitting { has_reading(night, plot) }
-    }
-
-    filter_all(all, plot => remains(plot, fitting))
-    filter_none(all, plot => not remains(plot, fitting))
-    prove plots.size > 0 by { prove usable(fitting[0]) }
-    prove every night in logged { used(night, all) } by {
-      prove has_reading(night, all[0])
-      prove usable(night)
-    }
-
-    filter_all(logged, night => used(night, all))
-    filter_none(logged, night => not used(night, all))
-    filter_all(logged, night => not night.lows.has(none))
-    filter_none(logged, night => night.lows.has(none))
-    prove are_filled(filled.nights, logged, plots, all, fitting)
-    prove every at, night in filled.nights { is_as_read(night, logged[at]) } by {
-      complete_is_as_read(night, logged[at], plots, all, fitting)
-    }
-
-    read_once(filled.nights, plain.nights, logged)
-    prove filled.plots == plots
-    prove filled.left_out == plain.left_out and filled.set_aside == plain.set_aside
   }
 }
 

@@ -11,9 +11,9 @@ import ./radio { Radio, Range }
 import ./report
 import ./scoring { WrongAnswer }
 import ./search { MissCost }
-import ./study { DayInterval, Keep, Obstacle, Refusal, Request, SensorCount }
+import ./study { Keep, Obstacle, Refusal, Request, SensorCount }
 import ./survey { BadInput }
-import ./vineyard { Celsius, LoggedNight, Plot, as_printed }
+import ./vineyard { Celsius, DayInterval, LoggedNight, Plot, as_printed }
 
 // The spring was made from the two files as they were read, and filled just if that was asked for.
 spec fn is_from_files(spring: gaps.Spring) -> Bool {

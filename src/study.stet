@@ -6,13 +6,12 @@ import ./radio { Radio, sites_are_plots }
 import ./recount { Answers, frost_count, python_said, reading_count }
 import ./scoring { Score, Scoreboard, WrongAnswer }
 import ./search { MissCost }
-import ./vineyard { Celsius, Night, NightDate, Site }
+import ./vineyard { Celsius, DayInterval, Night, Site, is_held_back }
 
 // If more valid layouts than this have any kept plot, the choice is left to exchanges.
 const max_layouts = 20_000_000
 
 pub type SensorCount = Int where it >= 1
-pub type DayInterval = Int where 2 <= it <= 31
 
 pub data Request {
   radio: Radio,
@@ -57,11 +56,6 @@ pub data Comparison {
   new_layout: Layout,
   has_too_many_layouts: Bool,
 }
-
-// This goes by the night's own date, so that adding or removing a night can't change another's
-// role. It also spreads the held-back nights over the spring, whose last weeks may have no frost at
-// all.
-pub fn is_held_back(date: NightDate, hold_every: DayInterval) -> Bool { date.day % hold_every == 0 }
 
 // The requested number of different, real plots.
 spec fn is_right_shape(sites: [Site], request: Request) -> Bool {

@@ -56,3 +56,10 @@ pub data Plot { name: Text, place: Place }
 // Returns the text as a table would print it. That replaces control characters, and leaves out
 // invisible direction marks.
 pub fn as_printed(text: Str) -> Text { unicode.format_table([[text]], []).trim_suffix("\n") }
+
+pub type DayInterval = Int where 2 <= it <= 31
+
+// This goes by the night's own date, so that adding or removing a night can't change another's
+// role. It also spreads the held-back nights over the spring, whose last weeks may have no frost at
+// all.
+pub fn is_held_back(date: NightDate, hold_every: DayInterval) -> Bool { date.day % hold_every == 0 }
