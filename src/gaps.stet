@@ -1,5 +1,9 @@
 // Decides what becomes of the nights and the plots that lack some readings.
 import ./estimates { Estimator, has_reading, is_filled, shared_count, units_of }
+import ./gap_spec {
+  are_as_read, are_filled, are_narrowed, are_plots, fitting_nights, is_as_read, logged_frosts,
+  loses_no_frost, remains,
+}
 import ./recount { frost_count, plot_frosts }
 import ./vineyard { Celsius, DayInterval, LoggedNight, Night, Plot, Site, is_held_back }
 
@@ -18,76 +22,8 @@ pub data Spring {
 // How many of a plot's cells are blank.
 pub data Blanks { name: Text, count: Size }
 
-// The rules for filling gaps, which only claims use.
-spec fn usable(night: LoggedNight) -> Bool {
-  night.lows.count(low => low is not none) > night.lows.size / 2
-}
-
-spec fn fitting_nights(logged: [LoggedNight], hold_every: DayInterval) -> [LoggedNight] {
-  logged.filter(night => usable(night) and night.date.day % hold_every != 0)
-}
-
-spec fn remains(plot: Int, fitting: [LoggedNight]) -> Bool {
-  fitting.count(night => has_reading(night, plot)) > fitting.size / 2
-}
-
-spec fn used(night: LoggedNight, kept: [Site]) -> Bool {
-  usable(night) and any plot in kept { has_reading(night, plot) }
-}
-
-spec fn are_plots(chosen: [Plot], sites: [Site], plots: [Plot]) -> Bool {
-  chosen.size == sites.size and every at, site in sites { plots.get(site) == chosen[at] }
-}
-
-spec fn are_filled(
-  filled: [Night],
-  nights: [LoggedNight],
-  plots: [Plot],
-  kept: [Site],
-  fitting: [LoggedNight],
-) -> Bool {
-  filled.size == nights.size
-    and every at, night in nights { is_filled(filled[at], night, plots, kept, fitting) }
-}
-
-// The same nights, with just the kept plots' cells.
-spec fn are_narrowed(narrowed: [LoggedNight], nights: [LoggedNight], kept: [Site]) -> Bool {
-  narrowed.size == nights.size and every at, night in narrowed {
-    night.date == nights[at].date and night.lows.size == kept.size and every column, plot in kept {
-      nights[at].lows.get(plot) is some(low) and low == night.lows[column]
-    }
-  }
-}
-
-spec fn is_as_read(night: Night, logged: LoggedNight) -> Bool {
-  night.date == logged.date
-    and night.estimated.is_empty()
-    and night.lows.size == logged.lows.size
-    and every plot, low in night.lows { logged.lows[plot] == low }
-}
-
-spec fn are_as_read(nights: [Night], logged: [LoggedNight]) -> Bool {
-  nights.size == logged.size and every at, night in nights { is_as_read(night, logged[at]) }
-}
-
-spec fn logged_frosts(nights: [LoggedNight], plot: Int, frost_line: Celsius) -> Int {
-  nights.count(night => has_reading(night, plot) and units_of(night, plot) <= frost_line.units)
-}
-
-pub spec fn Spring.lost_frost_count(self, frost_line: Celsius) -> Int {
-  range_list(0, @plots.size).sum(plot => logged_frosts(@left_out, plot, frost_line))
-}
-
-// Each frost that was read in one of the `kept` plots is in a night that's used or left out.
-spec fn loses_no_frost(spring: Spring, logged: [LoggedNight], kept: [Site]) -> Bool {
-  every line: Celsius {
-    kept.sum(plot => logged_frosts(logged, plot, line))
-      == frost_count(spring.nights, spring.plots.size, line) + spring.lost_frost_count(line)
-  }
-}
-
 pub fn Spring.frosts_left_out(self, frost_line: Celsius) -> Int {
-  claim result == @lost_frost_count(frost_line)
+  claim result == gap_spec.frosts_left_out(self, frost_line)
 
   all_sites(@plots)
     .sum(plot => @left_out.count(night => night.lows[plot] is some(low) and low <= frost_line))
@@ -131,13 +67,17 @@ pub fn fill(plots: [Plot], logged: [LoggedNight], hold_every: DayInterval) -> Sp
   }
 
   claim if not basis.is_empty() {
-    are_narrowed(result.left_out, logged.filter(night => not used(night, remaining)), remaining)
+    are_narrowed(
+      result.left_out,
+      logged.filter(night => not gap_spec.is_used(night, remaining)),
+      remaining,
+    )
   }
 
   claim if not basis.is_empty() {
     are_filled(
       result.nights,
-      logged.filter(night => used(night, remaining)),
+      logged.filter(night => gap_spec.is_used(night, remaining)),
       plots,
       remaining,
       basis,
@@ -178,7 +118,7 @@ fn all_sites(plots: [Plot]) -> List<Site> {
 
 // This counts all the plots, even those that are then set aside.
 fn is_usable(night: LoggedNight) -> Bool {
-  claim result == usable(night)
+  claim result == gap_spec.is_usable(night)
 
   2 * night.lows.count(low => low is not none) > night.lows.size
 }
@@ -191,7 +131,7 @@ fn has_enough_readings(fitting: [LoggedNight], plot: Site) -> Bool {
 }
 
 fn is_used(night: LoggedNight, kept: [Site]) -> Bool {
-  claim result == used(night, kept)
+  claim result == gap_spec.is_used(night, kept)
 
   is_usable(night) and kept.any(plot => night.lows[plot] is not none)
 }

@@ -1,6 +1,7 @@
 // Puts a comparison into words and tables.
 import unicode
 import ./doubt { doubtful_dates }
+import ./gap_spec
 import ./gaps { Blanks, Spring }
 import ./radio { Radio }
 import ./recount { is_read }
@@ -47,7 +48,7 @@ pub fn text(request: Request, spring: Spring, comparison: Comparison, fills_gaps
 
   // And the one that's made from the frosts that were left out, and those that were scored.
   claim any lost_frosts_note(lost, scored, _) returned made {
-    lost == spring.lost_frost_count(request.frost_line)
+    lost == gap_spec.frosts_left_out(spring, request.frost_line)
       and scored == comparison.new_layout.fitting.frosts + comparison.new_layout.held_back.frosts
       and if made is some(note) { result.contains(note_line(note)) }
   }

@@ -27,8 +27,8 @@ pub proof fn held_back_nights_are_ignored(
   spec shared = a.filter(night => night.date.day % hold_every != 0)
   spec from_a = first.nights.filter(night => night.date.day % hold_every != 0)
   spec from_b = second.nights.filter(night => night.date.day % hold_every != 0)
-  filters_swap(a, night => night.date.day % hold_every != 0, night => usable(night))
-  filters_swap(b, night => night.date.day % hold_every != 0, night => usable(night))
+  filters_swap(a, night => night.date.day % hold_every != 0, night => gap_spec.is_usable(night))
+  filters_swap(b, night => night.date.day % hold_every != 0, night => gap_spec.is_usable(night))
   prove fitting == fitting_nights(b, hold_every)
   if fitting.is_empty() {
     read_fitting(first.nights, a, hold_every)
@@ -37,7 +37,14 @@ pub proof fn held_back_nights_are_ignored(
   } else {
     filled_fitting(first.nights, a, hold_every, plots, kept, fitting)
     filled_fitting(second.nights, b, hold_every, plots, kept, fitting)
-    filled_once(from_a, from_b, shared.filter(night => used(night, kept)), plots, kept, fitting)
+    filled_once(
+      from_a,
+      from_b,
+      shared.filter(night => gap_spec.is_used(night, kept)),
+      plots,
+      kept,
+      fitting,
+    )
   }
 }
 
@@ -63,7 +70,7 @@ pub proof fn every_frost_is_counted(plots: [Plot], logged: [LoggedNight], hold_e
       fill(plots, logged, hold_every),
       logged,
       remaining,
-      night => used(night, remaining),
+      night => gap_spec.is_used(night, remaining),
     )
   }
 }
@@ -89,14 +96,14 @@ pub proof fn no_blanks_change_nothing(
 
     filter_all(all, plot => remains(plot, fitting))
     filter_none(all, plot => not remains(plot, fitting))
-    prove plots.size > 0 by { prove usable(fitting[0]) }
-    prove every night in logged { used(night, all) } by {
+    prove plots.size > 0 by { prove gap_spec.is_usable(fitting[0]) }
+    prove every night in logged { gap_spec.is_used(night, all) } by {
       prove has_reading(night, all[0])
-      prove usable(night)
+      prove gap_spec.is_usable(night)
     }
 
-    filter_all(logged, night => used(night, all))
-    filter_none(logged, night => not used(night, all))
+    filter_all(logged, night => gap_spec.is_used(night, all))
+    filter_none(logged, night => not gap_spec.is_used(night, all))
     filter_all(logged, night => not night.lows.has(none))
     filter_none(logged, night => night.lows.has(none))
     prove are_filled(filled.nights, logged, plots, all, fitting)
@@ -162,19 +169,31 @@ proof fn filled_fitting(
   kept: [Site],
   fitting: [LoggedNight],
 ) {
-  require are_filled(filled, logged.filter(night => used(night, kept)), plots, kept, fitting)
+  require are_filled(
+    filled,
+    logged.filter(night => gap_spec.is_used(night, kept)),
+    plots,
+    kept,
+    fitting,
+  )
   claim are_filled(
     filled.filter(night => night.date.day % hold_every != 0),
-    logged.filter(night => night.date.day % hold_every != 0).filter(night => used(night, kept)),
+    logged
+      .filter(night => night.date.day % hold_every != 0)
+      .filter(night => gap_spec.is_used(night, kept)),
     plots,
     kept,
     fitting,
   )
 
-  filters_swap(logged, night => night.date.day % hold_every != 0, night => used(night, kept))
+  filters_swap(
+    logged,
+    night => night.date.day % hold_every != 0,
+    night => gap_spec.is_used(night, kept),
+  )
   filter_in_step(
     filled,
-    logged.filter(night => used(night, kept)),
+    logged.filter(night => gap_spec.is_used(night, kept)),
     (made, night) => is_filled(made, night, plots, kept, fitting),
     night => night.date.day % hold_every != 0,
     night => night.date.day % hold_every != 0,
@@ -239,7 +258,8 @@ proof fn frosts_are_split(
 
   prove every line: Celsius {
     kept.sum(plot => logged_frosts(logged, plot, line))
-      == frost_count(spring.nights, spring.plots.size, line) + spring.lost_frost_count(line)
+      == frost_count(spring.nights, spring.plots.size, line)
+        + gap_spec.frosts_left_out(spring, line)
   } by {
     prove every at, plot in kept {
       logged_frosts(logged, plot, line)
