@@ -186,7 +186,7 @@ pub fn Bearings.add_beeline(self, edit sites: List<Site>) {
   proved require @is_tight(sites)
   claim (old sites).is_prefix_of(sites) and @has_beeline(sites, old sites.size)
   claim every layout: List<Site> {
-    if @goes_on_from(layout, old sites) { @is_due(layout, sites, old sites.size) }
+    if @goes_on_from(layout, old sites) { @is_this_or_later(layout, sites, old sites.size) }
   }
 
   spec fixed = sites.size
@@ -195,7 +195,7 @@ pub fn Bearings.add_beeline(self, edit sites: List<Site>) {
     invariant sites.size == size and sites[size - 1] == last and (old sites).is_prefix_of(sites)
 
     last = @nearer[last][0]
-    proof first_is_due(self, sites, fixed, last)
+    proof first_option_skips_none(self, sites, fixed, last)
     sites.push(last)
   }
 }
@@ -207,7 +207,7 @@ pub fn Bearings.next_beeline(self, edit sites: List<Site>, fixed: Size) -> Bool 
   claim @has_beeline(sites, fixed) and sites[..fixed] == (old sites)[..fixed]
   claim every layout: List<Site> {
     if @goes_on_from(layout, sites[..fixed]) {
-      @is_later(layout, old sites, fixed) == (result and @is_due(layout, sites, fixed))
+      @is_later(layout, old sites, fixed) == (result and @is_this_or_later(layout, sites, fixed))
     }
   }
 
@@ -220,10 +220,10 @@ pub fn Bearings.next_beeline(self, edit sites: List<Site>, fixed: Size) -> Bool 
     @add_beeline(edit sites)
     prove every layout: List<Site> {
       if @goes_on_from(layout, sites[..fixed]) {
-        @is_later(layout, old sites, fixed) == @is_due(layout, sites, fixed)
+        @is_later(layout, old sites, fixed) == @is_this_or_later(layout, sites, fixed)
       }
     } by {
-      next_is_due(self, old sites, sites, fixed, at, layout)
+      next_option_skips_none(self, old sites, sites, fixed, at, layout)
     }
 
     return true

@@ -1,25 +1,25 @@
 // Estimates the low in a plot that has a blank, from the nearest plot that has a reading.
 import ./vineyard { Celsius, Degrees, LoggedNight, Night, Plot, Site }
 
-// `filled` has a low for each of the `kept` plots. That's the plot's reading if it has one, and
-// otherwise its estimate, which is marked as one.
+// `filled` has a low for each of the `remaining` plots. That's the plot's reading if it has one,
+// and otherwise its estimate, which is marked as one.
 pub spec fn is_filled(
   filled: Night,
   night: LoggedNight,
   plots: [Plot],
-  kept: [Site],
+  remaining: [Site],
   fitting: [LoggedNight],
 ) -> Bool {
   filled.date == night.date
-    and filled.lows.size == kept.size
-    and filled.estimated
-      == range_list(0, kept.size).filter(at => not has_reading(night, kept.get(at) else 0))
-    and every at, plot in kept {
+    and filled.lows.size == remaining.size
+    and filled.estimated == range_list(0, remaining.size)
+      .filter(at => not has_reading(night, remaining.get(at) else 0))
+    and every at, plot in remaining {
       filled.lows[at].units
         == if has_reading(night, plot) {
           units_of(night, plot)
         } else {
-          estimate_from(night, plot, nearest(night, plot, plots, kept), fitting)
+          estimate_from(night, plot, nearest(night, plot, plots, remaining), fitting)
         }
     }
 }
@@ -33,11 +33,11 @@ pub spec fn units_of(night: LoggedNight, plot: Int) -> Int {
   if night.lows.get(plot) is some(some(low)) { low.units } else { 0 }
 }
 
-// The first of the kept plots with a reading that no other such plot is nearer than.
-spec fn nearest(night: LoggedNight, plot: Int, plots: [Plot], kept: [Site]) -> Int {
+// The first of the remaining plots with a reading that no other such plot is nearer than.
+spec fn nearest(night: LoggedNight, plot: Int, plots: [Plot], remaining: [Site]) -> Int {
   opaque
 
-  candidates = kept.filter(other => has_reading(night, other))
+  candidates = remaining.filter(other => has_reading(night, other))
   candidates.first_where(neighbour => every other in candidates {
     squared_gap(plots, plot, neighbour) <= squared_gap(plots, plot, other)
   }) else 0
@@ -95,7 +95,7 @@ spec fn Difference.is_true(self, nights: [LoggedNight], plot: Int, other: Int) -
 // advance, or each blank would take a pass over all the nights.
 pub type Estimator {
   pub readonly plots: List<Plot>,
-  pub readonly kept: List<Site>,
+  pub readonly remaining: List<Site>,
   pub readonly fitting: ProofOnly<List<LoggedNight>>,
   differences: List<List<Difference>>,
 }
@@ -103,16 +103,24 @@ pub type Estimator {
     every other, difference in row { difference.is_true(@fitting, plot, other) }
   }
 
-pub fn Estimator.new(plots: [Plot], kept: [Site], fitting: [LoggedNight]) -> Estimator {
+pub fn Estimator.new(plots: [Plot], remaining: [Site], fitting: [LoggedNight]) -> Estimator {
   // There's no mean difference between two plots that never had readings on the same night.
-  proved require every plot in kept, other in kept { shared_count(fitting, plot, other) > 0 }
-  claim result.plots == plots and result.kept == kept and result.fitting == fitting
+  proved require every plot in remaining, other in remaining {
+    shared_count(fitting, plot, other) > 0
+  }
+
+  claim result.plots == plots and result.remaining == remaining and result.fitting == fitting
 
   differences = List.filled_by(
     plots.size,
     plot => List.filled_by(plots.size, other => difference(fitting, plot, other)),
   )
-  Estimator { plots: copy plots, kept: copy kept, fitting: proof_only(copy fitting), differences }
+  Estimator {
+    plots: copy plots,
+    remaining: copy remaining,
+    fitting: proof_only(copy fitting),
+    differences,
+  }
 }
 
 fn difference(nights: [LoggedNight], plot: Site, other: Site) -> Difference {
@@ -129,24 +137,25 @@ fn difference(nights: [LoggedNight], plot: Site, other: Site) -> Difference {
   sum
 }
 
-// Returns the night as it is for the kept plots alone, one of which has to have a reading.
+// Returns the night as it is for the remaining plots alone, one of which has to have a reading.
 pub fn Estimator.fill(self, night: LoggedNight) -> Night {
-  claim is_filled(result, night, @plots, @kept, @fitting)
+  claim is_filled(result, night, @plots, @remaining, @fitting)
 
   // What the scores take for a plot's reading is just what the file has for it.
-  claim every at, plot in @kept { result.reading(at) == night.lows[plot] }
+  claim every at, plot in @remaining { result.reading(at) == night.lows[plot] }
 
   Night {
     date: night.date,
-    lows: @kept.map(plot => night.lows[plot] else @estimate(night, plot)),
+    lows: @remaining.map(plot => night.lows[plot] else @estimate(night, plot)),
     estimated: List
-      .filled_by(@kept.size, at => Site(at))
-      .filter(at => night.lows[@kept[at]] is none),
+      .filled_by(@remaining.size, at => Site(at))
+      .filter(at => night.lows[@remaining[at]] is none),
   }
 }
 
 fn Estimator.estimate(self, night: LoggedNight, plot: Site) -> Celsius {
-  claim result.units == estimate_from(night, plot, nearest(night, plot, @plots, @kept), @fitting)
+  claim result.units
+    == estimate_from(night, plot, nearest(night, plot, @plots, @remaining), @fitting)
 
   neighbour = @neighbour(night, plot)
   reading = night.lows[neighbour] else panic("the neighbour has a reading")
@@ -154,10 +163,11 @@ fn Estimator.estimate(self, night: LoggedNight, plot: Site) -> Celsius {
 }
 
 fn Estimator.neighbour(self, night: LoggedNight, plot: Site) -> Site {
-  claim result == nearest(night, plot, @plots, @kept)
+  claim result == nearest(night, plot, @plots, @remaining)
 
-  candidates = @kept.filter(other => night.lows[other] is not none)
-  candidates.min_by(other => @squared_distance(plot, other)) else panic("a kept plot has a reading")
+  candidates = @remaining.filter(other => night.lows[other] is not none)
+  candidates.min_by(other => @squared_distance(plot, other))
+    else panic("a remaining plot has a reading")
 }
 
 fn Estimator.squared_distance(self, plot: Site, other: Site) -> Int {

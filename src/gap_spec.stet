@@ -19,8 +19,8 @@ pub spec fn remains(plot: Int, fitting: [LoggedNight]) -> Bool {
   fitting.count(night => has_reading(night, plot)) > fitting.size / 2
 }
 
-pub spec fn is_used(night: LoggedNight, kept: [Site]) -> Bool {
-  is_usable(night) and any plot in kept { has_reading(night, plot) }
+pub spec fn is_used(night: LoggedNight, remaining: [Site]) -> Bool {
+  is_usable(night) and any plot in remaining { has_reading(night, plot) }
 }
 
 pub spec fn are_plots(chosen: [Plot], sites: [Site], plots: [Plot]) -> Bool {
@@ -31,19 +31,25 @@ pub spec fn are_filled(
   filled: [Night],
   nights: [LoggedNight],
   plots: [Plot],
-  kept: [Site],
+  remaining: [Site],
   fitting: [LoggedNight],
 ) -> Bool {
   filled.size == nights.size
-    and every at, night in nights { is_filled(filled[at], night, plots, kept, fitting) }
+    and every at, night in nights { is_filled(filled[at], night, plots, remaining, fitting) }
 }
 
-// The same nights, with just the kept plots' cells.
-pub spec fn are_narrowed(narrowed: [LoggedNight], nights: [LoggedNight], kept: [Site]) -> Bool {
+// The same nights, with just the remaining plots' cells.
+pub spec fn are_narrowed(
+  narrowed: [LoggedNight],
+  nights: [LoggedNight],
+  remaining: [Site],
+) -> Bool {
   narrowed.size == nights.size and every at, night in narrowed {
-    night.date == nights[at].date and night.lows.size == kept.size and every column, plot in kept {
-      nights[at].lows.get(plot) is some(low) and low == night.lows[column]
-    }
+    night.date == nights[at].date
+      and night.lows.size == remaining.size
+      and every column, plot in remaining {
+        nights[at].lows.get(plot) is some(low) and low == night.lows[column]
+      }
   }
 }
 
@@ -66,10 +72,10 @@ pub spec fn frosts_left_out(spring: Spring, frost_line: Celsius) -> Int {
   range_list(0, spring.plots.size).sum(plot => logged_frosts(spring.left_out, plot, frost_line))
 }
 
-// Each frost that was read in one of the `kept` plots is in a night that's used or left out.
-pub spec fn loses_no_frost(spring: Spring, logged: [LoggedNight], kept: [Site]) -> Bool {
+// Each frost that was read in one of the `remaining` plots is in a night that's used or left out.
+pub spec fn loses_no_frost(spring: Spring, logged: [LoggedNight], remaining: [Site]) -> Bool {
   every line: Celsius {
-    kept.sum(plot => logged_frosts(logged, plot, line))
+    remaining.sum(plot => logged_frosts(logged, plot, line))
       == frost_count(spring.nights, spring.plots.size, line) + frosts_left_out(spring, line)
   }
 }

@@ -5,22 +5,20 @@ import ./gap_spec {
   loses_no_frost, remains,
 }
 import ./recount { frost_count, plot_frosts }
-import ./vineyard { Celsius, DayInterval, LoggedNight, Night, Plot, Site, is_held_back }
+import ./vineyard { Celsius, DayInterval, LoggedNight, Night, Plot, PlotCount, Site, is_held_back }
 
 part proofs/gaps
 
 // The plots and the nights that the study is given, and what the report says about the rest. The
-// nights that are left out have lows for the same plots as the others.
+// nights that are left out have lows for the same plots as the others. `blanks` has every plot in
+// the file.
 pub data Spring {
   plots: List<Plot>,
   nights: List<Night>,
   left_out: List<LoggedNight>,
   set_aside: List<Plot> = [],
-  blanks: List<Blanks>,
+  blanks: List<PlotCount>,
 }
-
-// How many of a plot's cells are blank.
-pub data Blanks { name: Text, count: Size }
 
 pub fn Spring.frosts_left_out(self, frost_line: Celsius) -> Int {
   claim result == gap_spec.frosts_left_out(self, frost_line)
@@ -58,29 +56,30 @@ pub fn fill(plots: [Plot], logged: [LoggedNight], hold_every: DayInterval) -> Sp
   claim every night in result.nights { night.lows.size == result.plots.size }
   claim result.blanks == count_blanks(plots, logged)
 
-  spec basis = fitting_nights(logged, hold_every)
-  spec remaining = all_sites(plots).filter(plot => remains(plot, basis))
-  spec others = all_sites(plots).filter(plot => not remains(plot, basis))
-  claim if basis.is_empty() { result == leave_out(plots, logged) }
-  claim if not basis.is_empty() {
-    are_plots(result.plots, remaining, plots) and are_plots(result.set_aside, others, plots)
+  spec spec_fitting = fitting_nights(logged, hold_every)
+  spec spec_remaining = all_sites(plots).filter(plot => remains(plot, spec_fitting))
+  spec spec_set_aside = all_sites(plots).filter(plot => not remains(plot, spec_fitting))
+  claim if spec_fitting.is_empty() { result == leave_out(plots, logged) }
+  claim if not spec_fitting.is_empty() {
+    are_plots(result.plots, spec_remaining, plots)
+      and are_plots(result.set_aside, spec_set_aside, plots)
   }
 
-  claim if not basis.is_empty() {
+  claim if not spec_fitting.is_empty() {
     are_narrowed(
       result.left_out,
-      logged.filter(night => not gap_spec.is_used(night, remaining)),
-      remaining,
+      logged.filter(night => not gap_spec.is_used(night, spec_remaining)),
+      spec_remaining,
     )
   }
 
-  claim if not basis.is_empty() {
+  claim if not spec_fitting.is_empty() {
     are_filled(
       result.nights,
-      logged.filter(night => gap_spec.is_used(night, remaining)),
+      logged.filter(night => gap_spec.is_used(night, spec_remaining)),
       plots,
-      remaining,
-      basis,
+      spec_remaining,
+      spec_fitting,
     )
   }
 
@@ -90,20 +89,21 @@ pub fn fill(plots: [Plot], logged: [LoggedNight], hold_every: DayInterval) -> Sp
   if fitting.is_empty() { return leave_out(plots, logged) }
 
   all = all_sites(plots)
-  kept = all.filter(plot => has_enough_readings(fitting, plot))
-  prove fitting == basis
-  prove kept == remaining
-  prove every plot in kept, other in kept { shared_count(fitting, plot, other) > 0 } by {
+  remaining = all.filter(plot => has_enough_readings(fitting, plot))
+  prove fitting == spec_fitting
+  prove remaining == spec_remaining
+  prove every plot in remaining, other in remaining { shared_count(fitting, plot, other) > 0 } by {
     counts_overlap(fitting, night => has_reading(night, plot), night => has_reading(night, other))
   }
 
-  estimator = Estimator(plots, kept, fitting)
+  estimator = Estimator(plots, remaining, fitting)
   Spring {
-    plots: kept.map(plot => plots[plot]),
-    nights: logged.filter(night => is_used(night, kept)).map(night => estimator.fill(night)),
-    left_out: logged
-      .filter(night => not is_used(night, kept))
-      .map(night => LoggedNight { date: night.date, lows: kept.map(plot => night.lows[plot]) }),
+    plots: remaining.map(plot => plots[plot]),
+    nights: logged.filter(night => is_used(night, remaining)).map(night => estimator.fill(night)),
+    left_out: logged.filter(night => not is_used(night, remaining)).map(night => LoggedNight {
+      date: night.date,
+      lows: remaining.map(plot => night.lows[plot]),
+    }),
     set_aside: all.filter(plot => not has_enough_readings(fitting, plot)).map(plot => plots[plot]),
     blanks: count_blanks(plots, logged),
   }
@@ -130,14 +130,14 @@ fn has_enough_readings(fitting: [LoggedNight], plot: Site) -> Bool {
   2 * fitting.count(night => night.lows[plot] is not none) > fitting.size
 }
 
-fn is_used(night: LoggedNight, kept: [Site]) -> Bool {
-  claim result == gap_spec.is_used(night, kept)
+fn is_used(night: LoggedNight, remaining: [Site]) -> Bool {
+  claim result == gap_spec.is_used(night, remaining)
 
-  is_usable(night) and kept.any(plot => night.lows[plot] is not none)
+  is_usable(night) and remaining.any(plot => night.lows[plot] is not none)
 }
 
-fn count_blanks(plots: [Plot], logged: [LoggedNight]) -> List<Blanks> {
-  List.filled_by(plots.size, plot => Blanks {
+fn count_blanks(plots: [Plot], logged: [LoggedNight]) -> List<PlotCount> {
+  List.filled_by(plots.size, plot => PlotCount {
     name: plots[plot].name,
     count: logged.count(night => night.lows[plot] is none),
   })

@@ -14,7 +14,8 @@ test "a night with a blank reading is left out" {
   spring = leave_out([dell, ridge], logged)
   expect spring.nights == [april(2, [1, 2])]
   expect spring.left_out == [logged[0], logged[2]]
-  expect spring.blanks == [Blanks { name: "Dell", count: 2 }, Blanks { name: "Ridge", count: 1 }]
+  expect spring.blanks
+    == [PlotCount { name: "Dell", count: 2 }, PlotCount { name: "Ridge", count: 1 }]
 }
 
 // Plots named from 0 on, 10 m apart.

@@ -201,7 +201,7 @@ fn Layouts.backtrack(edit self) -> Bool {
 
     spec before = self
     @pass_over(open - 1)
-    prove every layout: List<Site> { before.is_ahead(layout) == @is_due(layout) } by {
+    prove every layout: List<Site> { before.is_ahead(layout) == @fits_or_follows(layout) } by {
       skips_only_fitting(before, layout)
     }
 
@@ -227,7 +227,7 @@ fn Layouts.complete(edit self) -> Bool {
   }
 
   claim every layout: List<Site> {
-    (old self).is_due(layout) == ((result and @is_current(layout)) or @is_ahead(layout))
+    (old self).fits_or_follows(layout) == ((result and @is_current(layout)) or @is_ahead(layout))
   }
 
   claim terminates
@@ -237,7 +237,9 @@ fn Layouts.complete(edit self) -> Bool {
     line = @line_to_kept() else return false
     for at, site in line {
       invariant @sites == old @sites + line[..at] and @decided == old @decided + line[..at]
-      invariant every layout: List<Site> { (old self).is_due(layout) == @is_due(layout) }
+      invariant every layout: List<Site> {
+        (old self).fits_or_follows(layout) == @fits_or_follows(layout)
+      }
 
       @choose(site)
       prove if at + 1 < line.size { @waiting.has(line[at + 1]) } by {
@@ -284,7 +286,7 @@ fn Layouts.take_beeline(edit self) -> Bool {
 
   claim every layout: List<Site> {
     if result {
-      (old self).is_due(layout) == (@is_current(layout) or @is_ahead(layout))
+      (old self).fits_or_follows(layout) == (@is_current(layout) or @is_ahead(layout))
     }
   }
 

@@ -2,12 +2,12 @@
 import unicode
 import ./doubt { doubtful_dates }
 import ./gap_spec
-import ./gaps { Blanks, Spring }
+import ./gaps { Spring }
 import ./radio { Radio }
 import ./recount { is_read }
 import ./scoring { Score }
 import ./study { Comparison, Layout, Request }
-import ./vineyard { LoggedNight, Night, NightDate, Plot, Site, as_printed }
+import ./vineyard { LoggedNight, Night, NightDate, Plot, PlotCount, Site, as_printed }
 
 part proofs/report
 
@@ -233,7 +233,7 @@ fn lost_frosts_note(lost: Int, scored: Int, fills_gaps: Bool) -> Text? {
 }
 
 // Returns none if no plot has a blank.
-pub fn blanks_note(blanks: [Blanks]) -> Text? {
+pub fn blanks_note(blanks: [PlotCount]) -> Text? {
   counts = blanks.filter(plot => plot.count > 0).map(plot => "{plot.name} ({plot.count})")
   if counts.is_empty() { none } else { "Blank readings by plot: {counts.join(", ")}." }
 }
@@ -253,7 +253,7 @@ fn estimates_note(comparison: Comparison, plot_count: Size) -> Text? {
 }
 
 // `named` has just those of `sites` that have an estimate, with the number of nights that they do.
-spec fn are_flattered(named: [Blanks], spring: Spring, sites: [Site]) -> Bool {
+spec fn are_flattered(named: [PlotCount], spring: Spring, sites: [Site]) -> Bool {
   flattered = range_list(0, spring.plots.size)
     .filter(site => sites.has(site) and estimate_count(spring.nights, site) > 0)
   named.size == flattered.size and every at, site in flattered {
@@ -267,19 +267,19 @@ spec fn estimate_count(nights: [Night], site: Int) -> Int {
 }
 
 // An estimate comes from a neighbour's thermometer, which won't be there to help the sensor.
-fn flattered_sites(spring: Spring, sites: [Site]) -> List<Blanks> {
+fn flattered_sites(spring: Spring, sites: [Site]) -> List<PlotCount> {
   claim are_flattered(result, spring, sites)
 
-  var flattered = List<Blanks>()
+  var flattered = List<PlotCount>()
   for site, plot in spring.plots {
     count = spring.nights.count(night => night.estimated.has(site))
-    if sites.has(site) and count > 0 { flattered.push(Blanks { name: plot.name, count }) }
+    if sites.has(site) and count > 0 { flattered.push(PlotCount { name: plot.name, count }) }
   }
 
   flattered
 }
 
-fn flattery_note(sites: [Blanks], night_count: Size) -> Text? {
+fn flattery_note(sites: [PlotCount], night_count: Size) -> Text? {
   claim (result is none) == sites.is_empty()
 
   if sites.is_empty() { return none }

@@ -179,10 +179,10 @@ pub fn compare(request: Request, nights: [Night]) -> Comparison {
   }
 
   // Neither `choose` nor Python sees a held-back night until the choice has been made.
-  spec kept = nights.filter(night => night.date.day % request.hold_every != 0)
-  claim before choose(asked, _, _, given) { asked == request and given == kept }
-  claim before Model.fit(given) { given == kept }
-  claim before Model.predict(_, _, given) { given == kept or choose returned _ }
+  spec spec_fitting = nights.filter(night => night.date.day % request.hold_every != 0)
+  claim before choose(asked, _, _, given) { asked == request and given == spec_fitting }
+  claim before Model.fit(given) { given == spec_fitting }
+  claim before Model.predict(_, _, given) { given == spec_fitting or choose returned _ }
 
   claim if succeeds {
     request.radio.is_valid(result.new_layout.sites, request.count)
@@ -195,9 +195,9 @@ pub fn compare(request: Request, nights: [Night]) -> Comparison {
   }
 
   // Each refusal is only given when its reason is true.
-  spec held = nights.filter(night => night.date.day % request.hold_every == 0)
-  claim if fails Refusal.no_fitting_nights { kept.is_empty() }
-  claim if fails Refusal.no_held_back_nights { held.is_empty() }
+  spec spec_held_back = nights.filter(night => night.date.day % request.hold_every == 0)
+  claim if fails Refusal.no_fitting_nights { spec_fitting.is_empty() }
+  claim if fails Refusal.no_held_back_nights { spec_held_back.is_empty() }
   claim if fails Refusal.too_few_plots(count) { count == request.radio.places.size < request.count }
   claim if fails Refusal.too_few_in_range(count) {
     count < request.count and request.radio.is_most_sites(count)
@@ -212,9 +212,9 @@ pub fn compare(request: Request, nights: [Night]) -> Comparison {
   }
 
   claim every answers: Answers {
-    if fails Refusal.cannot_keep(:all_miss_more) and python_said(answers, kept) {
+    if fails Refusal.cannot_keep(:all_miss_more) and python_said(answers, spec_fitting) {
       any Model.coldest_sites(_, _) returned sites {
-        do_all_miss_more(request, answers, kept, sites)
+        do_all_miss_more(request, answers, spec_fitting, sites)
       }
     }
   }
@@ -227,10 +227,12 @@ pub fn compare(request: Request, nights: [Night]) -> Comparison {
       or Model.predict failed _
   }
 
-  claim every on_kept: Answers, on_held: Answers {
-    if fails WrongAnswer and python_said(on_kept, kept) and python_said(on_held, held) {
-      not on_kept.cover(kept)
-        or not on_held.cover(held)
+  claim every on_fitting: Answers, on_held_back: Answers {
+    if fails WrongAnswer
+        and python_said(on_fitting, spec_fitting)
+        and python_said(on_held_back, spec_held_back) {
+      not on_fitting.cover(spec_fitting)
+        or not on_held_back.cover(spec_held_back)
         or any Model.coldest_sites(_, _) returned sites { not is_right_shape(sites, request) }
     }
   }
@@ -248,12 +250,13 @@ pub fn compare(request: Request, nights: [Night]) -> Comparison {
 
   // Nothing is compared without a night of each kind, and every night is counted as one of them.
   claim if succeeds {
-    result.fitting_nights == kept.size > 0 and result.held_back_nights == held.size > 0
+    result.fitting_nights == spec_fitting.size > 0
+      and result.held_back_nights == spec_held_back.size > 0
   }
 
   claim if succeeds {
-    result.fitting_readings == reading_count(kept)
-      and result.held_back_readings == reading_count(held)
+    result.fitting_readings == reading_count(spec_fitting)
+      and result.held_back_readings == reading_count(spec_held_back)
   }
 
   // Every frost in the nights is in one of the two scores.
@@ -272,9 +275,9 @@ pub fn compare(request: Request, nights: [Night]) -> Comparison {
   // Both layouts' scores are what a recount gives, from the readings and Python's predictions.
   spec line = request.frost_line
   claim every answers: Answers {
-    if succeeds and python_said(answers, kept) {
+    if succeeds and python_said(answers, spec_fitting) {
       every layout in [result.old_layout, result.new_layout] {
-        layout.fitting.counts() == answers.counts(layout.sites, kept, line)
+        layout.fitting.counts() == answers.counts(layout.sites, spec_fitting, line)
           and layout.plots_served
             == layout.sites.map(site => answers.plots_served(layout.sites, site))
       }
@@ -282,9 +285,9 @@ pub fn compare(request: Request, nights: [Night]) -> Comparison {
   }
 
   claim every answers: Answers {
-    if succeeds and python_said(answers, held) {
+    if succeeds and python_said(answers, spec_held_back) {
       every layout in [result.old_layout, result.new_layout] {
-        layout.held_back.counts() == answers.counts(layout.sites, held, line)
+        layout.held_back.counts() == answers.counts(layout.sites, spec_held_back, line)
       }
     }
   }
@@ -292,10 +295,10 @@ pub fn compare(request: Request, nights: [Night]) -> Comparison {
   // So the promise about misses holds of the frosts themselves, and not just of two numbers.
   claim every answers: Answers {
     if succeeds
-        and python_said(answers, kept)
+        and python_said(answers, spec_fitting)
         and request.radio.is_valid(result.old_layout.sites, request.count) {
-      answers.counts(result.new_layout.sites, kept, line).missed
-        <= answers.counts(result.old_layout.sites, kept, line).missed
+      answers.counts(result.new_layout.sites, spec_fitting, line).missed
+        <= answers.counts(result.old_layout.sites, spec_fitting, line).missed
     }
   }
 
@@ -303,8 +306,10 @@ pub fn compare(request: Request, nights: [Night]) -> Comparison {
   // layout with any kept plot, and no single exchange of another site improves it without missing
   // more frosts than a valid old layout does.
   claim every answers: Answers {
-    if succeeds and python_said(answers, kept) {
-      is_good_choice(request, answers, kept, result.old_layout.sites, result.new_layout.sites)
+    if succeeds and python_said(answers, spec_fitting) {
+      is_good_choice(
+        request, answers, spec_fitting, result.old_layout.sites, result.new_layout.sites,
+      )
     }
   }
 
@@ -314,8 +319,8 @@ pub fn compare(request: Request, nights: [Night]) -> Comparison {
 
   // If at most twenty million layouts are candidates, none that could have been given is cheaper.
   claim every answers: Answers {
-    if succeeds and python_said(answers, kept) and not has_too_many_candidates(request) {
-      is_cheapest(request, answers, kept, result.old_layout.sites, result.new_layout.sites)
+    if succeeds and python_said(answers, spec_fitting) and not has_too_many_candidates(request) {
+      is_cheapest(request, answers, spec_fitting, result.old_layout.sites, result.new_layout.sites)
     }
   }
 

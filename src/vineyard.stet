@@ -53,6 +53,9 @@ pub const house = Place { east: 0, north: 0 }
 
 pub data Plot { name: Text, place: Place }
 
+// A number of nights that the report gives for a plot, such as those on which it has a blank.
+pub data PlotCount { name: Text, count: Size }
+
 // Returns the text as a table would print it. That replaces control characters, and leaves out
 // invisible direction marks.
 pub fn as_printed(text: Str) -> Text { unicode.format_table([[text]], []).trim_suffix("\n") }

@@ -206,7 +206,8 @@ pub spec fn Bearings.is_later(self, layout: [Site], sites: [Site], fixed: Int) -
   any at in fixed..sites.size { @turns_off(layout, sites, at) }
 }
 
-pub spec fn Bearings.is_due(self, layout: [Site], sites: [Site], fixed: Int) -> Bool {
+// `layout` has the beeline in `sites`, or one that comes after it.
+pub spec fn Bearings.is_this_or_later(self, layout: [Site], sites: [Site], fixed: Int) -> Bool {
   has_all(layout, sites) or @is_later(layout, sites, fixed)
 }
 
@@ -251,13 +252,13 @@ proof fn has_an_option(bearings: Bearings, layout: [Site], sites: [Site]) {
   has_way_on(bearings, layout, sites, bearings.needs)
 }
 
-proof fn first_is_due(bearings: Bearings, sites: [Site], fixed: Int, first: Site) {
+proof fn first_option_skips_none(bearings: Bearings, sites: [Site], fixed: Int, first: Site) {
   require bearings.is_tight(sites), 0 < fixed <= sites.size < bearings.count
   require bearings.options(sites, sites.size).get(0) == first
   claim bearings.is_tight(sites + [first])
   claim every layout: List<Site> {
-    if bearings.goes_on_from(layout, []) and bearings.is_due(layout, sites, fixed) {
-      bearings.is_due(layout, sites + [first], fixed)
+    if bearings.goes_on_from(layout, []) and bearings.is_this_or_later(layout, sites, fixed) {
+      bearings.is_this_or_later(layout, sites + [first], fixed)
     }
   }
 
@@ -271,7 +272,7 @@ proof fn first_is_due(bearings: Bearings, sites: [Site], fixed: Int, first: Site
 }
 
 // `after` takes the next option at `at`, which is the last place where `before` has one.
-proof fn next_is_due(
+proof fn next_option_skips_none(
   bearings: Bearings,
   before: [Site],
   after: [Site],
@@ -283,8 +284,8 @@ proof fn next_is_due(
   require bearings.are_last(before, at + 1)
   require bearings.options(before, at).has(after[at]), after[at] > before[at]
   require every plot in bearings.options(before, at) { plot <= before[at] or plot >= after[at] }
-  require if has_all(layout, after[..at + 1]) { bearings.is_due(layout, after, at + 1) }
-  claim bearings.is_later(layout, before, fixed) == bearings.is_due(layout, after, fixed)
+  require if has_all(layout, after[..at + 1]) { bearings.is_this_or_later(layout, after, at + 1) }
+  claim bearings.is_later(layout, before, fixed) == bearings.is_this_or_later(layout, after, fixed)
 
   prove every i in fixed..at {
     bearings.turns_off(layout, before, i) == bearings.turns_off(layout, after, i)

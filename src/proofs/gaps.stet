@@ -23,7 +23,7 @@ pub proof fn held_back_nights_are_ignored(
     == second.nights.filter(night => night.date.day % hold_every != 0)
 
   spec fitting = fitting_nights(a, hold_every)
-  spec kept = all_sites(plots).filter(plot => remains(plot, fitting))
+  spec remaining = all_sites(plots).filter(plot => remains(plot, fitting))
   spec shared = a.filter(night => night.date.day % hold_every != 0)
   spec from_a = first.nights.filter(night => night.date.day % hold_every != 0)
   spec from_b = second.nights.filter(night => night.date.day % hold_every != 0)
@@ -35,14 +35,14 @@ pub proof fn held_back_nights_are_ignored(
     read_fitting(second.nights, b, hold_every)
     read_once(from_a, from_b, shared.filter(night => not night.lows.has(none)))
   } else {
-    filled_fitting(first.nights, a, hold_every, plots, kept, fitting)
-    filled_fitting(second.nights, b, hold_every, plots, kept, fitting)
+    filled_fitting(first.nights, a, hold_every, plots, remaining, fitting)
+    filled_fitting(second.nights, b, hold_every, plots, remaining, fitting)
     filled_once(
       from_a,
       from_b,
-      shared.filter(night => gap_spec.is_used(night, kept)),
+      shared.filter(night => gap_spec.is_used(night, remaining)),
       plots,
-      kept,
+      remaining,
       fitting,
     )
   }
@@ -148,10 +148,11 @@ proof fn filled_once(
   b: [Night],
   nights: [LoggedNight],
   plots: [Plot],
-  kept: [Site],
+  remaining: [Site],
   fitting: [LoggedNight],
 ) {
-  require are_filled(a, nights, plots, kept, fitting), are_filled(b, nights, plots, kept, fitting)
+  require are_filled(a, nights, plots, remaining, fitting),
+    are_filled(b, nights, plots, remaining, fitting)
   claim a == b
 }
 
@@ -166,35 +167,35 @@ proof fn filled_fitting(
   logged: [LoggedNight],
   hold_every: DayInterval,
   plots: [Plot],
-  kept: [Site],
+  remaining: [Site],
   fitting: [LoggedNight],
 ) {
   require are_filled(
     filled,
-    logged.filter(night => gap_spec.is_used(night, kept)),
+    logged.filter(night => gap_spec.is_used(night, remaining)),
     plots,
-    kept,
+    remaining,
     fitting,
   )
   claim are_filled(
     filled.filter(night => night.date.day % hold_every != 0),
     logged
       .filter(night => night.date.day % hold_every != 0)
-      .filter(night => gap_spec.is_used(night, kept)),
+      .filter(night => gap_spec.is_used(night, remaining)),
     plots,
-    kept,
+    remaining,
     fitting,
   )
 
   filters_swap(
     logged,
     night => night.date.day % hold_every != 0,
-    night => gap_spec.is_used(night, kept),
+    night => gap_spec.is_used(night, remaining),
   )
   filter_in_step(
     filled,
-    logged.filter(night => gap_spec.is_used(night, kept)),
-    (made, night) => is_filled(made, night, plots, kept, fitting),
+    logged.filter(night => gap_spec.is_used(night, remaining)),
+    (made, night) => is_filled(made, night, plots, remaining, fitting),
     night => night.date.day % hold_every != 0,
     night => night.date.day % hold_every != 0,
   )
@@ -223,19 +224,19 @@ proof fn complete_is_as_read(
   filled: Night,
   night: LoggedNight,
   plots: [Plot],
-  kept: [Site],
+  remaining: [Site],
   fitting: [LoggedNight],
 ) {
-  require is_filled(filled, night, plots, kept, fitting), not night.lows.has(none)
-  require kept.size == night.lows.size, every at, plot in kept { plot == at }
+  require is_filled(filled, night, plots, remaining, fitting), not night.lows.has(none)
+  require remaining.size == night.lows.size, every at, plot in remaining { plot == at }
   claim is_as_read(filled, night)
 
-  filter_none(range_list(0, kept.size), at => not has_reading(night, kept.get(at) else 0))
+  filter_none(range_list(0, remaining.size), at => not has_reading(night, remaining.get(at) else 0))
 }
 
-// The night's real readings are those that the log has for the `kept` plots.
-spec fn has_same_readings(night: Night, logged: LoggedNight, kept: [Site]) -> Bool {
-  night.lows.size == kept.size and every at, plot in kept {
+// The night's real readings are those that the log has for the `remaining` plots.
+spec fn has_same_readings(night: Night, logged: LoggedNight, remaining: [Site]) -> Bool {
+  night.lows.size == remaining.size and every at, plot in remaining {
     recount.is_read(night, at) == has_reading(logged, plot)
       and if has_reading(logged, plot) { night.lows[at].units == units_of(logged, plot) }
   }
@@ -244,24 +245,24 @@ spec fn has_same_readings(night: Night, logged: LoggedNight, kept: [Site]) -> Bo
 proof fn frosts_are_split(
   spring: Spring,
   logged: [LoggedNight],
-  kept: [Site],
+  remaining: [Site],
   is_used_night: fn(LoggedNight) -> Bool,
 ) {
   spec taken = logged.filter(night => is_used_night(night))
   spec left = logged.filter(night => not is_used_night(night))
 
-  require spring.plots.size == kept.size, are_narrowed(spring.left_out, left, kept)
+  require spring.plots.size == remaining.size, are_narrowed(spring.left_out, left, remaining)
   require spring.nights.size == taken.size
-  require every at, night in taken { has_same_readings(spring.nights[at], night, kept) }
+  require every at, night in taken { has_same_readings(spring.nights[at], night, remaining) }
 
-  claim loses_no_frost(spring, logged, kept)
+  claim loses_no_frost(spring, logged, remaining)
 
   prove every line: Celsius {
-    kept.sum(plot => logged_frosts(logged, plot, line))
+    remaining.sum(plot => logged_frosts(logged, plot, line))
       == frost_count(spring.nights, spring.plots.size, line)
         + gap_spec.frosts_left_out(spring, line)
   } by {
-    prove every at, plot in kept {
+    prove every at, plot in remaining {
       logged_frosts(logged, plot, line)
         == plot_frosts(spring.nights, at, line) + logged_frosts(spring.left_out, at, line)
     } by {

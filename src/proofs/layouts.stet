@@ -56,7 +56,7 @@ spec fn Layouts.fits(self, layout: [Site]) -> Bool {
 }
 
 // `layout` is wanted, and either fits or comes after those that do.
-spec fn Layouts.is_due(self, layout: [Site]) -> Bool {
+spec fn Layouts.fits_or_follows(self, layout: [Site]) -> Bool {
   @is_wanted(layout) and is_pending(layout, @decided, @decided.size, @sites)
 }
 
@@ -171,7 +171,8 @@ proof fn filled_is_current(layouts: Layouts) {
 
   claim if is_full { layouts.is_wanted(layouts.sites) }
   claim every layout: List<Site> {
-    layouts.is_due(layout) == ((is_full and layouts.is_current(layout)) or layouts.is_ahead(layout))
+    layouts.fits_or_follows(layout)
+      == ((is_full and layouts.is_current(layout)) or layouts.is_ahead(layout))
   }
 
   sites_are_valid(layouts)
@@ -310,16 +311,16 @@ proof fn current_if_agrees(layouts: Layouts, set: [Site]) {
 }
 
 // Just one of the sets of plots is the current layout.
-proof fn current_counts_once(layouts: Layouts, is_due: fn([Site]) -> Bool) {
+proof fn current_counts_once(layouts: Layouts, is_counted: fn([Site]) -> Bool) {
   spec plot_count = layouts.earshot.radio.places.size
   spec sets = plot_sets(plot_count)
 
   require layouts.is_wanted(layouts.current())
   require every set in sets {
-    is_due(set) == (layouts.is_current(set) or layouts.is_ahead(set))
+    is_counted(set) == (layouts.is_current(set) or layouts.is_ahead(set))
   }
 
-  claim sets.count(set => is_due(set)) == 1 + layouts.count_ahead()
+  claim sets.count(set => is_counted(set)) == 1 + layouts.count_ahead()
 
   prove every set in sets {
     layouts.is_current(set) == agree_on(plot_count, set, layouts.current())
@@ -330,7 +331,7 @@ proof fn current_counts_once(layouts: Layouts, is_due: fn([Site]) -> Bool) {
 
   one_set_agrees(plot_count, layouts.current())
   prove sets.count(set => layouts.is_current(set)) == 1
-  counts_add_up(sets, is_due, set => layouts.is_current(set), set => layouts.is_ahead(set))
+  counts_add_up(sets, is_counted, set => layouts.is_current(set), set => layouts.is_ahead(set))
 }
 
 proof fn counts_add_up(
