@@ -11,9 +11,6 @@ import ./vineyard { LoggedNight, Night, NightDate, Plot, PlotCount, Site, as_pri
 
 part proofs/report
 
-const too_many_layouts =
-  "There were too many layouts to try them all, so a cheaper one may exist.\n"
-
 pub fn text(request: Request, spring: Spring, comparison: Comparison, fills_gaps: Bool) -> Text {
   // Each layout's table is printed under its own heading.
   claim any layout_table(radio, named, layout) returned table {
@@ -30,13 +27,13 @@ pub fn text(request: Request, spring: Spring, comparison: Comparison, fills_gaps
       and result.contains(new_heading(request, spring.plots) + table)
   }
 
-  claim if comparison.has_too_many_layouts { result.contains(too_many_layouts) }
+  claim if comparison.has_too_many_layouts { result.contains(note_line(too_many_layouts)) }
 
   // Each note on doubtful readings is printed.
-  claim any doubt_notes(named, nights) returned notes {
+  claim any doubt_notes(named, nights) returned made {
     named == spring.plots
       and nights == spring.nights
-      and every note in notes { result.contains(note_line(note)) }
+      and every note in made { result.contains(note_line(note)) }
   }
 
   // So is the note that's made from the new sites that spoke from estimates.
@@ -75,11 +72,10 @@ pub fn text(request: Request, spring: Spring, comparison: Comparison, fills_gaps
     ),
   ]
 
-  parts.extend(warnings(request, comparison))
-  notes = gap_notes(request, spring, comparison, fills_gaps) + doubt_notes(plots, spring.nights)
+  notes = all_notes(request, spring, comparison, fills_gaps)
   parts.extend(notes.map(note => note_line(note)))
-  if comparison.has_too_many_layouts { parts.push(too_many_layouts) }
   proof joined_has_each(parts)
+  prove every note in notes { parts.join("\n").contains(note_line(note)) }
   parts.join("\n")
 }
 
@@ -165,59 +161,59 @@ fn score_row(name: Str, score: Score, reading_count: Size) -> List<Text> {
   [name, "{score.frosts}", "{score.missed}", "{score.false_alarms}", "{mean_error} °C"]
 }
 
-// What the reader should know before trusting the tables.
-fn warnings(request: Request, comparison: Comparison) -> List<Text> {
-  (old_layout, new_layout) = (comparison.old_layout, comparison.new_layout)
-  var notes = List<Text>()
-  if not request.radio.accepts(old_layout.sites, request.count) {
-    notes.push("Some old sites can't reach the house. The old layout is scored as if they could.\n")
-  }
-
-  // The study allows this only if the old layout is invalid.
-  if new_layout.fitting.missed > old_layout.fitting.missed {
-    notes.push(
-      "On the fitting nights, the new layout missed more frosts than the old one, which is out of "
-        + "radio reach. A longer range may help.\n"
-    )
-  }
-
-  if new_layout.fitting.frosts == 0 {
-    notes.push("No fitting night had a frost, so the choice couldn't learn where frosts fall.\n")
-  }
-
-  if new_layout.held_back.frosts == 0 {
-    notes.push("No held-back night had a frost, so the test can't show a missed one.\n")
-  }
-
-  if new_layout.held_back.missed > old_layout.held_back.missed {
-    notes.push("On the held-back nights, the new layout missed more frosts than the old one.\n")
-  }
-
-  notes
-}
-
-// A note may have plots' names in it, so it's printed as the tables' cells are.
-fn note_line(note: Str) -> Text { as_printed(note) + "\n" }
-
-fn gap_notes(
+// What the reader should know before trusting the tables, in the order that it's printed. A note
+// has no line ending, and is none if it isn't due.
+fn all_notes(
   request: Request,
   spring: Spring,
   comparison: Comparison,
   fills_gaps: Bool,
 ) -> List<Text> {
-  layout = comparison.new_layout
-  scored_frosts = layout.fitting.frosts + layout.held_back.frosts
-  notes: List<Text?> = [
+  (old_layout, new_layout) = (comparison.old_layout, comparison.new_layout)
+  scored_frosts = new_layout.fitting.frosts + new_layout.held_back.frosts
+  var notes: List<Text?> = [
+    note_if(not request.radio.accepts(old_layout.sites, request.count), old_is_cut_off),
+    note_if(new_layout.fitting.missed > old_layout.fitting.missed, more_fitting_misses),
+    note_if(new_layout.fitting.frosts == 0, no_fitting_frost),
+    note_if(new_layout.held_back.frosts == 0, no_held_back_frost),
+    note_if(new_layout.held_back.missed > old_layout.held_back.missed, more_held_back_misses),
     left_out_note(spring.left_out),
     lost_frosts_note(spring.frosts_left_out(request.frost_line), scored_frosts, fills_gaps),
     blanks_note(spring.blanks),
     set_aside_note(spring.set_aside),
     estimates_note(comparison, spring.plots.size),
-    flattery_note(flattered_sites(spring, layout.sites), spring.nights.size),
+    flattery_note(flattered_sites(spring, new_layout.sites), spring.nights.size),
   ]
 
+  notes.extend(doubt_notes(spring.plots, spring.nights).map(note => some(note)))
+  notes.push(note_if(comparison.has_too_many_layouts, too_many_layouts))
   notes.filter_map(note => note)
 }
+
+// A note may have plots' names in it, so it's printed as the tables' cells are.
+fn note_line(note: Str) -> Text { as_printed(note) + "\n" }
+
+fn note_if(is_due: Bool, note: Str) -> Text? {
+  if is_due { note } else { none }
+}
+
+const old_is_cut_off =
+  "Some old sites can't reach the house. The old layout is scored as if they could."
+
+// The study allows this only if the old layout is invalid.
+const more_fitting_misses =
+  "On the fitting nights, the new layout missed more frosts than the old one, which is out of "
+    + "radio reach. A longer range may help."
+
+const no_fitting_frost =
+  "No fitting night had a frost, so the choice couldn't learn where frosts fall."
+
+const no_held_back_frost = "No held-back night had a frost, so the test can't show a missed one."
+
+const more_held_back_misses =
+  "On the held-back nights, the new layout missed more frosts than the old one."
+
+const too_many_layouts = "There were too many layouts to try them all, so a cheaper one may exist."
 
 fn left_out_note(left_out: [LoggedNight]) -> Text? {
   if left_out.is_empty() { return none }

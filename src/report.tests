@@ -75,7 +75,8 @@ test "each warning is given exactly when it's true" {
     has_too_many_layouts: false,
   }
 
-  notes = warnings(request, comparison).join("")
+  spring = Spring { plots: row_of_plots, nights: [], left_out: [], blanks: [] }
+  notes = all_notes(request, spring, comparison, false).join("\n")
   expect notes.contains("can't reach the house") == (old_site == 1)
   expect notes.contains("No fitting night had a frost") == (fitting_frosts == 0)
   expect notes.contains("No held-back night had a frost") == (held_back_frosts == 0)
