@@ -11,7 +11,7 @@ import ./radio { Radio, Range }
 import ./report
 import ./scoring { WrongAnswer }
 import ./search { MissCost }
-import ./study { Keep, Obstacle, Refusal, Request, SensorCount }
+import ./study { Keep, Refusal, Request, SensorCount }
 import ./survey { BadInput }
 import ./vineyard { Celsius, DayInterval, LoggedNight, Plot, as_printed }
 
@@ -167,40 +167,6 @@ fn find_kept(options: Options, plots: [Plot], spring: gaps.Spring) -> Keep {
   if spring.plots.find(plots[at]) is some(site) { :site(site) } else { :set_aside }
 }
 
-fn obstacle_message(obstacle: Obstacle, options: Options) -> Text {
-  name = options.keep[0].text()
-  misses_more = "misses more frosts on the fitting nights than the old layout"
-  reason = match obstacle {
-    :set_aside => "it has too few readings"
-    :out_of_range => "at this range, it can't be joined to the house"
-    :too_few_sensors => "at this range, joining it to the house takes more than {options.sensors.with_noun("sensor", "sensors")}"
-    :all_miss_more => "every layout with it {misses_more}"
-    :tried_miss_more => "there were too many layouts to try them all, and the best that was found with it {misses_more}"
-  }
-
-  "can't keep {name}: {reason}"
-}
-
-fn refusal_message(refusal: Refusal, options: Options, spring: gaps.Spring) -> Text {
-  wanted = "can't place {options.sensors.with_noun("sensor", "sensors")}"
-  held_back_day = "a day of the month that's a multiple of {options.hold_every}"
-  night = if options.fill_gaps { "usable night" } else { "complete night" }
-  reason = match refusal {
-    :too_few_plots(count) => "{wanted} in {count.with_noun("plot", "plots")}"
-    :too_few_in_range(count) =>
-      "{wanted}: at this range, {count.with_noun("plot", "plots")} can be joined to the house"
-    :no_fitting_nights => "there's no {night} to fit, apart from any on {held_back_day}"
-    :no_held_back_nights => "there's no {night} to hold back, on {held_back_day}"
-    :cannot_keep(obstacle) => obstacle_message(obstacle, options)
-  }
-
-  var notes = List<Text>()
-  lacks_nights = refusal is :no_fitting_nights | :no_held_back_nights
-  if lacks_nights and report.blanks_note(spring.blanks) is some(note) { notes.push(note) }
-  if report.set_aside_note(spring.set_aside) is some(note) { notes.push(note) }
-  if notes.is_empty() { reason } else { "{reason}. {notes.join(" ")}" }
-}
-
 fn run(options: Options) {
   claim if succeeds { io.write_stdout returned _ }
 
@@ -225,7 +191,13 @@ fn run(options: Options) {
     fail match e {
       Refusal(refusal) => Failure {
         kind: :refused,
-        message: refusal_message(refusal, options, spring),
+        message: report.refusal_text(
+          refusal,
+          request,
+          spring,
+          options.keep.first()?.text(),
+          options.fill_gaps,
+        ),
       }
       WrongAnswer(_) => Failure {
         kind: :broken,

@@ -1,4 +1,4 @@
-// Puts a comparison into words and tables.
+// Puts a comparison into words and tables, or a refusal into one line.
 import unicode
 import ./doubt { doubtful_dates }
 import ./gap_spec
@@ -6,7 +6,7 @@ import ./gaps { Spring }
 import ./radio { Radio }
 import ./recount { is_read }
 import ./scoring { Score }
-import ./study { Comparison, Layout, Request }
+import ./study { Comparison, Layout, Obstacle, Refusal, Request }
 import ./vineyard { LoggedNight, Night, NightDate, Plot, PlotCount, Site, as_printed }
 
 part proofs/report
@@ -228,13 +228,12 @@ fn lost_frosts_note(lost: Int, scored: Int, fills_gaps: Bool) -> Text? {
   "Frosts on the nights left out: {lost} of {lost + scored}.{advice}"
 }
 
-// Returns none if no plot has a blank.
-pub fn blanks_note(blanks: [PlotCount]) -> Text? {
+fn blanks_note(blanks: [PlotCount]) -> Text? {
   counts = blanks.filter(plot => plot.count > 0).map(plot => "{plot.name} ({plot.count})")
   if counts.is_empty() { none } else { "Blank readings by plot: {counts.join(", ")}." }
 }
 
-pub fn set_aside_note(plots: [Plot]) -> Text? {
+fn set_aside_note(plots: [Plot]) -> Text? {
   if plots.is_empty() { return none }
   names = plots.map(plot => plot.name).join(", ")
   "Set aside for too few readings, and covered by neither layout: {names}."
@@ -304,4 +303,45 @@ fn doubt_notes(plots: [Plot], nights: [Night]) -> List<Text> {
 
 fn doubt_note(name: Str, dates: [NightDate]) -> Text {
   "Doubtful readings for {name}, used as given: {dates.map(date => "{date}").join(", ")}."
+}
+
+// `kept_name` is the name that `--keep` gave. The caller escapes any control characters in names.
+pub fn refusal_text(
+  refusal: Refusal,
+  request: Request,
+  spring: Spring,
+  kept_name: Str?,
+  fills_gaps: Bool,
+) -> Text {
+  wanted = "can't place {request.count.with_noun("sensor", "sensors")}"
+  held_back_day = "a day of the month that's a multiple of {request.hold_every}"
+  night = if fills_gaps { "usable night" } else { "complete night" }
+  reason = match refusal {
+    :too_few_plots(count) => "{wanted} in {count.with_noun("plot", "plots")}"
+    :too_few_in_range(count) =>
+      "{wanted}: at this range, {count.with_noun("plot", "plots")} can be joined to the house"
+    :no_fitting_nights => "there's no {night} to fit, apart from any on {held_back_day}"
+    :no_held_back_nights => "there's no {night} to hold back, on {held_back_day}"
+    :cannot_keep(obstacle) => {
+      name = kept_name else panic("only a plot that was named can't be kept")
+      "can't keep {name}: {obstacle_text(obstacle, request.count)}"
+    }
+  }
+
+  var notes = List<Text>()
+  lacks_nights = refusal is :no_fitting_nights | :no_held_back_nights
+  if lacks_nights and blanks_note(spring.blanks) is some(note) { notes.push(note) }
+  if set_aside_note(spring.set_aside) is some(note) { notes.push(note) }
+  if notes.is_empty() { reason } else { "{reason}. {notes.join(" ")}" }
+}
+
+fn obstacle_text(obstacle: Obstacle, count: Size) -> Text {
+  misses_more = "misses more frosts on the fitting nights than the old layout"
+  match obstacle {
+    :set_aside => "it has too few readings"
+    :out_of_range => "at this range, it can't be joined to the house"
+    :too_few_sensors => "at this range, joining it to the house takes more than {count.with_noun("sensor", "sensors")}"
+    :all_miss_more => "every layout with it {misses_more}"
+    :tried_miss_more => "there were too many layouts to try them all, and the best that was found with it {misses_more}"
+  }
 }
