@@ -8,20 +8,68 @@ import ./vineyard { Degrees, Site }
 // How many false alarms are as bad as one missed frost.
 pub type MissCost = Int where 1 <= it <= 1_000_000
 
-// `max_missed` is the old layout's number of missed frosts, if that layout is valid. `kept` is a
-// plot that has to be one of the sites.
-data Goal { board: read Scoreboard, miss_cost: MissCost, max_missed: Int?, kept: Site? }
+// What a search is for: the cheapest layout of `count` sites, of which any `kept` plot is one.
+pub type Goal {
+  pub readonly radio: read Radio,
+  pub readonly board: read Scoreboard,
+  pub readonly count: Size,
+  pub readonly old_sites: [Site],
+  pub readonly miss_cost: MissCost,
+  pub readonly kept: Site? = none,
+  max_missed: Int?,
+}
+  claim @max_missed
+    == if @radio.is_valid(@old_sites, @count) { @board.missed(@old_sites) } else { none }
 
-fn Goal.new(
+pub fn Goal.new(
   radio: Radio,
   board: Scoreboard,
   count: Size,
   old_sites: [Site],
   miss_cost: MissCost,
-  kept: Site?,
 ) -> Goal {
   max_missed = if radio.accepts(old_sites, count) { board.score(old_sites).missed } else { none }
-  Goal { board, miss_cost, max_missed, kept }
+  Goal { radio, board, count, old_sites, miss_cost, max_missed }
+}
+
+pub fn Goal.keeping(self, site: Site) -> Goal { Goal { ..self, kept: site } }
+
+pub spec fn Goal.is_candidate(self, sites: [Site]) -> Bool {
+  @radio.is_valid(sites, @count) and includes(sites, @kept)
+}
+
+// The sites miss more frosts than a valid old layout does.
+pub spec fn Goal.misses_more(self, sites: [Site]) -> Bool {
+  @radio.is_valid(@old_sites, @count) and @board.missed(sites) > @board.missed(@old_sites)
+}
+
+pub spec fn Goal.cost(self, sites: [Site]) -> Int {
+  @board.missed(sites) * @miss_cost + @board.false_alarms(sites)
+}
+
+// The sites are no worse than an old layout that's a candidate. No single exchange to a candidate
+// lowers their cost, unless it misses more frosts than a valid old layout does.
+pub spec fn Goal.is_good(self, sites: [Site]) -> Bool {
+  (if @is_candidate(@old_sites) {
+    not @misses_more(sites) and @cost(sites) <= @cost(@old_sites)
+  })
+    and every at in 0..sites.size, plot in 0..@radio.places.size {
+      other = sites.with_item_at(at, plot)
+      if not sites.has(plot) and @is_candidate(other) {
+        @cost(sites) <= @cost(other) or @misses_more(other)
+      }
+    }
+}
+
+// The sites miss more frosts than a valid old layout only if every candidate does. None that
+// doesn't costs less, or costs the same with less error.
+pub spec fn Goal.is_cheapest(self, sites: [Site]) -> Bool {
+  every other: List<Site> {
+    if @is_candidate(other) and not @misses_more(other) {
+      not @misses_more(sites)
+        and (@cost(sites), @board.counts(sites).error) <= (@cost(other), @board.counts(other).error)
+    }
+  }
 }
 
 // What's wrong with a layout, in order of importance. `excess` comes before `cost` so that no
@@ -30,14 +78,10 @@ data Penalty { lacks_kept: Bool, excess: Int, cost: Int, error: Degrees }
 
 Penalty is Ordered
 
-pub spec fn cost(board: Scoreboard, sites: [Site], miss_cost: Int) -> Int {
-  board.missed(sites) * miss_cost + board.false_alarms(sites)
-}
-
 // The parts of a layout's penalty that the claims are about.
 spec fn Goal.standing(self, sites: [Site]) -> (Bool, Int, Int) {
   excess = if @max_missed is some(limit) { max(@board.missed(sites) - limit, 0) } else { 0 }
-  (not includes(sites, @kept), excess, cost(@board, sites, @miss_cost))
+  (not includes(sites, @kept), excess, @cost(sites))
 }
 
 // The whole penalty, in which the error settles a tie.
@@ -50,16 +94,16 @@ spec fn Penalty.rating(self) -> ((Bool, Int, Int), Int) {
 }
 
 // Moving the site at `at` to `plot` either isn't allowed or doesn't help.
-spec fn Goal.is_no_gain(self, radio: Radio, sites: [Site], at: Int, plot: Site) -> Bool {
+spec fn Goal.is_no_gain(self, sites: [Site], at: Int, plot: Site) -> Bool {
   0 <= at < sites.size
     and (sites.has(plot)
-      or not radio.is_valid(sites.with_item_at(at, plot), sites.size)
+      or not @radio.is_valid(sites.with_item_at(at, plot), sites.size)
       or @standing(sites) <= @standing(sites.with_item_at(at, plot)))
 }
 
 // No exchange at any of the first `positions` helps.
-spec fn Goal.is_settled(self, radio: Radio, sites: [Site], positions: Int) -> Bool {
-  every at in 0..positions, plot in 0..radio.places.size { @is_no_gain(radio, sites, at, plot) }
+spec fn Goal.is_settled(self, sites: [Site], positions: Int) -> Bool {
+  every at in 0..positions, plot in 0..@radio.places.size { @is_no_gain(sites, at, plot) }
 }
 
 fn Goal.penalty(self, sites: [Site]) -> Penalty {
@@ -77,57 +121,26 @@ fn Goal.penalty_for(self, sites: [Site], score: Score) -> Penalty {
   }
 }
 
-// Tries every valid layout of as many sites as `start` has, or just those with the kept plot if it
-// `skips_others`. If none is better, it returns `start`.
-pub fn cheapest_layout(
-  radio: Radio,
-  board: Scoreboard,
-  start: [Site],
-  old_sites: [Site],
-  miss_cost: MissCost,
-  kept: Site? = none,
-  skips_others: Bool = false,
-) -> List<Site> {
-  spec count = start.size
-  proved require count > 0
-    and radio.is_valid(start, count)
-    and includes(start, kept)
-    and board.has_no_ties()
-  proved require every pairings in board.pairings { pairings.size == radio.places.size }
-  claim radio.is_valid(result, count)
-
-  // It misses more frosts than a valid old layout only if every layout with the kept plot does.
-  claim every other: List<Site> {
-    if radio.is_valid(other, count) and includes(other, kept) {
-      includes(result, kept)
-        and if radio.is_valid(old_sites, count) and board.missed(other) <= board.missed(old_sites) {
-          board.missed(result) <= board.missed(old_sites)
-        }
-    }
-  }
-
-  claim every other: List<Site> {
-    if radio.is_valid(other, count) and includes(other, kept) {
-      (cost(board, result, miss_cost), board.counts(result).error)
-          <= (cost(board, other, miss_cost), board.counts(other).error)
-        or (radio.is_valid(old_sites, count) and board.missed(other) > board.missed(old_sites))
-    }
-  }
-
+// Tries every valid layout, or just those with the kept plot if it `skips_others`. If none is
+// better, it returns `start`.
+pub fn cheapest_layout(goal: Goal, start: [Site], skips_others: Bool = false) -> List<Site> {
+  proved require goal.count > 0 and goal.is_candidate(start) and goal.board.has_no_ties()
+  proved require every pairings in goal.board.pairings { pairings.size == goal.radio.places.size }
+  claim goal.is_candidate(result) and goal.is_cheapest(result)
   claim terminates
 
-  goal = Goal(radio, board, start.size, old_sites, miss_cost, kept)
+  (radio, board, count) = (goal.radio, goal.board, goal.count)
   var best = copy start, least = goal.penalty(start)
-  var rescorer = Rescorer(board, radio.places.size, start.size)
-  needed = if skips_others { kept } else { none }
-  var layouts = Layouts.first(radio, start.size, needed) else panic("`start` is a valid layout")
+  var rescorer = Rescorer(board, radio.places.size, count)
+  needed = if skips_others { goal.kept } else { none }
+  var layouts = Layouts.first(radio, count, needed) else panic("`start` is a valid layout")
   loop {
     invariant layouts.earshot.radio == radio and layouts.count == count and rescorer.board == board
     invariant layouts.kept() == needed
-    invariant radio.is_valid(layouts.current(), count) and radio.is_valid(best, count)
+    invariant radio.is_valid(layouts.current(), count) and goal.is_candidate(best)
     invariant least.rating() == goal.rating(best)
     invariant every other: List<Site> {
-      if radio.is_valid(other, count) and includes(other, needed) {
+      if goal.is_candidate(other) {
         layouts.is_current(other)
           or layouts.is_ahead(other)
           or goal.rating(best) <= goal.rating(other)
@@ -150,113 +163,67 @@ pub fn cheapest_layout(
   }
 }
 
-// Returns the best layout of `count` sites that exchanges find, or none if there's no valid one.
-pub fn good_layout(
-  radio: Radio,
-  board: Scoreboard,
-  count: Size,
-  old_sites: [Site],
-  miss_cost: MissCost,
-) -> List<Site>? {
-  claim if result is some(sites) { radio.is_valid(sites, count) }
+// Returns the best layout that exchanges find with no plot kept, or none if there's no valid one.
+pub fn good_layout(goal: Goal) -> List<Site>? {
+  proved require goal.kept is none
+  claim if result is some(sites) { goal.is_candidate(sites) and goal.is_good(sites) }
   claim if result is none {
-    every sites: List<Site> { not radio.is_valid(sites, count) }
-  }
-
-  claim if result is some(sites) and radio.is_valid(old_sites, count) {
-    board.missed(sites) <= board.missed(old_sites)
-      and cost(board, sites, miss_cost) <= cost(board, old_sites, miss_cost)
-  }
-
-  // No single exchange lowers the cost, unless it misses more frosts than a valid old layout does.
-  claim if result is some(sites) {
-    every at in 0..count, plot in 0..radio.places.size {
-      other = sites.with_item_at(at, plot)
-      if not sites.has(plot) and radio.is_valid(other, count) {
-        cost(board, sites, miss_cost) <= cost(board, other, miss_cost)
-          or (radio.is_valid(old_sites, count) and board.missed(other) > board.missed(old_sites))
-      }
-    }
+    every sites: List<Site> { not goal.radio.is_valid(sites, goal.count) }
   }
 
   claim terminates
 
-  nearest = try radio.nearest_layout(count)
-  first = if radio.accepts(old_sites, count) { old_sites } else { nearest }
-  goal = Goal(radio, board, count, old_sites, miss_cost, none)
-  best = best_exchanged(radio, goal, first, starts(radio, [], nearest))
+  radio = goal.radio
+  nearest = try radio.nearest_layout(goal.count)
+  first = if radio.accepts(goal.old_sites, goal.count) { goal.old_sites } else { nearest }
+  best = best_exchanged(goal, first, starts(radio, [], nearest))
 
   // This says which facts to use, which keeps the search for a proof short.
-  prove every at in 0..count, plot in 0..radio.places.size {
-    goal.is_no_gain(radio, best, at, plot)
-  }
+  prove every at in 0..goal.count, plot in 0..radio.places.size { goal.is_no_gain(best, at, plot) }
 
   best
 }
 
-// Returns the best layout with `kept` that exchanges find, or none if no valid one has that plot.
+// Returns the best layout with the kept plot that exchanges find, or none if no valid one has it.
 // `usual` is what `good_layout` chose, which stands if it has the plot already.
-pub fn good_layout_with(
-  kept: Site,
-  radio: Radio,
-  board: Scoreboard,
-  usual: [Site],
-  old_sites: [Site],
-  miss_cost: MissCost,
-) -> List<Site>? {
-  spec count = usual.size
-  proved require radio.is_valid(usual, count)
-  claim if result is some(sites) { radio.is_valid(sites, count) and sites.has(kept) }
+pub fn good_layout_with(goal: Goal, usual: [Site]) -> List<Site>? {
+  proved require goal.radio.is_valid(usual, goal.count)
+  claim if result is some(sites) { goal.is_candidate(sites) }
   claim if result is none {
-    every sites: List<Site> { not (radio.is_valid(sites, count) and sites.has(kept)) }
+    every sites: List<Site> { not goal.is_candidate(sites) }
   }
 
-  claim if usual.has(kept) { result is some(sites) and sites == usual }
-
-  // The claims of `good_layout` hold of any other result too, among the layouts with the plot.
-  claim if result is some(sites) and not usual.has(kept) {
-    if radio.is_valid(old_sites, count) and old_sites.has(kept) {
-      board.missed(sites) <= board.missed(old_sites)
-        and cost(board, sites, miss_cost) <= cost(board, old_sites, miss_cost)
-    }
-  }
-
-  claim if result is some(sites) and not usual.has(kept) {
-    every at in 0..count, plot in 0..radio.places.size {
-      other = sites.with_item_at(at, plot)
-      if not sites.has(plot) and radio.is_valid(other, count) and other.has(kept) {
-        cost(board, sites, miss_cost) <= cost(board, other, miss_cost)
-          or (radio.is_valid(old_sites, count) and board.missed(other) > board.missed(old_sites))
-      }
-    }
-  }
-
+  claim if goal.is_candidate(usual) { result is some(sites) and sites == usual }
+  claim if result is some(sites) and not goal.is_candidate(usual) { goal.is_good(sites) }
   claim terminates
 
+  kept = goal.kept else return copy usual
   if usual.has(kept) { return copy usual }
-  nearest = try radio.nearest_layout_with(kept, usual.size)
+  radio = goal.radio
+  nearest = try radio.nearest_layout_with(kept, goal.count)
   line = try radio.route(nearest, kept)
-  goal = Goal(radio, board, usual.size, old_sites, miss_cost, kept)
-  swaps = [swapped_in(kept, radio, goal, usual), swapped_in(kept, radio, goal, old_sites)]
+  swaps = [swapped_in(kept, goal, usual), swapped_in(kept, goal, goal.old_sites)]
   others = swaps + starts(radio, line, nearest)
-  best = best_exchanged(radio, goal, nearest, others)
-  prove if radio.is_valid(old_sites, count) { goal.standing(best) <= goal.standing(others[1]) }
+  best = best_exchanged(goal, nearest, others)
+  prove if radio.is_valid(goal.old_sites, goal.count) {
+    goal.standing(best) <= goal.standing(others[1])
+  }
 
   best
 }
 
 // Returns the best valid layout that has `kept` in place of one of `sites`, or else `sites`.
-fn swapped_in(kept: Site, radio: Radio, goal: Goal, sites: [Site]) -> List<Site> {
-  claim if radio.is_valid(sites, sites.size) {
-    radio.is_valid(result, sites.size) and goal.standing(result) <= goal.standing(sites)
+fn swapped_in(kept: Site, goal: Goal, sites: [Site]) -> List<Site> {
+  claim if goal.radio.is_valid(sites, sites.size) {
+    goal.radio.is_valid(result, sites.size) and goal.standing(result) <= goal.standing(sites)
   }
 
   var best = copy sites
   for at in 0..sites.size {
     var trial = copy sites
     trial[at] = kept
-    if not radio.accepts(trial, sites.size) { continue }
-    if not radio.accepts(best, sites.size) or goal.penalty(trial) < goal.penalty(best) {
+    if not goal.radio.accepts(trial, sites.size) { continue }
+    if not goal.radio.accepts(best, sites.size) or goal.penalty(trial) < goal.penalty(best) {
       best = trial
     }
   }
@@ -265,24 +232,24 @@ fn swapped_in(kept: Site, radio: Radio, goal: Goal, sites: [Site]) -> List<Site>
 }
 
 // Makes exchanges from `first` and from each valid one of `others`. The earliest wins a tie.
-fn best_exchanged(radio: Radio, goal: Goal, first: [Site], others: [List<Site>]) -> List<Site> {
-  claim if radio.is_valid(first, first.size) { radio.is_valid(result, first.size) }
+fn best_exchanged(goal: Goal, first: [Site], others: [List<Site>]) -> List<Site> {
+  claim if goal.radio.is_valid(first, first.size) { goal.radio.is_valid(result, first.size) }
   claim goal.standing(result) <= goal.standing(first)
   claim every start in others {
-    if radio.is_valid(start, first.size) { goal.standing(result) <= goal.standing(start) }
+    if goal.radio.is_valid(start, first.size) { goal.standing(result) <= goal.standing(start) }
   }
 
-  claim goal.is_settled(radio, result, result.size)
+  claim goal.is_settled(result, result.size)
   claim terminates
 
-  var best = exchange(radio, goal, first)
+  var best = exchange(goal, first)
   for at, start in others {
     invariant every tried in others[..at] {
-      if radio.is_valid(tried, first.size) { goal.standing(best) <= goal.standing(tried) }
+      if goal.radio.is_valid(tried, first.size) { goal.standing(best) <= goal.standing(tried) }
     }
 
-    if not radio.accepts(start, first.size) { continue }
-    found = exchange(radio, goal, start)
+    if not goal.radio.accepts(start, first.size) { continue }
+    found = exchange(goal, start)
     if goal.penalty(found) < goal.penalty(best) { best = found }
   }
 
@@ -290,10 +257,10 @@ fn best_exchanged(radio: Radio, goal: Goal, first: [Site], others: [List<Site>])
 }
 
 // Replaces one site with another for as long as that helps, and leaves every site with a path.
-fn exchange(radio: Radio, goal: Goal, start: [Site]) -> List<Site> {
-  claim if radio.is_valid(start, start.size) { radio.is_valid(result, start.size) }
+fn exchange(goal: Goal, start: [Site]) -> List<Site> {
+  claim if goal.radio.is_valid(start, start.size) { goal.radio.is_valid(result, start.size) }
   claim goal.standing(result) <= goal.standing(start)
-  claim goal.is_settled(radio, result, result.size)
+  claim goal.is_settled(result, result.size)
   claim terminates
 
   var sites = copy start, penalty = goal.penalty(start), is_improving = true
@@ -315,23 +282,23 @@ fn exchange(radio: Radio, goal: Goal, start: [Site]) -> List<Site> {
       invariant if is_improving {
         penalty < before
       } else {
-        penalty == before and goal.is_settled(radio, sites, at)
+        penalty == before and goal.is_settled(sites, at)
       }
 
-      for plot in 0..radio.places.size {
+      for plot in 0..goal.radio.places.size {
         invariant if is_improving {
           penalty < before
         } else {
           penalty == before
-            and goal.is_settled(radio, sites, at)
-            and every tried in 0..plot { goal.is_no_gain(radio, sites, at, tried) }
+            and goal.is_settled(sites, at)
+            and every tried in 0..plot { goal.is_no_gain(sites, at, tried) }
         }
 
         if sites.has(plot) { continue }
         var trial = copy sites
         trial[at] = plot
         trial_penalty = goal.penalty(trial)
-        if trial_penalty < penalty and radio.accepts(trial, start.size) {
+        if trial_penalty < penalty and goal.radio.accepts(trial, start.size) {
           (sites, penalty, is_improving) = (trial, trial_penalty, true)
         }
       }

@@ -46,19 +46,28 @@ fn World.plain_result(self, sites: [Site]) -> (Int, Int) {
 }
 
 // A world at one radio range, with what the plain model makes of it.
-data Scene { world: World, radio: Radio, old_sites: List<Site>, valid: List<List<Site>> }
+data Scene {
+  world: World,
+  radio: Radio,
+  board: Scoreboard,
+  old_sites: List<Site>,
+  valid: List<List<Site>>,
+}
 
 fn World.at_each_range(self) -> Scene {
   range = each(2, 3, 9)
   Scene {
     world: self,
     radio: radio_on_grid(@points, range),
+    board: @board(),
     old_sites: pick(plain_layouts(5, @count), @old_choice),
     valid: plain_valid_layouts(@points, range, @count),
   }
 }
 
 fn pick(layouts: [List<Site>], choice: u8) -> List<Site> { layouts[Int(choice) % layouts.size] }
+
+fn Scene.goal(self) -> Goal { Goal(@radio, @board, @world.count, @old_sites, 2) }
 
 fn Scene.cost(self, sites: [Site]) -> Int { @world.plain_result(sites).1 }
 
@@ -76,36 +85,36 @@ fn is_one_exchange(from: [Site], to: [Site]) -> Bool { to.count(site => not from
 test "the cost of a miss decides between misses and false alarms" {
   radio = radio_on_line([10, 20, 30], 100)
   board = board_of([(9, 9), (1, 0), (0, 3)])
-  expect good_layout(radio, board, 1, [0], 2) == [1]
-  expect good_layout(radio, board, 1, [0], 4) == [2]
+  expect good_layout(Goal(radio, board, 1, [0], 2)) == [1]
+  expect good_layout(Goal(radio, board, 1, [0], 4)) == [2]
 }
 
 test "no number of false alarms is worth one more miss than a valid old layout has" {
   board = board_of([(1, 1000), (2, 0)])
-  expect good_layout(radio_on_line([10, 20], 100), board, 1, [0], 1) == [0]
+  expect good_layout(Goal(radio_on_line([10, 20], 100), board, 1, [0], 1)) == [0]
 }
 
 test "an old layout that's out of range sets no limit" {
   board = board_of([(0, 0), (1, 1000), (2, 0)])
-  expect good_layout(radio_on_line([500, 10, 20], 100), board, 1, [0], 1) == [2]
+  expect good_layout(Goal(radio_on_line([500, 10, 20], 100), board, 1, [0], 1)) == [2]
 }
 
 test "a tie goes to the layout that predicts more closely" {
   var board = board_of([(0, 0), (0, 0)])
   board.pairings[0][0].score.error = 0.01
-  expect good_layout(radio_on_line([10, 20], 100), board, 1, [0], 5) == [1]
+  expect good_layout(Goal(radio_on_line([10, 20], 100), board, 1, [0], 5)) == [1]
 }
 
 test "a line of relays is built to a distant site, if there are sensors enough" {
   radio = radio_on_line([300, 200, 100, -10, -20, -30], 100)
   board = board_of([(0, 0), (9, 0), (9, 0), (5, 0), (5, 0), (5, 0)])
-  expect good_layout(radio, board, 3, [3, 4, 5], 5) == [0, 1, 2]
-  expect good_layout(radio, board, 2, [3, 4], 5) == [3, 4]
+  expect good_layout(Goal(radio, board, 3, [3, 4, 5], 5)) == [0, 1, 2]
+  expect good_layout(Goal(radio, board, 2, [3, 4], 5)) == [3, 4]
 }
 
 test "in a small world, the layout is valid and no single exchange improves it" (world: World) {
   scene = world.at_each_range()
-  result = good_layout(scene.radio, world.board(), world.count, scene.old_sites, 2)
+  result = good_layout(scene.goal())
   expect (result is none) == scene.valid.is_empty()
   sites = result else return
   expect scene.valid.has(sites.sorted())
@@ -126,7 +135,7 @@ test "the cheapest layout is no dearer than any other that's allowed" (
 
   allowed = scene.valid.filter(sites => not scene.misses_more(sites))
   least = allowed.map(sites => scene.cost(sites)).min()
-  sites = cheapest_layout(scene.radio, world.board(), start, scene.old_sites, 2)
+  sites = cheapest_layout(scene.goal(), start)
   expect allowed.has(sites.sorted()) and scene.cost(sites) == least
   if allowed.has(start) and scene.cost(start) == least { expect sites == start }
 }
@@ -136,7 +145,8 @@ test "of the cheapest layouts, the one that predicts most closely wins" {
   (board.pairings[0][0].score.error, board.pairings[0][1].score.error) = (0.02, 0.01)
   board.pairings[0][2].score.error = 0.02
   start: Site = each(0, 1, 2, 3)
-  expect cheapest_layout(radio_on_line([10, 20, 30, 40], 100), board, [start], [3], 5) == [1]
+  expect cheapest_layout(Goal(radio_on_line([10, 20, 30, 40], 100), board, 1, [3], 5), [start])
+    == [1]
 }
 
 test "with a kept plot, the cheapest layout is the best of those that have it" (
@@ -149,15 +159,7 @@ test "with a kept plot, the cheapest layout is the best of those that have it" (
   start = pick(with_kept, start_choice)
 
   allowed = with_kept.filter(sites => not scene.misses_more(sites))
-  sites = cheapest_layout(
-    scene.radio,
-    world.board(),
-    start,
-    scene.old_sites,
-    2,
-    kept,
-    each(false, true),
-  ).sorted()
+  sites = cheapest_layout(scene.goal().keeping(kept), start, each(false, true)).sorted()
   expect with_kept.has(sites)
   least = allowed.map(other => scene.cost(other)).min() else return
   expect allowed.has(sites) and scene.cost(sites) == least
@@ -168,9 +170,9 @@ test "with a kept plot, the layout has it, and neither an exchange nor a swap by
 ) {
   (scene, kept) = (world.at_each_range(), Site(each(0..5)))
   with_kept = scene.valid.filter(sites => sites.has(kept))
-  usual = good_layout(scene.radio, world.board(), world.count, scene.old_sites, 2) else return
+  usual = good_layout(scene.goal()) else return
 
-  result = good_layout_with(kept, scene.radio, world.board(), usual, scene.old_sites, 2)
+  result = good_layout_with(scene.goal().keeping(kept), usual)
   expect (result is none) == with_kept.is_empty()
   sites = result else return
   expect with_kept.has(sites.sorted())
@@ -189,8 +191,8 @@ test "with a kept plot, the layout has it, and neither an exchange nor a swap by
 test "the kept plot gets its own line of relays, beside the line to a distant site" {
   radio = radio_on_line([300, 200, 100, -10, 20, -110, -210], 100)
   board = board_of([(0, 0), (9, 0), (9, 0), (5, 0), (5, 0), (9, 0), (9, 0)])
-  expect good_layout_with(6, radio, board, [0, 1, 2, 3, 4, 5], [], 5)?.sorted()
-    == [0, 1, 2, 3, 5, 6]
+  goal = Goal(radio, board, 6, [], 5).keeping(6)
+  expect good_layout_with(goal, [0, 1, 2, 3, 4, 5])?.sorted() == [0, 1, 2, 3, 5, 6]
 }
 
 // Plot 3 is kept. The shortest path from plot 0 goes by 1, 2, 4 and 6, but 2 also hears 3.

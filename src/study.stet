@@ -5,7 +5,7 @@ import ./predictor { Model }
 import ./radio { Radio, sites_are_plots }
 import ./recount { Answers, frost_count, python_said, reading_count }
 import ./scoring { Score, Scoreboard, WrongAnswer }
-import ./search { MissCost }
+import ./search { Goal, MissCost }
 import ./vineyard { Celsius, DayInterval, Night, Site, is_held_back }
 
 // If more valid layouts than this have any kept plot, the choice is left to exchanges.
@@ -428,14 +428,14 @@ fn find_sites(request: Request, board: Scoreboard, old_sites: [Site]) -> (List<S
   }
 
   (radio, kept) = (request.radio, request.keep.kept_site())
-  var sites = search.good_layout(radio, board, request.count, old_sites, request.miss_cost)
-    else fail Refusal.too_few_in_range(radio.most_sites())
+  var goal = Goal(radio, board, request.count, old_sites, request.miss_cost)
+  var sites = search.good_layout(goal) else fail Refusal.too_few_in_range(radio.most_sites())
   if request.keep is :set_aside { fail Refusal.cannot_keep(:set_aside) }
   if kept is some(site) {
-    sites = search.good_layout_with(site, radio, board, sites, old_sites, request.miss_cost)
-      else fail Refusal.cannot_keep(
-        if radio.joins(site) { :too_few_sensors } else { :out_of_range }
-      )
+    goal = goal.keeping(site)
+    sites = search.good_layout_with(goal, sites) else fail Refusal.cannot_keep(
+      if radio.joins(site) { :too_few_sensors } else { :out_of_range }
+    )
   }
 
   // The order of the search settles ties, between layouts and between a site's paths. Skipping the
@@ -444,10 +444,7 @@ fn find_sites(request: Request, board: Scoreboard, old_sites: [Site]) -> (List<S
   has_too_many_layouts =
     must_skip and (kept is none or layouts.are_more_than(max_layouts, radio, request.count, kept))
   prove has_too_many_layouts == are_too_many
-  if not has_too_many_layouts {
-    sites =
-      search.cheapest_layout(radio, board, sites, old_sites, request.miss_cost, kept, must_skip)
-  }
+  if not has_too_many_layouts { sites = search.cheapest_layout(goal, sites, must_skip) }
 
   prove every other: List<Site> {
     is_candidate(other, request) == (radio.is_valid(other, request.count) and includes(other, kept))
@@ -477,7 +474,7 @@ fn find_sites(request: Request, board: Scoreboard, old_sites: [Site]) -> (List<S
   prove every at in 0..request.count, plot in 0..radio.places.size {
     other = sites.with_item_at(at, plot)
     if not sites.has(plot) and is_candidate(other, request) {
-      search.cost(board, sites, request.miss_cost) <= search.cost(board, other, request.miss_cost)
+      goal.cost(sites) <= goal.cost(other)
         or (is_old_valid and board.missed(other) > board.missed(old_sites))
     }
   } by {
