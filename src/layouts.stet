@@ -58,6 +58,18 @@ pub spec fn Layouts.is_ahead(self, layout: [Site]) -> Bool {
     }
 }
 
+// The current layout is valid, and each valid one with any kept plot is current or still to come.
+pub spec fn Layouts.covers(self, radio: Radio, count: Size, kept: Site?) -> Bool {
+  @earshot.radio == radio
+    and @count == count
+    and @is_wanted(@current())
+    and every layout: List<Site> {
+      if radio.is_valid(layout, count) and includes(layout, kept) {
+        @is_current(layout) or @is_ahead(layout)
+      }
+    }
+}
+
 // Each set of the first `plot_count` plots, once.
 pub spec fn plot_sets(plot_count: Size) -> List<List<Site>> {
   claim every sites in result {
@@ -87,8 +99,23 @@ pub spec fn Layouts.count_ahead(self) -> Int {
   plot_sets(@earshot.radio.places.size).count(sites => @is_ahead(sites))
 }
 
+// Returns the first of some layouts that include every valid one with any kept plot, or none if
+// over `limit` have it.
+pub fn Layouts.to_try(limit: Size, radio: Radio, count: Size, kept: Site?) -> Layouts? {
+  proved require any sites: List<Site> { radio.is_valid(sites, count) and includes(sites, kept) }
+  claim (result is none) == (valid_count(radio, count, kept) > limit)
+  claim if result is some(layouts) { layouts.covers(radio, count, kept) }
+  claim terminates
+
+  // The order of the layouts settles ties, between layouts and between a site's paths. Skipping
+  // those without the kept plot changes that order, so it's only done if they're too many.
+  if not are_more_than(limit, radio, count) { return Layouts.first(radio, count) }
+  if kept is none or are_more_than(limit, radio, count, kept) { return none }
+  Layouts.first(radio, count, kept)
+}
+
 // Returns whether more than `limit` layouts of `count` sites are valid, and have any kept plot.
-pub fn are_more_than(limit: Size, radio: Radio, count: Size, kept: Site? = none) -> Bool {
+fn are_more_than(limit: Size, radio: Radio, count: Size, kept: Site? = none) -> Bool {
   claim result == (valid_count(radio, count, kept) > limit)
   claim terminates
 

@@ -44,6 +44,16 @@ test "with a kept plot, only the layouts that have it count" {
   expect not are_more_than(0, radio, 1, 0) and not are_more_than(0, radio, 4, 4)
 }
 
+// Three layouts are valid, and just one of them has plot 3.
+test "the layouts without a kept plot are only skipped if they'd make too many" {
+  radio = radio_on_line([200, 100, -100, -200, 900], 100)
+  for (limit, expected) in [(Size(3), [1, 2]), (2, [2, 3]), (1, [2, 3])] {
+    expect Layouts.to_try(limit, radio, 2, 3)?.current().sorted() == expected[..]
+  }
+
+  expect Layouts.to_try(0, radio, 2, 3) is none and Layouts.to_try(2, radio, 2, none) is none
+}
+
 // Forty plots hear the house, and the kept one is at the end of a line of ten.
 test "a few layouts with a kept plot are found quickly among a great many without it" {
   easts = List.filled_by(50, at => Offset(Metres(if at < 40 { -at } else { 100 * (at - 39) })))

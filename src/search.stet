@@ -121,9 +121,9 @@ fn Goal.penalty_for(self, sites: [Site], score: Score) -> Penalty {
   }
 }
 
-// Tries every valid layout, or just those with the kept plot if it `skips_others`. If none is
-// better, it returns `start`.
-pub fn cheapest_layout(goal: Goal, start: [Site], skips_others: Bool = false) -> List<Site> {
+// Tries each of `layouts`. The earliest wins a tie, and `start` comes before them all.
+pub fn cheapest_layout(goal: Goal, start: [Site], take layouts: Layouts) -> List<Site> {
+  proved require layouts.covers(goal.radio, goal.count, goal.kept)
   proved require goal.count > 0 and goal.is_candidate(start) and goal.board.has_no_ties()
   proved require every pairings in goal.board.pairings { pairings.size == goal.radio.places.size }
   claim goal.is_candidate(result) and goal.is_cheapest(result)
@@ -132,11 +132,8 @@ pub fn cheapest_layout(goal: Goal, start: [Site], skips_others: Bool = false) ->
   (radio, board, count) = (goal.radio, goal.board, goal.count)
   var best = copy start, least = goal.penalty(start)
   var rescorer = Rescorer(board, radio.places.size, count)
-  needed = if skips_others { goal.kept } else { none }
-  var layouts = Layouts.first(radio, count, needed) else panic("`start` is a valid layout")
   loop {
     invariant layouts.earshot.radio == radio and layouts.count == count and rescorer.board == board
-    invariant layouts.kept() == needed
     invariant radio.is_valid(layouts.current(), count) and goal.is_candidate(best)
     invariant least.rating() == goal.rating(best)
     invariant every other: List<Site> {

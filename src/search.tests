@@ -80,6 +80,12 @@ fn Scene.is_as_good_as_old(self, sites: [Site]) -> Bool {
   not @misses_more(sites) and @cost(sites) <= @cost(@old_sites)
 }
 
+// Tries every valid layout, or all those that have the plot `among`.
+fn cheapest_of_all(goal: Goal, start: [Site], among: Site? = none) -> List<Site> {
+  layouts = Layouts.first(goal.radio, goal.count, among) else panic("`start` is one of them")
+  cheapest_layout(goal, start, layouts)
+}
+
 fn is_one_exchange(from: [Site], to: [Site]) -> Bool { to.count(site => not from.has(site)) == 1 }
 
 test "the cost of a miss decides between misses and false alarms" {
@@ -135,7 +141,7 @@ test "the cheapest layout is no dearer than any other that's allowed" (
 
   allowed = scene.valid.filter(sites => not scene.misses_more(sites))
   least = allowed.map(sites => scene.cost(sites)).min()
-  sites = cheapest_layout(scene.goal(), start)
+  sites = cheapest_of_all(scene.goal(), start)
   expect allowed.has(sites.sorted()) and scene.cost(sites) == least
   if allowed.has(start) and scene.cost(start) == least { expect sites == start }
 }
@@ -145,7 +151,7 @@ test "of the cheapest layouts, the one that predicts most closely wins" {
   (board.pairings[0][0].score.error, board.pairings[0][1].score.error) = (0.02, 0.01)
   board.pairings[0][2].score.error = 0.02
   start: Site = each(0, 1, 2, 3)
-  expect cheapest_layout(Goal(radio_on_line([10, 20, 30, 40], 100), board, 1, [3], 5), [start])
+  expect cheapest_of_all(Goal(radio_on_line([10, 20, 30, 40], 100), board, 1, [3], 5), [start])
     == [1]
 }
 
@@ -159,7 +165,7 @@ test "with a kept plot, the cheapest layout is the best of those that have it" (
   start = pick(with_kept, start_choice)
 
   allowed = with_kept.filter(sites => not scene.misses_more(sites))
-  sites = cheapest_layout(scene.goal().keeping(kept), start, each(false, true)).sorted()
+  sites = cheapest_of_all(scene.goal().keeping(kept), start, each(none, some(kept))).sorted()
   expect with_kept.has(sites)
   least = allowed.map(other => scene.cost(other)).min() else return
   expect allowed.has(sites) and scene.cost(sites) == least

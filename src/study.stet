@@ -1,6 +1,6 @@
 // Chooses both layouts from the fitting nights, and only then tests them on the rest.
 import glue
-import ./layouts { includes, valid_count }
+import ./layouts { Layouts, includes, valid_count }
 import ./predictor { Model }
 import ./radio { Radio, sites_are_plots }
 import ./recount { Answers, frost_count, python_said, reading_count }
@@ -438,13 +438,9 @@ fn find_sites(request: Request, board: Scoreboard, old_sites: [Site]) -> (List<S
     )
   }
 
-  // The order of the search settles ties, between layouts and between a site's paths. Skipping the
-  // layouts without a kept plot changes that order, so it's only done if they're too many.
-  must_skip = layouts.are_more_than(max_layouts, radio, request.count)
-  has_too_many_layouts =
-    must_skip and (kept is none or layouts.are_more_than(max_layouts, radio, request.count, kept))
-  prove has_too_many_layouts == are_too_many
-  if not has_too_many_layouts { sites = search.cheapest_layout(goal, sites, must_skip) }
+  to_try = Layouts.to_try(max_layouts, radio, request.count, kept)
+  has_too_many_layouts = to_try is none
+  if to_try is some(layouts) { sites = search.cheapest_layout(goal, sites, layouts) }
 
   prove every other: List<Site> {
     is_candidate(other, request) == (radio.is_valid(other, request.count) and includes(other, kept))
