@@ -1,9 +1,12 @@
 // Finds a good layout by exchanging one site at a time, and the cheapest by trying them all.
-import ./layouts { Layouts, current_is_full, includes }
+import ./layouts { Layouts, current_is_full, includes, valid_count }
 import ./radio { Radio, filled_up, sites_are_plots }
 import ./rescoring { Rescorer }
 import ./scoring { Score, Scoreboard }
 import ./vineyard { Degrees, Site }
+
+// If more valid layouts than this have any kept plot, the choice is left to exchanges.
+const max_layouts = 20_000_000
 
 // How many false alarms are as bad as one missed frost.
 pub type MissCost = Int where 1 <= it <= 1_000_000
@@ -33,6 +36,19 @@ pub fn Goal.new(
 }
 
 pub fn Goal.keeping(self, site: Site) -> Goal { Goal { ..self, kept: site } }
+
+pub fn Goal.is_over_max_missed(self, sites: [Site]) -> Bool {
+  claim result == @misses_more(sites)
+
+  @max_missed is some(limit) and @board.score(sites).missed > limit
+}
+
+// A layout has a site, and every plot ranks every site, with no ties.
+pub spec fn Goal.can_be_searched(self) -> Bool {
+  @count > 0
+    and @board.has_no_ties()
+    and every pairings in @board.pairings { pairings.size == @radio.places.size }
+}
 
 pub spec fn Goal.is_candidate(self, sites: [Site]) -> Bool {
   @radio.is_valid(sites, @count) and includes(sites, @kept)
@@ -121,11 +137,27 @@ fn Goal.penalty_for(self, sites: [Site], score: Score) -> Penalty {
   }
 }
 
+pub data Found { sites: List<Site>, has_too_many_layouts: Bool }
+
+// Returns the cheapest layout, or `start` if there are too many to try.
+pub fn best_layout(goal: Goal, start: [Site]) -> Found {
+  proved require goal.can_be_searched() and goal.is_candidate(start)
+  claim result.has_too_many_layouts
+    == (valid_count(goal.radio, goal.count, goal.kept) > max_layouts)
+  claim goal.is_candidate(result.sites)
+    and (result.has_too_many_layouts or goal.is_cheapest(result.sites))
+  claim if goal.is_good(start) { goal.is_good(result.sites) }
+  claim terminates
+
+  layouts = Layouts.to_try(max_layouts, goal.radio, goal.count, goal.kept)
+    else return Found { sites: copy start, has_too_many_layouts: true }
+  Found { sites: cheapest_layout(goal, start, layouts), has_too_many_layouts: false }
+}
+
 // Tries each of `layouts`. The earliest wins a tie, and `start` comes before them all.
-pub fn cheapest_layout(goal: Goal, start: [Site], take layouts: Layouts) -> List<Site> {
+fn cheapest_layout(goal: Goal, start: [Site], take layouts: Layouts) -> List<Site> {
   proved require layouts.covers(goal.radio, goal.count, goal.kept)
-  proved require goal.count > 0 and goal.is_candidate(start) and goal.board.has_no_ties()
-  proved require every pairings in goal.board.pairings { pairings.size == goal.radio.places.size }
+  proved require goal.can_be_searched() and goal.is_candidate(start)
   claim goal.is_candidate(result) and goal.is_cheapest(result)
   claim terminates
 

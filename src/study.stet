@@ -1,15 +1,14 @@
 // Chooses both layouts from the fitting nights, and only then tests them on the rest.
 import glue
-import ./layouts { Layouts, includes, valid_count }
+import ./layouts { valid_count }
 import ./predictor { Model }
 import ./radio { Radio, sites_are_plots }
 import ./recount { Answers, frost_count, python_said, reading_count }
 import ./scoring { Score, Scoreboard, WrongAnswer }
-import ./search { Goal, MissCost }
+import ./search { Found, Goal, MissCost }
 import ./vineyard { Celsius, DayInterval, Night, Site, is_held_back }
 
-// If more valid layouts than this have any kept plot, the choice is left to exchanges.
-const max_layouts = 20_000_000
+part proofs/study
 
 pub type SensorCount = Int where it >= 1
 
@@ -184,10 +183,7 @@ pub fn compare(request: Request, nights: [Night]) -> Comparison {
   claim before Model.fit(given) { given == spec_fitting }
   claim before Model.predict(_, _, given) { given == spec_fitting or choose returned _ }
 
-  claim if succeeds {
-    request.radio.is_valid(result.new_layout.sites, request.count)
-  }
-
+  // The new layout is valid, and has any kept plot.
   claim if succeeds { is_candidate(result.new_layout.sites, request) }
 
   claim if succeeds and request.radio.is_valid(result.old_layout.sites, request.count) {
@@ -395,23 +391,30 @@ fn choose(request: Request, model: Model, rankings: [List<Site>], fitting: [Nigh
   }
 
   board = Scoreboard.measure(model, rankings, fitting, request.frost_line)
-  (new_sites, has_too_many_layouts) = find_sites(request, board, old_sites)
-  Choice { old_sites, new_sites, board, has_too_many_layouts }
+  found = find_sites(request, board, old_sites)
+  Choice {
+    old_sites,
+    new_sites: found.sites,
+    board,
+    has_too_many_layouts: found.has_too_many_layouts,
+  }
 }
 
-// Returns the new sites, and whether there were too many layouts to try them all.
-fn find_sites(request: Request, board: Scoreboard, old_sites: [Site]) -> (List<Site>, Bool) {
+fn find_sites(request: Request, board: Scoreboard, old_sites: [Site]) -> Found {
   spec line = request.frost_line
   spec is_old_valid = request.radio.is_valid(old_sites, request.count)
   spec are_too_many = has_too_many_candidates(request)
   proved require board.has_no_ties()
   proved require every pairings in board.pairings { pairings.size == request.radio.places.size }
-  claim if succeeds { is_candidate(result.0, request) and result.1 == are_too_many }
-  claim if succeeds and is_old_valid { board.missed(result.0) <= board.missed(old_sites) }
+  claim if succeeds {
+    is_candidate(result.sites, request) and result.has_too_many_layouts == are_too_many
+  }
+
+  claim if succeeds and is_old_valid { board.missed(result.sites) <= board.missed(old_sites) }
   claim every answers: Answers, nights: List<Night> {
     if succeeds and board.is_true(answers, nights, line) {
-      is_good_choice(request, answers, nights, old_sites, result.0)
-        and (are_too_many or is_cheapest(request, answers, nights, old_sites, result.0))
+      is_good_choice(request, answers, nights, old_sites, result.sites)
+        and (are_too_many or is_cheapest(request, answers, nights, old_sites, result.sites))
     }
   }
 
@@ -427,66 +430,44 @@ fn find_sites(request: Request, board: Scoreboard, old_sites: [Site]) -> (List<S
     }
   }
 
-  (radio, kept) = (request.radio, request.keep.kept_site())
-  var goal = Goal(radio, board, request.count, old_sites, request.miss_cost)
-  var sites = search.good_layout(goal) else fail Refusal.too_few_in_range(radio.most_sites())
-  if request.keep is :set_aside { fail Refusal.cannot_keep(:set_aside) }
-  if kept is some(site) {
-    goal = goal.keeping(site)
-    sites = search.good_layout_with(goal, sites) else fail Refusal.cannot_keep(
-      if radio.joins(site) { :too_few_sensors } else { :out_of_range }
-    )
+  goal = Goal(request.radio, board, request.count, old_sites, request.miss_cost)
+  usual = search.good_layout(goal) else fail Refusal.too_few_in_range(request.radio.most_sites())
+  if request.keep is not :nothing {
+    return find_keeping(request, goal, usual) catch obstacle { fail Refusal.cannot_keep(obstacle) }
   }
 
-  to_try = Layouts.to_try(max_layouts, radio, request.count, kept)
-  has_too_many_layouts = to_try is none
-  if to_try is some(layouts) { sites = search.cheapest_layout(goal, sites, layouts) }
+  found = search.best_layout(goal, usual)
+  proof recount_confirms(goal, request, found.sites)
+  found
+}
 
-  prove every other: List<Site> {
-    is_candidate(other, request) == (radio.is_valid(other, request.count) and includes(other, kept))
-  }
+// Returns the best layout with the kept plot, or fails with what stands in its way. `usual` is the
+// best that exchanges found for `usual_goal`, which keeps no plot.
+fn find_keeping(request: Request, usual_goal: Goal, usual: [Site]) -> Found {
+  proved require is_goal_for(usual_goal, request) and usual_goal.can_be_searched()
+  proved require usual_goal.kept is none
+    and usual_goal.is_candidate(usual)
+    and usual_goal.is_good(usual)
 
-  prove every answers: Answers, nights: List<Night>, other: List<Site> {
-    if board.is_true(answers, nights, line) and radio.is_valid(other, request.count) {
-      board.counts(other) == answers.counts(other, nights, line)
+  site = request.keep.kept_site() else fail Obstacle.set_aside
+  goal = usual_goal.keeping(site)
+  start = search.good_layout_with(goal, usual)
+    else fail if request.radio.joins(site) {
+      Obstacle.too_few_sensors
+    } else {
+      Obstacle.out_of_range
     }
-  } by {
-    sites_are_plots(radio, other)
-    scoring.recount_agrees(board, answers, nights, line, other)
+
+  prove goal.is_good(start)
+  found = search.best_layout(goal, start)
+  proof recount_confirms(goal, request, found.sites)
+
+  // A kept plot is no reason to miss more frosts than before.
+  if goal.is_over_max_missed(found.sites) {
+    fail if found.has_too_many_layouts { Obstacle.tried_miss_more } else { Obstacle.all_miss_more }
   }
 
-  // Only a kept plot can force this, and it's no reason to miss more frosts than before.
-  if radio.accepts(old_sites, request.count)
-      and board.score(sites).missed > board.score(old_sites).missed {
-    fail Refusal.cannot_keep(if has_too_many_layouts { :tried_miss_more } else { :all_miss_more })
-  }
-
-  prove every answers: Answers, nights: List<Night> {
-    if board.is_true(answers, nights, line) and not has_too_many_layouts {
-      is_cheapest(request, answers, nights, old_sites, sites)
-    }
-  }
-
-  prove every at in 0..request.count, plot in 0..radio.places.size {
-    other = sites.with_item_at(at, plot)
-    if not sites.has(plot) and is_candidate(other, request) {
-      goal.cost(sites) <= goal.cost(other)
-        or (is_old_valid and board.missed(other) > board.missed(old_sites))
-    }
-  } by {
-    cases has_too_many_layouts
-  }
-
-  prove every answers: Answers, nights: List<Night> {
-    if board.is_true(answers, nights, line) {
-      is_good_choice(request, answers, nights, old_sites, sites)
-    }
-  } by {
-    prove board.counts(sites) == answers.counts(sites, nights, line)
-    cases has_too_many_layouts
-  }
-
-  (sites, has_too_many_layouts)
+  found
 }
 
 fn describe(sites: [Site], fitting: Scoreboard, held_back: Scoreboard) -> Layout {
