@@ -1,16 +1,34 @@
 // How a growing layout can still get to the plot that it has to include.
-import ./earshot { Earshot }
+//
+// Here K is kept, and each stroke is a radio hop. src/bearings.tests has the same vineyard.
+//
+//                 B
+//               / | \
+//     house - A - C - K       plot  K  B  C  H  A  G  D  F  E
+//             |       |       need  1  2  2  2  3  3  4  4  5
+//             D       H
+//             |       |
+//             E - F - G
+//
+// A plot's *need* is the fewest sensors that join it to K, counting both. It's measured once, and
+// takes no notice of what has been chosen or passed over.
+//
+// A *line* is a way to K that's still open, from a plot that's waiting. If A has been chosen, and B
+// and C passed over, the line is D E F G H K. That takes six sensors, though D's need is four.
+//
+// A *beeline* is a way to K on which the need falls by one at each hop. A's are B K and C K. With
+// three sensors, A needs them all, so each layout is A and one of its beelines.
+import ./earshot { Earshot, is_in_earshot }
 import ./radio { Radio, sites_are_plots }
 import ./sweep { Sweep, is_line }
-import ./vineyard { Site }
+import ./vineyard { Site, has_all }
 import ./waiting { Waiting }
 
 part proofs/bearings
 
-// For layouts of `count` sites. `needs` says how many sensors it takes to get from each plot to the
-// kept one, counting both, or is just over `count` if that's too few. `rings` has the plots that
-// need each number, and `nearer` each plot's neighbors that need one fewer, in order. A layout has
-// `spare` sensors besides its shortest way from the house.
+// For layouts of `count` sites. `needs` has each plot's need, or is just over `count` if it's more.
+// `rings` has the plots with each need, and `nearer` each plot's neighbors that need one fewer, in
+// order. A layout has `spare` sensors besides its shortest way from the house.
 pub type Bearings {
   pub readonly radio: ProofOnly<Radio>,
   pub readonly kept: Site,
@@ -163,9 +181,8 @@ fn Bearings.waiting_within(self, waiting: Waiting, least: Size, most: Size) -> L
   plots
 }
 
-// Returns a plot that's waiting, if it would take every sensor after `sites` to get from there to
-// the kept one, and no plot in earshot is nearer. Only beelines go on from it, on which every hop
-// gets nearer.
+// Returns a plot that's waiting, if it needs every sensor after `sites`, and no plot in earshot
+// needs fewer. Only its beelines can go on from it.
 pub fn Bearings.beeline_start(self, earshot: Earshot, waiting: Waiting, sites: [Site]) -> Site? {
   proved require @is_growing(earshot, waiting, sites)
   claim if result is some(start) { waiting.has(start) and @is_tight(sites + [start]) }

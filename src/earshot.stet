@@ -2,6 +2,10 @@
 import ./radio { Radio }
 import ./vineyard { Site }
 
+pub spec fn is_in_earshot(radio: Radio, sites: [Site], plot: Site) -> Bool {
+  radio.is_hop_to_house(plot) or any relay in sites { radio.is_hop(plot, relay) }
+}
+
 // `plots` is in the order that they came in range.
 pub type Earshot {
   pub readonly radio: ProofOnly<Radio>,

@@ -1,17 +1,19 @@
 // Goes through the valid layouts, each once, without building any that's cut off from the house.
 //
 // A layout grows outward from the house. Each plot that comes in earshot is either chosen or passed
-// over. The next layout starts in the same way, but passes over the last site that it can. If a
-// plot is kept, the line to it is chosen before anything else, so no layout without it is built.
+// over, and until then it's waiting. The next layout starts in the same way, but passes over the
+// last site that it can.
 //
-// When that takes every sensor that's left, the beelines to it are gone through without choosing
-// their plots. Millions of them can end in the same long line of relays, which would take minutes
-// to choose each time.
-import ./bearings { Bearings, beeline_is_sound, has_all, is_in_earshot }
-import ./earshot { Earshot }
+// If a plot is kept, a line of relays to it is chosen before anything else, so no layout without it
+// is built. Once there's no sensor to spare, only the shortest ways to it will do. Those are called
+// beelines, and they're gone through without choosing their plots. Millions of them can end in the
+// same long line of relays, which would take minutes to choose each time. The top of
+// src/bearings.stet has an example of both.
+import ./bearings { Bearings, beeline_is_sound }
+import ./earshot { Earshot, is_in_earshot }
 import ./radio { Radio }
 import ./sweep { is_line }
-import ./vineyard { Site }
+import ./vineyard { Site, has_all }
 import ./waiting { Waiting }
 
 part proofs/layouts

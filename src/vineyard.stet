@@ -6,6 +6,10 @@ import ./recount { is_read, real_lows }
 // A plot's position in the list of plots. Any plot can be a sensor's site.
 pub type Site = Size
 
+pub spec fn has_all(layout: [Site], sites: [Site]) -> Bool {
+  every site in sites { layout.has(site) }
+}
+
 pub type Degrees = Decimal(2)
 
 // This is just wider than the world's records, so it catches a logger's codes for "no reading",

@@ -1,10 +1,6 @@
 // Why no layout with the kept plot is lost when there's no line to it, or only beelines are tried.
 part of bearings
 
-pub spec fn is_in_earshot(radio: Radio, sites: [Site], plot: Site) -> Bool {
-  radio.is_hop_to_house(plot) or any relay in sites { radio.is_hop(plot, relay) }
-}
-
 // Only the kept plot needs just one sensor.
 spec fn are_needs(needs: [Size], kept: Site, count: Size) -> Bool {
   needs.get(kept) == 1 and every plot, need in needs {
@@ -29,10 +25,6 @@ pub spec fn Bearings.is_growing(self, earshot: Earshot, waiting: Waiting, sites:
       earshot.plots.has(plot) == is_in_earshot(@radio, sites, plot)
         and if waiting.has(plot) { earshot.plots.has(plot) and not sites.has(plot) }
     }
-}
-
-pub spec fn has_all(layout: [Site], sites: [Site]) -> Bool {
-  every site in sites { layout.has(site) }
 }
 
 // `layout` is valid, and has `sites` and the kept plot.
