@@ -140,32 +140,16 @@ pub fn Bearings.line(self, earshot: Earshot, waiting: Waiting, sites: [Site]) ->
   claim terminates
 
   room: Size = @count - sites.size
-  var reached = @waiting_within(waiting, @least_need(sites), room)
-  if reached.is_empty() {
+  starts = @waiting_within(waiting, @least_need(sites), room)
+  if starts.is_empty() {
     proof no_way_on(self, earshot, waiting, sites, @needs)
     return none
   }
 
-  var sweep = Sweep(earshot, waiting, room, @needs, reached)
-  for left in reverse 0..room {
-    invariant every plot in reached { sweep.has_reached(plot) and sweep.needs[plot] == left + 1 }
-    invariant every plot, need in sweep.needs {
-      need > 0 and if waiting.has(plot) { need > room }
-    }
-
-    invariant reached.has(@kept) or sweep.needs[@kept] == 1
-    invariant every a: Site, b: Site {
-      if @radio.is_hop(b, a) and not earshot.plots.has(b) and not reached.has(a) {
-        sweep.needs[a] <= sweep.needs[b] + 1
-      }
-    }
-
-    if reached.has(@kept) { return sweep.line_to(@kept) }
-    reached = sweep.spread(earshot, reached, left)
-  }
-
-  proof no_way_on(self, earshot, waiting, sites, sweep.needs)
-  none
+  var sweep = Sweep(earshot, waiting, @needs, room, starts)
+  line = sweep.find_line(starts, @kept)
+  proof if line is none { no_way_on(self, earshot, waiting, sites, sweep.open_needs()) }
+  line
 }
 
 // Returns the plots that are waiting, and need from `least` to `most` sensors.

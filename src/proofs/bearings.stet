@@ -57,7 +57,7 @@ proof fn each_site_gains_a_hop(bearings: Bearings, sites: [Site], size: Int) {
 }
 
 // The need rises by at most one on a hop from a plot that's out of earshot.
-spec fn rises_slowly(radio: Radio, sites: [Site], needs: [Size]) -> Bool {
+spec fn rises_slowly(radio: Radio, sites: [Site], needs: [Int]) -> Bool {
   needs.size == radio.places.size and every a: Site, b: Site {
     if radio.is_hop(b, a) and not is_in_earshot(radio, sites, b) { needs[a] <= needs[b] + 1 }
   }
@@ -68,7 +68,7 @@ proof fn path_has_each_need(
   radio: Radio,
   layout: [Site],
   sites: [Site],
-  needs: [Size],
+  needs: [Int],
   need: Int,
   plot: Site,
   hops: Int,
@@ -99,7 +99,7 @@ proof fn path_has_each_need(
 }
 
 // A layout that gets to the kept plot does so by one in earshot that needs no more than is left.
-proof fn has_way_on(bearings: Bearings, layout: [Site], sites: [Site], needs: [Size]) {
+proof fn has_way_on(bearings: Bearings, layout: [Site], sites: [Site], needs: [Int]) {
   spec radio = bearings.radio
   spec room = layout.size - sites.size
 
@@ -116,7 +116,7 @@ proof fn has_way_on(bearings: Bearings, layout: [Site], sites: [Site], needs: [S
     sites.has(plot) or not is_in_earshot(radio, sites, plot) or needs[plot] > room
   } {
     spec rest = layout.filter(plot => not sites.has(plot))
-    spec rest_needs = rest.map(plot => Int(needs.get(plot) else 0))
+    spec rest_needs = rest.map(plot => needs.get(plot) else 0)
     pigeonhole(sites + rest, site => site, layout)
     prove every need in 1..room + 2 { rest_needs.has(need) } by {
       prove every hops: Int {
@@ -137,7 +137,7 @@ proof fn no_way_on(
   earshot: Earshot,
   waiting: Waiting,
   sites: [Site],
-  needs: [Size],
+  needs: [Int],
 ) {
   require bearings.is_growing(earshot, waiting, sites), not sites.has(bearings.kept)
   require rises_slowly(bearings.radio, sites, needs), needs.get(bearings.kept) == 1

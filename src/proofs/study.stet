@@ -8,12 +8,13 @@ spec fn is_goal_for(goal: Goal, request: Request) -> Bool {
     and goal.miss_cost == request.miss_cost
 }
 
-proof fn recount_confirms(goal: Goal, request: Request, sites: List<Site>) {
+proof fn recount_confirms(goal: Goal, request: Request, sites: [Site]) {
   spec line = request.frost_line
   spec old_sites = goal.old_sites
 
   require is_goal_for(goal, request), goal.can_be_searched(), goal.is_candidate(sites)
   require goal.kept == request.keep.kept_site(), request.keep is not :set_aside
+  require sites.size <= Size.max_items()
 
   claim every other: List<Site> { is_candidate(other, request) == goal.is_candidate(other) }
   claim every answers: Answers, nights: List<Night> {
