@@ -272,7 +272,6 @@ fn Layouts.complete(edit self) -> Bool {
 
       @choose(site)
       prove if at + 1 < line.size { @waiting.has(line[at + 1]) } by {
-        prove not (old @earshot).plots.has(line[at + 1]) and not (old @decided).has(line[at + 1])
         prove not @decided.has(line[at + 1])
         sites_are_growing(self)
         prove is_in_earshot(@earshot.radio, @sites, line[at + 1])

@@ -448,6 +448,7 @@ fn find_keeping(request: Request, usual_goal: Goal, usual: [Site]) -> Found {
   proved require usual_goal.kept is none
     and usual_goal.is_candidate(usual)
     and usual_goal.is_good(usual)
+  claim if succeeds { is_candidate(result.sites, request) }
 
   site = request.keep.kept_site() else fail Obstacle.set_aside
   goal = usual_goal.keeping(site)
@@ -458,6 +459,7 @@ fn find_keeping(request: Request, usual_goal: Goal, usual: [Site]) -> Found {
       Obstacle.out_of_range
     }
 
+  // If `usual` stands, it's still good among the fewer layouts that have the plot.
   prove goal.is_good(start)
   found = search.best_layout(goal, start)
   proof recount_confirms(goal, request, found.sites)

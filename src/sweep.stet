@@ -112,8 +112,6 @@ pub fn Sweep.find_line(edit self, starts: [Site], kept: Site) -> List<Site>? {
   for left in reverse 0..@room {
     invariant @has_same_aim(old self) and @has_spread_from_all_but(newest)
     invariant every plot in newest { @room_at(plot) == left > 0 }
-    invariant every plot in 0..@needs.size { @room_at(plot) == 0 or @room_at(plot) >= left }
-    invariant every start in starts { @room_at(start) == @room }
     invariant newest.has(kept) or @room_at(kept) == 0
 
     if newest.has(kept) { return @line_to(kept) }

@@ -307,7 +307,5 @@ pub proof fn beeline_is_sound(bearings: Bearings, sites: [Site], fixed: Int) {
   tight_needs(bearings, sites[..fixed])
   prove every at in fixed - 1..sites.size {
     sites[at] < bearings.needs.size and bearings.needs[sites[at]] == bearings.count - at
-  } by {
-    stays_tight(bearings, sites, fixed, at + 1)
   }
 }
